@@ -1,0 +1,81 @@
+// Where a finding is, and the regions that settings and waivers apply to.
+
+// One line of a file. Paths are cleaned as they come in, so that "./src//a.c" can't slip past a
+// rule for "src".
+pub type Location { pub readonly path: Text, pub readonly line: Size }
+
+Location is Ordered
+
+pub fn Location.new(path: Str, line: Size) -> Location { Location { path: clean(path), line } }
+
+Location is Shown {
+  fn text(self) -> Text { "{@path}:{@line}" }
+}
+
+// A range of lines that includes both ends.
+pub data Lines { first: Size, last: Size }
+
+// A folder with all that's below it, a file, or some lines of a file. The empty path is the whole
+// project.
+pub type Region { pub readonly path: Text, pub readonly lines: Lines? }
+
+Region is Equal
+
+pub fn Region.everywhere() -> Region { Region { path: "", lines: none } }
+
+// A folder or a whole file.
+pub fn Region.new(path: Str) -> Region { Region { path: clean(path), lines: none } }
+
+pub fn Region.of_lines(path: Str, first: Size, last: Size) -> Region {
+  Region { path: clean(path), lines: Lines { first, last } }
+}
+
+Region is Shown {
+  fn text(self) -> Text {
+    lines = @lines else return if @path.is_empty() { "the whole project" } else { @path }
+    if lines.first == lines.last { return "{@path}:{lines.first}" }
+    "{@path}:{lines.first}-{lines.last}"
+  }
+}
+
+pub fn Region.has(self, location: Location) -> Bool {
+  claim if result { is_within(location.path, @path) }
+
+  lines = @lines else return is_within(location.path, @path)
+  lines.first <= location.line <= lines.last and location.path == @path
+}
+
+// Of two regions that share a location, the inner one has the greater depth. If two ranges of lines
+// cross, the one that starts later counts as the inner one.
+pub fn Region.depth(self) -> (Int, Int, Int) {
+  lines = @lines else return (@path.size, -1, 0)
+  (@path.size, lines.first, -lines.last)
+}
+
+// Whether `path` is `outer` itself, or something below it.
+pub fn is_within(path: Str, outer: Str) -> Bool {
+  path.starts_with(outer) and is_boundary(path, outer.size)
+}
+
+// Whether the first `size` bytes of a path name the project, a folder above it or the path itself.
+pub fn is_boundary(path: Str, size: Size) -> Bool {
+  size == 0 or size == path.size or path.get(size) == '/' or (size == 1 and path.get(0) == '/')
+}
+
+// Removes ".", repeated and final slashes, and each ".." that has a name before it.
+fn clean(path: Str) -> Text {
+  is_absolute = path.starts_with("/")
+  var names = List<Str>()
+  for name in path.split('/') {
+    if name == "" or name == "." { continue }
+    if name != ".." {
+      names.push(name)
+    } else if names.last() is some(parent) and parent != ".." {
+      _ = names.pop()
+    } else if not is_absolute {
+      names.push(name)
+    }
+  }
+
+  if is_absolute { "/{names.join("/")}" } else { names.join("/") }
+}
