@@ -2,8 +2,11 @@
 
 pub module
 
+import ./rules/codes
 import ./rules/regions
 
 pub type Location = regions.Location
 pub type Lines = regions.Lines
 pub type Region = regions.Region
+pub type Selector = codes.Selector
+pub type Group = codes.Group

@@ -1,0 +1,48 @@
+// Finding codes, named groups of them, and the selectors by which a rule picks some.
+
+pub type Selector = code(Text) | group(Text) | all
+
+Selector is Shown {
+  fn text(self) -> Text {
+    match self {
+      :code(code) => code
+      :group(name) => "group {name}"
+      :all => "all codes"
+    }
+  }
+}
+
+// A code may be in any number of groups.
+pub data Group { name: Text, codes: List<Text> }
+
+pub type Groups { pub readonly members: Map<Text, Set<Text>> }
+
+// Groups that share a name are merged.
+pub fn Groups.new(groups: [Group]) -> Groups {
+  var members = Map<Text, Set<Text>>()
+  for group in groups { members.get_or_insert(group.name, Set()).extend(group.codes) }
+  Groups { members }
+}
+
+// False for a group that was never declared. A misspelled name would otherwise select nothing.
+pub fn Groups.knows(self, selector: Selector) -> Bool {
+  :group(name) = selector else return true
+  @members.has(name)
+}
+
+pub fn Groups.selects(self, selector: Selector, code: Str) -> Bool {
+  match selector {
+    :code(selected) => selected == code
+    :group(name) => @members.get(name) is some(codes) and codes.has(code)
+    :all => true
+  }
+}
+
+// A code is narrower than any group, a small group than a large one, and any group than all codes.
+pub fn Groups.narrowness(self, selector: Selector) -> Int {
+  match selector {
+    :code(_) => 1
+    :group(name) => -(@members.get(name)?.size else 0)
+    :all => Int.min_value()
+  }
+}
