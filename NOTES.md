@@ -15,3 +15,10 @@
 5. Every finding gets one verdict, and the order in which they arrive never changes the report.
 6. Deleting the waivers that are reported as unused or expired changes no finding's severity.
 7. No finding is left standing if the waivers could have been shared out to excuse it as well.
+
+## Other rules that a user would notice
+- Where two ranges of lines cross, the one that starts later counts as the inner one.
+- Of two settings with the same scope and level, the first is named as the cause. Of several that
+  forbid a finding, the innermost is.
+- Groups that share a name are merged. A code needn't be declared, so a misspelled one isn't caught.
+- A `..` that leads out of the project is kept in the path, like any other name.

@@ -1,0 +1,52 @@
+// What a setting or a waiver applies to: some codes in a region.
+
+import ./codes { Groups, Selector }
+import ./findings { Finding }
+import ./index { Index, key_for_rule, keys_for_finding }
+import ./regions { Region }
+
+pub data Scope { codes: Selector, region: Region }
+
+pub fn Scope.covers(self, finding: Finding, groups: Groups) -> Bool {
+  @region.has(finding.location) and groups.selects(@codes, finding.code)
+}
+
+// Greater for an inner region, and within one region for fewer codes.
+pub type Specificity = (Int, Int, Int, Int)
+
+pub fn Scope.specificity(self, groups: Groups) -> Specificity {
+  (path_size, first_line, negated_last_line) = @region.depth()
+  (path_size, first_line, negated_last_line, groups.narrowness(@codes))
+}
+
+// The scopes of a list of rules, in the same order.
+pub type Scopes { pub readonly list: List<Scope>, index: Index }
+  claim every at, scope in @list { is_filed(@index, scope, at) }
+
+spec fn is_filed(index: Index, scope: Scope, at: Size) -> Bool {
+  index.has(scope.region.path, key_for_rule(scope.codes, scope.region), at)
+}
+
+pub fn Scopes.new(take list: List<Scope>) -> Scopes {
+  claim result.list == old list
+
+  var index = Index()
+  for at, scope in list {
+    invariant every done in 0..at { is_filed(index, list[done], done) }
+
+    index.add(scope.region.path, key_for_rule(scope.codes, scope.region), at)
+  }
+
+  Scopes { list, index }
+}
+
+// Returns the positions of exactly the scopes that cover a finding.
+pub fn Scopes.covering(self, finding: Finding, groups: Groups) -> List<Size> {
+  claim every at in result { at < @list.size and @list[at].covers(finding, groups) }
+  claim every at, scope in @list {
+    if scope.covers(finding, groups) { result.has(at) }
+  }
+
+  nearby = @index.find(finding.location.path, keys_for_finding(finding))
+  nearby.filter(at => @list[at].covers(finding, groups))
+}
