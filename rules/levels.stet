@@ -24,7 +24,7 @@ pub data Setting {
   source: Text = "",
 }
 
-pub fn Setting.scope(self) -> Scope { Scope { codes: @codes, region: @region } }
+internal fn Setting.scope(self) -> Scope { Scope { codes: @codes, region: @region } }
 
 pub type Settings { pub readonly list: List<Setting>, pub readonly scopes: Scopes }
   claim @scopes.list == @list.map(setting => setting.scope())

@@ -47,7 +47,7 @@ pub fn Region.has(self, location: Location) -> Bool {
 
 // Of two regions that share a location, the inner one has the greater depth. If two ranges of lines
 // cross, the one that starts later counts as the inner one.
-pub fn Region.depth(self) -> (Int, Int, Int) {
+internal fn Region.depth(self) -> (Int, Int, Int) {
   lines = @lines else return (@path.size, -1, 0)
   (@path.size, lines.first, -lines.last)
 }

@@ -1,0 +1,52 @@
+import waivers { Config, InvalidRule, Lines, Policy, Region, Setting }
+import ./helpers { finding, severities, style }
+
+test "each finding gets the innermost setting's severity, and comes back in order" {
+  policy = Policy(Config {
+    groups: [style()],
+    settings: [
+      Setting { level: :deny, codes: :group("style") },
+      Setting { level: :allow, codes: :all, region: Region("old") },
+      Setting { level: :warn, codes: :code("tabs"), region: Region.of_lines("old/a.c", 5, 9) },
+    ],
+  })
+
+  run = [finding("tabs", "old/a.c", 10), finding("tabs", "old/a.c", 9), finding("tabs", "new.c")]
+  report = policy.settle(run)
+  expect report.verdicts.map(verdict => verdict.finding) == run.reversed()
+  expect severities(report) == [:error, :warning, :silent]
+  expect report.verdicts.map(verdict => verdict.setting) == [0, 2, 1]
+  expect report.count(:error) == 1
+}
+
+test "a default applies only where no setting does" {
+  policy = Policy(Config {
+    groups: [style()],
+    settings: [Setting { level: :warn, codes: :group("style"), region: Region("c.c") }],
+    code_defaults: Map.of_pairs([("tabs", :silent)]),
+    default_severity: :error,
+  })
+
+  report = policy.settle([finding("tabs", "a.c"), finding("leak", "b.c"), finding("tabs", "c.c")])
+  expect severities(report) == [:silent, :error, :warning]
+  expect report.verdicts.map(verdict => verdict.setting) == [none, none, 0]
+}
+
+test "another spelling of a path doesn't escape a ban" {
+  ban = Setting { level: :forbid, codes: :code("leak"), region: Region("core/") }
+  run = [finding("leak", each("./core/a.c", "lib/../core//a.c"))]
+  expect severities(Policy(Config { settings: [ban] }).settle(run)) == [:error]
+}
+
+test "a setting that could cover nothing is refused" {
+  misspelled = Setting { level: :forbid, codes: :group("stlye") }
+  expect Policy(Config { groups: [style()], settings: [misspelled] }) fails InvalidRule {
+    rule: :setting(0),
+    mistake: :unknown_group("stlye"),
+  }
+
+  backward = Setting { level: :forbid, codes: :all, region: Region.of_lines("a.c", 9, 8) }
+  expect Policy(Config {
+    settings: [Setting { level: :warn, codes: :all }, backward],
+  }) fails InvalidRule { rule: :setting(1), mistake: :backward_lines(Lines { first: 9, last: 8 }) }
+}
