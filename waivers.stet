@@ -4,7 +4,9 @@
 
 pub module
 
+import time { Date }
 import ./rules/codes { Groups }
+import ./rules/excuses { Request, Waivers }
 import ./rules/findings
 import ./rules/levels { Settings }
 import ./rules/regions
@@ -18,20 +20,23 @@ pub type Finding = findings.Finding
 pub type Severity = levels.Severity
 pub type Level = levels.Level
 pub type Setting = levels.Setting
+pub type Count = excuses.Count
+pub type Waiver = excuses.Waiver
 
 pub data Config {
   groups: List<Group> = [],
   settings: List<Setting> = [],
+  waivers: List<Waiver> = [],
   // The tool's own severity for each code, which applies where no setting does.
   code_defaults: Map<Text, Severity> = Map(),
   // The same, for a code that isn't in `code_defaults`.
   default_severity: Severity = :warning,
 }
 
-// A setting, by its position in the Config's list.
-pub type Rule = setting(Size)
+// A setting or a waiver, by its position in the Config's list.
+pub type Rule = setting(Size) | waiver(Size)
 
-pub type Mistake = unknown_group(Text) | backward_lines(Lines)
+pub type Mistake = unknown_group(Text) | backward_lines(Lines) | no_reason
 
 // The first rule of a Config that can't mean what its author wanted.
 pub data InvalidRule { rule: Rule, mistake: Mistake }
@@ -40,6 +45,7 @@ pub data InvalidRule { rule: Rule, mistake: Mistake }
 pub type Policy {
   groups: Groups,
   settings: Settings,
+  waivers: Waivers,
   code_defaults: Map<Text, Severity>,
   default_severity: Severity,
 }
@@ -49,6 +55,8 @@ pub data Verdict {
   severity: Severity,
   // The setting that decided the finding's level, or none if a default did.
   setting: Size?,
+  // The waiver that excused the finding, and so made it silent.
+  waiver: Size? = none,
 }
 
 pub data Report {
@@ -61,16 +69,24 @@ pub fn Report.count(self, severity: Severity) -> Size {
 }
 
 pub fn Policy.new(config: Config) -> Policy fails InvalidRule {
-  claim if succeeds { result.settings.list == config.settings }
+  claim if succeeds {
+    result.settings.list == config.settings and result.waivers.list == config.waivers
+  }
 
   groups = Groups(config.groups)
   for at, setting in config.settings {
     check_scope(:setting(at), setting.codes, setting.region, groups)
   }
 
+  for at, waiver in config.waivers {
+    check_scope(:waiver(at), waiver.codes, waiver.region, groups)
+    if waiver.reason.is_blank() { fail InvalidRule { rule: :waiver(at), mistake: :no_reason } }
+  }
+
   Policy {
     groups,
     settings: Settings(config.settings),
+    waivers: Waivers(config.waivers),
     code_defaults: config.code_defaults,
     default_severity: config.default_severity,
   }
@@ -87,16 +103,27 @@ fn check_scope(rule: Rule, selector: Selector, region: Region, groups: Groups) f
   }
 }
 
-// Gives each of a run's findings its final severity.
-pub fn Policy.settle(self, run: [Finding]) -> Report {
+// Gives each of a run's findings its final severity. `today` says which waivers have expired.
+pub fn Policy.settle(self, run: [Finding], today: Date) -> Report {
   claim result.verdicts.map(verdict => verdict.finding) == run.sorted()
-  claim every verdict in result.verdicts { @follows_settings(verdict) }
+  claim every verdict in result.verdicts { @is_justified(verdict, today) }
+  claim every at, waiver in @waivers.list {
+    if waiver.count is :up_to(limit) | :exactly(limit) { excused_by(at, result.verdicts) <= limit }
+  }
 
-  Report { verdicts: run.sorted().map(finding => @judge(finding)) }
+  // All that follows sees only the sorted findings, so their first order can't matter.
+  judged = run.sorted().map(finding => @judge(finding))
+  requests = judged.map(verdict => @request(verdict, today))
+  shares = @waivers.share_out(requests, @groups)
+  verdicts = excuse(judged, shares.waiver_of)
+  Report { verdicts }
 }
 
+// Returns a finding's verdict before any waiver.
 fn Policy.judge(self, finding: Finding) -> Verdict {
-  claim result.finding == finding and @follows_settings(result)
+  claim result.finding == finding and result.waiver is none
+  claim @settings.is_decided_by(result.setting, finding, @groups)
+  claim result.severity == @severity_before_waivers(result)
 
   setting = @settings.deciding(finding, @groups)
   severity = match setting {
@@ -107,10 +134,67 @@ fn Policy.judge(self, finding: Finding) -> Verdict {
   Verdict { finding, severity, setting }
 }
 
-spec fn Policy.follows_settings(self, verdict: Verdict) -> Bool {
-  @settings.is_decided_by(verdict.setting, verdict.finding, @groups)
-    and verdict.severity == match verdict.setting {
-      some(at) => @settings.list[at].level.severity
-      none => @code_defaults.get(verdict.finding.code) else @default_severity
+// A finding that's allowed needs no waiver, and one that's forbidden can't have one.
+fn Policy.request(self, verdict: Verdict, today: Date) -> Request {
+  claim every waiver in result.waivers {
+    verdict.severity != :silent
+      and not @is_forbidden(verdict)
+      and @waivers.is_live_for(waiver, verdict.finding, @groups, today)
+  }
+
+  if verdict.severity == :silent or @is_forbidden(verdict) {
+    return Request { severity: verdict.severity, waivers: [] }
+  }
+
+  Request {
+    severity: verdict.severity,
+    waivers: @waivers.covering(verdict.finding, @groups, today),
+  }
+}
+
+fn Policy.is_forbidden(self, verdict: Verdict) -> Bool {
+  verdict.setting is some(at) and @settings.list.get(at)?.level == :forbid
+}
+
+fn excuse(take verdicts: List<Verdict>, waiver_of: [Size?]) -> List<Verdict> {
+  require waiver_of.size == verdicts.size
+  claim result.size == waiver_of.size
+  claim every at, before in old verdicts {
+    result[at] == Verdict {
+      ..before,
+      waiver: waiver_of[at],
+      severity: if waiver_of[at] is none { before.severity } else { :silent },
     }
+  }
+
+  for at, waiver in waiver_of {
+    verdicts[at].waiver = waiver
+    if waiver is not none { verdicts[at].severity = :silent }
+  }
+
+  verdicts
+}
+
+// The claims above are written in these terms.
+
+// The verdict names the setting that wins, and has its severity unless a waiver may excuse it.
+spec fn Policy.is_justified(self, verdict: Verdict, today: Date) -> Bool {
+  if not @settings.is_decided_by(verdict.setting, verdict.finding, @groups) { return false }
+  waiver = verdict.waiver else return verdict.severity == @severity_before_waivers(verdict)
+  verdict.severity == :silent
+    and @severity_before_waivers(verdict) != :silent
+    and not @is_forbidden(verdict)
+    and @waivers.is_live_for(waiver, verdict.finding, @groups, today)
+}
+
+spec fn Policy.severity_before_waivers(self, verdict: Verdict) -> Severity {
+  if verdict.setting is some(at) and @settings.list.get(at) is some(setting) {
+    return setting.level.severity
+  }
+
+  @code_defaults.get(verdict.finding.code) else @default_severity
+}
+
+spec fn excused_by(waiver: Int, verdicts: [Verdict]) -> Int {
+  verdicts.count(verdict => verdict.waiver is some(at) and at == waiver)
 }

@@ -1,5 +1,5 @@
 import waivers { Config, InvalidRule, Lines, Policy, Region, Setting }
-import ./helpers { finding, severities, style }
+import ./helpers { finding, severities, style, today }
 
 test "each finding gets the innermost setting's severity, and comes back in order" {
   policy = Policy(Config {
@@ -12,7 +12,7 @@ test "each finding gets the innermost setting's severity, and comes back in orde
   })
 
   run = [finding("tabs", "old/a.c", 10), finding("tabs", "old/a.c", 9), finding("tabs", "new.c")]
-  report = policy.settle(run)
+  report = policy.settle(run, today())
   expect report.verdicts.map(verdict => verdict.finding) == run.reversed()
   expect severities(report) == [:error, :warning, :silent]
   expect report.verdicts.map(verdict => verdict.setting) == [0, 2, 1]
@@ -27,7 +27,8 @@ test "a default applies only where no setting does" {
     default_severity: :error,
   })
 
-  report = policy.settle([finding("tabs", "a.c"), finding("leak", "b.c"), finding("tabs", "c.c")])
+  run = [finding("tabs", "a.c"), finding("leak", "b.c"), finding("tabs", "c.c")]
+  report = policy.settle(run, today())
   expect severities(report) == [:silent, :error, :warning]
   expect report.verdicts.map(verdict => verdict.setting) == [none, none, 0]
 }
@@ -35,7 +36,7 @@ test "a default applies only where no setting does" {
 test "another spelling of a path doesn't escape a ban" {
   ban = Setting { level: :forbid, codes: :code("leak"), region: Region("core/") }
   run = [finding("leak", each("./core/a.c", "lib/../core//a.c"))]
-  expect severities(Policy(Config { settings: [ban] }).settle(run)) == [:error]
+  expect severities(Policy(Config { settings: [ban] }).settle(run, today())) == [:error]
 }
 
 test "a setting that could cover nothing is refused" {
