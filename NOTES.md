@@ -26,3 +26,5 @@
 - Among findings of one severity, waivers go to the first in the report's order that they can.
 - When waivers compete, those with an exact count are used first, then the more specific (as for
   settings), and then the first listed.
+- An expired waiver gets no other notice. A live one with an exact count that excuses nothing is
+  reported both as unused and as missing its findings.

@@ -59,9 +59,17 @@ pub data Verdict {
   waiver: Size? = none,
 }
 
+// A waiver with an exact count that had fewer findings to excuse.
+pub data Shortfall { waiver: Size, expected: Size, found: Size }
+
+// Something about the rules themselves that their author should mend. A number is a position in one
+// of the Config's lists.
+pub type Notice = expired_waiver(Size) | unused_waiver(Size) | missing_findings(Shortfall)
+
 pub data Report {
   // One for each finding, in order of path, line, column, code, message and tag.
   verdicts: List<Verdict>,
+  notices: List<Notice>,
 }
 
 pub fn Report.count(self, severity: Severity) -> Size {
@@ -111,12 +119,16 @@ pub fn Policy.settle(self, run: [Finding], today: Date) -> Report {
     if waiver.count is :up_to(limit) | :exactly(limit) { excused_by(at, result.verdicts) <= limit }
   }
 
+  claim every at, waiver in @waivers.list {
+    has_notices_due(result.notices, at, waiver, excused_by(at, result.verdicts), today)
+  }
+
   // All that follows sees only the sorted findings, so their first order can't matter.
   judged = run.sorted().map(finding => @judge(finding))
   requests = judged.map(verdict => @request(verdict, today))
   shares = @waivers.share_out(requests, @groups)
   verdicts = excuse(judged, shares.waiver_of)
-  Report { verdicts }
+  Report { verdicts, notices: @waiver_notices(shares.used, today) }
 }
 
 // Returns a finding's verdict before any waiver.
@@ -175,6 +187,33 @@ fn excuse(take verdicts: List<Verdict>, waiver_of: [Size?]) -> List<Verdict> {
   verdicts
 }
 
+// `used` says how many findings each waiver excused.
+fn Policy.waiver_notices(self, used: [Size], today: Date) -> List<Notice> {
+  require used.size == @waivers.list.size
+  claim every at, waiver in @waivers.list { has_notices_due(result, at, waiver, used[at], today) }
+
+  var notices = List<Notice>()
+  for at, waiver in @waivers.list {
+    invariant every done in 0..at {
+      has_notices_due(notices, done, @waivers.list[done], used[done], today)
+    }
+
+    invariant every notice in notices { subject(notice) < at }
+
+    if waiver.has_expired(today) {
+      notices.push(:expired_waiver(at))
+      continue
+    }
+
+    if used[at] == 0 { notices.push(:unused_waiver(at)) }
+    if waiver.count is :exactly(expected) and used[at] < expected {
+      notices.push(:missing_findings(Shortfall { waiver: at, expected, found: used[at] }))
+    }
+  }
+
+  notices
+}
+
 // The claims above are written in these terms.
 
 // The verdict names the setting that wins, and has its severity unless a waiver may excuse it.
@@ -197,4 +236,26 @@ spec fn Policy.severity_before_waivers(self, verdict: Verdict) -> Severity {
 
 spec fn excused_by(waiver: Int, verdicts: [Verdict]) -> Int {
   verdicts.count(verdict => verdict.waiver is some(at) and at == waiver)
+}
+
+// A waiver that excused `used` findings has each notice that it should, and no other.
+spec fn has_notices_due(
+  notices: [Notice],
+  at: Size,
+  waiver: Waiver,
+  used: Int,
+  today: Date,
+) -> Bool {
+  is_live = if waiver.last_day is some(day) { today <= day } else { true }
+  is_short = is_live and waiver.count is :exactly(expected) and used < expected
+  notices.has(:expired_waiver(at)) == not is_live
+    and notices.has(:unused_waiver(at)) == (is_live and used == 0)
+    and notices.any(notice => notice is :missing_findings(short) and short.waiver == at) == is_short
+}
+
+spec fn subject(notice: Notice) -> Int {
+  match notice {
+    :expired_waiver(at) | :unused_waiver(at) => at
+    :missing_findings(shortfall) => shortfall.waiver
+  }
 }
