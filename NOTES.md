@@ -28,3 +28,5 @@
   settings), and then the first listed.
 - An expired waiver gets no other notice. A live one with an exact count that excuses nothing is
   reported both as unused and as missing its findings.
+- An attempt to lower is reported once for each ban that it contradicts. A waiver that's less specific
+  than a ban is reported only in a run where it covers a finding that the ban decides.

@@ -5,6 +5,7 @@
 pub module
 
 import time { Date }
+import ./rules/bans { Bans }
 import ./rules/codes { Groups }
 import ./rules/excuses { Request, Waivers }
 import ./rules/findings
@@ -45,6 +46,7 @@ pub data InvalidRule { rule: Rule, mistake: Mistake }
 pub type Policy {
   groups: Groups,
   settings: Settings,
+  bans: Bans,
   waivers: Waivers,
   code_defaults: Map<Text, Severity>,
   default_severity: Severity,
@@ -62,9 +64,16 @@ pub data Verdict {
 // A waiver with an exact count that had fewer findings to excuse.
 pub data Shortfall { waiver: Size, expected: Size, found: Size }
 
+// A rule that tried to lower a forbidden code, and the position of the setting that forbids it.
+pub data Lowering { rule: Rule, ban: Size }
+
 // Something about the rules themselves that their author should mend. A number is a position in one
 // of the Config's lists.
-pub type Notice = expired_waiver(Size) | unused_waiver(Size) | missing_findings(Shortfall)
+pub type Notice =
+  | expired_waiver(Size)
+  | unused_waiver(Size)
+  | missing_findings(Shortfall)
+  | lowering(Lowering)
 
 pub data Report {
   // One for each finding, in order of path, line, column, code, message and tag.
@@ -91,9 +100,11 @@ pub fn Policy.new(config: Config) -> Policy fails InvalidRule {
     if waiver.reason.is_blank() { fail InvalidRule { rule: :waiver(at), mistake: :no_reason } }
   }
 
+  settings = Settings(config.settings)
   Policy {
     groups,
-    settings: Settings(config.settings),
+    bans: Bans(settings),
+    settings,
     waivers: Waivers(config.waivers),
     code_defaults: config.code_defaults,
     default_severity: config.default_severity,
@@ -128,7 +139,9 @@ pub fn Policy.settle(self, run: [Finding], today: Date) -> Report {
   requests = judged.map(verdict => @request(verdict, today))
   shares = @waivers.share_out(requests, @groups)
   verdicts = excuse(judged, shares.waiver_of)
-  Report { verdicts, notices: @waiver_notices(shares.used, today) }
+  lowerings = @setting_lowerings() + @waiver_lowerings(verdicts, today)
+  notices = @waiver_notices(shares.used, today) + lowerings.map(each => Notice.lowering(each))
+  Report { verdicts, notices }
 }
 
 // Returns a finding's verdict before any waiver.
@@ -214,6 +227,38 @@ fn Policy.waiver_notices(self, used: [Size], today: Date) -> List<Notice> {
   notices
 }
 
+fn Policy.setting_lowerings(self) -> List<Lowering> {
+  var lowerings = List<Lowering>()
+  for at, setting in @settings.list {
+    if setting.level == :forbid { continue }
+    for ban in @bans.contradicted_by(@settings.scopes.list[at], @settings, @groups).sorted() {
+      lowerings.push(Lowering { rule: :setting(at), ban })
+    }
+  }
+
+  lowerings
+}
+
+// A waiver applies after the settings, so even one that's less specific than a ban is an attempt to
+// lower it, as soon as it covers a forbidden finding.
+fn Policy.waiver_lowerings(self, verdicts: [Verdict], today: Date) -> List<Lowering> {
+  var pairs = Set<(Size, Size)>()
+  for at, waiver in @waivers.list {
+    if waiver.has_expired(today) { continue }
+    for ban in @bans.contradicted_by(@waivers.scopes.list[at], @settings, @groups) {
+      pairs.add((at, ban))
+    }
+  }
+
+  for verdict in verdicts {
+    if verdict.setting is some(ban) and @is_forbidden(verdict) {
+      for at in @waivers.covering(verdict.finding, @groups, today) { pairs.add((at, ban)) }
+    }
+  }
+
+  pairs.keys().sorted().map(((at, ban)) => Lowering { rule: :waiver(at), ban })
+}
+
 // The claims above are written in these terms.
 
 // The verdict names the setting that wins, and has its severity unless a waiver may excuse it.
@@ -257,5 +302,6 @@ spec fn subject(notice: Notice) -> Int {
   match notice {
     :expired_waiver(at) | :unused_waiver(at) => at
     :missing_findings(shortfall) => shortfall.waiver
+    :lowering(_) => -1
   }
 }

@@ -38,6 +38,18 @@ pub fn Groups.selects(self, selector: Selector, code: Str) -> Bool {
   }
 }
 
+pub fn Groups.share_a_code(self, one: Selector, other: Selector) -> Bool {
+  if one is :code(code) { return @selects(other, code) }
+  if other is :code(code) { return @selects(one, code) }
+  if one is :group(name) { return @selects_any_of(other, name) }
+  if other is :group(name) { return @selects_any_of(one, name) }
+  true
+}
+
+fn Groups.selects_any_of(self, selector: Selector, group: Str) -> Bool {
+  @members.get(group) is some(codes) and codes.any(code => @selects(selector, code))
+}
+
 // A code is narrower than any group, a small group than a large one, and any group than all codes.
 pub fn Groups.narrowness(self, selector: Selector) -> Int {
   match selector {

@@ -45,6 +45,16 @@ pub fn Region.has(self, location: Location) -> Bool {
   lines.first <= location.line <= lines.last and location.path == @path
 }
 
+// Whether some location is in both regions.
+internal fn Region.overlaps(self, other: Region) -> Bool {
+  match (@lines, other.lines) {
+    (none, none) => is_within(@path, other.path) or is_within(other.path, @path)
+    (some(_), none) => is_within(@path, other.path)
+    (none, some(_)) => is_within(other.path, @path)
+    (some(a), some(b)) => max(a.first, b.first) <= min(a.last, b.last) and @path == other.path
+  }
+}
+
 // Of two regions that share a location, the inner one has the greater depth. If two ranges of lines
 // cross, the one that starts later counts as the inner one.
 internal fn Region.depth(self) -> (Int, Int, Int) {

@@ -1,0 +1,29 @@
+// Finds the settings that forbid what another rule would lower.
+
+import ./codes { Groups }
+import ./index { Index }
+import ./levels { Settings }
+import ./scopes { Scope }
+
+// The positions of the settings whose level is `forbid`, filed by path alone.
+pub type Bans { index: Index }
+
+pub fn Bans.new(settings: Settings) -> Bans {
+  var index = Index()
+  for at, setting in settings.list {
+    if setting.level == :forbid { index.add(setting.region.path, :other, at) }
+  }
+
+  Bans { index }
+}
+
+// Returns the bans that a rule with this scope contradicts. A rule that's less specific than a ban
+// doesn't, since "warn about everything, but forbid leaks" is the ordinary way to state one.
+pub fn Bans.contradicted_by(self, scope: Scope, settings: Settings, groups: Groups) -> List<Size> {
+  @index.find(scope.region.path, [:other]).filter(at => {
+    ban = settings.scopes.list[at]
+    groups.share_a_code(scope.codes, ban.codes)
+      and scope.region.overlaps(ban.region)
+      and scope.specificity(groups) >= ban.specificity(groups)
+  })
+}

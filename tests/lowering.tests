@@ -1,0 +1,55 @@
+import waivers { Config, Finding, Level, Lowering, Policy, Region, Selector, Setting, Waiver }
+import ./helpers { date, finding, style, today, waiver }
+
+fn lowerings(
+  settings: List<Setting>,
+  waivers: List<Waiver> = [],
+  run: [Finding] = [],
+) -> List<Lowering> {
+  report = Policy(Config { groups: [style()], settings, waivers }).settle(run, today())
+  report.notices.filter_map(notice => if notice is :lowering(lowering) { lowering } else { none })
+}
+
+fn setting(level: Level, codes: Selector, path: Str) -> Setting {
+  Setting { level, codes, region: Region(path) }
+}
+
+fn ban() -> Setting { setting(:forbid, :code("tabs"), "src") }
+
+test "a setting inside a ban is reported, even with no finding" {
+  codes: Selector = each(:code("tabs"), :group("style"), :all)
+  inner = setting(each(:allow, :warn, :deny), codes, "src/a.c")
+  expect lowerings([inner, ban()]) == [Lowering { rule: :setting(0), ban: 1 }]
+}
+
+test "in a ban's own region, only a setting that's as narrow is reported" {
+  expect lowerings([ban(), setting(:allow, :code("tabs"), "src")]).size == 1
+  expect lowerings([ban(), setting(:allow, :group("style"), "src")]) == []
+}
+
+test "a setting around a ban, beside it or for other codes is no attempt" {
+  expect lowerings([ban(), setting(:allow, :code("tabs"), each("", "lib", "src2"))]) == []
+  expect lowerings([ban(), setting(:allow, :code("naming"), "src/a.c")]) == []
+  expect lowerings([ban(), setting(:forbid, :code("tabs"), "src/a.c")]) == []
+}
+
+test "a range that starts in a ban's lines is reported" {
+  lines = Setting { ..ban(), region: Region.of_lines("a.c", 10, 20) }
+  allow = Setting { level: :allow, codes: :all }
+  expect lowerings([lines, Setting { ..allow, region: Region.of_lines("a.c", 20, 30) }]).size == 1
+  expect lowerings([lines, Setting { ..allow, region: Region.of_lines("a.c", 21, 30) }]) == []
+}
+
+test "a waiver inside a ban is reported once, until it expires" {
+  inner = waiver(:code("tabs"), "src/a.c")
+  run = List.filled(each(0, 2), finding("tabs", "src/a.c"))
+  expect lowerings([ban()], [inner], run) == [Lowering { rule: :waiver(0), ban: 0 }]
+  expect lowerings([ban()], [Waiver { ..inner, last_day: date("2027-01-05") }], run) == []
+}
+
+test "a waiver around a ban is reported when it meets a forbidden finding" {
+  outer = waiver(:code("tabs"), "", :unlimited)
+  expect lowerings([ban()], [outer], [finding("tabs", "lib/a.c")]) == []
+  expect lowerings([ban()], [outer], [finding("tabs", "src/a.c")])
+    == [Lowering { rule: :waiver(0), ban: 0 }]
+}
