@@ -90,6 +90,13 @@ pub fn Policy.new(config: Config) -> Policy fails InvalidRule {
     result.settings.list == config.settings and result.waivers.list == config.waivers
   }
 
+  claim if succeeds {
+    every name: Text, code: Text {
+      result.groups.selects(:group(name), code)
+        == any group in config.groups { group.name == name and group.codes.has(code) }
+    }
+  }
+
   groups = Groups(config.groups)
   for at, setting in config.settings {
     check_scope(:setting(at), setting.codes, setting.region, groups)
@@ -134,8 +141,12 @@ pub fn Policy.settle(self, run: [Finding], today: Date) -> Report {
     has_notices_due(result.notices, at, waiver, excused_by(at, result.verdicts), today)
   }
 
-  // All that follows sees only the sorted findings, so their first order can't matter.
-  judged = run.sorted().map(finding => @judge(finding))
+  // What follows sees only the sorted findings, so the order in which they came can't matter.
+  @settle_in_order(run.sorted(), today)
+}
+
+fn Policy.settle_in_order(self, run: [Finding], today: Date) -> Report {
+  judged = run.map(finding => @judge(finding))
   requests = judged.map(verdict => @request(verdict, today))
   shares = @waivers.share_out(requests, @groups)
   verdicts = excuse(judged, shares.waiver_of)

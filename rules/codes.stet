@@ -19,8 +19,27 @@ pub type Groups { pub readonly members: Map<Text, Set<Text>> }
 
 // Groups that share a name are merged.
 pub fn Groups.new(groups: [Group]) -> Groups {
+  claim every name: Text, code: Text {
+    has_member(result.members, name, code) == is_listed(groups, name, code)
+  }
+
+  claim every name: Text {
+    result.members.has(name) == any group in groups { group.name == name }
+  }
+
   var members = Map<Text, Set<Text>>()
-  for group in groups { members.get_or_insert(group.name, Set()).extend(group.codes) }
+  for at, group in groups {
+    invariant every name: Text, code: Text {
+      has_member(members, name, code) == is_listed(groups[..at], name, code)
+    }
+
+    invariant every name: Text {
+      members.has(name) == any done in groups[..at] { done.name == name }
+    }
+
+    members.get_or_insert(group.name, Set()).extend(group.codes)
+  }
+
   Groups { members }
 }
 
@@ -57,4 +76,12 @@ pub fn Groups.narrowness(self, selector: Selector) -> Int {
     :group(name) => -(@members.get(name)?.size else 0)
     :all => Int.min_value()
   }
+}
+
+spec fn has_member(members: Map<Text, Set<Text>>, name: Str, code: Str) -> Bool {
+  members.get(name) is some(codes) and codes.has(code)
+}
+
+spec fn is_listed(groups: [Group], name: Str, code: Str) -> Bool {
+  any group in groups { group.name == name and group.codes.has(code) }
 }
