@@ -1,0 +1,281 @@
+// Compares the package with a slow model, in a world so small that rules keep overlapping. The
+// model treats a region as a set of places and tries every way to share out the waivers.
+
+import random
+import waivers {
+  Config, Count, Finding, Group, Level, Lowering, Notice, Policy, Region, Report, Selector, Setting,
+  Severity, Shortfall, Waiver,
+}
+import ./helpers { date, finding, severities, today, waivers_used }
+
+// These are in the order that a report has them.
+table Place | path: Str | line: Size {
+  beside    | "src.c"   | 1
+  a1        | "src/a.c" | 1
+  a2        | "src/a.c" | 2
+  a3        | "src/a.c" | 3
+  a4        | "src/a.c" | 4
+  b1        | "src/b.c" | 1
+}
+
+type Code = leak | naming | tabs
+
+// Any two of these are nested or apart.
+type Area = project | folder | file_a | file_b | lines_1_to_3 | lines_2_to_3 | line_2 | line_4
+
+table places(area: Area) -> List<Place> {
+  :project      => [:beside, :a1, :a2, :a3, :a4, :b1]
+  :folder       => [:a1, :a2, :a3, :a4, :b1]
+  :file_a       => [:a1, :a2, :a3, :a4]
+  :file_b       => [:b1]
+  :lines_1_to_3 => [:a1, :a2, :a3]
+  :lines_2_to_3 => [:a2, :a3]
+  :line_2       => [:a2]
+  :line_4       => [:a4]
+}
+
+table region(area: Area) -> Region {
+  :project      => Region.everywhere()
+  :folder       => Region("src")
+  :file_a       => Region("src/a.c")
+  :file_b       => Region("src/b.c")
+  :lines_1_to_3 => Region.of_lines("src/a.c", 1, 3)
+  :lines_2_to_3 => Region.of_lines("src/a.c", 2, 3)
+  :line_2       => Region.of_lines("src/a.c", 2, 2)
+  :line_4       => Region.of_lines("src/a.c", 4, 4)
+}
+
+type Pick = all_codes | style | risky | only_tabs | only_leak
+
+table codes(pick: Pick) -> List<Code> {
+  :all_codes => [:leak, :naming, :tabs]
+  :style     => [:naming, :tabs]
+  :risky     => [:leak, :tabs]
+  :only_tabs => [:tabs]
+  :only_leak => [:leak]
+}
+
+table selector(pick: Pick) -> Selector {
+  :all_codes       => :all
+  :style or :risky => :group(pick.name)
+  :only_tabs       => :code("tabs")
+  :only_leak       => :code("leak")
+}
+
+data Seen { place: Place, code: Code }
+data Reach { area: Area, pick: Pick }
+data ModelSetting { reach: Reach, level: Level }
+data ModelWaiver { reach: Reach, count: Count, days_left: Int }
+data World { settings: List<ModelSetting>, waivers: List<ModelWaiver>, seen: List<Seen> }
+
+fn Reach.has(self, seen: Seen) -> Bool {
+  places(@area).has(seen.place) and codes(@pick).has(seen.code)
+}
+
+// The smaller reach is the more specific.
+fn Reach.size(self) -> (Int, Int) { (places(@area).size, codes(@pick).size) }
+
+fn Reach.contradicts(self, ban: Reach) -> Bool {
+  places(@area).all(place => places(ban.area).has(place))
+    and codes(@pick).any(code => codes(ban.pick).has(code))
+    and @size() <= ban.size()
+}
+
+fn positions(count: Size) -> List<Size> { List.filled_by(count, at => Size(at)) }
+
+fn World.setting_for(self, seen: Seen) -> Size? {
+  covering = positions(@settings.size).filter(at => @settings[at].reach.has(seen))
+  bans = covering.filter(at => @settings[at].level == :forbid)
+  rivals = if bans.is_empty() { covering } else { bans }
+  rivals.min_by(at => (@settings[at].reach.size(), -Int(@settings[at].level), at))
+}
+
+fn World.level_of(self, seen: Seen) -> Level {
+  if @setting_for(seen) is some(at) { @settings[at].level } else { :warn }
+}
+
+// Every way to give each finding a waiver or none.
+fn World.sharings(self) -> List<List<Size?>> {
+  var sharings: List<List<Size?>> = [[]]
+  for seen in @seen {
+    var longer = List<List<Size?>>()
+    is_waivable = @level_of(seen) is :warn | :deny
+    for sharing in sharings {
+      longer.push(sharing + [none])
+      for at, waiver in @waivers {
+        has_room = match waiver.count {
+          :up_to(limit) | :exactly(limit) => uses(sharing, at) < limit
+          :unlimited => true
+        }
+
+        if is_waivable and has_room and waiver.days_left >= 0 and waiver.reach.has(seen) {
+          longer.push(sharing + [some(at)])
+        }
+      }
+    }
+
+    sharings = longer
+  }
+
+  sharings
+}
+
+fn uses(sharing: [Size?], waiver: Size) -> Size { sharing.count(used => used == waiver) }
+
+fn World.expected_notices(self, sharing: [Size?]) -> List<Notice> {
+  var notices = List<Notice>()
+  for at, waiver in @waivers {
+    found = uses(sharing, at)
+    if waiver.days_left < 0 { notices.push(:expired_waiver(at)) }
+    if waiver.days_left >= 0 and found == 0 { notices.push(:unused_waiver(at)) }
+    if waiver.days_left >= 0 and waiver.count is :exactly(expected) and found < expected {
+      notices.push(:missing_findings(Shortfall { waiver: at, expected, found }))
+    }
+  }
+
+  bans = positions(@settings.size).filter(at => @settings[at].level == :forbid)
+  for at, setting in @settings {
+    for ban in bans {
+      if setting.level != :forbid and setting.reach.contradicts(@settings[ban].reach) {
+        notices.push(:lowering(Lowering { rule: :setting(at), ban }))
+      }
+    }
+  }
+
+  for at, waiver in @waivers {
+    for ban in bans {
+      has_met = @seen.any(seen => waiver.reach.has(seen) and @setting_for(seen) == ban)
+      if waiver.days_left >= 0 and (has_met or waiver.reach.contradicts(@settings[ban].reach)) {
+        notices.push(:lowering(Lowering { rule: :waiver(at), ban }))
+      }
+    }
+  }
+
+  notices
+}
+
+fn World.config(self) -> Config {
+  Config {
+    groups: [Pick.style, Pick.risky].map(pick => Group {
+      name: pick.name,
+      codes: codes(pick).map(code => "{code.name}"),
+    }),
+    settings: @settings.map(setting => Setting {
+      level: setting.level,
+      codes: selector(setting.reach.pick),
+      region: region(setting.reach.area),
+    }),
+    waivers: @waivers.map(waiver => Waiver {
+      codes: selector(waiver.reach.pick),
+      region: region(waiver.reach.area),
+      reason: "old code",
+      count: waiver.count,
+      last_day: today().plus_days(waiver.days_left),
+    }),
+  }
+}
+
+fn World.run(self) -> List<Finding> {
+  @seen.map(seen => finding(seen.code.name, seen.place.path, seen.place.line))
+}
+
+fn draw_reach(edit rng: random.Rng) -> Reach {
+  // Wide reaches are likelier, since only those that overlap are hard.
+  area = Area.all[min(rng.below(Area.all.size), rng.below(Area.all.size))]
+  Reach { area, pick: Pick.all[rng.below(Pick.all.size)] }
+}
+
+fn draw_world(edit rng: random.Rng) -> World {
+  counts: List<Count> = [
+    :up_to(0),
+    :up_to(1),
+    :up_to(1),
+    :up_to(2),
+    :exactly(1),
+    :exactly(2),
+    :unlimited,
+  ]
+  var world = World { settings: [], waivers: [], seen: [] }
+  for _ in 0..rng.below(5) {
+    world.settings.push(ModelSetting {
+      reach: draw_reach(edit rng),
+      level: Level.all[rng.below(4)],
+    })
+  }
+
+  for _ in 0..rng.below(6) {
+    count = counts[rng.below(counts.size)]
+    world.waivers.push(ModelWaiver {
+      reach: draw_reach(edit rng),
+      count,
+      days_left: rng.below(6) - 1,
+    })
+  }
+
+  for _ in 0..rng.below(8) {
+    world.seen.push(Seen { place: Place.all[rng.below(6)], code: Code.all[rng.below(3)] })
+  }
+
+  world.seen.sort_by(seen => (Int(seen.place), Int(seen.code)))
+  world
+}
+
+table severity(level: Level) -> Severity {
+  :allow           => :silent
+  :warn            => :warning
+  :deny or :forbid => :error
+}
+
+test "a report agrees with the model" (seed: u64) {
+  var rng = random.new(seed)
+  world = draw_world(edit rng)
+  report = Policy(world.config()).settle(world.run(), today())
+  sharing = waivers_used(report)
+  sharings = world.sharings()
+  expect sharings.has(sharing)
+  expect report.notices == world.expected_notices(sharing)
+  for at, seen in world.seen {
+    expect report.verdicts[at].setting == world.setting_for(seen)
+    expect report.verdicts[at].severity
+      == if sharing[at] is none { severity(world.level_of(seen)) } else { :silent }
+  }
+
+  // No other sharing is better for the findings, for the waivers or in all.
+  by_need = positions(world.seen.size).sorted_by(at => world.level_of(world.seen[at]) != :deny)
+  by_claim = positions(world.waivers.size)
+    .sorted_by(at => (world.waivers[at].count is not :exactly(_), world.waivers[at].reach.size()))
+  for other in sharings {
+    expect by_need.map(at => other[at] is not none) <= by_need.map(at => sharing[at] is not none)
+    expect by_claim.map(at => uses(other, at)) <= by_claim.map(at => uses(sharing, at))
+    expect other.count(used => used is not none) <= sharing.count(used => used is not none)
+  }
+}
+
+test "the order of the findings changes nothing, and that of the rules no severity" (seed: u64) {
+  var rng = random.new(seed)
+  world = draw_world(edit rng)
+  var config = world.config(), run = world.run()
+  report = Policy(config).settle(run, today())
+  rng.shuffle(edit run)
+  expect Policy(config).settle(run, today()) == report
+
+  rng.shuffle(edit config.settings)
+  rng.shuffle(edit config.waivers)
+  expect severities(Policy(config).settle(run, today())) == severities(report)
+}
+
+test "deleting the unused and expired waivers changes no severity, and leaves none unused" (
+  seed: u64,
+) {
+  var rng = random.new(seed)
+  world = draw_world(edit rng)
+  config = world.config()
+  report = Policy(config).settle(world.run(), today())
+  kept = positions(config.waivers.size).filter(
+    at => not report.notices.has(:unused_waiver(at)) and not report.notices.has(:expired_waiver(at))
+  )
+  tidied = Policy(Config { ..config, waivers: kept.map(at => config.waivers[at]) })
+    .settle(world.run(), today())
+  expect severities(tidied) == severities(report)
+  expect not tidied.notices.any(notice => notice is :unused_waiver(_) | :expired_waiver(_))
+}
