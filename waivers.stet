@@ -4,6 +4,8 @@
 
 pub module
 
+part messages
+
 import time { Date }
 import ./rules/bans { Bans }
 import ./rules/codes { Groups }

@@ -1,0 +1,71 @@
+// Puts verdicts, notices and refusals into words.
+
+part of waivers
+
+InvalidRule is Shown {
+  fn text(self) -> Text {
+    rule = match @rule {
+      :setting(at) => "settings[{at}]"
+      :waiver(at) => "waivers[{at}]"
+    }
+
+    match @mistake {
+      :unknown_group(name) => "{rule} names the group \"{name}\", which isn't declared"
+      :backward_lines(lines) =>
+        "{rule} ends on line {lines.last}, before it starts on {lines.first}"
+      :no_reason => "{rule} gives no reason"
+    }
+  }
+}
+
+// Returns a line that gives a finding, its severity and what's responsible for that. The verdict
+// has to come from this policy.
+pub fn Policy.explain(self, verdict: Verdict) -> Text {
+  cause = if verdict.waiver is some(at) {
+    "by {@name(:waiver(at))}: {@waivers.list[at].reason}"
+  } else if verdict.setting is some(at) {
+    "by {@name(:setting(at))}"
+  } else {
+    "by default"
+  }
+
+  finding = verdict.finding
+  column = if finding.column == 0 { "" } else { ":{finding.column}" }
+  message = if finding.message.is_empty() { "" } else { " {finding.message}" }
+  "{finding.location}{column}: {verdict.severity.name}: [{finding.code}]{message}, {cause}"
+}
+
+// Returns a line that says what's wrong with a rule. The notice has to come from this policy.
+pub fn Policy.describe(self, notice: Notice) -> Text {
+  match notice {
+    :expired_waiver(at) => {
+      day = @waivers.list[at].last_day else panic("only a waiver with a last day expires")
+      "{@name(:waiver(at))} expired after {day}"
+    }
+    :unused_waiver(at) => "{@name(:waiver(at))} excuses nothing"
+    :missing_findings(short) => {
+      expected = short.expected.with_noun("finding", "findings")
+      "{@name(:waiver(short.waiver))} expected {expected} to excuse, but got {short.found}"
+    }
+    :lowering(attempt) => "{@name(attempt.rule)} can't lower {@name(:setting(attempt.ban))}"
+  }
+}
+
+fn Policy.name(self, rule: Rule) -> Text {
+  match rule {
+    :setting(at) => {
+      setting = @settings.list[at]
+      rule_text(setting.level.name, setting.codes, setting.region, setting.source)
+    }
+    :waiver(at) => {
+      waiver = @waivers.list[at]
+      rule_text("waive", waiver.codes, waiver.region, waiver.source)
+    }
+  }
+}
+
+fn rule_text(verb: Str, selector: Selector, region: Region, source: Str) -> Text {
+  place = if region == Region.everywhere() { "everywhere" } else { "in {region}" }
+  origin = if source.is_empty() { "" } else { " ({source})" }
+  "'{verb} {selector} {place}'{origin}"
+}

@@ -1,0 +1,52 @@
+import waivers { Config, Finding, InvalidRule, Lines, Policy, Region, Setting, Waiver }
+import ./helpers { date, finding, style, today, waiver }
+
+test "a verdict says what's responsible for it" {
+  policy = Policy(Config {
+    groups: [style()],
+    settings: [Setting { level: :deny, codes: :group("style"), source: "lint.toml:2" }],
+    waivers: [waiver(:all, "c.c")],
+  })
+
+  leak = Finding { ..finding("leak", "a.c", 7), column: 3, message: "buffer isn't freed" }
+  report = policy.settle([leak, finding("tabs", "b.c"), finding("tabs", "c.c")], today())
+  expect report.verdicts.map(verdict => policy.explain(verdict)) == [
+    "a.c:7:3: warning: [leak] buffer isn't freed, by default",
+    "b.c:1: error: [tabs], by 'deny group style everywhere' (lint.toml:2)",
+    "c.c:1: silent: [tabs], by 'waive all codes in c.c': old code",
+  ]
+}
+
+test "a notice names the rules that it's about" {
+  policy = Policy(Config {
+    settings: [
+      Setting { level: :forbid, codes: :code("leak"), region: Region("src") },
+      Setting { level: :allow, codes: :all, region: Region.of_lines("src/a.c", 4, 9) },
+    ],
+    waivers: [
+      Waiver { ..waiver(:all, "a.c"), last_day: date("2026-12-31"), source: "waivers.toml:1" },
+      waiver(:code("tabs"), "b.c", :exactly(1)),
+    ],
+  })
+
+  expect policy.settle([], today()).notices.map(notice => policy.describe(notice)) == [
+    "'waive all codes in a.c' (waivers.toml:1) expired after 2026-12-31",
+    "'waive tabs in b.c' excuses nothing",
+    "'waive tabs in b.c' expected 1 finding to excuse, but got 0",
+    "'allow all codes in src/a.c:4-9' can't lower 'forbid leak in src'",
+  ]
+}
+
+test "a refusal says which rule is wrong, and how" {
+  refusals = [
+    InvalidRule { rule: :setting(0), mistake: :unknown_group("stlye") },
+    InvalidRule { rule: :setting(1), mistake: :backward_lines(Lines { first: 9, last: 8 }) },
+    InvalidRule { rule: :waiver(2), mistake: :no_reason },
+  ]
+
+  expect refusals.map(refusal => "{refusal}") == [
+    `settings[0] names the group "stlye", which isn't declared`,
+    "settings[1] ends on line 8, before it starts on 9",
+    "waivers[2] gives no reason",
+  ]
+}
