@@ -22,17 +22,17 @@ InvalidRule is Shown {
 // has to come from this policy.
 pub fn Policy.explain(self, verdict: Verdict) -> Text {
   cause = if verdict.waiver is some(at) {
-    "by {@name(:waiver(at))}: {@waivers.list[at].reason}"
+    "excused by {@name(:waiver(at))}: {@waivers.list[at].reason}"
   } else if verdict.setting is some(at) {
-    "by {@name(:setting(at))}"
+    "set by {@name(:setting(at))}"
   } else {
-    "by default"
+    "the default"
   }
 
   finding = verdict.finding
   column = if finding.column == 0 { "" } else { ":{finding.column}" }
-  message = if finding.message.is_empty() { "" } else { " {finding.message}" }
-  "{finding.location}{column}: {verdict.severity.name}: [{finding.code}]{message}, {cause}"
+  message = if finding.message.is_empty() { "" } else { ": {finding.message}" }
+  "{finding.location}{column}: {verdict.severity.name}: {finding.code}{message} [{cause}]"
 }
 
 // Returns a line that says what's wrong with a rule. The notice has to come from this policy.

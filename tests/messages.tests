@@ -11,9 +11,9 @@ test "a verdict says what's responsible for it" {
   leak = Finding { ..finding("leak", "a.c", 7), column: 3, message: "buffer isn't freed" }
   report = policy.settle([leak, finding("tabs", "b.c"), finding("tabs", "c.c")], today())
   expect report.verdicts.map(verdict => policy.explain(verdict)) == [
-    "a.c:7:3: warning: [leak] buffer isn't freed, by default",
-    "b.c:1: error: [tabs], by 'deny group style everywhere' (lint.toml:2)",
-    "c.c:1: silent: [tabs], by 'waive all codes in c.c': old code",
+    "a.c:7:3: warning: leak: buffer isn't freed [the default]",
+    "b.c:1: error: tabs [set by 'deny group style everywhere' (lint.toml:2)]",
+    "c.c:1: silent: tabs [excused by 'waive all codes in c.c': old code]",
   ]
 }
 
