@@ -1,0 +1,110 @@
+// Settles large runs, including shapes that would make a naive search quadratic, and prints how
+// long each took.
+
+import time { Date }
+import waivers { Config, Count, Finding, Group, Location, Policy, Region, Setting, Waiver }
+
+data WrongCount { run: Text, expected: Size, silent: Size }
+
+fn check(name: Str, config: Config, run: [Finding], expected: Size) {
+  today = Date.of(2027, 1, 6) else panic("that's a date")
+  start = Clock.monotonic()
+  silent = Policy(config).settle(run, today).count(:silent)
+  Console.print("{name}: {(Clock.monotonic() - start).ms()} ms")
+  if silent != expected { fail WrongCount { run: name, expected, silent } }
+}
+
+fn waive(region: Region, count: Count) -> Waiver {
+  Waiver { codes: :all, region, count, reason: "baseline" }
+}
+
+// Findings on the first lines of a file.
+fn findings_in(path: Str, count: Size) -> List<Finding> {
+  List.filled_by(count, line => Finding { code: "tabs", location: Location(path, line) })
+}
+
+// 20,000 files have 50 findings each, ten of each of five codes. Each code has a setting, each file
+// has one that allows its last 5 findings, and each file has waivers for 3 findings of each code.
+fn large_project() {
+  codes = List.filled_by(500, number => "code-{number}")
+  var config = Config { groups: [Group { name: "known", codes }] }, run = List<Finding>()
+  for code in codes {
+    config.settings.push(Setting { level: :deny, codes: :code(code) })
+  }
+
+  for file in 0..20_000 {
+    path = "src/part-{file % 97}/module-{file % 13}/file-{file}.c"
+    region = Region.of_lines(path, 45, 49)
+    config.settings.push(Setting { level: :allow, codes: :group("known"), region })
+    for line in 0..50 {
+      code = codes[(file + line % 5) % codes.size]
+      run.push(Finding { code, location: Location(path, line), message: "something is wrong here" })
+      if line < 5 {
+        config.waivers.push(Waiver { ..waive(Region(path), :up_to(3)), codes: :code(code) })
+      }
+    }
+  }
+
+  check("1,000,000 findings, 100,000 waivers", config, run, 20_000 * (5 + 15))
+}
+
+fn waiver_on_every_line(count: Size) {
+  var waivers: List<Waiver> = [waive(Region.everywhere(), :exactly(count / 2))]
+  for line in 0..count {
+    waivers.push(waive(Region.of_lines("a.c", line, line), :up_to(1)))
+  }
+
+  check("a waiver on every line of one file", Config { waivers }, findings_in("a.c", count), count)
+}
+
+// The findings in c.c can be excused only by moving those in b.c to another waiver, and the ones in
+// a.c, which can't move, are in the way of every search.
+fn crowded_waiver(count: Size) {
+  groups: List<Group> = [Group { name: "style", codes: ["tabs"] }]
+  waivers: List<Waiver> = [
+    waive(Region.everywhere(), :up_to(2 * count)),
+    Waiver { ..waive(Region("b.c"), :up_to(count)), codes: :group("style") },
+  ]
+
+  run = findings_in("a.c", count) + findings_in("b.c", count) + findings_in("c.c", 2 * count)
+  check("a full waiver whose findings have to move", Config { groups, waivers }, run, 3 * count)
+}
+
+// The waiver for b.c gets its findings only if the widest one trades them for those in c/c.c, which
+// the waiver for c has to trade for the leaks.
+fn trading_waivers(count: Size) {
+  waivers: List<Waiver> = [
+    Waiver { ..waive(Region.everywhere(), :exactly(2 * count)), codes: :code("tabs") },
+    waive(Region("c"), :exactly(count)),
+    waive(Region("b.c"), :up_to(count)),
+  ]
+
+  leaks = findings_in("c/z.c", count).map(finding => Finding { ..finding, code: "leak" })
+  run = findings_in("a.c", count) + findings_in("b.c", count) + findings_in("c/c.c", count) + leaks
+  check("waivers that have to trade findings", Config { waivers }, run, 4 * count)
+}
+
+// To excuse a finding in b.c, a "tabs" in a.c has to move to its line's waiver, and the "leak" on
+// that line has to move out of it.
+fn two_moves_for_each(count: Size) {
+  var waivers: List<Waiver> = [
+    Waiver { ..waive(Region.everywhere(), :up_to(count)), codes: :code("tabs") },
+  ]
+  for line in 0..count {
+    waivers.push(waive(Region.of_lines("a.c", line, line), :up_to(1)))
+  }
+
+  waivers.push(Waiver { ..waive(Region("a.c"), :unlimited), codes: :code("leak") })
+
+  leaks = findings_in("a.c", count).map(finding => Finding { ..finding, code: "leak" })
+  run = findings_in("a.c", count) + leaks + findings_in("b.c", count)
+  check("two moves for each finding", Config { waivers }, run, 3 * count)
+}
+
+fn main() {
+  large_project()
+  waiver_on_every_line(200_000)
+  crowded_waiver(50_000)
+  trading_waivers(50_000)
+  two_moves_for_each(50_000)
+}
