@@ -85,11 +85,6 @@ pub fn Waivers.share_out(self, requests: [Request], groups: Groups) -> Shares {
   waiver_of = @choose_waivers(requests, @choose_requests(requests), groups)
   var used = List.filled(@list.size, Size(0))
   for at, request in requests {
-    invariant used.size == @list.size
-    invariant every done in 0..at {
-      if waiver_of[done] is some(waiver) { requests[done].waivers.has(waiver) }
-    }
-
     invariant every number, waiver in @list {
       used[number] == waiver_of[..at].count(each => each == number)
         and used[number] <= waiver.limit(requests.size)

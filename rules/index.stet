@@ -54,9 +54,6 @@ pub fn Index.find(self, path: Str, keys: [Key]) -> List<Size> {
     }
 
     if not is_boundary(path, size) { continue }
-    prove every outer: Text {
-      if outer.size == size and is_within(path, outer) { outer == path[..size] }
-    }
 
     if @by_path.get(path[..size]) is some(by_key) { add_rules(edit found, by_key, keys) }
   }

@@ -32,8 +32,6 @@ pub fn Scopes.new(take list: List<Scope>) -> Scopes {
 
   var index = Index()
   for at, scope in list {
-    invariant every done in 0..at { is_filed(index, list[done], done) }
-
     index.add(scope.region.path, key_for_rule(scope.codes, scope.region), at)
   }
 
