@@ -25,7 +25,9 @@
 - A waiver's count is for one run. Identical findings count separately, and none is merged.
 - Among findings of one severity, waivers go to the first in the report's order that they can.
 - When waivers compete, those with an exact count are used first, then the more specific (as for
-  settings), and then the first listed.
+  settings), and then the first listed. Two that are apart can compete through a third that covers
+  both. Then the one with the longer path counts as the inner one, or else the one whose lines start
+  later. This decides which waiver is used, and never a severity.
 - An expired waiver gets no other notice. A live one with an exact count that excuses nothing is
   reported both as unused and as missing its findings.
 - An attempt to lower is reported once for each ban that it contradicts. A waiver that's less specific

@@ -71,3 +71,16 @@ test "a waiver needs a reason, and a group that exists" {
     mistake: :unknown_group("style"),
   }
 }
+
+fn shares(waivers: List<Waiver>, paths: [Str]) -> List<Size?> {
+  run = paths.map(path => finding("tabs", path))
+  waivers_used(Policy(Config { waivers }).settle(run, today()))
+}
+
+test "two waivers that are apart can compete through a wider one" {
+  wide = waiver(:all, "", :exactly(1))
+  first = waiver(:all, "a.c")
+  expect shares([wide, first, waiver(:all, "b.c")], ["a.c", "b.c"]) == [1, 0]
+  expect shares([wide, first, waiver(:code("tabs"), "b.c")], ["a.c", "b.c"]) == [0, 2]
+  expect shares([wide, first, waiver(:all, "long.c")], ["a.c", "long.c"]) == [0, 2]
+}

@@ -45,6 +45,18 @@ table region(area: Area) -> Region {
   :line_4       => Region.of_lines("src/a.c", 4, 4)
 }
 
+// Which of two areas counts as the inner one. The package can't know how long a file is, so this
+// doesn't go by the number of places.
+table depth(area: Area) -> Int {
+  :project           => 0
+  :folder            => 1
+  :file_a or :file_b => 2
+  :lines_1_to_3      => 3
+  :lines_2_to_3      => 4
+  :line_2            => 5
+  :line_4            => 6
+}
+
 type Pick = all_codes | style | risky | only_tabs | only_leak
 
 table codes(pick: Pick) -> List<Code> {
@@ -73,7 +85,7 @@ fn Reach.has(self, seen: Seen) -> Bool {
 }
 
 // The smaller reach is the more specific.
-fn Reach.size(self) -> (Int, Int) { (places(@area).size, codes(@pick).size) }
+fn Reach.size(self) -> (Int, Int) { (-depth(@area), codes(@pick).size) }
 
 fn Reach.contradicts(self, ban: Reach) -> Bool {
   places(@area).all(place => places(ban.area).has(place))
