@@ -20,8 +20,18 @@ table Place | path: Str | line: Size {
 
 type Code = leak | naming | tabs
 
-// Any two of these are nested or apart.
-type Area = project | folder | file_a | file_b | lines_1_to_3 | lines_2_to_3 | line_2 | line_4
+// Lines 1 to 3 cross lines 2 to 4, and lines 3 to 4 cross two others.
+type Area =
+  | project
+  | folder
+  | file_a
+  | lines_1_to_3
+  | lines_2_to_4
+  | file_b
+  | lines_2_to_3
+  | lines_3_to_4
+  | line_2
+  | line_4
 
 table places(area: Area) -> List<Place> {
   :project      => [:beside, :a1, :a2, :a3, :a4, :b1]
@@ -29,7 +39,9 @@ table places(area: Area) -> List<Place> {
   :file_a       => [:a1, :a2, :a3, :a4]
   :file_b       => [:b1]
   :lines_1_to_3 => [:a1, :a2, :a3]
+  :lines_2_to_4 => [:a2, :a3, :a4]
   :lines_2_to_3 => [:a2, :a3]
+  :lines_3_to_4 => [:a3, :a4]
   :line_2       => [:a2]
   :line_4       => [:a4]
 }
@@ -40,7 +52,9 @@ table region(area: Area) -> Region {
   :file_a       => Region("src/a.c")
   :file_b       => Region("src/b.c")
   :lines_1_to_3 => Region.of_lines("src/a.c", 1, 3)
+  :lines_2_to_4 => Region.of_lines("src/a.c", 2, 4)
   :lines_2_to_3 => Region.of_lines("src/a.c", 2, 3)
+  :lines_3_to_4 => Region.of_lines("src/a.c", 3, 4)
   :line_2       => Region.of_lines("src/a.c", 2, 2)
   :line_4       => Region.of_lines("src/a.c", 4, 4)
 }
@@ -52,9 +66,11 @@ table depth(area: Area) -> Int {
   :folder            => 1
   :file_a or :file_b => 2
   :lines_1_to_3      => 3
-  :lines_2_to_3      => 4
-  :line_2            => 5
-  :line_4            => 6
+  :lines_2_to_4      => 4
+  :lines_2_to_3      => 5
+  :line_2            => 6
+  :lines_3_to_4      => 7
+  :line_4            => 8
 }
 
 type Pick = all_codes | style | risky | only_tabs | only_leak
@@ -78,7 +94,14 @@ data Seen { place: Place, code: Code }
 data Reach { area: Area, pick: Pick }
 data ModelSetting { reach: Reach, level: Level }
 data ModelWaiver { reach: Reach, count: Count, days_left: Int }
-data World { settings: List<ModelSetting>, waivers: List<ModelWaiver>, seen: List<Seen> }
+
+data World {
+  settings: List<ModelSetting> = [],
+  waivers: List<ModelWaiver> = [],
+  seen: List<Seen> = [],
+  code_defaults: List<(Code, Severity)> = [],
+  default_severity: Severity,
+}
 
 fn Reach.has(self, seen: Seen) -> Bool {
   places(@area).has(seen.place) and codes(@pick).has(seen.code)
@@ -88,7 +111,7 @@ fn Reach.has(self, seen: Seen) -> Bool {
 fn Reach.size(self) -> (Int, Int) { (-depth(@area), codes(@pick).size) }
 
 fn Reach.contradicts(self, ban: Reach) -> Bool {
-  places(@area).all(place => places(ban.area).has(place))
+  places(@area).any(place => places(ban.area).has(place))
     and codes(@pick).any(code => codes(ban.pick).has(code))
     and @size() <= ban.size()
 }
@@ -102,8 +125,15 @@ fn World.setting_for(self, seen: Seen) -> Size? {
   rivals.min_by(at => (@settings[at].reach.size(), -Int(@settings[at].level), at))
 }
 
-fn World.level_of(self, seen: Seen) -> Level {
-  if @setting_for(seen) is some(at) { @settings[at].level } else { :warn }
+// A finding's severity before any waiver.
+fn World.severity_of(self, seen: Seen) -> Severity {
+  if @setting_for(seen) is some(at) { return severity(@settings[at].level) }
+  @code_defaults.first_where(((code, _)) => code == seen.code)?.1 else @default_severity
+}
+
+fn World.is_waivable(self, seen: Seen) -> Bool {
+  @severity_of(seen) != :silent
+    and not @settings.any(setting => setting.level == :forbid and setting.reach.has(seen))
 }
 
 // Every way to give each finding a waiver or none.
@@ -111,7 +141,7 @@ fn World.sharings(self) -> List<List<Size?>> {
   var sharings: List<List<Size?>> = [[]]
   for seen in @seen {
     var longer = List<List<Size?>>()
-    is_waivable = @level_of(seen) is :warn | :deny
+    is_waivable = @is_waivable(seen)
     for sharing in sharings {
       longer.push(sharing + [none])
       for at, waiver in @waivers {
@@ -184,6 +214,8 @@ fn World.config(self) -> Config {
       count: waiver.count,
       last_day: today().plus_days(waiver.days_left),
     }),
+    code_defaults: Map.of(@code_defaults, ((code, severity)) => ("{code.name}", severity)),
+    default_severity: @default_severity,
   }
 }
 
@@ -203,11 +235,19 @@ fn draw_world(edit rng: random.Rng) -> World {
     :up_to(1),
     :up_to(1),
     :up_to(2),
+    :exactly(0),
     :exactly(1),
     :exactly(2),
     :unlimited,
   ]
-  var world = World { settings: [], waivers: [], seen: [] }
+
+  // A default of :silent leaves little to waive, so it's the rarest.
+  defaults: List<Severity> = [:silent, :warning, :warning, :error, :error]
+  var world = World { default_severity: defaults[rng.below(defaults.size)] }
+  for code in Code.all {
+    if rng.below(3) == 0 { world.code_defaults.push((code, Severity.all[rng.below(3)])) }
+  }
+
   for _ in 0..rng.below(5) {
     world.settings.push(ModelSetting {
       reach: draw_reach(edit rng),
@@ -238,9 +278,13 @@ table severity(level: Level) -> Severity {
   :deny or :forbid => :error
 }
 
+// Some cases come up only once in thousands of worlds, so each seed tries many.
 test "a report agrees with the model" (seed: u64) {
   var rng = random.new(seed)
-  world = draw_world(edit rng)
+  for _ in 0..100 { compare_with_every_sharing(draw_world(edit rng)) }
+}
+
+fn compare_with_every_sharing(world: World) {
   report = Policy(world.config()).settle(world.run(), today())
   sharing = waivers_used(report)
   sharings = world.sharings()
@@ -249,11 +293,11 @@ test "a report agrees with the model" (seed: u64) {
   for at, seen in world.seen {
     expect report.verdicts[at].setting == world.setting_for(seen)
     expect report.verdicts[at].severity
-      == if sharing[at] is none { severity(world.level_of(seen)) } else { :silent }
+      == if sharing[at] is none { world.severity_of(seen) } else { :silent }
   }
 
   // No other sharing is better for the findings, for the waivers or in all.
-  by_need = positions(world.seen.size).sorted_by(at => world.level_of(world.seen[at]) != :deny)
+  by_need = positions(world.seen.size).sorted_by(at => world.severity_of(world.seen[at]) != :error)
   by_claim = positions(world.waivers.size)
     .sorted_by(at => (world.waivers[at].count is not :exactly(_), world.waivers[at].reach.size()))
   for other in sharings {
