@@ -1,5 +1,6 @@
 // Compares the package with a slow model, in a world so small that rules keep overlapping. The
-// model treats a region as a set of places and tries every way to share out the waivers.
+// model treats a region as a set of places and tries every way to share out the waivers. Crowded
+// worlds have too many ways, and are compared with a plain search instead.
 
 import random
 import waivers {
@@ -136,21 +137,37 @@ fn World.is_waivable(self, seen: Seen) -> Bool {
     and not @settings.any(setting => setting.level == :forbid and setting.reach.has(seen))
 }
 
+fn World.may_excuse(self, waiver: Size, seen: Seen) -> Bool {
+  @waivers[waiver].days_left >= 0 and @waivers[waiver].reach.has(seen) and @is_waivable(seen)
+}
+
+fn World.limit(self, waiver: Size) -> Size {
+  match @waivers[waiver].count {
+    :up_to(limit) | :exactly(limit) => limit
+    :unlimited => @seen.size
+  }
+}
+
+// The findings, in the order in which they're offered a waiver.
+fn World.by_need(self) -> List<Size> {
+  positions(@seen.size).sorted_by(at => @severity_of(@seen[at]) != :error)
+}
+
+// The waivers, in the order in which they're offered findings.
+fn World.by_claim(self) -> List<Size> {
+  positions(@waivers.size)
+    .sorted_by(at => (@waivers[at].count is not :exactly(_), @waivers[at].reach.size()))
+}
+
 // Every way to give each finding a waiver or none.
 fn World.sharings(self) -> List<List<Size?>> {
   var sharings: List<List<Size?>> = [[]]
   for seen in @seen {
     var longer = List<List<Size?>>()
-    is_waivable = @is_waivable(seen)
     for sharing in sharings {
       longer.push(sharing + [none])
-      for at, waiver in @waivers {
-        has_room = match waiver.count {
-          :up_to(limit) | :exactly(limit) => uses(sharing, at) < limit
-          :unlimited => true
-        }
-
-        if is_waivable and has_room and waiver.days_left >= 0 and waiver.reach.has(seen) {
+      for at in 0..@waivers.size {
+        if @may_excuse(at, seen) and uses(sharing, at) < @limit(at) {
           longer.push(sharing + [some(at)])
         }
       }
@@ -264,12 +281,33 @@ fn draw_world(edit rng: random.Rng) -> World {
     })
   }
 
-  for _ in 0..rng.below(8) {
-    world.seen.push(Seen { place: Place.all[rng.below(6)], code: Code.all[rng.below(3)] })
+  world.add_findings(rng.below(8), edit rng)
+  world
+}
+
+// This has about as many findings as its waivers have room for, so that many have to move.
+fn draw_crowded_world(edit rng: random.Rng) -> World {
+  var world = draw_world(edit rng)
+  waivers = 10 + rng.below(30)
+  for _ in 0..waivers {
+    limit = rng.below(7)
+    world.waivers.push(ModelWaiver {
+      reach: draw_reach(edit rng),
+      count: if rng.below(3) == 0 { :exactly(limit) } else { :up_to(limit) },
+      days_left: rng.below(12) - 1,
+    })
   }
 
-  world.seen.sort_by(seen => (Int(seen.place), Int(seen.code)))
+  world.add_findings(2 * waivers + rng.below(2 * waivers), edit rng)
   world
+}
+
+fn World.add_findings(edit self, count: Size, edit rng: random.Rng) {
+  for _ in 0..count {
+    @seen.push(Seen { place: Place.all[rng.below(6)], code: Code.all[rng.below(3)] })
+  }
+
+  @seen.sort_by(seen => (Int(seen.place), Int(seen.code)))
 }
 
 table severity(level: Level) -> Severity {
@@ -285,31 +323,93 @@ test "a report agrees with the model" (seed: u64) {
 }
 
 fn compare_with_every_sharing(world: World) {
-  report = Policy(world.config()).settle(world.run(), today())
-  sharing = waivers_used(report)
+  sharing = checked_sharing(world)
   sharings = world.sharings()
   expect sharings.has(sharing)
-  expect report.notices == world.expected_notices(sharing)
-  for at, seen in world.seen {
-    expect report.verdicts[at].setting == world.setting_for(seen)
-    expect report.verdicts[at].severity
-      == if sharing[at] is none { world.severity_of(seen) } else { :silent }
-  }
 
   // No other sharing is better for the findings, for the waivers or in all.
-  by_need = positions(world.seen.size).sorted_by(at => world.severity_of(world.seen[at]) != :error)
-  by_claim = positions(world.waivers.size)
-    .sorted_by(at => (world.waivers[at].count is not :exactly(_), world.waivers[at].reach.size()))
+  by_need = world.by_need()
+  by_claim = world.by_claim()
   for other in sharings {
     expect by_need.map(at => other[at] is not none) <= by_need.map(at => sharing[at] is not none)
     expect by_claim.map(at => uses(other, at)) <= by_claim.map(at => uses(sharing, at))
     expect other.count(used => used is not none) <= sharing.count(used => used is not none)
   }
+
+  compare_with_plain_search(world, sharing)
+}
+
+test "a report agrees with a plain search, where there are too many sharings to try" (seed: u64) {
+  var rng = random.new(seed)
+  world = draw_crowded_world(edit rng)
+  compare_with_plain_search(world, checked_sharing(world))
+}
+
+// Returns the waiver that the package gives each finding, and checks the rest of its report.
+fn checked_sharing(world: World) -> List<Size?> {
+  report = Policy(world.config()).settle(world.run(), today())
+  sharing = waivers_used(report)
+  expect report.notices == world.expected_notices(sharing)
+  for at, seen in world.seen {
+    expect report.verdicts[at].setting == world.setting_for(seen)
+    expect report.verdicts[at].severity
+      == if sharing[at] is none { world.severity_of(seen) } else { :silent }
+    if sharing[at] is some(waiver) { expect world.may_excuse(waiver, seen) }
+  }
+
+  sharing
+}
+
+// A waiver has a seat for each finding that it may excuse. The findings take seats in turn, which
+// says which are excused. Then the seats take findings in turn, which says how many each waiver
+// has.
+fn compare_with_plain_search(world: World, sharing: [Size?]) {
+  seats = world.by_claim().flat_map(at => List.filled(world.limit(at), at))
+  findings = world.by_need()
+  fits = findings.map(at => seats.map(waiver => world.may_excuse(waiver, world.seen[at])))
+  expect findings.map(at => sharing[at] is not none) == pair_in_turn(fits, seats.size)
+
+  is_taken = pair_in_turn(positions(seats.size).map(seat => fits.map(row => row[seat])), fits.size)
+  for waiver in 0..world.waivers.size {
+    expect uses(sharing, waiver)
+      == positions(seats.size).count(seat => seats[seat] == waiver and is_taken[seat])
+  }
+}
+
+// Gives each row a column of its own that fits it, if that leaves every earlier row with one.
+fn pair_in_turn(fits: [List<Bool>], columns: Size) -> List<Bool> {
+  var row_of: List<Size?> = List.filled(columns, none), is_paired = List<Bool>()
+  for row in 0..fits.size {
+    var is_tried = List.filled(columns, false)
+    is_paired.push(pair(row, fits, edit row_of, edit is_tried))
+  }
+
+  is_paired
+}
+
+fn pair(
+  row: Size,
+  fits: [List<Bool>],
+  edit row_of: List<Size?>,
+  edit is_tried: List<Bool>,
+) -> Bool {
+  for column, is_fit in fits[row] {
+    if not is_fit or is_tried[column] { continue }
+    is_tried[column] = true
+    if row_of[column] is some(other) and not pair(other, fits, edit row_of, edit is_tried) {
+      continue
+    }
+
+    row_of[column] = row
+    return true
+  }
+
+  false
 }
 
 test "the order of the findings changes nothing, and that of the rules no severity" (seed: u64) {
   var rng = random.new(seed)
-  world = draw_world(edit rng)
+  world = if each(false, true) { draw_crowded_world(edit rng) } else { draw_world(edit rng) }
   var config = world.config(), run = world.run()
   report = Policy(config).settle(run, today())
   rng.shuffle(edit run)
@@ -324,7 +424,7 @@ test "deleting the unused and expired waivers changes no severity, and leaves no
   seed: u64,
 ) {
   var rng = random.new(seed)
-  world = draw_world(edit rng)
+  world = if each(false, true) { draw_crowded_world(edit rng) } else { draw_world(edit rng) }
   config = world.config()
   report = Policy(config).settle(world.run(), today())
   kept = positions(config.waivers.size).filter(
