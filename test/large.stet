@@ -1,17 +1,41 @@
-// Settles large runs, including shapes that would make a naive search quadratic, and prints how
-// long each took.
+// Settles large runs, including shapes that would make a naive search quadratic. It checks every
+// verdict and notice, and prints how long each run took.
 
 import time { Date }
-import waivers { Config, Count, Finding, Group, Location, Policy, Region, Setting, Waiver }
+import waivers {
+  Config, Count, Finding, Group, Location, Notice, Policy, Region, Setting, Verdict, Waiver,
+}
 
-data WrongCount { run: Text, expected: Size, silent: Size }
+type Wrong = verdict(Text) | notices | number_of_verdicts
 
-fn check(name: Str, config: Config, run: [Finding], expected: Size) {
+fn check(
+  name: Str,
+  config: Config,
+  run: [Finding],
+  expected: fn(Finding) -> Verdict,
+  notices: List<Notice> = [],
+) {
   today = Date.of(2027, 1, 6) else panic("that's a date")
   start = Clock.monotonic()
-  silent = Policy(config).settle(run, today).count(:silent)
+  policy = Policy(config)
+  report = policy.settle(run, today)
   Console.print("{name}: {(Clock.monotonic() - start).ms()} ms")
-  if silent != expected { fail WrongCount { run: name, expected, silent } }
+  if report.verdicts.size != run.size { fail Wrong.number_of_verdicts }
+  for verdict in report.verdicts {
+    if verdict != expected(verdict.finding) { fail Wrong.verdict(policy.explain(verdict)) }
+  }
+
+  if report.notices != notices { fail Wrong.notices }
+}
+
+// The verdict on a finding that no setting covers.
+fn excused_by(waiver: Size?, finding: Finding) -> Verdict {
+  Verdict {
+    finding,
+    severity: if waiver is none { :warning } else { :silent },
+    setting: none,
+    waiver,
+  }
 }
 
 fn waive(region: Region, count: Count) -> Waiver {
@@ -38,23 +62,52 @@ fn large_project() {
     config.settings.push(Setting { level: :allow, codes: :group("known"), region })
     for line in 0..50 {
       code = codes[(file + line % 5) % codes.size]
-      run.push(Finding { code, location: Location(path, line), message: "something is wrong here" })
+      run.push(Finding {
+        code,
+        location: Location(path, line),
+        message: "something is wrong here",
+        tag: file,
+      })
+
       if line < 5 {
         config.waivers.push(Waiver { ..waive(Region(path), :up_to(3)), codes: :code(code) })
       }
     }
   }
 
-  check("1,000,000 findings, 100,000 waivers", config, run, 20_000 * (5 + 15))
+  check("1,000,000 findings, 100,000 waivers", config, run, finding => {
+    file = finding.tag
+    line = finding.location.line
+    if line >= 45 {
+      return Verdict { finding, severity: :silent, setting: codes.size + file }
+    }
+
+    denied = Verdict { finding, severity: :error, setting: (file + line % 5) % codes.size }
+    if line < 15 {
+      Verdict { ..denied, severity: :silent, waiver: 5 * file + line % 5 }
+    } else {
+      denied
+    }
+  })
 }
 
+// The waiver that expects findings takes half of them, from the lines whose waivers come last.
 fn waiver_on_every_line(count: Size) {
   var waivers: List<Waiver> = [waive(Region.everywhere(), :exactly(count / 2))]
   for line in 0..count {
     waivers.push(waive(Region.of_lines("a.c", line, line), :up_to(1)))
   }
 
-  check("a waiver on every line of one file", Config { waivers }, findings_in("a.c", count), count)
+  check(
+    "a waiver on every line of one file",
+    Config { waivers },
+    findings_in("a.c", count),
+    finding => excused_by(
+      if finding.location.line < count / 2 { 0 } else { finding.location.line + 1 },
+      finding,
+    ),
+    List.filled_by(count / 2, line => Notice.unused_waiver(line + 1)),
+  )
 }
 
 // The findings in c.c can be excused only by moving those in b.c to another waiver, and the ones in
@@ -67,7 +120,10 @@ fn crowded_waiver(count: Size) {
   ]
 
   run = findings_in("a.c", count) + findings_in("b.c", count) + findings_in("c.c", 2 * count)
-  check("a full waiver whose findings have to move", Config { groups, waivers }, run, 3 * count)
+  check("a full waiver whose findings have to move", Config { groups, waivers }, run, finding => {
+    if finding.location.line >= count { return excused_by(none, finding) }
+    excused_by(if finding.location.path == "b.c" { 1 } else { 0 }, finding)
+  })
 }
 
 // The waiver for b.c gets its findings only if the widest one trades them for those in c/c.c, which
@@ -81,7 +137,10 @@ fn trading_waivers(count: Size) {
 
   leaks = findings_in("c/z.c", count).map(finding => Finding { ..finding, code: "leak" })
   run = findings_in("a.c", count) + findings_in("b.c", count) + findings_in("c/c.c", count) + leaks
-  check("waivers that have to trade findings", Config { waivers }, run, 4 * count)
+  check("waivers that have to trade findings", Config { waivers }, run, finding => {
+    if finding.code == "leak" { return excused_by(1, finding) }
+    excused_by(if finding.location.path == "b.c" { 2 } else { 0 }, finding)
+  })
 }
 
 // To excuse a finding in b.c, a "tabs" in a.c has to move to its line's waiver, and the "leak" on
@@ -98,7 +157,10 @@ fn two_moves_for_each(count: Size) {
 
   leaks = findings_in("a.c", count).map(finding => Finding { ..finding, code: "leak" })
   run = findings_in("a.c", count) + leaks + findings_in("b.c", count)
-  check("two moves for each finding", Config { waivers }, run, 3 * count)
+  check("two moves for each finding", Config { waivers }, run, finding => {
+    if finding.code == "leak" { return excused_by(count + 1, finding) }
+    excused_by(if finding.location.path == "b.c" { 0 } else { finding.location.line + 1 }, finding)
+  })
 }
 
 fn main() {
