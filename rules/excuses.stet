@@ -4,7 +4,7 @@ import time { Date }
 import ./codes { Groups, Selector }
 import ./findings { Finding }
 import ./levels { Severity }
-import ./matching { Matching }
+import ./matching { Matching, are_all_below, share }
 import ./regions { Region }
 import ./scopes { Scope, Scopes }
 
@@ -72,6 +72,7 @@ pub data Shares { waiver_of: List<Size?>, used: List<Size> }
 // Excuses as many requests as the waivers' counts allow. The search isn't proved, so its answer is
 // checked before it's returned.
 pub fn Waivers.share_out(self, requests: [Request], groups: Groups) -> Shares {
+  proved require @knows_all(requests)
   claim result.waiver_of.size == requests.size and result.used.size == @list.size
   claim every at, request in requests {
     if result.waiver_of[at] is some(waiver) { request.waivers.has(waiver) }
@@ -103,6 +104,9 @@ pub fn Waivers.share_out(self, requests: [Request], groups: Groups) -> Shares {
 
 // Returns the requests to excuse. Errors come before warnings, and then earlier before later.
 fn Waivers.choose_requests(self, requests: [Request]) -> List<Size> {
+  proved require @knows_all(requests)
+  claim every at in result { at < requests.size }
+
   limits = @list.map(waiver => waiver.limit(requests.size))
   var matching = Matching(requests.map(request => request.waivers), limits), chosen = List<Size>()
   for severity in [Severity.error, Severity.warning] {
@@ -123,11 +127,18 @@ fn Waivers.choose_waivers(
   chosen: [Size],
   groups: Groups,
 ) -> List<Size?> {
+  proved require @knows_all(requests) and every at in chosen { at < requests.size }
   claim result.size == requests.size
 
   var choices = List.filled(@list.size, List<Size>())
   for at in chosen {
-    for waiver in requests[at].waivers { choices[waiver].push(at) }
+    invariant choices.size == @list.size and are_all_below(choices, requests.size)
+
+    for waiver in requests[at].waivers {
+      invariant choices.size == @list.size and are_all_below(choices, requests.size)
+
+      choices[waiver].push(at)
+    }
   }
 
   var matching = Matching(choices, List.filled(requests.size, Size(1)))
@@ -143,8 +154,16 @@ fn Waivers.choose_waivers(
 // Waivers that expect their findings come first, or another could take one and have it reported as
 // missing. Then come the more specific, and then those that were listed first.
 fn Waivers.by_priority(self, groups: Groups) -> List<Size> {
+  claim every at in result { at < @list.size }
+
   var order = List.filled_by(@list.size, at => Size(at))
   order.sort_by(at => (@list[at].count is :exactly(_), @scopes.list[at].specificity(groups), -at))
   order.reverse()
   order
+}
+
+pub spec fn Waivers.knows_all(self, requests: [Request]) -> Bool {
+  every request in requests {
+    every waiver in request.waivers { waiver < @list.size }
+  }
 }

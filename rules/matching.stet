@@ -4,10 +4,13 @@
 // never leaves it with less. So the order of the calls is an order of priority, and once everyone
 // has been served, as much has been given out as any sharing could give (Kuhn's algorithm).
 
+part proofs/search
+
 pub type Matching {
   // For each taker, the resources that it can use, with the ones that it prefers first.
-  choices: List<List<Size>>,
-  // For each resource, how many more takers it has room for.
+  pub readonly choices: List<List<Size>>,
+  // For each resource, how many takers it had room for at first, and how many more it has room for.
+  pub readonly capacity: ProofOnly<List<Size>>,
   room: List<Size>,
   // For each resource, the takers that have it.
   pub readonly holders: List<List<Size>>,
@@ -22,6 +25,38 @@ pub type Matching {
   is_taker_reached: List<Bool>,
   is_resource_reached: List<Bool>,
 }
+  claim @choices.size == @full_choices.size == @next_choice.size == @is_taker_reached.size
+  claim @holders.size
+    == @capacity.size
+    == @room.size
+    == @next_slot.size
+    == @is_resource_reached.size
+  claim are_all_below(@choices, @holders.size)
+  // A resource only goes to takers that can use it, and to no more than it has room for.
+  claim every resource, takers in @holders {
+    every taker in takers { taker < @choices.size and @choices[taker].has(resource) }
+  }
+  claim every resource, takers in @holders { takers.size + @room[resource] == @capacity[resource] }
+  claim every taker, full in @full_choices {
+    full <= @choices[taker].size and every at in 0..full { @room[@choices[taker][at]] == 0 }
+  }
+  claim every taker, next in @next_choice { next == 0 or next < @choices[taker].size }
+  claim every resource, next in @next_slot { next == 0 or next < @holders[resource].size }
+  claim every method { @choices == old @choices and @capacity == old @capacity }
+
+pub spec fn are_all_below(lists: [List<Size>], limit: Int) -> Bool {
+  every list in lists {
+    every item in list { item < limit }
+  }
+}
+
+// How many resources a taker has.
+pub spec fn share(holders: [List<Size>], taker: Int) -> Int {
+  holders.sum(takers => takers.count(each => each == taker))
+}
+
+// The takers and the resources that one search has reached.
+type Search { steps: List<Step> = [], resources: List<Size> = [] }
 
 // A taker that a search has reached, and the place that it would give up to an earlier step's
 // taker.
@@ -39,7 +74,12 @@ type Place { resource: Size, slot: Size, to_step: Size }
 // A taker that's served more than once should have only choices with room for one, or it may be
 // given the same resource twice.
 pub fn Matching.new(take choices: List<List<Size>>, take room: List<Size>) -> Matching {
+  proved require are_all_below(choices, room.size)
+  claim result.choices == old choices and result.capacity == old room
+  claim every takers in result.holders { takers.is_empty() }
+
   Matching {
+    capacity: proof_only(room),
     holders: List.filled(room.size, List<Size>()),
     full_choices: List.filled(choices.size, Size(0)),
     next_choice: List.filled(choices.size, Size(0)),
@@ -53,29 +93,57 @@ pub fn Matching.new(take choices: List<List<Size>>, take room: List<Size>) -> Ma
 
 // Gives a taker one more resource, or returns false if that would cost someone else theirs.
 pub fn Matching.serve(edit self, taker: Size) -> Bool {
-  if @take_free(taker) { return true }
-
-  // This searches for a holder that has somewhere else to go. The steps take turns to look at one
-  // holder each, so that a short way out is found without going through all of a large resource.
-  var steps = List<Step>(), turns = Deque<Size>(), resources = List<Size>()
-  steps.push(@reach(taker, none))
-  turns.push_back(0)
-  while turns.pop_front() is some(at) {
-    (resource, slot) = @next_place(edit steps[at], edit resources) else continue
-    turns.push_back(at)
-    holder = @holders[resource][slot]
-    if @is_taker_reached[holder] { continue }
-    turns.push_back(steps.size)
-    steps.push(@reach(holder, Place { resource, slot, to_step: at }))
-    if @take_free(holder) {
-      @pass_places_back(steps)
-      for step in steps { @is_taker_reached[step.taker] = false }
-      for reached in resources { @is_resource_reached[reached] = false }
-      return true
-    }
+  proved require taker < @choices.size
+  claim never panics
+  claim terminates
+  claim every other in 0..@choices.size {
+    share(@holders, other) == share(old @holders, other) + Int(result and other == taker)
   }
 
-  false
+  if @take_free(taker) { return true }
+  if @is_taker_reached[taker] { return false }
+  search = @find_way(taker) else return false
+  @clear_marks(search)
+  @pass_places_back(search.steps)
+  true
+}
+
+// Searches for a holder that has somewhere else to go, and gives it that place too. The steps take
+// turns to look at one holder each, so that a short way out is found without going through all of a
+// large resource.
+fn Matching.find_way(edit self, taker: Size) -> Search? {
+  proved require taker < @choices.size and not @is_taker_reached[taker]
+  claim never panics
+  claim terminates
+  claim if result is some(search) {
+    @is_tree(search.steps)
+      and search.steps[0].taker == taker
+      and (every resource in search.resources { resource < @holders.size })
+      and every other in 0..@choices.size {
+        share(@holders, other)
+          == share(old @holders, other) + Int(other == search.steps[search.steps.size - 1].taker)
+      }
+  } else {
+    @holders == old @holders
+  }
+
+  var search = Search {}, turns = Deque<Size>()
+  search.steps.push(@reach(taker, none))
+  turns.push_back(0)
+  while turns.pop_front() is some(at) {
+    invariant @holders == old @holders and @choices == old @choices and @capacity == old @capacity
+    invariant @is_sound(search) and search.steps[0].taker == taker
+    invariant every turn in turns.items() { turn < search.steps.size }
+    decreases (@takers_left(), search.choices_left(), search.slots_left(), turns.size)
+
+    if not @find_resource(edit search, at) { continue }
+    turns.push_back(at)
+    holder = @try_next_holder(edit search, at) else continue
+    turns.push_back(search.steps.size - 1)
+    if @take_free(holder) { return search }
+  }
+
+  none
 }
 
 fn Matching.reach(edit self, taker: Size, gives_up: Place?) -> Step {
@@ -85,7 +153,22 @@ fn Matching.reach(edit self, taker: Size, gives_up: Place?) -> Step {
 
 // Gives a taker the first of its choices that has room.
 fn Matching.take_free(edit self, taker: Size) -> Bool {
+  proved require taker < @choices.size
+  claim never panics
+  claim result or (@holders == old @holders and @room == old @room)
+  claim result == any resource in @choices[taker] { (old @room)[resource] > 0 }
+  claim every resource, takers in old @holders {
+    takers.is_prefix_of(@holders[resource])
+      and ((old @room)[resource] > 0 or takers == @holders[resource])
+  }
+
+  claim every other in 0..@choices.size {
+    share(@holders, other) == share(old @holders, other) + Int(result and other == taker)
+  }
+
   for at in @full_choices[taker]..@choices[taker].size {
+    invariant @full_choices[taker] == at
+
     resource = @choices[taker][at]
     if @room[resource] > 0 {
       @room[resource] -= 1
@@ -99,22 +182,71 @@ fn Matching.take_free(edit self, taker: Size) -> Bool {
   false
 }
 
-// Returns the next resource and slot that a step's taker could use. A resource is only searched by
-// the first step to reach it, which adds it to `resources`.
-fn Matching.next_place(edit self, edit step: Step, edit resources: List<Size>) -> (Size, Size)? {
-  while step.slots_left == 0 {
-    if step.choices_left == 0 { return none }
-    step.choices_left -= 1
-    choice = advance(edit @next_choice[step.taker], @choices[step.taker].size)
-    step.resource = @choices[step.taker][choice]
-    if not replace(edit @is_resource_reached[step.resource], true) {
-      resources.push(step.resource)
-      step.slots_left = @holders[step.resource].size
-    }
+// Moves a step on to a resource that has holders left to try, or returns false if it has no more.
+fn Matching.find_resource(edit self, edit search: Search, at: Size) -> Bool {
+  proved require @is_sound(search) and at < search.steps.size
+  claim never panics
+  claim terminates
+  claim @is_sound(search) and search.has_moved_only(at, old search)
+  claim if result { search.steps[at].slots_left > 0 }
+  claim search.choices_left() < (old search).choices_left() or search.steps == old search.steps
+
+  while search.steps[at].slots_left == 0 {
+    invariant @choices == old @choices and @capacity == old @capacity
+    invariant @is_sound(search) and search.has_moved_only(at, old search)
+    invariant search.choices_left() < (old search).choices_left()
+      or search.steps == old search.steps
+    decreases search.choices_left()
+
+    if search.steps[at].choices_left == 0 { return false }
+    @try_next_choice(edit search, at)
   }
 
-  step.slots_left -= 1
-  (step.resource, advance(edit @next_slot[step.resource], @holders[step.resource].size))
+  true
+}
+
+// A resource is only searched by the first step to reach it.
+fn Matching.try_next_choice(edit self, edit search: Search, at: Size) {
+  proved require @is_sound(search) and at < search.steps.size
+  proved require search.steps[at].slots_left == 0 and search.steps[at].choices_left > 0
+  claim never panics
+  claim @is_sound(search) and search.has_moved_only(at, old search)
+  claim search.choices_left() < (old search).choices_left()
+
+  edit step = search.steps[at]
+  step.choices_left -= 1
+  choice = advance(edit @next_choice[step.taker], @choices[step.taker].size)
+  step.resource = @choices[step.taker][choice]
+  if not replace(edit @is_resource_reached[step.resource], true) {
+    search.resources.push(step.resource)
+    step.slots_left = @holders[step.resource].size
+  }
+}
+
+// Looks at the next holder of a step's resource. If that one is new to the search, it gets a step
+// of its own, and is returned.
+fn Matching.try_next_holder(edit self, edit search: Search, at: Size) -> Size? {
+  proved require @is_sound(search) and at < search.steps.size and search.steps[at].slots_left > 0
+  claim never panics
+  claim @is_sound(search) and search.steps[0].taker == old search.steps[0].taker
+  claim if result is some(holder) {
+    search.steps.size == old search.steps.size + 1
+      and search.steps[search.steps.size - 1].taker == holder
+      and @takers_left() < (old self).takers_left()
+  } else {
+    search.has_moved_only(at, old search)
+      and @is_taker_reached == old @is_taker_reached
+      and search.choices_left() == (old search).choices_left()
+      and search.slots_left() < (old search).slots_left()
+  }
+
+  search.steps[at].slots_left -= 1
+  resource = search.steps[at].resource
+  slot = advance(edit @next_slot[resource], @holders[resource].size)
+  holder = @holders[resource][slot]
+  if @is_taker_reached[holder] { return none }
+  search.steps.push(@reach(holder, Place { resource, slot, to_step: at }))
+  holder
 }
 
 // Returns a position in a circle of `size`, and moves it on by one.
@@ -123,13 +255,52 @@ fn advance(edit position: Size, size: Size) -> Size {
   replace(edit position, next)
 }
 
+fn Matching.clear_marks(edit self, search: Search) {
+  proved require every step in search.steps { step.taker < @choices.size }
+  proved require every resource in search.resources { resource < @holders.size }
+  claim never panics
+
+  for step in search.steps { @is_taker_reached[step.taker] = false }
+  for resource in search.resources { @is_resource_reached[resource] = false }
+}
+
 // Has each taker on the way from the last step to the first give up its place to the one before.
 fn Matching.pass_places_back(edit self, steps: [Step]) {
-  var giver = steps.size - 1
-  for at, step in reverse steps {
-    if at == giver and step.gives_up is some(place) {
-      @holders[place.resource][place.slot] = steps[place.to_step].taker
-      giver = place.to_step
-    }
+  proved require @is_tree(steps)
+  claim never panics
+  claim terminates
+  claim every other in 0..@choices.size {
+    share(@holders, other) + Int(other == steps[steps.size - 1].taker)
+      == share(old @holders, other) + Int(other == steps[0].taker)
   }
+
+  var giver = steps.size - 1
+  while steps[giver].gives_up is some(place) {
+    invariant @choices == old @choices and @capacity == old @capacity
+    invariant 0 <= giver < steps.size and every at in 0..=giver { @can_give_up(steps, at) }
+    invariant every other in 0..@choices.size {
+      share(@holders, other) + Int(other == steps[steps.size - 1].taker)
+        == share(old @holders, other) + Int(other == steps[giver].taker)
+    }
+
+    decreases giver
+
+    @hand_over(place, steps[place.to_step].taker)
+    giver = place.to_step
+  }
+}
+
+fn Matching.hand_over(edit self, place: Place, taker: Size) {
+  proved require place.resource < @holders.size and place.slot < @holders[place.resource].size
+  proved require taker < @choices.size and @choices[taker].has(place.resource)
+  claim @holders == (old @holders).with_item_at(
+    place.resource,
+    (old @holders)[place.resource].with_item_at(place.slot, taker),
+  )
+  claim every other in 0..@choices.size {
+    share(@holders, other) + Int(other == (old @holders)[place.resource][place.slot])
+      == share(old @holders, other) + Int(other == taker)
+  }
+
+  @holders[place.resource][place.slot] = taker
 }
