@@ -69,34 +69,20 @@ pub data Request { severity: Severity, waivers: List<Size> }
 // For each request, the waiver that excuses it, and for each waiver, how many it excuses.
 pub data Shares { waiver_of: List<Size?>, used: List<Size> }
 
-// Excuses as many requests as the waivers' counts allow. The search isn't proved, so its answer is
-// checked before it's returned.
+// Excuses as many requests as the waivers' counts allow.
 pub fn Waivers.share_out(self, requests: [Request], groups: Groups) -> Shares {
   proved require @knows_all(requests)
-  claim result.waiver_of.size == requests.size and result.used.size == @list.size
-  claim every at, request in requests {
-    if result.waiver_of[at] is some(waiver) { request.waivers.has(waiver) }
-  }
-
-  claim every at, waiver in @list {
-    result.used[at] == result.waiver_of.count(each => each == at)
-      and if waiver.count is :up_to(limit) | :exactly(limit) { result.used[at] <= limit }
-  }
+  claim @allows(requests, result.waiver_of)
+  claim result.used.size == @list.size
+  claim every at, used in result.used { used == uses(result.waiver_of, at) }
 
   waiver_of = @choose_waivers(requests, @choose_requests(requests), groups)
   var used = List.filled(@list.size, Size(0))
-  for at, request in requests {
-    invariant every number, waiver in @list {
-      used[number] == waiver_of[..at].count(each => each == number)
-        and used[number] <= waiver.limit(requests.size)
-    }
+  for at, choice in waiver_of {
+    invariant used.size == @list.size
+    invariant every waiver, count in used { count == uses(waiver_of[..at], waiver) }
 
-    waiver = waiver_of[at] else continue
-    if not request.waivers.has(waiver) or used[waiver] == @list[waiver].limit(requests.size) {
-      panic("a waiver was given a finding that it can't excuse")
-    }
-
-    used[waiver] += 1
+    if choice is some(waiver) { used[waiver] += 1 }
   }
 
   Shares { waiver_of, used }
@@ -128,33 +114,51 @@ fn Waivers.choose_waivers(
   groups: Groups,
 ) -> List<Size?> {
   proved require @knows_all(requests) and every at in chosen { at < requests.size }
-  claim result.size == requests.size
+  claim @allows(requests, result)
+
+  var matching =
+    Matching(@requests_by_waiver(requests, chosen), List.filled(requests.size, Size(1)))
+  order = @by_priority(groups)
+  for done, waiver in order {
+    invariant every other in 0..@list.size {
+      share(matching.holders, other)
+        <= if order[..done].has(other) { @list[other].limit(requests.size) } else { 0 }
+    }
+
+    matching.serve_up_to(waiver, @list[waiver].limit(requests.size))
+  }
+
+  waiver_of = matching.holders.map(holders => holders.first())
+  prove every waiver in 0..@list.size {
+    uses(waiver_of, waiver) == share(matching.holders, waiver)
+  } by {
+    first_holders(matching.holders, waiver_of, waiver)
+  }
+
+  waiver_of
+}
+
+// For each waiver, the chosen requests that it may excuse.
+fn Waivers.requests_by_waiver(self, requests: [Request], chosen: [Size]) -> List<List<Size>> {
+  proved require @knows_all(requests) and every at in chosen { at < requests.size }
+  claim result.size == @list.size
+  claim every waiver, choices in result {
+    every at in choices { chosen.has(at) and requests[at].waivers.has(waiver) }
+  }
 
   var choices = List.filled(@list.size, List<Size>())
   for at in chosen {
-    invariant choices.size == @list.size and are_all_below(choices, requests.size)
-
-    for waiver in requests[at].waivers {
-      invariant choices.size == @list.size and are_all_below(choices, requests.size)
-
-      choices[waiver].push(at)
-    }
+    for waiver in requests[at].waivers { choices[waiver].push(at) }
   }
 
-  var matching = Matching(choices, List.filled(requests.size, Size(1)))
-  for waiver in @by_priority(groups) {
-    for _ in 0..@list[waiver].limit(requests.size) {
-      if not matching.serve(waiver) { break }
-    }
-  }
-
-  List.filled_by(requests.size, at => matching.holders[at].first())
+  choices
 }
 
 // Waivers that expect their findings come first, or another could take one and have it reported as
 // missing. Then come the more specific, and then those that were listed first.
 fn Waivers.by_priority(self, groups: Groups) -> List<Size> {
   claim every at in result { at < @list.size }
+  claim result.all_distinct(at => at)
 
   var order = List.filled_by(@list.size, at => Size(at))
   order.sort_by(at => (@list[at].count is :exactly(_), @scopes.list[at].specificity(groups), -at))
@@ -166,4 +170,25 @@ pub spec fn Waivers.knows_all(self, requests: [Request]) -> Bool {
   every request in requests {
     every waiver in request.waivers { waiver < @list.size }
   }
+}
+
+// Each request has one of its own waivers or none, and no waiver excuses more than its count.
+pub spec fn Waivers.allows(self, requests: [Request], waiver_of: [Size?]) -> Bool {
+  waiver_of.size == requests.size
+    and (every at, request in requests {
+      if waiver_of[at] is some(waiver) { request.waivers.has(waiver) }
+    })
+    and every at, waiver in @list {
+      if waiver.count is :up_to(limit) | :exactly(limit) { uses(waiver_of, at) <= limit }
+    }
+}
+
+pub spec fn uses(waiver_of: [Size?], waiver: Int) -> Int {
+  waiver_of.count(each => each is some(at) and at == waiver)
+}
+
+proof fn first_holders(holders: [List<Size>], waiver_of: [Size?], waiver: Int) {
+  require waiver_of.size == holders.size
+  require every at, takers in holders { takers.size <= 1 and waiver_of[at] == takers.first() }
+  claim uses(waiver_of, waiver) == share(holders, waiver)
 }

@@ -76,7 +76,7 @@ type Place { resource: Size, slot: Size, to_step: Size }
 pub fn Matching.new(take choices: List<List<Size>>, take room: List<Size>) -> Matching {
   proved require are_all_below(choices, room.size)
   claim result.choices == old choices and result.capacity == old room
-  claim every takers in result.holders { takers.is_empty() }
+  claim every taker in 0..result.choices.size { share(result.holders, taker) == 0 }
 
   Matching {
     capacity: proof_only(room),
@@ -106,6 +106,24 @@ pub fn Matching.serve(edit self, taker: Size) -> Bool {
   @clear_marks(search)
   @pass_places_back(search.steps)
   true
+}
+
+// Serves a taker `times` times, or until it can't be served.
+pub fn Matching.serve_up_to(edit self, taker: Size, times: Size) {
+  proved require taker < @choices.size
+  claim share(@holders, taker) <= share(old @holders, taker) + times
+  claim every other in 0..@choices.size {
+    other == taker or share(@holders, other) == share(old @holders, other)
+  }
+
+  for done in 0..times {
+    invariant @choices == old @choices and @capacity == old @capacity
+    invariant every other in 0..@choices.size {
+      share(@holders, other) == share(old @holders, other) + if other == taker { done } else { 0 }
+    }
+
+    if not @serve(taker) { return }
+  }
 }
 
 // Searches for a holder that has somewhere else to go, and gives it that place too. The steps take
