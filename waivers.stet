@@ -53,6 +53,7 @@ pub type Policy {
   code_defaults: Map<Text, Severity>,
   default_severity: Severity,
 }
+  claim @bans.are_of(@settings)
 
 pub data Verdict {
   finding: Finding,
@@ -88,6 +89,8 @@ pub fn Report.count(self, severity: Severity) -> Size {
 }
 
 pub fn Policy.new(config: Config) -> Policy fails InvalidRule {
+  claim never panics
+  claim terminates
   claim if succeeds {
     result.settings.list == config.settings and result.waivers.list == config.waivers
   }
@@ -133,6 +136,8 @@ fn check_scope(rule: Rule, selector: Selector, region: Region, groups: Groups) f
 
 // Gives each of a run's findings its final severity. `today` says which waivers have expired.
 pub fn Policy.settle(self, run: [Finding], today: Date) -> Report {
+  claim never panics
+  claim terminates
   claim result.verdicts.map(verdict => verdict.finding) == run.sorted()
   claim every verdict in result.verdicts { @is_justified(verdict, today) }
   claim every at, waiver in @waivers.list {

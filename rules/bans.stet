@@ -8,7 +8,15 @@ import ./scopes { Scope }
 // The positions of the settings whose level is `forbid`, filed by path alone.
 pub type Bans { index: Index }
 
+pub spec fn Bans.are_of(self, settings: Settings) -> Bool {
+  every at in @index.added {
+    at < settings.list.size and settings.list[at].level == :forbid
+  }
+}
+
 pub fn Bans.new(settings: Settings) -> Bans {
+  claim result.are_of(settings)
+
   var index = Index()
   for at, setting in settings.list {
     if setting.level == :forbid { index.add(setting.region.path, :other, at) }
@@ -20,6 +28,8 @@ pub fn Bans.new(settings: Settings) -> Bans {
 // Returns the bans that a rule with this scope contradicts. A rule that's less specific than a ban
 // doesn't, since "warn about everything, but forbid leaks" is the ordinary way to state one.
 pub fn Bans.contradicted_by(self, scope: Scope, settings: Settings, groups: Groups) -> List<Size> {
+  proved require @are_of(settings)
+
   @index.find(scope.region.path, [:other]).filter(at => {
     ban = settings.scopes.list[at]
     groups.share_a_code(scope.codes, ban.codes)

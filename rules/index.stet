@@ -18,25 +18,42 @@ pub fn keys_for_finding(finding: Finding) -> List<Key> {
 }
 
 // Holds the rules' positions in a list that the caller keeps.
-pub type Index { by_path: Map<Text, Map<Key, List<Size>>> }
+pub type Index {
+  by_path: Map<Text, Map<Key, List<Size>>>,
+  pub readonly added: ProofOnly<List<Size>>,
+}
+  claim every path: Text, key: Key, rule: Size {
+    if is_under(@by_path, path, key, rule) { @added.has(rule) }
+  }
 
 pub spec fn Index.has(self, path: Str, key: Key, rule: Size) -> Bool {
-  @by_path.get(path) is some(by_key) and by_key.get(key) is some(rules) and rules.has(rule)
+  is_under(@by_path, path, key, rule)
 }
 
-pub fn Index.new() -> Index { Index { by_path: Map() } }
+spec fn is_under(
+  by_path: Map<Text, Map<Key, List<Size>>>,
+  path: Str,
+  key: Key,
+  rule: Size,
+) -> Bool {
+  by_path.get(path) is some(by_key) and by_key.get(key) is some(rules) and rules.has(rule)
+}
+
+pub fn Index.new() -> Index { Index { by_path: Map(), added: proof_only([]) } }
 
 pub fn Index.add(edit self, path: Str, key: Key, rule: Size) {
-  claim @has(path, key, rule)
+  claim @has(path, key, rule) and @added == old @added + [rule]
   claim every other_path: Text, other_key: Key, other: Size {
     if (old self).has(other_path, other_key, other) { @has(other_path, other_key, other) }
   }
 
   @by_path.get_or_insert(path, Map()).get_or_insert(key, []).push(rule)
+  @added = proof_only(@added + [rule])
 }
 
 // Returns the rules that have one of these keys, at this path or in a folder above it.
 pub fn Index.find(self, path: Str, keys: [Key]) -> List<Size> {
+  claim every rule in result { @added.has(rule) }
   claim every outer: Text, rule: Size {
     every key in keys {
       if is_within(path, outer) and @has(outer, key, rule) { result.has(rule) }
@@ -45,6 +62,7 @@ pub fn Index.find(self, path: Str, keys: [Key]) -> List<Size> {
 
   var found = List<Size>()
   for size in 0..path.size + 1 {
+    invariant every rule in found { @added.has(rule) }
     invariant every outer: Text, rule: Size {
       every key in keys {
         if outer.size < size and is_within(path, outer) and @has(outer, key, rule) {
@@ -63,6 +81,10 @@ pub fn Index.find(self, path: Str, keys: [Key]) -> List<Size> {
 
 fn add_rules(edit found: List<Size>, by_key: Map<Key, List<Size>>, keys: [Key]) {
   claim every rule in old found { found.has(rule) }
+  claim every rule in found {
+    (old found).has(rule) or any key in keys { by_key.get(key) is some(rules) and rules.has(rule) }
+  }
+
   claim every key in keys {
     if by_key.get(key) is some(rules) {
       every rule in rules { found.has(rule) }

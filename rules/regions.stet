@@ -74,6 +74,9 @@ pub fn is_boundary(path: Str, size: Size) -> Bool {
 
 // Removes ".", repeated and final slashes, and each ".." that has a name before it.
 fn clean(path: Str) -> Text {
+  claim never panics
+  claim terminates
+
   is_absolute = path.starts_with("/")
   var names = List<Str>()
   for name in path.split('/') {

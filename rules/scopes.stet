@@ -22,6 +22,7 @@ pub fn Scope.specificity(self, groups: Groups) -> Specificity {
 // The scopes of a list of rules, in the same order.
 pub type Scopes { pub readonly list: List<Scope>, index: Index }
   claim every at, scope in @list { is_filed(@index, scope, at) }
+  claim every at in @index.added { at < @list.size }
 
 spec fn is_filed(index: Index, scope: Scope, at: Size) -> Bool {
   index.has(scope.region.path, key_for_rule(scope.codes, scope.region), at)
