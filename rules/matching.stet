@@ -55,8 +55,36 @@ pub spec fn share(holders: [List<Size>], taker: Int) -> Int {
   holders.sum(takers => takers.count(each => each == taker))
 }
 
-// The takers and the resources that one search has reached.
-type Search { steps: List<Step> = [], resources: List<Size> = [] }
+// Between searches, the marked takers are stuck. All their choices are marked, and the marked
+// resources are full of marked takers, so no way of moving those makes room for one more.
+pub spec fn Matching.is_at_rest(self) -> Bool {
+  (every taker, choices in @choices {
+    if @is_taker_reached[taker] {
+      every resource in choices { @is_resource_reached[resource] }
+    }
+  })
+    and every resource, takers in @holders {
+      if @is_resource_reached[resource] {
+        @room[resource] == 0 and every taker in takers { @is_taker_reached[taker] }
+      }
+    }
+}
+
+pub spec fn Matching.is_stuck(self, taker: Int) -> Bool { @is_taker_reached.get(taker) == true }
+
+pub spec fn Matching.keeps_stuck(self, before: Matching) -> Bool {
+  every taker in 0..before.choices.size {
+    if before.is_stuck(taker) { @is_stuck(taker) }
+  }
+}
+
+// The takers and the resources that one search has reached, and the marks that it started with.
+type Search {
+  steps: List<Step> = [],
+  resources: List<Size> = [],
+  was_taker_reached: ProofOnly<List<Bool>>,
+  was_resource_reached: ProofOnly<List<Bool>>,
+}
 
 // A taker that a search has reached, and the place that it would give up to an earlier step's
 // taker.
@@ -76,6 +104,7 @@ type Place { resource: Size, slot: Size, to_step: Size }
 pub fn Matching.new(take choices: List<List<Size>>, take room: List<Size>) -> Matching {
   proved require are_all_below(choices, room.size)
   claim result.choices == old choices and result.capacity == old room
+  claim result.is_at_rest()
   claim every taker in 0..result.choices.size { share(result.holders, taker) == 0 }
 
   Matching {
@@ -93,9 +122,10 @@ pub fn Matching.new(take choices: List<List<Size>>, take room: List<Size>) -> Ma
 
 // Gives a taker one more resource, or returns false if that would cost someone else theirs.
 pub fn Matching.serve(edit self, taker: Size) -> Bool {
-  proved require taker < @choices.size
+  proved require @is_at_rest() and taker < @choices.size
   claim never panics
   claim terminates
+  claim @is_at_rest() and @keeps_stuck(old self) and (result or @is_stuck(taker))
   claim every other in 0..@choices.size {
     share(@holders, other) == share(old @holders, other) + Int(result and other == taker)
   }
@@ -110,13 +140,16 @@ pub fn Matching.serve(edit self, taker: Size) -> Bool {
 
 // Serves a taker `times` times, or until it can't be served.
 pub fn Matching.serve_up_to(edit self, taker: Size, times: Size) {
-  proved require taker < @choices.size
+  proved require @is_at_rest() and taker < @choices.size
+  claim @is_at_rest() and @keeps_stuck(old self)
   claim share(@holders, taker) <= share(old @holders, taker) + times
+  claim share(@holders, taker) == share(old @holders, taker) + times or @is_stuck(taker)
   claim every other in 0..@choices.size {
     other == taker or share(@holders, other) == share(old @holders, other)
   }
 
   for done in 0..times {
+    invariant @is_at_rest() and @keeps_stuck(old self)
     invariant @choices == old @choices and @capacity == old @capacity
     invariant every other in 0..@choices.size {
       share(@holders, other) == share(old @holders, other) + if other == taker { done } else { 0 }
@@ -130,28 +163,40 @@ pub fn Matching.serve_up_to(edit self, taker: Size, times: Size) {
 // turns to look at one holder each, so that a short way out is found without going through all of a
 // large resource.
 fn Matching.find_way(edit self, taker: Size) -> Search? {
-  proved require taker < @choices.size and not @is_taker_reached[taker]
+  proved require @is_at_rest() and taker < @choices.size and not @is_taker_reached[taker]
+  proved require @has_no_room_for(taker)
   claim never panics
   claim terminates
   claim if result is some(search) {
-    @is_tree(search.steps)
-      and search.steps[0].taker == taker
-      and (every resource in search.resources { resource < @holders.size })
-      and every other in 0..@choices.size {
-        share(@holders, other)
-          == share(old @holders, other) + Int(other == search.steps[search.steps.size - 1].taker)
-      }
+    @is_tree(search.steps) and search.steps[0].taker == taker and every other in 0..@choices.size {
+      share(@holders, other)
+        == share(old @holders, other) + Int(other == search.steps[search.steps.size - 1].taker)
+    }
   } else {
     @holders == old @holders
   }
 
-  var search = Search {}, turns = Deque<Size>()
+  claim if result is some(search) {
+    @has_marked(search) and search.started_from(old self) and @keeps_full(old self)
+  } else {
+    @is_at_rest() and @keeps_stuck(old self) and @is_stuck(taker)
+  }
+
+  var turns = Deque<Size>()
+  var search = Search {
+    was_taker_reached: proof_only(@is_taker_reached),
+    was_resource_reached: proof_only(@is_resource_reached),
+  }
+
   search.steps.push(@reach(taker, none))
   turns.push_back(0)
   while turns.pop_front() is some(at) {
     invariant @holders == old @holders and @choices == old @choices and @capacity == old @capacity
     invariant @is_sound(search) and search.steps[0].taker == taker
+    invariant @room == old @room and every step in search.steps { @has_no_room_for(step.taker) }
+    invariant @is_thorough(search) and @has_marked(search) and search.started_from(old self)
     invariant every turn in turns.items() { turn < search.steps.size }
+    invariant every at, step in search.steps { step.is_done() or turns.items().has(at) }
     decreases (@takers_left(), search.choices_left(), search.slots_left(), turns.size)
 
     if not @find_resource(edit search, at) { continue }
@@ -174,12 +219,9 @@ fn Matching.take_free(edit self, taker: Size) -> Bool {
   proved require taker < @choices.size
   claim never panics
   claim result or (@holders == old @holders and @room == old @room)
-  claim result == any resource in @choices[taker] { (old @room)[resource] > 0 }
-  claim every resource, takers in old @holders {
-    takers.is_prefix_of(@holders[resource])
-      and ((old @room)[resource] > 0 or takers == @holders[resource])
-  }
-
+  claim result or @has_no_room_for(taker)
+  claim @keeps_full(old self)
+  claim every resource, takers in old @holders { takers.is_prefix_of(@holders[resource]) }
   claim every other in 0..@choices.size {
     share(@holders, other) == share(old @holders, other) + Int(result and other == taker)
   }
@@ -203,15 +245,24 @@ fn Matching.take_free(edit self, taker: Size) -> Bool {
 // Moves a step on to a resource that has holders left to try, or returns false if it has no more.
 fn Matching.find_resource(edit self, edit search: Search, at: Size) -> Bool {
   proved require @is_sound(search) and at < search.steps.size
+  proved require @is_thorough(search)
+    and @has_marked(search)
+    and @has_no_room_for(search.steps[at].taker)
   claim never panics
   claim terminates
-  claim @is_sound(search) and search.has_moved_only(at, old search)
-  claim if result { search.steps[at].slots_left > 0 }
+  claim @is_thorough(search) and @has_marked(search)
+  claim @is_sound(search)
+    and search.has_moved_only(at, old search)
+    and search.steps.size == old search.steps.size
+  claim if result { search.steps[at].slots_left > 0 } else { search.steps[at].is_done() }
   claim search.choices_left() < (old search).choices_left() or search.steps == old search.steps
 
   while search.steps[at].slots_left == 0 {
     invariant @choices == old @choices and @capacity == old @capacity
-    invariant @is_sound(search) and search.has_moved_only(at, old search)
+    invariant @is_sound(search)
+      and search.has_moved_only(at, old search)
+      and search.steps.size == old search.steps.size
+    invariant @is_thorough(search) and @has_marked(search)
     invariant search.choices_left() < (old search).choices_left()
       or search.steps == old search.steps
     decreases search.choices_left()
@@ -227,8 +278,14 @@ fn Matching.find_resource(edit self, edit search: Search, at: Size) -> Bool {
 fn Matching.try_next_choice(edit self, edit search: Search, at: Size) {
   proved require @is_sound(search) and at < search.steps.size
   proved require search.steps[at].slots_left == 0 and search.steps[at].choices_left > 0
+  proved require @is_thorough(search)
+    and @has_marked(search)
+    and @has_no_room_for(search.steps[at].taker)
   claim never panics
-  claim @is_sound(search) and search.has_moved_only(at, old search)
+  claim @is_thorough(search) and @has_marked(search)
+  claim @is_sound(search)
+    and search.has_moved_only(at, old search)
+    and search.steps.size == old search.steps.size
   claim search.choices_left() < (old search).choices_left()
 
   edit step = search.steps[at]
@@ -245,14 +302,16 @@ fn Matching.try_next_choice(edit self, edit search: Search, at: Size) {
 // of its own, and is returned.
 fn Matching.try_next_holder(edit self, edit search: Search, at: Size) -> Size? {
   proved require @is_sound(search) and at < search.steps.size and search.steps[at].slots_left > 0
+  proved require @is_thorough(search) and @has_marked(search)
   claim never panics
-  claim @is_sound(search) and search.steps[0].taker == old search.steps[0].taker
+  claim @is_thorough(search) and @has_marked(search)
+  claim @is_sound(search) and search.has_moved_only(at, old search)
   claim if result is some(holder) {
     search.steps.size == old search.steps.size + 1
       and search.steps[search.steps.size - 1].taker == holder
       and @takers_left() < (old self).takers_left()
   } else {
-    search.has_moved_only(at, old search)
+    search.steps.size == old search.steps.size
       and @is_taker_reached == old @is_taker_reached
       and search.choices_left() == (old search).choices_left()
       and search.slots_left() < (old search).slots_left()
@@ -274,17 +333,42 @@ fn advance(edit position: Size, size: Size) -> Size {
 }
 
 fn Matching.clear_marks(edit self, search: Search) {
-  proved require every step in search.steps { step.taker < @choices.size }
-  proved require every resource in search.resources { resource < @holders.size }
+  proved require @has_marked(search)
   claim never panics
+  claim search.started_from(self)
 
-  for step in search.steps { @is_taker_reached[step.taker] = false }
-  for resource in search.resources { @is_resource_reached[resource] = false }
+  for done, step in search.steps {
+    invariant @is_taker_reached.size == search.was_taker_reached.size
+    invariant every taker, was_reached in search.was_taker_reached {
+      if was_reached {
+        @is_taker_reached[taker]
+      } else if @is_taker_reached[taker] {
+        any at in done..search.steps.size { search.steps[at].taker == taker }
+      }
+    }
+
+    @is_taker_reached[step.taker] = false
+  }
+
+  for done, resource in search.resources {
+    invariant @is_resource_reached.size == search.was_resource_reached.size
+    invariant every other, was_reached in search.was_resource_reached {
+      if was_reached {
+        @is_resource_reached[other]
+      } else if @is_resource_reached[other] {
+        any at in done..search.resources.size { search.resources[at] == other }
+      }
+    }
+
+    @is_resource_reached[resource] = false
+  }
 }
 
 // Has each taker on the way from the last step to the first give up its place to the one before.
 fn Matching.pass_places_back(edit self, steps: [Step]) {
   proved require @is_tree(steps)
+  proved require @is_at_rest() and every step in steps { not @is_stuck(step.taker) }
+  claim @is_at_rest()
   claim never panics
   claim terminates
   claim every other in 0..@choices.size {
@@ -295,6 +379,7 @@ fn Matching.pass_places_back(edit self, steps: [Step]) {
   var giver = steps.size - 1
   while steps[giver].gives_up is some(place) {
     invariant @choices == old @choices and @capacity == old @capacity
+    invariant @is_at_rest()
     invariant 0 <= giver < steps.size and every at in 0..=giver { @can_give_up(steps, at) }
     invariant every other in 0..@choices.size {
       share(@holders, other) + Int(other == steps[steps.size - 1].taker)

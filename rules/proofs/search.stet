@@ -3,17 +3,15 @@
 part of matching
 
 spec fn Matching.is_sound(self, search: Search) -> Bool {
-  @is_tree(search.steps)
-    and (every resource in search.resources { resource < @holders.size })
-    and every step in search.steps {
-      @is_taker_reached[step.taker]
-        and step.choices_left <= @choices[step.taker].size
-        and if step.slots_left > 0 {
-          step.resource < @holders.size
-            and @choices[step.taker].has(step.resource)
-            and step.slots_left <= @holders[step.resource].size
-        }
-    }
+  @is_tree(search.steps) and every step in search.steps {
+    @is_taker_reached[step.taker]
+      and step.choices_left <= @choices[step.taker].size
+      and if step.slots_left > 0 {
+        step.resource < @holders.size
+          and @choices[step.taker].has(step.resource)
+          and step.slots_left <= @holders[step.resource].size
+      }
+  }
 }
 
 // The steps have different takers, and each has a way back to the first.
@@ -37,9 +35,70 @@ spec fn Matching.can_give_up(self, steps: [Step], at: Int) -> Bool {
     and @choices[steps[place.to_step].taker].has(place.resource)
 }
 
+// The search has passed over nothing. Each choice of a step's taker is marked or still ahead of
+// that step, and each holder of a marked resource is marked or still ahead of some step.
+spec fn Matching.is_thorough(self, search: Search) -> Bool {
+  (every step in search.steps {
+    step.taker < @choices.size and every at, resource in @choices[step.taker] {
+      @is_resource_reached[resource]
+        or is_ahead(at, @next_choice[step.taker], step.choices_left, @choices[step.taker].size)
+    }
+  })
+    and every resource, takers in @holders {
+      if @is_resource_reached[resource] {
+        @room[resource] == 0 and every slot, taker in takers {
+          @is_taker_reached[taker] or any step in search.steps {
+            step.resource == resource
+              and is_ahead(slot, @next_slot[resource], step.slots_left, takers.size)
+          }
+        }
+      }
+    }
+}
+
+// Whether a position in a circle of `size` is among the `left` that start at `next`.
+spec fn is_ahead(position: Int, next: Int, left: Int, size: Int) -> Bool {
+  (if position >= next { position - next } else { position + size - next }) < left
+}
+
+spec fn Step.is_done(self) -> Bool { @choices_left == 0 and @slots_left == 0 }
+
+// The marks are those that the search started with, and new ones for what it has listed.
+spec fn Matching.has_marked(self, search: Search) -> Bool {
+  search.was_taker_reached.size == @choices.size
+    and search.was_resource_reached.size == @holders.size
+    and (every step in search.steps { search.was_taker_reached.get(step.taker) == false })
+    and (every resource in search.resources { search.was_resource_reached.get(resource) == false })
+    and (every taker, is_reached in @is_taker_reached {
+      is_reached
+        == (search.was_taker_reached[taker] or any step in search.steps { step.taker == taker })
+    })
+    and every resource, is_reached in @is_resource_reached {
+      is_reached == (search.was_resource_reached[resource] or search.resources.has(resource))
+    }
+}
+
+spec fn Search.started_from(self, matching: Matching) -> Bool {
+  @was_taker_reached == matching.is_taker_reached
+    and @was_resource_reached == matching.is_resource_reached
+}
+
 spec fn Search.has_moved_only(self, moved: Int, before: Search) -> Bool {
-  @steps.size == before.steps.size and every at, step in @steps {
-    step.taker == before.steps[at].taker and (at == moved or step == before.steps[at])
+  @steps.size >= before.steps.size and every at, step in before.steps {
+    @steps[at].taker == step.taker and (at == moved or @steps[at] == step)
+  }
+}
+
+spec fn Matching.has_no_room_for(self, taker: Size) -> Bool {
+  taker < @choices.size and every resource in @choices[taker] { @room[resource] == 0 }
+}
+
+// A resource that was full has the same holders.
+spec fn Matching.keeps_full(self, before: Matching) -> Bool {
+  @holders.size == before.holders.size and every resource, room in before.room {
+    if room == 0 {
+      @room[resource] == 0 and @holders[resource] == before.holders[resource]
+    }
   }
 }
 
