@@ -1,10 +1,12 @@
 // Waivers, and which findings each one excuses.
 
+part proofs/sharing
+
 import time { Date }
 import ./codes { Groups, Selector }
 import ./findings { Finding }
 import ./levels { Severity }
-import ./matching { Matching, are_all_below, share }
+import ./matching { Matching, no_way_gives_out_more, no_way_serves_more, share, uses }
 import ./regions { Region }
 import ./scopes { Scope, Scopes }
 
@@ -72,7 +74,12 @@ pub data Shares { waiver_of: List<Size?>, used: List<Size> }
 // Excuses as many requests as the waivers' counts allow.
 pub fn Waivers.share_out(self, requests: [Request], groups: Groups) -> Shares {
   proved require @knows_all(requests)
+    and requests.all(request => request.severity != :silent or request.waivers.is_empty())
   claim @allows(requests, result.waiver_of)
+  claim every other: List<Size?> {
+    if @allows(requests, other) { is_no_better(requests, other, result.waiver_of) }
+  }
+
   claim result.used.size == @list.size
   claim every at, used in result.used { used == uses(result.waiver_of, at) }
 
@@ -88,20 +95,65 @@ pub fn Waivers.share_out(self, requests: [Request], groups: Groups) -> Shares {
   Shares { waiver_of, used }
 }
 
-// Returns the requests to excuse. Errors come before warnings, and then earlier before later.
-fn Waivers.choose_requests(self, requests: [Request]) -> List<Size> {
+// The requests to excuse, and one way to excuse just those.
+type Chosen { list: List<Size>, example: ProofOnly<List<Size?>> }
+
+// Offers each request a waiver in turn, and chooses it if that costs no earlier one its waiver.
+fn Waivers.choose_requests(self, requests: [Request]) -> Chosen {
   proved require @knows_all(requests)
-  claim every at in result { at < requests.size }
+  claim @is_possible(requests, result)
+  claim every at, request in requests {
+    request.severity == :silent or result.list.has(at) or @is_crowded_out(requests, at, result.list)
+  }
 
   limits = @list.map(waiver => waiver.limit(requests.size))
   var matching = Matching(requests.map(request => request.waivers), limits), chosen = List<Size>()
-  for severity in [Severity.error, Severity.warning] {
-    for at, request in requests {
-      if request.severity == severity and matching.serve(at) { chosen.push(at) }
+  order = by_need(requests)
+  for done, at in order {
+    invariant matching.is_at_rest() and @is_matched_by(requests, matching, chosen)
+    invariant every earlier in chosen { order[..done].has(earlier) }
+    invariant every earlier in order[..done] {
+      chosen.has(earlier) or @is_crowded_out(requests, earlier, chosen)
+    }
+
+    prove every earlier in chosen { comes_before(requests, earlier, at) }
+    if matching.serve(at) {
+      chosen.push(at)
+    } else {
+      proof stuck_is_crowded_out(self, requests, matching, chosen, at)
     }
   }
 
-  chosen
+  proof example_is_allowed(self, requests, matching, chosen)
+  Chosen { list: chosen, example: proof_only(resources_held(matching)) }
+}
+
+// Errors come before warnings, and then earlier before later.
+fn by_need(requests: [Request]) -> List<Size> {
+  claim every at in result { at < requests.size }
+  claim every at, request in requests { request.severity == :silent or result.has(at) }
+  claim every later in 0..result.size {
+    every earlier in 0..later { comes_before(requests, result[earlier], result[later]) }
+  }
+
+  with_severity(requests, :error) + with_severity(requests, :warning)
+}
+
+fn with_severity(requests: [Request], severity: Severity) -> List<Size> {
+  claim every at in result { at < requests.size and requests[at].severity == severity }
+  claim every at, request in requests { request.severity != severity or result.has(at) }
+  claim every later in 0..result.size {
+    every earlier in 0..later { result[earlier] < result[later] }
+  }
+
+  var found = List<Size>()
+  for at, request in requests {
+    invariant every earlier in found { earlier < at }
+
+    if request.severity == severity { found.push(at) }
+  }
+
+  found
 }
 
 // Matches the chosen requests again from the waivers' side, so that the ones left idle are those
@@ -110,16 +162,23 @@ fn Waivers.choose_requests(self, requests: [Request]) -> List<Size> {
 fn Waivers.choose_waivers(
   self,
   requests: [Request],
-  chosen: [Size],
+  chosen: Chosen,
   groups: Groups,
 ) -> List<Size?> {
-  proved require @knows_all(requests) and every at in chosen { at < requests.size }
+  proved require @knows_all(requests) and @is_possible(requests, chosen)
   claim @allows(requests, result)
+  claim every at, waiver in result { (waiver is not none) == chosen.list.has(at) }
 
   var matching =
-    Matching(@requests_by_waiver(requests, chosen), List.filled(requests.size, Size(1)))
+    Matching(@requests_by_waiver(requests, chosen.list), List.filled(requests.size, Size(1)))
   order = @by_priority(groups)
   for done, waiver in order {
+    invariant matching.is_at_rest()
+    invariant every other in order[..done] {
+      matching.is_stuck(other)
+        or share(matching.holders, other) == @list[other].limit(requests.size)
+    }
+
     invariant every other in 0..@list.size {
       share(matching.holders, other)
         <= if order[..done].has(other) { @list[other].limit(requests.size) } else { 0 }
@@ -135,16 +194,14 @@ fn Waivers.choose_waivers(
     first_holders(matching.holders, waiver_of, waiver)
   }
 
+  proof all_chosen_are_excused(self, requests, chosen, matching, waiver_of)
   waiver_of
 }
 
 // For each waiver, the chosen requests that it may excuse.
 fn Waivers.requests_by_waiver(self, requests: [Request], chosen: [Size]) -> List<List<Size>> {
   proved require @knows_all(requests) and every at in chosen { at < requests.size }
-  claim result.size == @list.size
-  claim every waiver, choices in result {
-    every at in choices { chosen.has(at) and requests[at].waivers.has(waiver) }
-  }
+  claim @are_choices_of(requests, chosen, result)
 
   var choices = List.filled(@list.size, List<Size>())
   for at in chosen {
@@ -158,7 +215,7 @@ fn Waivers.requests_by_waiver(self, requests: [Request], chosen: [Size]) -> List
 // missing. Then come the more specific, and then those that were listed first.
 fn Waivers.by_priority(self, groups: Groups) -> List<Size> {
   claim every at in result { at < @list.size }
-  claim result.all_distinct(at => at)
+  claim result.all_distinct(at => at) and every at in 0..@list.size { result.has(at) }
 
   var order = List.filled_by(@list.size, at => Size(at))
   order.sort_by(at => (@list[at].count is :exactly(_), @scopes.list[at].specificity(groups), -at))
@@ -183,12 +240,23 @@ pub spec fn Waivers.allows(self, requests: [Request], waiver_of: [Size?]) -> Boo
     }
 }
 
-pub spec fn uses(waiver_of: [Size?], waiver: Int) -> Int {
-  waiver_of.count(each => each is some(at) and at == waiver)
+// If `other` excuses a request that `waiver_of` doesn't, it leaves out one that comes before it.
+pub spec fn is_no_better(requests: [Request], other: [Size?], waiver_of: [Size?]) -> Bool {
+  other.size == waiver_of.size and every at, waiver in waiver_of {
+    if waiver is none and other[at] is not none {
+      any earlier, kept in waiver_of {
+        kept is not none and other[earlier] is none and comes_before(requests, earlier, at)
+      }
+    }
+  }
 }
 
-proof fn first_holders(holders: [List<Size>], waiver_of: [Size?], waiver: Int) {
-  require waiver_of.size == holders.size
-  require every at, takers in holders { takers.size <= 1 and waiver_of[at] == takers.first() }
-  claim uses(waiver_of, waiver) == share(holders, waiver)
+pub spec fn comes_before(requests: [Request], one: Int, other: Int) -> Bool {
+  0 <= one < requests.size
+    and 0 <= other < requests.size
+    and if requests[one].severity == requests[other].severity {
+      one < other
+    } else {
+      requests[one].severity == :error
+    }
 }

@@ -4,7 +4,7 @@
 // never leaves it with less. So the order of the calls is an order of priority, and once everyone
 // has been served, as much has been given out as any sharing could give (Kuhn's algorithm).
 
-part proofs/search
+part proofs/counting, proofs/search
 
 pub type Matching {
   // For each taker, the resources that it can use, with the ones that it prefers first.
@@ -53,6 +53,11 @@ pub spec fn are_all_below(lists: [List<Size>], limit: Int) -> Bool {
 // How many resources a taker has.
 pub spec fn share(holders: [List<Size>], taker: Int) -> Int {
   holders.sum(takers => takers.count(each => each == taker))
+}
+
+// How many of a list's items are `some(wanted)`.
+pub spec fn uses(picks: [Size?], wanted: Int) -> Int {
+  picks.count(each => each is some(at) and at == wanted)
 }
 
 // Between searches, the marked takers are stuck. All their choices are marked, and the marked

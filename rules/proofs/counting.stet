@@ -1,0 +1,200 @@
+// Why no other way of sharing does better for the takers that are stuck. Any way has to fit them
+// into the marked resources, and they fill those already (Hall's theorem).
+
+part of matching
+
+// `other` gives each taker a resource or none. If it serves all who have been served, it can't
+// serve a stuck taker too.
+pub proof fn no_way_serves_more(matching: Matching, other: [Size?], stuck: Size) {
+  require matching.is_at_rest() and matching.is_stuck(stuck) and other.size == matching.choices.size
+  require every taker, pick in other {
+    if pick is some(resource) { matching.choices[taker].has(resource) }
+  }
+
+  require every resource, capacity in matching.capacity { uses(other, resource) <= capacity }
+  require every taker, pick in other { share(matching.holders, taker) <= Int(pick is not none) }
+  require share(matching.holders, stuck) == 0
+  claim other[stuck] is none
+
+  takers = matching.is_taker_reached
+  resources = matching.is_resource_reached
+  shares = range_list(0, takers.size).map(taker => share(matching.holders, taker))
+  wanted = other.map(pick => Int(pick is not none))
+  used = range_list(0, resources.size).map(resource => uses(other, resource))
+  if other[stuck] is not none {
+    marked_sum_less(takers, shares, wanted, stuck)
+    picks_are_marked(takers, wanted, other, resources)
+    picks_by_value(other, resources, used)
+    marked_sum_at_most(resources, used, matching.capacity)
+    stuck_takers_fill(matching, shares)
+  }
+}
+
+// `other` gives each resource to a taker or none. If it gives no more to the takers that aren't
+// stuck, it gives out no more in all.
+pub proof fn no_way_gives_out_more(matching: Matching, other: [Size?]) {
+  require matching.is_at_rest() and other.size == matching.holders.size
+  require every capacity in matching.capacity { capacity == 1 }
+  require every resource, pick in other {
+    if pick is some(taker) {
+      taker < matching.choices.size and matching.choices[taker].has(resource)
+    }
+  }
+
+  require every taker in 0..matching.choices.size {
+    matching.is_stuck(taker) or uses(other, taker) <= share(matching.holders, taker)
+  }
+
+  claim other.count(pick => pick is not none) <= matching.holders.sum(takers => takers.size)
+
+  stuck = matching.is_taker_reached
+  free = stuck.map(is_stuck => not is_stuck)
+  shares = range_list(0, stuck.size).map(taker => share(matching.holders, taker))
+  used = range_list(0, stuck.size).map(taker => uses(other, taker))
+  stuck_takers_fill(matching, shares)
+  marked_picks_fit(other, stuck, matching.is_resource_reached, matching.capacity)
+  picks_by_value(other, free, used)
+  marked_sum_at_most(free, used, shares)
+  holders_by_taker(matching.holders, stuck, shares)
+  holders_by_taker(matching.holders, free, shares)
+  picks_split(other, stuck, free)
+  holders_split(matching.holders, stuck, free)
+}
+
+proof fn stuck_takers_fill(matching: Matching, shares: [Int]) {
+  require matching.is_at_rest() and shares.size == matching.choices.size
+  require every taker, amount in shares { amount == share(matching.holders, taker) }
+  claim marked_sum(matching.is_resource_reached, matching.capacity)
+    <= marked_sum(matching.is_taker_reached, shares)
+
+  holders_by_taker(matching.holders, matching.is_taker_reached, shares)
+  marked_holders_fill(
+    matching.holders, matching.is_taker_reached, matching.is_resource_reached, matching.capacity,
+  )
+}
+
+// The rest is arithmetic on lists.
+
+spec fn marked_sum(marks: [Bool], amounts: [Int]) -> Int {
+  if marks.size == 0 or amounts.size == 0 { return 0 }
+  marked_sum(marks[..marks.size - 1], amounts[..amounts.size - 1])
+    + if marks[marks.size - 1] { amounts[amounts.size - 1] } else { 0 }
+}
+
+spec fn marked_picks(picks: [Size?], marks: [Bool]) -> Int {
+  picks.count(pick => pick is some(at) and marks.get(at) == true)
+}
+
+spec fn marked_items(items: [Size], marks: [Bool]) -> Int {
+  items.count(at => marks.get(at) == true)
+}
+
+spec fn marked_holders(holders: [List<Size>], marks: [Bool]) -> Int {
+  holders.sum(takers => marked_items(takers, marks))
+}
+
+proof fn marked_sum_at_most(marks: [Bool], few: [Int], many: [Int]) {
+  require marks.size == few.size == many.size
+  require every at, is_marked in marks { not is_marked or few[at] <= many[at] }
+  claim marked_sum(marks, few) <= marked_sum(marks, many)
+}
+
+proof fn marked_sum_less(marks: [Bool], few: [Int], many: [Int], less: Int) {
+  require marks.size == few.size == many.size and every at, amount in few { amount <= many[at] }
+  require 0 <= less < marks.size and marks[less] and few[less] < many[less]
+  claim marked_sum(marks, few) < marked_sum(marks, many)
+
+  last = marks.size - 1
+  if less < last {
+    marked_sum_less(marks[..last], few[..last], many[..last], less)
+  } else {
+    marked_sum_at_most(marks[..last], few[..last], many[..last])
+  }
+}
+
+proof fn picks_are_marked(marks: [Bool], wanted: [Int], picks: [Size?], pick_marks: [Bool]) {
+  require marks.size == wanted.size == picks.size
+  require every at, pick in picks {
+    wanted[at] == Int(pick is not none)
+      and if marks[at] and pick is some(value) { pick_marks.get(value) == true }
+  }
+
+  claim marked_sum(marks, wanted) <= marked_picks(picks, pick_marks)
+}
+
+proof fn marked_picks_fit(picks: [Size?], pick_marks: [Bool], marks: [Bool], ones: [Int]) {
+  require marks.size == ones.size == picks.size
+  require every at, pick in picks {
+    ones[at] == 1 and if pick is some(value) and pick_marks.get(value) == true { marks[at] }
+  }
+
+  claim marked_picks(picks, pick_marks) <= marked_sum(marks, ones)
+}
+
+proof fn marked_holders_fill(
+  holders: [List<Size>],
+  taker_marks: [Bool],
+  marks: [Bool],
+  sizes: [Int],
+) {
+  require marks.size == sizes.size == holders.size
+  require every at, takers in holders {
+    if marks[at] {
+      takers.size == sizes[at] and every taker in takers { taker_marks.get(taker) == true }
+    }
+  }
+
+  claim marked_sum(marks, sizes) <= marked_holders(holders, taker_marks)
+}
+
+proof fn picks_by_value(picks: [Size?], marks: [Bool], used: [Int]) {
+  require marks.size == used.size and every at, count in used { count == uses(picks, at) }
+  claim marked_picks(picks, marks) == marked_sum(marks, used)
+
+  if marks.size > 0 {
+    last = marks.size - 1
+    picks_by_value(picks, marks[..last], used[..last])
+    picks_of_last(picks, marks)
+  }
+}
+
+proof fn picks_of_last(picks: [Size?], marks: [Bool]) {
+  require marks.size > 0
+  claim marked_picks(picks, marks)
+    == marked_picks(picks, marks[..marks.size - 1])
+      + if marks[marks.size - 1] { uses(picks, marks.size - 1) } else { 0 }
+}
+
+proof fn holders_by_taker(holders: [List<Size>], marks: [Bool], shares: [Int]) {
+  require marks.size == shares.size and every at, count in shares { count == share(holders, at) }
+  claim marked_holders(holders, marks) == marked_sum(marks, shares)
+
+  if marks.size > 0 {
+    last = marks.size - 1
+    holders_by_taker(holders, marks[..last], shares[..last])
+    holders_of_last(holders, marks)
+  }
+}
+
+proof fn holders_of_last(holders: [List<Size>], marks: [Bool]) {
+  require marks.size > 0
+  claim marked_holders(holders, marks)
+    == marked_holders(holders, marks[..marks.size - 1])
+      + if marks[marks.size - 1] { share(holders, marks.size - 1) } else { 0 }
+}
+
+proof fn picks_split(picks: [Size?], marks: [Bool], others: [Bool]) {
+  require every pick in picks {
+    if pick is some(at) { marks.get(at) == true or others.get(at) == true }
+  }
+
+  claim picks.count(pick => pick is not none)
+    <= marked_picks(picks, marks) + marked_picks(picks, others)
+}
+
+proof fn holders_split(holders: [List<Size>], marks: [Bool], others: [Bool]) {
+  require marks.size == others.size
+    and every at, is_marked in marks { not (is_marked and others[at]) }
+  claim marked_holders(holders, marks) + marked_holders(holders, others)
+    <= holders.sum(takers => takers.size)
+}

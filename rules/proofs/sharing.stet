@@ -1,0 +1,176 @@
+// Why the two matchings excuse all that can be excused.
+
+part of excuses
+
+// Any way to excuse this request leaves out a chosen one that comes before it.
+spec fn Waivers.is_crowded_out(self, requests: [Request], at: Size, chosen: [Size]) -> Bool {
+  every other: List<Size?> {
+    if @allows(requests, other) and at < other.size and other[at] is not none {
+      any earlier in chosen {
+        comes_before(requests, earlier, at) and other[earlier] is none
+      }
+    }
+  }
+}
+
+spec fn Waivers.is_possible(self, requests: [Request], chosen: Chosen) -> Bool {
+  @allows(requests, chosen.example)
+    and (every at in chosen.list { at < requests.size })
+    and every at, waiver in chosen.example { (waiver is not none) == chosen.list.has(at) }
+}
+
+// In the first matching, requests take waivers, and those that have one are the chosen.
+spec fn Waivers.is_matched_by(
+  self,
+  requests: [Request],
+  matching: Matching,
+  chosen: [Size],
+) -> Bool {
+  matching.choices.size == requests.size
+    and matching.capacity.size == @list.size
+    and (every at, waiver in @list { matching.capacity[at] == waiver.limit(requests.size) })
+    and (every at in chosen { at < requests.size })
+    and every at, request in requests {
+      matching.choices[at] == request.waivers and share(matching.holders, at) == Int(chosen.has(at))
+    }
+}
+
+proof fn stuck_is_crowded_out(
+  waivers: Waivers,
+  requests: [Request],
+  matching: Matching,
+  chosen: [Size],
+  at: Size,
+) {
+  require waivers.is_matched_by(requests, matching, chosen)
+    and matching.is_at_rest()
+    and matching.is_stuck(at)
+  require every earlier in chosen { comes_before(requests, earlier, at) }
+  claim waivers.is_crowded_out(requests, at, chosen)
+
+  prove every other: List<Size?> {
+    if waivers.allows(requests, other) and every earlier in chosen { other[earlier] is not none } {
+      other[at] is none
+    }
+  } by {
+    no_way_serves_more(matching, other, at)
+  }
+}
+
+// For each taker, the first resource that it holds.
+spec fn resources_held(matching: Matching) -> [Size?] {
+  claim result.size == matching.choices.size
+  claim every taker, pick in result {
+    if pick is some(resource) {
+      0 <= resource < matching.holders.size and matching.holders[resource].has(taker)
+    } else {
+      every takers in matching.holders { not takers.has(taker) }
+    }
+  }
+
+  range_list(0, matching.choices.size)
+    .map(taker => matching.holders.find_where(takers => takers.any(each => each == taker)))
+}
+
+proof fn example_is_allowed(
+  waivers: Waivers,
+  requests: [Request],
+  matching: Matching,
+  chosen: [Size],
+) {
+  require waivers.is_matched_by(requests, matching, chosen)
+
+  spec example = resources_held(matching)
+  claim waivers.allows(requests, example)
+  claim every at, waiver in example { (waiver is not none) == chosen.has(at) }
+
+  prove every waiver, takers in matching.holders { uses(example, waiver) <= takers.size } by {
+    uses_at_most(example, waiver, takers)
+  }
+
+  prove every at, waiver in example { (waiver is not none) == chosen.has(at) } by {
+    has_a_share(matching.holders, at)
+  }
+}
+
+proof fn has_a_share(holders: [List<Size>], taker: Size) {
+  claim share(holders, taker) >= 0
+  claim (share(holders, taker) > 0) == any takers in holders { takers.has(taker) }
+}
+
+proof fn uses_at_most(picks: [Size?], wanted: Int, takers: [Size]) {
+  require picks.size <= 1 << 48
+  require every at, pick in picks {
+    if pick is some(value) and value == wanted { takers.has(at) }
+  }
+
+  claim uses(picks, wanted) <= takers.count(taker => taker < picks.size)
+
+  if picks.size > 0 {
+    uses_at_most(picks[..picks.size - 1], wanted, takers)
+    count_below_next(takers, picks.size - 1)
+  }
+}
+
+proof fn count_below_next(takers: [Size], limit: Size) {
+  claim takers.count(taker => taker < limit + 1)
+    >= takers.count(taker => taker < limit) + Int(takers.has(limit))
+}
+
+// In the second matching, waivers take requests. Each may take the chosen ones that it can excuse.
+spec fn Waivers.are_choices_of(
+  self,
+  requests: [Request],
+  chosen: [Size],
+  choices: [List<Size>],
+) -> Bool {
+  choices.size == @list.size
+    and (every waiver, list in choices {
+      every at in list {
+        at < requests.size and chosen.has(at) and requests[at].waivers.has(waiver)
+      }
+    })
+    and every at in chosen {
+      at < requests.size and every waiver in requests[at].waivers {
+        waiver < choices.size and choices[waiver].has(at)
+      }
+    }
+}
+
+// The second matching gives out as many requests as the example does, and only chosen ones.
+proof fn all_chosen_are_excused(
+  waivers: Waivers,
+  requests: [Request],
+  chosen: Chosen,
+  matching: Matching,
+  waiver_of: [Size?],
+) {
+  require waivers.is_possible(requests, chosen)
+    and waivers.are_choices_of(requests, chosen.list, matching.choices)
+  require matching.is_at_rest() and matching.holders.size == waiver_of.size == requests.size
+  require every capacity in matching.capacity { capacity == 1 }
+  require every at, takers in matching.holders { waiver_of[at] == takers.first() }
+  require every at, waiver in waivers.list {
+    matching.is_stuck(at) or share(matching.holders, at) == waiver.limit(requests.size)
+  }
+
+  claim every at, waiver in waiver_of { (waiver is not none) == chosen.list.has(at) }
+
+  no_way_gives_out_more(matching, chosen.example)
+  none_is_left_out(matching.holders, chosen.example)
+}
+
+proof fn none_is_left_out(holders: [List<Size>], picks: [Size?]) {
+  require holders.size == picks.size
+  require every at, takers in holders { takers.size <= Int(picks[at] is not none) }
+  claim holders.sum(takers => takers.size) <= picks.count(pick => pick is not none)
+  claim if holders.sum(takers => takers.size) == picks.count(pick => pick is not none) {
+    every at, takers in holders { takers.size == Int(picks[at] is not none) }
+  }
+}
+
+proof fn first_holders(holders: [List<Size>], waiver_of: [Size?], waiver: Int) {
+  require waiver_of.size == holders.size
+  require every at, takers in holders { takers.size <= 1 and waiver_of[at] == takers.first() }
+  claim uses(waiver_of, waiver) == share(holders, waiver)
+}
