@@ -1,8 +1,12 @@
 // The rules that users rely on, stated from a Config in the spec's words. The definitions here
 // deliberately share nothing with the code. The package's users can't import this file.
 
+part proofs/laws
+
 import time { Date }
-import ./waivers { Config, Finding, Location, Policy, Region, Report, Selector }
+import ./waivers {
+  Config, Finding, Location, Policy, Region, Report, Selector, Severity, Verdict, Waiver,
+}
 
 pub proof fn order_never_matters(policy: Policy, one: [Finding], other: [Finding], today: Date) {
   require is_permutation(one, other)
@@ -88,12 +92,99 @@ pub fn settle_by(config: Config, run: [Finding], today: Date) -> Report {
   claim if succeeds {
     every at, waiver in config.waivers {
       if waiver.count is :up_to(limit) | :exactly(limit) {
-        result.verdicts.count(verdict => verdict.waiver is some(used) and used == at) <= limit
+        excused_by(at, result.verdicts) <= limit
       }
     }
   }
 
-  Policy(config).settle(run, today)
+  // No finding is left standing if the waivers could have been shared out to excuse it as well.
+  claim if succeeds { is_best(config, result.verdicts, today) }
+
+  // In particular, none is while a waiver that may excuse it has room.
+  claim if succeeds { leaves_no_room(config, result.verdicts, today) }
+
+  policy = Policy(config)
+  report = policy.settle(run, today)
+  proof best_for_config(policy, config, report.verdicts, today)
+  proof best_leaves_no_room(config, report.verdicts, today)
+  report
+}
+
+// The verdicts share out the waivers, and no other way to do so is better.
+spec fn is_best(config: Config, verdicts: [Verdict], today: Date) -> Bool {
+  is_sharing(config, verdicts, verdicts.map(verdict => verdict.waiver), today)
+    and every other: List<Size?> {
+      if is_sharing(config, verdicts, other, today) { is_no_better(config, other, verdicts) }
+    }
+}
+
+spec fn leaves_no_room(config: Config, verdicts: [Verdict], today: Date) -> Bool {
+  every verdict in verdicts {
+    every at, waiver in config.waivers {
+      if verdict.waiver is none and may_excuse(config, waiver, verdict, today) {
+        waiver.count is :up_to(limit) | :exactly(limit) and excused_by(at, verdicts) == limit
+      }
+    }
+  }
+}
+
+spec fn excused_by(waiver: Int, verdicts: [Verdict]) -> Int {
+  verdicts.count(verdict => verdict.waiver is some(used) and used == waiver)
+}
+
+spec fn may_excuse(config: Config, waiver: Waiver, verdict: Verdict, today: Date) -> Bool {
+  names(config, waiver.codes, waiver.region, verdict.finding)
+    and (if waiver.last_day is some(day) { today <= day })
+    and severity_before_waivers(config, verdict) != :silent
+    and every setting in config.settings {
+      setting.level != :forbid or not names(config, setting.codes, setting.region, verdict.finding)
+    }
+}
+
+spec fn severity_before_waivers(config: Config, verdict: Verdict) -> Severity {
+  if verdict.setting is some(at) and config.settings.get(at) is some(chosen) {
+    return match chosen.level {
+      :allow => :silent
+      :warn => :warning
+      :deny | :forbid => :error
+    }
+  }
+
+  config.code_defaults.get(verdict.finding.code) else config.default_severity
+}
+
+// `sharing` gives each finding a waiver that may excuse it, or none, within the waivers' counts.
+spec fn is_sharing(config: Config, verdicts: [Verdict], sharing: [Size?], today: Date) -> Bool {
+  sharing.size == verdicts.size
+    and (every at, verdict in verdicts {
+      if sharing[at] is some(used) {
+        config.waivers.get(used) is some(waiver) and may_excuse(config, waiver, verdict, today)
+      }
+    })
+    and every at, waiver in config.waivers {
+      if waiver.count is :up_to(limit) | :exactly(limit) {
+        sharing.count(each => each is some(used) and used == at) <= limit
+      }
+    }
+}
+
+// If `other` excuses a finding that the verdicts leave standing, it leaves standing a worse one, or
+// an earlier one that's as bad.
+spec fn is_no_better(config: Config, other: [Size?], verdicts: [Verdict]) -> Bool {
+  other.size == verdicts.size and every at, standing in verdicts {
+    if standing.waiver is none and other[at] is not none {
+      any instead, excused in verdicts {
+        excused.waiver is not none
+          and other[instead] is none
+          and if severity_before_waivers(config, excused)
+              == severity_before_waivers(config, standing) {
+                instead < at
+              } else {
+                severity_before_waivers(config, excused) == :error
+              }
+      }
+    }
+  }
 }
 
 spec fn is_well_formed(config: Config, codes: Selector, region: Region) -> Bool {

@@ -4,7 +4,7 @@
 
 pub module
 
-part messages
+part messages, proofs/settling
 
 import time { Date }
 import ./rules/bans { Bans }
@@ -12,6 +12,7 @@ import ./rules/codes { Groups }
 import ./rules/excuses { Request, Waivers }
 import ./rules/findings
 import ./rules/levels { Settings }
+import ./rules/matching { uses }
 import ./rules/regions
 
 pub type Location = regions.Location
@@ -91,16 +92,7 @@ pub fn Report.count(self, severity: Severity) -> Size {
 pub fn Policy.new(config: Config) -> Policy fails InvalidRule {
   claim never panics
   claim terminates
-  claim if succeeds {
-    result.settings.list == config.settings and result.waivers.list == config.waivers
-  }
-
-  claim if succeeds {
-    every name: Text, code: Text {
-      result.groups.selects(:group(name), code)
-        == any group in config.groups { group.name == name and group.codes.has(code) }
-    }
-  }
+  claim if succeeds { result.is_of(config) }
 
   groups = Groups(config.groups)
   for at, setting in config.settings {
@@ -144,6 +136,10 @@ pub fn Policy.settle(self, run: [Finding], today: Date) -> Report {
     if waiver.count is :up_to(limit) | :exactly(limit) { excused_by(at, result.verdicts) <= limit }
   }
 
+  claim every other: List<Size?> {
+    if @could_share(result.verdicts, other, today) { @is_no_better(other, result.verdicts) }
+  }
+
   claim every at, waiver in @waivers.list {
     has_notices_due(result.notices, at, waiver, excused_by(at, result.verdicts), today)
   }
@@ -153,10 +149,16 @@ pub fn Policy.settle(self, run: [Finding], today: Date) -> Report {
 }
 
 fn Policy.settle_in_order(self, run: [Finding], today: Date) -> Report {
+  claim every other: List<Size?> {
+    if @could_share(result.verdicts, other, today) { @is_no_better(other, result.verdicts) }
+  }
+
   judged = run.map(finding => @judge(finding))
   requests = judged.map(verdict => @request(verdict, today))
   shares = @waivers.share_out(requests, @groups)
   verdicts = excuse(judged, shares.waiver_of)
+  prove @are_requests_of(verdicts, requests, today)
+  proof verdicts_are_best(self, verdicts, requests, shares.waiver_of, today)
   lowerings = @setting_lowerings() + @waiver_lowerings(verdicts, today)
   notices = @waiver_notices(shares.used, today) + lowerings.map(each => Notice.lowering(each))
   Report { verdicts, notices }
@@ -179,10 +181,10 @@ fn Policy.judge(self, finding: Finding) -> Verdict {
 
 // A finding that's allowed needs no waiver, and one that's forbidden can't have one.
 fn Policy.request(self, verdict: Verdict, today: Date) -> Request {
-  claim every waiver in result.waivers {
-    verdict.severity != :silent
-      and not @is_forbidden(verdict)
-      and @waivers.is_live_for(waiver, verdict.finding, @groups, today)
+  proved require verdict.severity == @severity_before_waivers(verdict)
+  claim result.severity == verdict.severity
+  claim every waiver: Size {
+    result.waivers.has(waiver) == @may_excuse(waiver, verdict, today)
   }
 
   if verdict.severity == :silent or @is_forbidden(verdict) {
@@ -279,17 +281,64 @@ fn Policy.waiver_lowerings(self, verdicts: [Verdict], today: Date) -> List<Lower
 
 // The claims above are written in these terms.
 
+internal spec fn Policy.is_of(self, config: Config) -> Bool {
+  @settings.list == config.settings
+    and @waivers.list == config.waivers
+    and identical(@code_defaults, config.code_defaults)
+    and @default_severity == config.default_severity
+    and every name: Text, code: Text {
+      @groups.selects(:group(name), code)
+        == any group in config.groups { group.name == name and group.codes.has(code) }
+    }
+}
+
 // The verdict names the setting that wins, and has its severity unless a waiver may excuse it.
-spec fn Policy.is_justified(self, verdict: Verdict, today: Date) -> Bool {
+internal spec fn Policy.is_justified(self, verdict: Verdict, today: Date) -> Bool {
   if not @settings.is_decided_by(verdict.setting, verdict.finding, @groups) { return false }
   waiver = verdict.waiver else return verdict.severity == @severity_before_waivers(verdict)
-  verdict.severity == :silent
-    and @severity_before_waivers(verdict) != :silent
+  verdict.severity == :silent and @may_excuse(waiver, verdict, today)
+}
+
+internal spec fn Policy.may_excuse(self, waiver: Size, verdict: Verdict, today: Date) -> Bool {
+  @severity_before_waivers(verdict) != :silent
     and not @is_forbidden(verdict)
     and @waivers.is_live_for(waiver, verdict.finding, @groups, today)
 }
 
-spec fn Policy.severity_before_waivers(self, verdict: Verdict) -> Severity {
+// `other` is a way to give each of these findings a waiver or none.
+internal spec fn Policy.could_share(
+  self,
+  verdicts: [Verdict],
+  other: [Size?],
+  today: Date,
+) -> Bool {
+  other.size == verdicts.size
+    and (every at, verdict in verdicts {
+      if other[at] is some(waiver) { @may_excuse(waiver, verdict, today) }
+    })
+    and every at, waiver in @waivers.list {
+      if waiver.count is :up_to(limit) | :exactly(limit) { uses(other, at) <= limit }
+    }
+}
+
+// If `other` excuses a finding that the verdicts don't, it leaves out one that comes before it.
+internal spec fn Policy.is_no_better(self, other: [Size?], verdicts: [Verdict]) -> Bool {
+  other.size == verdicts.size and every at, standing in verdicts {
+    if standing.waiver is none and other[at] is not none {
+      any earlier, excused in verdicts {
+        excused.waiver is not none
+          and other[earlier] is none
+          and if @severity_before_waivers(excused) == standing.severity {
+            earlier < at
+          } else {
+            @severity_before_waivers(excused) == :error
+          }
+      }
+    }
+  }
+}
+
+internal spec fn Policy.severity_before_waivers(self, verdict: Verdict) -> Severity {
   if verdict.setting is some(at) and @settings.list.get(at) is some(setting) {
     return setting.level.severity
   }

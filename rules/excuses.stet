@@ -49,6 +49,9 @@ pub fn Waivers.new(take list: List<Waiver>) -> Waivers {
 // Returns the positions of the waivers that cover a finding and haven't expired.
 pub fn Waivers.covering(self, finding: Finding, groups: Groups, today: Date) -> List<Size> {
   claim every at in result { @is_live_for(at, finding, groups, today) }
+  claim every at in 0..@list.size {
+    if @is_live_for(at, finding, groups, today) { result.has(at) }
+  }
 
   @scopes.covering(finding, groups).filter(at => not @list[at].has_expired(today))
 }

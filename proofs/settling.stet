@@ -1,0 +1,39 @@
+// Carries what's proved of requests over to verdicts.
+
+part of waivers
+
+spec fn Policy.are_requests_of(
+  self,
+  verdicts: [Verdict],
+  requests: [Request],
+  today: Date,
+) -> Bool {
+  requests.size == verdicts.size and every at, verdict in verdicts {
+    requests[at].severity == @severity_before_waivers(verdict)
+      and (verdict.waiver is not none or verdict.severity == requests[at].severity)
+      and every waiver: Size {
+        requests[at].waivers.has(waiver) == @may_excuse(waiver, verdict, today)
+      }
+  }
+}
+
+proof fn verdicts_are_best(
+  policy: Policy,
+  verdicts: [Verdict],
+  requests: [Request],
+  waiver_of: [Size?],
+  today: Date,
+) {
+  require policy.are_requests_of(verdicts, requests, today) and waiver_of.size == verdicts.size
+  require every at, verdict in verdicts { verdict.waiver == waiver_of[at] }
+  require every other: List<Size?> {
+    if policy.waivers.allows(requests, other) { excuses.is_no_better(requests, other, waiver_of) }
+  }
+
+  claim every other: List<Size?> {
+    if policy.could_share(verdicts, other, today) { policy.is_no_better(other, verdicts) }
+  } by {
+    prove policy.waivers.allows(requests, other)
+    prove excuses.is_no_better(requests, other, waiver_of)
+  }
+}
