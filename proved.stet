@@ -1,7 +1,7 @@
 // The rules that users rely on, stated from a Config in the spec's words. The definitions here
 // deliberately share nothing with the code. The package's users can't import this file.
 
-part proofs/laws
+part proofs/deleting, proofs/laws
 
 import time { Date }
 import ./waivers {
@@ -108,6 +108,50 @@ pub fn settle_by(config: Config, run: [Finding], today: Date) -> Report {
   proof best_for_config(policy, config, report.verdicts, today)
   proof best_leaves_no_room(config, report.verdicts, today)
   report
+}
+
+// Settles a run, and then again with only the waivers at the positions in `kept`, in that order.
+pub fn settle_with_fewer(
+  config: Config,
+  kept: [Size],
+  run: [Finding],
+  today: Date,
+) -> (Report, Report) {
+  proved require kept.all_distinct(at => at) and every at in kept { at < config.waivers.size }
+
+  // Deleting waivers that are reported as unused or expired changes no finding's severity, and nor
+  // does putting the rest in another order.
+  claim if succeeds and keeps_the_needed(config, kept, result.0) {
+    result.0.verdicts.map(verdict => (verdict.finding, verdict.severity))
+      == result.1.verdicts.map(verdict => (verdict.finding, verdict.severity))
+  }
+
+  fewer = Config { ..config, waivers: kept.map(at => config.waivers[at]) }
+  policy = Policy(config)
+  tidied = Policy(fewer)
+  before = policy.settle(run, today)
+  after = tidied.settle(run, today)
+  proof if keeps_the_needed(config, kept, before) {
+    best_for_config(policy, config, before.verdicts, today)
+    best_for_config(tidied, fewer, after.verdicts, today)
+    prove policy.judges_like(tidied)
+    judged_alike(policy, tidied, config, fewer, before.verdicts, after.verdicts, today)
+    prove every verdict in before.verdicts {
+      if verdict.waiver is some(at) { kept.has(at) }
+    }
+
+    same_are_excused(config, fewer, kept, before.verdicts, after.verdicts, today)
+  }
+
+  (before, after)
+}
+
+spec fn keeps_the_needed(config: Config, kept: [Size], report: Report) -> Bool {
+  every at in 0..config.waivers.size {
+    kept.has(at)
+      or report.notices.has(:unused_waiver(at))
+      or report.notices.has(:expired_waiver(at))
+  }
 }
 
 // The verdicts share out the waivers, and no other way to do so is better.
