@@ -5,7 +5,7 @@ part proofs/deleting, proofs/laws
 
 import time { Date }
 import ./waivers {
-  Config, Finding, Location, Policy, Region, Report, Selector, Severity, Verdict, Waiver,
+  Config, Finding, Location, Notice, Policy, Region, Report, Selector, Severity, Verdict, Waiver,
 }
 
 pub proof fn order_never_matters(policy: Policy, one: [Finding], other: [Finding], today: Date) {
@@ -83,7 +83,7 @@ pub fn settle_by(config: Config, run: [Finding], today: Date) -> Report {
       if verdict.waiver is some(at) {
         config.waivers.get(at) is some(waiver)
           and names(config, waiver.codes, waiver.region, verdict.finding)
-          and if waiver.last_day is some(day) { today <= day }
+          and is_live(waiver, today)
       }
     }
   }
@@ -102,6 +102,14 @@ pub fn settle_by(config: Config, run: [Finding], today: Date) -> Report {
 
   // In particular, none is while a waiver that may excuse it has room.
   claim if succeeds { leaves_no_room(config, result.verdicts, today) }
+
+  // The report has each notice that's due, and no other.
+  claim if succeeds {
+    every notice: Notice {
+      notice is :lowering(_)
+        or result.notices.has(notice) == is_due(config, notice, result.verdicts, today)
+    }
+  }
 
   policy = Policy(config)
   report = policy.settle(run, today)
@@ -172,13 +180,32 @@ spec fn leaves_no_room(config: Config, verdicts: [Verdict], today: Date) -> Bool
   }
 }
 
+spec fn is_due(config: Config, notice: Notice, verdicts: [Verdict], today: Date) -> Bool {
+  match notice {
+    :expired_waiver(at) => config.waivers.get(at) is some(waiver) and not is_live(waiver, today)
+    :unused_waiver(at) => config.waivers.get(at) is some(waiver)
+      and is_live(waiver, today)
+      and excused_by(at, verdicts) == 0
+    :missing_findings(short) => config.waivers.get(short.waiver) is some(waiver)
+      and is_live(waiver, today)
+      and waiver.count == :exactly(short.expected)
+      and short.found == excused_by(short.waiver, verdicts)
+      and short.found < short.expected
+    :lowering(_) => false
+  }
+}
+
+spec fn is_live(waiver: Waiver, today: Date) -> Bool {
+  if waiver.last_day is some(day) { today <= day } else { true }
+}
+
 spec fn excused_by(waiver: Int, verdicts: [Verdict]) -> Int {
   verdicts.count(verdict => verdict.waiver is some(used) and used == waiver)
 }
 
 spec fn may_excuse(config: Config, waiver: Waiver, verdict: Verdict, today: Date) -> Bool {
   names(config, waiver.codes, waiver.region, verdict.finding)
-    and (if waiver.last_day is some(day) { today <= day })
+    and is_live(waiver, today)
     and severity_before_waivers(config, verdict) != :silent
     and every setting in config.settings {
       setting.level != :forbid or not names(config, setting.codes, setting.region, verdict.finding)

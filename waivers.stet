@@ -140,8 +140,8 @@ pub fn Policy.settle(self, run: [Finding], today: Date) -> Report {
     if @could_share(result.verdicts, other, today) { @is_no_better(other, result.verdicts) }
   }
 
-  claim every at, waiver in @waivers.list {
-    has_notices_due(result.notices, at, waiver, excused_by(at, result.verdicts), today)
+  claim every notice: Notice {
+    notice is :lowering(_) or result.notices.has(notice) == @is_due(notice, result.verdicts, today)
   }
 
   // What follows sees only the sorted findings, so the order in which they came can't matter.
@@ -223,15 +223,21 @@ fn excuse(take verdicts: List<Verdict>, waiver_of: [Size?]) -> List<Verdict> {
 // `used` says how many findings each waiver excused.
 fn Policy.waiver_notices(self, used: [Size], today: Date) -> List<Notice> {
   require used.size == @waivers.list.size
-  claim every at, waiver in @waivers.list { has_notices_due(result, at, waiver, used[at], today) }
+  claim every notice: Notice {
+    result.has(notice)
+      == (subject(notice) is some(at)
+        and at < used.size
+        and is_due_to(@waivers.list[at], used[at], notice, today))
+  }
 
   var notices = List<Notice>()
   for at, waiver in @waivers.list {
-    invariant every done in 0..at {
-      has_notices_due(notices, done, @waivers.list[done], used[done], today)
+    invariant every notice: Notice {
+      notices.has(notice)
+        == (subject(notice) is some(done)
+          and done < at
+          and is_due_to(@waivers.list[done], used[done], notice, today))
     }
-
-    invariant every notice in notices { subject(notice) < at }
 
     if waiver.has_expired(today) {
       notices.push(:expired_waiver(at))
@@ -357,25 +363,31 @@ spec fn excused_by(waiver: Int, verdicts: [Verdict]) -> Int {
   verdicts.count(verdict => verdict.waiver is some(at) and at == waiver)
 }
 
-// A waiver that excused `used` findings has each notice that it should, and no other.
-spec fn has_notices_due(
-  notices: [Notice],
-  at: Size,
-  waiver: Waiver,
-  used: Int,
-  today: Date,
-) -> Bool {
-  is_live = if waiver.last_day is some(day) { today <= day } else { true }
-  is_short = is_live and waiver.count is :exactly(expected) and used < expected
-  notices.has(:expired_waiver(at)) == not is_live
-    and notices.has(:unused_waiver(at)) == (is_live and used == 0)
-    and notices.any(notice => notice is :missing_findings(short) and short.waiver == at) == is_short
+internal spec fn Policy.is_due(self, notice: Notice, verdicts: [Verdict], today: Date) -> Bool {
+  subject(notice) is some(at)
+    and at < @waivers.list.size
+    and is_due_to(@waivers.list[at], excused_by(at, verdicts), notice, today)
 }
 
-spec fn subject(notice: Notice) -> Int {
+// Whether a waiver that excused `used` findings should get this notice.
+spec fn is_due_to(waiver: Waiver, used: Int, notice: Notice, today: Date) -> Bool {
+  is_live = if waiver.last_day is some(day) { today <= day } else { true }
+  match notice {
+    :expired_waiver(_) => not is_live
+    :unused_waiver(_) => is_live and used == 0
+    :missing_findings(short) => is_live
+      and waiver.count == :exactly(short.expected)
+      and short.found == used
+      and used < short.expected
+    :lowering(_) => false
+  }
+}
+
+// The waiver whose use a notice is about.
+spec fn subject(notice: Notice) -> Size? {
   match notice {
     :expired_waiver(at) | :unused_waiver(at) => at
     :missing_findings(shortfall) => shortfall.waiver
-    :lowering(_) => -1
+    :lowering(_) => none
   }
 }
