@@ -1,11 +1,12 @@
 // The rules that users rely on, stated from a Config in the spec's words. The definitions here
 // deliberately share nothing with the code. The package's users can't import this file.
 
-part proofs/deleting, proofs/laws
+part proofs/deleting, proofs/laws, proofs/precedence
 
 import time { Date }
 import ./waivers {
-  Config, Finding, Location, Notice, Policy, Region, Report, Selector, Severity, Verdict, Waiver,
+  Config, Finding, Location, Notice, Policy, Region, Report, Selector, Setting, Severity, Verdict,
+  Waiver,
 }
 
 pub proof fn order_never_matters(policy: Policy, one: [Finding], other: [Finding], today: Date) {
@@ -54,6 +55,11 @@ pub fn settle_by(config: Config, run: [Finding], today: Date) -> Report {
         }
       }
     }
+  }
+
+  // In full, it outranks every other setting for the finding, or ties with it and is listed first.
+  claim if succeeds {
+    every verdict in result.verdicts { names_the_winner(config, verdict) }
   }
 
   // The setting that's named is for that finding, and gives its severity unless a waiver does.
@@ -113,6 +119,10 @@ pub fn settle_by(config: Config, run: [Finding], today: Date) -> Report {
 
   policy = Policy(config)
   report = policy.settle(run, today)
+  prove every verdict in report.verdicts { names_the_winner(config, verdict) } by {
+    winner_for_config(policy, config, verdict, today)
+  }
+
   proof best_for_config(policy, config, report.verdicts, today)
   proof best_leaves_no_room(config, report.verdicts, today)
   report
@@ -284,10 +294,60 @@ spec fn is_in(location: Location, region: Region) -> Bool {
     or location.path.starts_with(if region.path == "/" { "/" } else { region.path + "/" })
 }
 
-// This is only meant for two regions that share a location.
+spec fn names_the_winner(config: Config, verdict: Verdict) -> Bool {
+  every position, other in config.settings {
+    if names(config, other.codes, other.region, verdict.finding) {
+      verdict.setting is some(at)
+        and config.settings.get(at) is some(chosen)
+        and not outranks(config, other, chosen)
+        and (at <= position or outranks(config, chosen, other))
+    }
+  }
+}
+
+spec fn outranks(config: Config, one: Setting, other: Setting) -> Bool {
+  if one.level == :forbid and other.level != :forbid { return true }
+  if other.level == :forbid and one.level != :forbid { return false }
+  if is_more_specific(config, one.codes, one.region, other) { return true }
+  if is_more_specific(config, other.codes, other.region, one) { return false }
+  (one.level, other.level) is (:deny, :warn) | (:deny, :allow) | (:warn, :allow)
+}
+
+// This and is_further_in are only meant for two regions that share a location.
+spec fn is_more_specific(config: Config, codes: Selector, region: Region, other: Setting) -> Bool {
+  if region == other.region {
+    is_narrower(config, codes, other.codes)
+  } else {
+    is_further_in(region, other.region)
+  }
+}
+
 spec fn is_further_in(inner: Region, outer: Region) -> Bool {
   if inner.path != outer.path { return inner.path.starts_with(outer.path) }
   few = inner.lines else return false
   many = outer.lines else return true
-  few != many and many.first <= few.first and few.last <= many.last
+  is_nested = few != many and many.first <= few.first and few.last <= many.last
+  is_nested or many.first < few.first
+}
+
+spec fn is_narrower(config: Config, one: Selector, other: Selector) -> Bool {
+  match (one, other) {
+    (:code(_), :group(_)) | (:code(_), :all) | (:group(_), :all) => true
+    (:group(few), :group(many)) => codes_of(config, few).size < codes_of(config, many).size
+    else => false
+  }
+}
+
+// The codes of all the groups with this name, without repeats.
+spec fn codes_of(config: Config, name: Str) -> [Text] {
+  without_repeats(config.groups.filter(group => group.name == name).flat_map(group => group.codes))
+}
+
+spec fn without_repeats(codes: [Text]) -> [Text] {
+  claim result.all_distinct(code => code)
+  claim (every code in codes { result.has(code) }) and every code in result { codes.has(code) }
+
+  last = codes.last() else return []
+  rest = without_repeats(codes[..codes.size - 1])
+  if rest.has(last) { rest } else { rest + [last] }
 }

@@ -47,8 +47,8 @@ pub data InvalidRule { rule: Rule, mistake: Mistake }
 
 // A Config that has been checked and indexed. One policy can settle any number of runs.
 pub type Policy {
-  groups: Groups,
-  settings: Settings,
+  internal readonly groups: Groups,
+  internal readonly settings: Settings,
   bans: Bans,
   waivers: Waivers,
   code_defaults: Map<Text, Severity>,
@@ -292,6 +292,9 @@ internal spec fn Policy.is_of(self, config: Config) -> Bool {
     and @waivers.list == config.waivers
     and identical(@code_defaults, config.code_defaults)
     and @default_severity == config.default_severity
+    and (every name: Text {
+      @groups.members.has(name) == any group in config.groups { group.name == name }
+    })
     and every name: Text, code: Text {
       @groups.selects(:group(name), code)
         == any group in config.groups { group.name == name and group.codes.has(code) }

@@ -51,11 +51,15 @@ fn Settings.precedence(self, at: Size, groups: Groups) -> (Bool, Specificity, In
 }
 
 // The rule for choosing a setting, with no index: `chosen` covers the finding, and no other that
-// covers it overrides that one. It's none only if no setting covers the finding.
+// covers it overrides that one, or ties with it and is listed first. It's none only if no setting
+// covers the finding.
 pub spec fn Settings.is_decided_by(self, chosen: Size?, finding: Finding, groups: Groups) -> Bool {
   at = chosen else return every other in @list { not other.scope().covers(finding, groups) }
-  at < @list.size and @list[at].scope().covers(finding, groups) and every other in @list {
-    if other.scope().covers(finding, groups) { not overrides(other, @list[at], groups) }
+  at < @list.size and @list[at].scope().covers(finding, groups) and every position, other in @list {
+    if other.scope().covers(finding, groups) {
+      not overrides(other, @list[at], groups)
+        and (at <= position or overrides(@list[at], other, groups))
+    }
   }
 }
 

@@ -1,0 +1,62 @@
+// Ties the numbers by which the code ranks rules to the words in proved.stet.
+
+part of proved
+
+import /rules/levels
+
+proof fn group_size(policy: Policy, config: Config, name: Text) {
+  require policy.is_of(config)
+  claim policy.groups.narrowness(:group(name)) == -codes_of(config, name).size
+
+  listed = codes_of(config, name)
+  prove every code in listed { policy.groups.selects(:group(name), code) }
+  if policy.groups.members.get(name) is some(members) {
+    prove every code in members.keys() { policy.groups.selects(:group(name), code) }
+    prove every code in members.keys() { listed.has(code) }
+    pigeonhole(listed, code => code, members.keys())
+    pigeonhole(members.keys(), code => code, listed)
+  } else {
+    prove listed.size == 0 or policy.groups.selects(:group(name), listed[0])
+  }
+}
+
+proof fn same_narrowness(policy: Policy, config: Config, one: Selector, other: Selector) {
+  require policy.is_of(config)
+  claim is_narrower(config, one, other)
+    == (policy.groups.narrowness(one) > policy.groups.narrowness(other))
+
+  if one is :group(name) { group_size(policy, config, name) }
+  if other is :group(name) { group_size(policy, config, name) }
+}
+
+proof fn same_rank(
+  policy: Policy,
+  config: Config,
+  one: Setting,
+  other: Setting,
+  location: Location,
+) {
+  require policy.is_of(config) and is_in(location, one.region) and is_in(location, other.region)
+  claim outranks(config, one, other) == levels.overrides(one, other, policy.groups)
+
+  same_narrowness(policy, config, one.codes, other.codes)
+  same_narrowness(policy, config, other.codes, one.codes)
+}
+
+proof fn winner_for_config(policy: Policy, config: Config, verdict: Verdict, today: Date) {
+  require policy.is_of(config) and policy.is_justified(verdict, today)
+  claim names_the_winner(config, verdict)
+
+  if verdict.setting is some(at) {
+    chosen = config.settings[at]
+    prove every other in config.settings {
+      if is_in(verdict.finding.location, other.region) {
+        outranks(config, chosen, other) == levels.overrides(chosen, other, policy.groups)
+          and outranks(config, other, chosen) == levels.overrides(other, chosen, policy.groups)
+      }
+    } by {
+      same_rank(policy, config, chosen, other, verdict.finding.location)
+      same_rank(policy, config, other, chosen, verdict.finding.location)
+    }
+  }
+}
