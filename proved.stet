@@ -1,12 +1,12 @@
 // The rules that users rely on, stated from a Config in the spec's words. The definitions here
 // deliberately share nothing with the code. The package's users can't import this file.
 
-part proofs/deleting, proofs/laws, proofs/precedence
+part proofs/deleting, proofs/laws, proofs/lowering, proofs/precedence
 
 import time { Date }
 import ./waivers {
-  Config, Finding, Location, Notice, Policy, Region, Report, Selector, Setting, Severity, Verdict,
-  Waiver,
+  Config, Finding, Location, Lowering, Notice, Policy, Region, Report, Selector, Setting, Severity,
+  Verdict, Waiver,
 }
 
 pub proof fn order_never_matters(policy: Policy, one: [Finding], other: [Finding], today: Date) {
@@ -112,9 +112,13 @@ pub fn settle_by(config: Config, run: [Finding], today: Date) -> Report {
   // The report has each notice that's due, and no other.
   claim if succeeds {
     every notice: Notice {
-      notice is :lowering(_)
-        or result.notices.has(notice) == is_due(config, notice, result.verdicts, today)
+      result.notices.has(notice) == is_due(config, notice, result.verdicts, today)
     }
+  }
+
+  // Nobody who tried to silence a forbidden finding is overruled without being told.
+  claim if succeeds {
+    every verdict in result.verdicts { tells_the_overruled(config, verdict, result.notices, today) }
   }
 
   policy = Policy(config)
@@ -123,6 +127,8 @@ pub fn settle_by(config: Config, run: [Finding], today: Date) -> Report {
     winner_for_config(policy, config, verdict, today)
   }
 
+  proof same_notices(policy, config, report.verdicts, today)
+  proof overruled_are_told(config, report.verdicts, report.notices, today)
   proof best_for_config(policy, config, report.verdicts, today)
   proof best_leaves_no_room(config, report.verdicts, today)
   report
@@ -201,8 +207,63 @@ spec fn is_due(config: Config, notice: Notice, verdicts: [Verdict], today: Date)
       and waiver.count == :exactly(short.expected)
       and short.found == excused_by(short.waiver, verdicts)
       and short.found < short.expected
-    :lowering(_) => false
+    :lowering(attempt) => is_attempt(config, attempt, verdicts, today)
   }
+}
+
+spec fn tells_the_overruled(
+  config: Config,
+  verdict: Verdict,
+  notices: [Notice],
+  today: Date,
+) -> Bool {
+  every ban, forbidding in config.settings {
+    if forbidding.level == :forbid
+        and names(config, forbidding.codes, forbidding.region, verdict.finding) {
+      (every at, setting in config.settings {
+        if setting.level != :forbid
+            and names(config, setting.codes, setting.region, verdict.finding)
+            and is_further_in(setting.region, forbidding.region) {
+          notices.has(:lowering(Lowering { rule: :setting(at), ban }))
+        }
+      })
+        and every at, waiver in config.waivers {
+          if is_live(waiver, today)
+              and names(config, waiver.codes, waiver.region, verdict.finding) {
+            verdict.setting is some(named)
+              and notices.has(:lowering(Lowering { rule: :waiver(at), ban: named }))
+          }
+        }
+    }
+  }
+}
+
+spec fn is_attempt(config: Config, attempt: Lowering, verdicts: [Verdict], today: Date) -> Bool {
+  ban = config.settings.get(attempt.ban) else return false
+  ban.level == :forbid and match attempt.rule {
+    :setting(at) => config.settings.get(at) is some(setting)
+      and setting.level != :forbid
+      and goes_against(config, setting.codes, setting.region, ban)
+    :waiver(at) => config.waivers.get(at) is some(waiver)
+      and is_live(waiver, today)
+      and (goes_against(config, waiver.codes, waiver.region, ban) or any verdict in verdicts {
+        verdict.setting == attempt.ban
+          and names(config, waiver.codes, waiver.region, verdict.finding)
+      })
+  }
+}
+
+// A rule and a ban could be for the same finding, and the ban isn't the more specific.
+spec fn goes_against(config: Config, codes: Selector, region: Region, ban: Setting) -> Bool {
+  (any code: Text {
+    selects(config, codes, code) and selects(config, ban.codes, code)
+  })
+    and share_a_place(region, ban.region)
+    and not is_more_specific(config, ban, codes, region)
+}
+
+spec fn share_a_place(one: Region, other: Region) -> Bool {
+  any path: Text, line: Size { is_in(path, line, one) and is_in(path, line, other) }
 }
 
 spec fn is_live(waiver: Waiver, today: Date) -> Bool {
@@ -275,23 +336,26 @@ spec fn is_well_formed(config: Config, codes: Selector, region: Region) -> Bool 
 }
 
 spec fn names(config: Config, codes: Selector, region: Region, finding: Finding) -> Bool {
-  is_in(finding.location, region) and match codes {
-    :code(code) => code == finding.code
-    :group(name) => any group in config.groups {
-      group.name == name and group.codes.has(finding.code)
-    }
+  is_in(finding.location.path, finding.location.line, region)
+    and selects(config, codes, finding.code)
+}
+
+spec fn selects(config: Config, codes: Selector, code: Str) -> Bool {
+  match codes {
+    :code(selected) => selected == code
+    :group(name) => any group in config.groups { group.name == name and group.codes.has(code) }
     :all => true
   }
 }
 
-spec fn is_in(location: Location, region: Region) -> Bool {
+spec fn is_in(path: Str, line: Int, region: Region) -> Bool {
   if region.lines is some(lines) {
-    return location.path == region.path and lines.first <= location.line <= lines.last
+    return path == region.path and lines.first <= line <= lines.last
   }
 
   region.path == ""
-    or region.path == location.path
-    or location.path.starts_with(if region.path == "/" { "/" } else { region.path + "/" })
+    or region.path == path
+    or path.starts_with(if region.path == "/" { "/" } else { region.path + "/" })
 }
 
 spec fn names_the_winner(config: Config, verdict: Verdict) -> Bool {
@@ -308,18 +372,20 @@ spec fn names_the_winner(config: Config, verdict: Verdict) -> Bool {
 spec fn outranks(config: Config, one: Setting, other: Setting) -> Bool {
   if one.level == :forbid and other.level != :forbid { return true }
   if other.level == :forbid and one.level != :forbid { return false }
-  if is_more_specific(config, one.codes, one.region, other) { return true }
-  if is_more_specific(config, other.codes, other.region, one) { return false }
+  if is_more_specific(config, one, other.codes, other.region) { return true }
+  if is_more_specific(config, other, one.codes, one.region) { return false }
   (one.level, other.level) is (:deny, :warn) | (:deny, :allow) | (:warn, :allow)
 }
 
 // This and is_further_in are only meant for two regions that share a location.
-spec fn is_more_specific(config: Config, codes: Selector, region: Region, other: Setting) -> Bool {
-  if region == other.region {
-    is_narrower(config, codes, other.codes)
-  } else {
-    is_further_in(region, other.region)
-  }
+spec fn is_more_specific(
+  config: Config,
+  setting: Setting,
+  codes: Selector,
+  region: Region,
+) -> Bool {
+  if setting.region == region { return is_narrower(config, setting.codes, codes) }
+  is_further_in(setting.region, region)
 }
 
 spec fn is_further_in(inner: Region, outer: Region) -> Bool {

@@ -7,13 +7,14 @@ pub module
 part messages, proofs/settling
 
 import time { Date }
-import ./rules/bans { Bans }
+import ./rules/bans { Bans, contradicts }
 import ./rules/codes { Groups }
 import ./rules/excuses { Request, Waivers }
 import ./rules/findings
 import ./rules/levels { Settings }
 import ./rules/matching { uses }
 import ./rules/regions
+import ./rules/scopes { Scope }
 
 pub type Location = regions.Location
 pub type Lines = regions.Lines
@@ -141,7 +142,7 @@ pub fn Policy.settle(self, run: [Finding], today: Date) -> Report {
   }
 
   claim every notice: Notice {
-    notice is :lowering(_) or result.notices.has(notice) == @is_due(notice, result.verdicts, today)
+    result.notices.has(notice) == @is_due(notice, result.verdicts, today)
   }
 
   // What follows sees only the sorted findings, so the order in which they came can't matter.
@@ -151,6 +152,10 @@ pub fn Policy.settle(self, run: [Finding], today: Date) -> Report {
 fn Policy.settle_in_order(self, run: [Finding], today: Date) -> Report {
   claim every other: List<Size?> {
     if @could_share(result.verdicts, other, today) { @is_no_better(other, result.verdicts) }
+  }
+
+  claim every notice: Notice {
+    result.notices.has(notice) == @is_due(notice, result.verdicts, today)
   }
 
   judged = run.map(finding => @judge(finding))
@@ -254,12 +259,20 @@ fn Policy.waiver_notices(self, used: [Size], today: Date) -> List<Notice> {
 }
 
 fn Policy.setting_lowerings(self) -> List<Lowering> {
+  claim every attempt: Lowering {
+    result.has(attempt) == (attempt.rule is :setting(at) and @setting_lowers(at, attempt.ban))
+  }
+
   var lowerings = List<Lowering>()
   for at, setting in @settings.list {
-    if setting.level == :forbid { continue }
-    for ban in @bans.contradicted_by(@settings.scopes.list[at], @settings, @groups).sorted() {
-      lowerings.push(Lowering { rule: :setting(at), ban })
+    invariant every attempt: Lowering {
+      lowerings.has(attempt)
+        == (attempt.rule is :setting(done) and done < at and @setting_lowers(done, attempt.ban))
     }
+
+    if setting.level == :forbid { continue }
+    contradicted = @bans.contradicted_by(@settings.scopes.list[at], @settings, @groups).sorted()
+    lowerings.append(contradicted.map(ban => Lowering { rule: :setting(at), ban }))
   }
 
   lowerings
@@ -268,21 +281,44 @@ fn Policy.setting_lowerings(self) -> List<Lowering> {
 // A waiver applies after the settings, so even one that's less specific than a ban is an attempt to
 // lower it, as soon as it covers a forbidden finding.
 fn Policy.waiver_lowerings(self, verdicts: [Verdict], today: Date) -> List<Lowering> {
+  claim every attempt: Lowering {
+    result.has(attempt)
+      == (attempt.rule is :waiver(at) and @waiver_lowers(at, attempt.ban, verdicts, today))
+  }
+
   var pairs = Set<(Size, Size)>()
-  for at, waiver in @waivers.list {
+  for done, waiver in @waivers.list {
+    invariant every at: Size, ban: Size {
+      pairs.has((at, ban)) == (at < done and @waiver_lowers(at, ban, [], today))
+    }
+
     if waiver.has_expired(today) { continue }
-    for ban in @bans.contradicted_by(@waivers.scopes.list[at], @settings, @groups) {
-      pairs.add((at, ban))
-    }
+    contradicted = @bans.contradicted_by(@waivers.scopes.list[done], @settings, @groups)
+    pairs.extend(contradicted.map(ban => (done, ban)))
   }
 
-  for verdict in verdicts {
+  for done, verdict in verdicts {
+    invariant every at: Size, ban: Size {
+      pairs.has((at, ban)) == @waiver_lowers(at, ban, verdicts[..done], today)
+    }
+
     if verdict.setting is some(ban) and @is_forbidden(verdict) {
-      for at in @waivers.covering(verdict.finding, @groups, today) { pairs.add((at, ban)) }
+      pairs.extend(@waivers.covering(verdict.finding, @groups, today).map(at => (at, ban)))
     }
   }
 
-  pairs.keys().sorted().map(((at, ban)) => Lowering { rule: :waiver(at), ban })
+  in_order(pairs)
+}
+
+// Each pair has the positions of a waiver and of a ban.
+fn in_order(pairs: Set<(Size, Size)>) -> List<Lowering> {
+  claim every attempt: Lowering {
+    result.has(attempt) == (attempt.rule is :waiver(at) and pairs.has((at, attempt.ban)))
+  }
+
+  sorted = pairs.keys().sorted()
+  prove every pair: (Size, Size) { sorted.has(pair) == pairs.has(pair) }
+  sorted.map(((at, ban)) => Lowering { rule: :waiver(at), ban })
 }
 
 // The claims above are written in these terms.
@@ -290,6 +326,8 @@ fn Policy.waiver_lowerings(self, verdicts: [Verdict], today: Date) -> List<Lower
 internal spec fn Policy.is_of(self, config: Config) -> Bool {
   @settings.list == config.settings
     and @waivers.list == config.waivers
+    and (every setting in config.settings { setting.region.is_in_order() })
+    and (every waiver in config.waivers { waiver.region.is_in_order() })
     and identical(@code_defaults, config.code_defaults)
     and @default_severity == config.default_severity
     and (every name: Text {
@@ -367,9 +405,37 @@ spec fn excused_by(waiver: Int, verdicts: [Verdict]) -> Int {
 }
 
 internal spec fn Policy.is_due(self, notice: Notice, verdicts: [Verdict], today: Date) -> Bool {
+  if notice is :lowering(attempt) {
+    return match attempt.rule {
+      :setting(at) => @setting_lowers(at, attempt.ban)
+      :waiver(at) => @waiver_lowers(at, attempt.ban, verdicts, today)
+    }
+  }
+
   subject(notice) is some(at)
     and at < @waivers.list.size
     and is_due_to(@waivers.list[at], excused_by(at, verdicts), notice, today)
+}
+
+spec fn Policy.setting_lowers(self, at: Size, ban: Size) -> Bool {
+  @settings.list.get(at) is some(setting)
+    and setting.level != :forbid
+    and @contradicts(setting.codes, setting.region, ban)
+}
+
+spec fn Policy.waiver_lowers(self, at: Size, ban: Size, verdicts: [Verdict], today: Date) -> Bool {
+  waiver = @waivers.list.get(at) else return false
+  if waiver.has_expired(today) { return false }
+  @contradicts(waiver.codes, waiver.region, ban) or any verdict in verdicts {
+    verdict.setting == ban
+      and @is_forbidden(verdict)
+      and @waivers.is_live_for(at, verdict.finding, @groups, today)
+  }
+}
+
+internal spec fn Policy.contradicts(self, selector: Selector, region: Region, ban: Size) -> Bool {
+  ban < @settings.list.size
+    and contradicts(Scope { codes: selector, region }, @settings.list[ban], @groups)
 }
 
 // Whether a waiver that excused `used` findings should get this notice.

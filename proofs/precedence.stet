@@ -36,7 +36,9 @@ proof fn same_rank(
   other: Setting,
   location: Location,
 ) {
-  require policy.is_of(config) and is_in(location, one.region) and is_in(location, other.region)
+  require policy.is_of(config)
+    and is_in(location.path, location.line, one.region)
+    and is_in(location.path, location.line, other.region)
   claim outranks(config, one, other) == levels.overrides(one, other, policy.groups)
 
   same_narrowness(policy, config, one.codes, other.codes)
@@ -50,7 +52,7 @@ proof fn winner_for_config(policy: Policy, config: Config, verdict: Verdict, tod
   if verdict.setting is some(at) {
     chosen = config.settings[at]
     prove every other in config.settings {
-      if is_in(verdict.finding.location, other.region) {
+      if names(config, other.codes, other.region, verdict.finding) {
         outranks(config, chosen, other) == levels.overrides(chosen, other, policy.groups)
           and outranks(config, other, chosen) == levels.overrides(other, chosen, policy.groups)
       }

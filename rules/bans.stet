@@ -2,16 +2,19 @@
 
 import ./codes { Groups }
 import ./index { Index }
-import ./levels { Settings }
+import ./levels { Setting, Settings }
 import ./scopes { Scope }
 
 // The positions of the settings whose level is `forbid`, filed by path alone.
 pub type Bans { index: Index }
 
 pub spec fn Bans.are_of(self, settings: Settings) -> Bool {
-  every at in @index.added {
+  (every at in @index.added {
     at < settings.list.size and settings.list[at].level == :forbid
-  }
+  })
+    and every at, setting in settings.list {
+      if setting.level == :forbid { @index.has(setting.region.path, :other, at) }
+    }
 }
 
 pub fn Bans.new(settings: Settings) -> Bans {
@@ -29,6 +32,9 @@ pub fn Bans.new(settings: Settings) -> Bans {
 // doesn't, since "warn about everything, but forbid leaks" is the ordinary way to state one.
 pub fn Bans.contradicted_by(self, scope: Scope, settings: Settings, groups: Groups) -> List<Size> {
   proved require @are_of(settings)
+  claim every at: Size {
+    result.has(at) == (at < settings.list.size and contradicts(scope, settings.list[at], groups))
+  }
 
   @index.find(scope.region.path, [:other]).filter(at => {
     ban = settings.scopes.list[at]
@@ -36,4 +42,13 @@ pub fn Bans.contradicted_by(self, scope: Scope, settings: Settings, groups: Grou
       and scope.region.overlaps(ban.region)
       and scope.specificity(groups) >= ban.specificity(groups)
   })
+}
+
+pub spec fn contradicts(scope: Scope, ban: Setting, groups: Groups) -> Bool {
+  ban.level == :forbid
+    and (any code: Text {
+      groups.selects(scope.codes, code) and groups.selects(ban.codes, code)
+    })
+    and scope.region.overlaps(ban.region)
+    and scope.specificity(groups) >= ban.scope().specificity(groups)
 }

@@ -58,6 +58,8 @@ pub fn Groups.selects(self, selector: Selector, code: Str) -> Bool {
 }
 
 pub fn Groups.share_a_code(self, one: Selector, other: Selector) -> Bool {
+  claim result == any code: Text { @selects(one, code) and @selects(other, code) }
+
   if one is :code(code) { return @selects(other, code) }
   if other is :code(code) { return @selects(one, code) }
   if one is :group(name) { return @selects_any_of(other, name) }

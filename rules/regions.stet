@@ -45,6 +45,10 @@ pub fn Region.has(self, location: Location) -> Bool {
   lines.first <= location.line <= lines.last and location.path == @path
 }
 
+pub spec fn Region.is_in_order(self) -> Bool {
+  if @lines is some(lines) { lines.first <= lines.last } else { true }
+}
+
 // Whether some location is in both regions.
 internal fn Region.overlaps(self, other: Region) -> Bool {
   match (@lines, other.lines) {
