@@ -310,23 +310,26 @@ spec fn is_sharing(config: Config, verdicts: [Verdict], sharing: [Size?], today:
     }
 }
 
-// If `other` excuses a finding that the verdicts leave standing, it leaves standing a worse one, or
-// an earlier one that's as bad.
+// `other` excuses no more in all. If it excuses a finding that the verdicts leave standing, it
+// leaves standing a worse one, or an earlier one that's as bad.
 spec fn is_no_better(config: Config, other: [Size?], verdicts: [Verdict]) -> Bool {
-  other.size == verdicts.size and every at, standing in verdicts {
-    if standing.waiver is none and other[at] is not none {
-      any instead, excused in verdicts {
-        excused.waiver is not none
-          and other[instead] is none
-          and if severity_before_waivers(config, excused)
-              == severity_before_waivers(config, standing) {
-                instead < at
-              } else {
-                severity_before_waivers(config, excused) == :error
-              }
+  other.size == verdicts.size
+    and other.count(waiver => waiver is not none)
+      <= verdicts.count(verdict => verdict.waiver is not none)
+    and every at, standing in verdicts {
+      if standing.waiver is none and other[at] is not none {
+        any instead, excused in verdicts {
+          excused.waiver is not none
+            and other[instead] is none
+            and if severity_before_waivers(config, excused)
+                == severity_before_waivers(config, standing) {
+                  instead < at
+                } else {
+                  severity_before_waivers(config, excused) == :error
+                }
+        }
       }
     }
-  }
 }
 
 spec fn is_well_formed(config: Config, codes: Selector, region: Region) -> Bool {

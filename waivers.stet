@@ -12,7 +12,7 @@ import ./rules/codes { Groups }
 import ./rules/excuses { Request, Waivers }
 import ./rules/findings
 import ./rules/levels { Settings }
-import ./rules/matching { uses }
+import ./rules/matching { number_picked, uses }
 import ./rules/regions
 import ./rules/scopes { Scope }
 
@@ -375,21 +375,24 @@ internal spec fn Policy.could_share(
     }
 }
 
-// If `other` excuses a finding that the verdicts don't, it leaves out one that comes before it.
+// `other` excuses no more in all. If it excuses a finding that the verdicts don't, it leaves out
+// one that comes before it.
 internal spec fn Policy.is_no_better(self, other: [Size?], verdicts: [Verdict]) -> Bool {
-  other.size == verdicts.size and every at, standing in verdicts {
-    if standing.waiver is none and other[at] is not none {
-      any earlier, excused in verdicts {
-        excused.waiver is not none
-          and other[earlier] is none
-          and if @severity_before_waivers(excused) == standing.severity {
-            earlier < at
-          } else {
-            @severity_before_waivers(excused) == :error
-          }
+  other.size == verdicts.size
+    and number_picked(other) <= verdicts.count(verdict => verdict.waiver is not none)
+    and every at, standing in verdicts {
+      if standing.waiver is none and other[at] is not none {
+        any earlier, excused in verdicts {
+          excused.waiver is not none
+            and other[earlier] is none
+            and if @severity_before_waivers(excused) == standing.severity {
+              earlier < at
+            } else {
+              @severity_before_waivers(excused) == :error
+            }
+        }
       }
     }
-  }
 }
 
 internal spec fn Policy.severity_before_waivers(self, verdict: Verdict) -> Severity {

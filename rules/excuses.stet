@@ -6,7 +6,10 @@ import time { Date }
 import ./codes { Groups, Selector }
 import ./findings { Finding }
 import ./levels { Severity }
-import ./matching { Matching, no_way_gives_out_more, no_way_serves_more, share, uses }
+import ./matching {
+  Matching, no_way_gives_out_more, no_way_serves_another, no_way_serves_more, number_picked, share,
+  uses,
+}
 import ./regions { Region }
 import ./scopes { Scope, Scopes }
 
@@ -76,8 +79,7 @@ pub data Shares { waiver_of: List<Size?>, used: List<Size> }
 
 // Excuses as many requests as the waivers' counts allow.
 pub fn Waivers.share_out(self, requests: [Request], groups: Groups) -> Shares {
-  proved require @knows_all(requests)
-    and requests.all(request => request.severity != :silent or request.waivers.is_empty())
+  proved require @can_share(requests)
   claim @allows(requests, result.waiver_of)
   claim every other: List<Size?> {
     if @allows(requests, other) { is_no_better(requests, other, result.waiver_of) }
@@ -103,8 +105,12 @@ type Chosen { list: List<Size>, example: ProofOnly<List<Size?>> }
 
 // Offers each request a waiver in turn, and chooses it if that costs no earlier one its waiver.
 fn Waivers.choose_requests(self, requests: [Request]) -> Chosen {
-  proved require @knows_all(requests)
+  proved require @can_share(requests)
   claim @is_possible(requests, result)
+  claim every other: List<Size?> {
+    if @allows(requests, other) { number_picked(other) <= number_picked(result.example) }
+  }
+
   claim every at, request in requests {
     request.severity == :silent or result.list.has(at) or @is_crowded_out(requests, at, result.list)
   }
@@ -116,7 +122,8 @@ fn Waivers.choose_requests(self, requests: [Request]) -> Chosen {
     invariant matching.is_at_rest() and @is_matched_by(requests, matching, chosen)
     invariant every earlier in chosen { order[..done].has(earlier) }
     invariant every earlier in order[..done] {
-      chosen.has(earlier) or @is_crowded_out(requests, earlier, chosen)
+      chosen.has(earlier)
+        or (matching.is_stuck(earlier) and @is_crowded_out(requests, earlier, chosen))
     }
 
     prove every earlier in chosen { comes_before(requests, earlier, at) }
@@ -128,6 +135,7 @@ fn Waivers.choose_requests(self, requests: [Request]) -> Chosen {
   }
 
   proof example_is_allowed(self, requests, matching, chosen)
+  proof example_is_largest(self, requests, matching, chosen)
   Chosen { list: chosen, example: proof_only(resources_held(matching)) }
 }
 
@@ -168,9 +176,10 @@ fn Waivers.choose_waivers(
   chosen: Chosen,
   groups: Groups,
 ) -> List<Size?> {
-  proved require @knows_all(requests) and @is_possible(requests, chosen)
+  proved require @can_share(requests) and @is_possible(requests, chosen)
   claim @allows(requests, result)
   claim every at, waiver in result { (waiver is not none) == chosen.list.has(at) }
+  claim number_picked(result) == number_picked(chosen.example)
 
   var matching =
     Matching(@requests_by_waiver(requests, chosen.list), List.filled(requests.size, Size(1)))
@@ -203,7 +212,7 @@ fn Waivers.choose_waivers(
 
 // For each waiver, the chosen requests that it may excuse.
 fn Waivers.requests_by_waiver(self, requests: [Request], chosen: [Size]) -> List<List<Size>> {
-  proved require @knows_all(requests) and every at in chosen { at < requests.size }
+  proved require @can_share(requests) and every at in chosen { at < requests.size }
   claim @are_choices_of(requests, chosen, result)
 
   var choices = List.filled(@list.size, List<Size>())
@@ -226,9 +235,10 @@ fn Waivers.by_priority(self, groups: Groups) -> List<Size> {
   order
 }
 
-pub spec fn Waivers.knows_all(self, requests: [Request]) -> Bool {
+// The requests name only these waivers, and a silent one names none.
+pub spec fn Waivers.can_share(self, requests: [Request]) -> Bool {
   every request in requests {
-    every waiver in request.waivers { waiver < @list.size }
+    every waiver in request.waivers { waiver < @list.size and request.severity != :silent }
   }
 }
 
@@ -243,15 +253,18 @@ pub spec fn Waivers.allows(self, requests: [Request], waiver_of: [Size?]) -> Boo
     }
 }
 
-// If `other` excuses a request that `waiver_of` doesn't, it leaves out one that comes before it.
+// `other` excuses no more in all. If it excuses a request that `waiver_of` doesn't, it leaves out
+// one that comes before it.
 pub spec fn is_no_better(requests: [Request], other: [Size?], waiver_of: [Size?]) -> Bool {
-  other.size == waiver_of.size and every at, waiver in waiver_of {
-    if waiver is none and other[at] is not none {
-      any earlier, kept in waiver_of {
-        kept is not none and other[earlier] is none and comes_before(requests, earlier, at)
+  other.size == waiver_of.size
+    and number_picked(other) <= number_picked(waiver_of)
+    and every at, waiver in waiver_of {
+      if waiver is none and other[at] is not none {
+        any earlier, kept in waiver_of {
+          kept is not none and other[earlier] is none and comes_before(requests, earlier, at)
+        }
       }
     }
-  }
 }
 
 pub spec fn comes_before(requests: [Request], one: Int, other: Int) -> Bool {

@@ -60,6 +60,8 @@ pub spec fn uses(picks: [Size?], wanted: Int) -> Int {
   picks.count(each => each is some(at) and at == wanted)
 }
 
+pub spec fn number_picked(picks: [Size?]) -> Int { picks.count(pick => pick is not none) }
+
 // Between searches, the marked takers are stuck. All their choices are marked, and the marked
 // resources are full of marked takers, so no way of moving those makes room for one more.
 pub spec fn Matching.is_at_rest(self) -> Bool {

@@ -3,31 +3,45 @@
 
 part of matching
 
-// `other` gives each taker a resource or none. If it serves all who have been served, it can't
-// serve a stuck taker too.
-pub proof fn no_way_serves_more(matching: Matching, other: [Size?], stuck: Size) {
-  require matching.is_at_rest() and matching.is_stuck(stuck) and other.size == matching.choices.size
-  require every taker, pick in other {
-    if pick is some(resource) { matching.choices[taker].has(resource) }
-  }
+// `other` gives each taker one of its choices or none, and no resource more than it has room for.
+pub spec fn Matching.could_be(self, other: [Size?]) -> Bool {
+  other.size == @choices.size
+    and (every taker, pick in other {
+      if pick is some(resource) { @choices[taker].has(resource) }
+    })
+    and every resource, capacity in @capacity { uses(other, resource) <= capacity }
+}
 
-  require every resource, capacity in matching.capacity { uses(other, resource) <= capacity }
+// If another way serves all who have been served, it can't serve a stuck taker too.
+pub proof fn no_way_serves_another(matching: Matching, other: [Size?], stuck: Size) {
+  require matching.is_at_rest() and matching.could_be(other)
   require every taker, pick in other { share(matching.holders, taker) <= Int(pick is not none) }
-  require share(matching.holders, stuck) == 0
+  require matching.is_stuck(stuck) and share(matching.holders, stuck) == 0
   claim other[stuck] is none
 
-  takers = matching.is_taker_reached
-  resources = matching.is_resource_reached
-  shares = range_list(0, takers.size).map(taker => share(matching.holders, taker))
+  shares = range_list(0, other.size).map(taker => share(matching.holders, taker))
   wanted = other.map(pick => Int(pick is not none))
-  used = range_list(0, resources.size).map(resource => uses(other, resource))
+  stuck_takers_get_no_more(matching, other, wanted, shares)
   if other[stuck] is not none {
-    marked_sum_less(takers, shares, wanted, stuck)
-    picks_are_marked(takers, wanted, other, resources)
-    picks_by_value(other, resources, used)
-    marked_sum_at_most(resources, used, matching.capacity)
-    stuck_takers_fill(matching, shares)
+    marked_sum_less(matching.is_taker_reached, shares, wanted, stuck)
   }
+}
+
+// `served` has a resource for the takers that have one. If another way adds only stuck takers to
+// those, it serves no more in all.
+pub proof fn no_way_serves_more(matching: Matching, other: [Size?], served: [Size?]) {
+  require matching.is_at_rest() and matching.could_be(other) and served.size == other.size
+  require every taker, pick in served {
+    share(matching.holders, taker) == Int(pick is not none)
+      and (pick is not none or other[taker] is none or matching.is_stuck(taker))
+  }
+
+  claim number_picked(other) <= number_picked(served)
+
+  shares = served.map(pick => Int(pick is not none))
+  wanted = other.map(pick => Int(pick is not none))
+  stuck_takers_get_no_more(matching, other, wanted, shares)
+  unmarked_picks(matching.is_taker_reached, other, wanted, served, shares)
 }
 
 // `other` gives each resource to a taker or none. If it gives no more to the takers that aren't
@@ -45,7 +59,7 @@ pub proof fn no_way_gives_out_more(matching: Matching, other: [Size?]) {
     matching.is_stuck(taker) or uses(other, taker) <= share(matching.holders, taker)
   }
 
-  claim other.count(pick => pick is not none) <= matching.holders.sum(takers => takers.size)
+  claim number_picked(other) <= matching.holders.sum(takers => takers.size)
 
   stuck = matching.is_taker_reached
   free = stuck.map(is_stuck => not is_stuck)
@@ -59,6 +73,30 @@ pub proof fn no_way_gives_out_more(matching: Matching, other: [Size?]) {
   holders_by_taker(matching.holders, free, shares)
   picks_split(other, stuck, free)
   holders_split(matching.holders, stuck, free)
+}
+
+proof fn stuck_takers_get_no_more(
+  matching: Matching,
+  other: [Size?],
+  wanted: [Int],
+  shares: [Int],
+) {
+  require matching.is_at_rest()
+    and matching.could_be(other)
+    and other.size == wanted.size == shares.size
+  require every taker, pick in other {
+    wanted[taker] == Int(pick is not none) and shares[taker] == share(matching.holders, taker)
+  }
+
+  claim marked_sum(matching.is_taker_reached, wanted)
+    <= marked_sum(matching.is_taker_reached, shares)
+
+  resources = matching.is_resource_reached
+  used = range_list(0, resources.size).map(resource => uses(other, resource))
+  picks_are_marked(matching.is_taker_reached, wanted, other, resources)
+  picks_by_value(other, resources, used)
+  marked_sum_at_most(resources, used, matching.capacity)
+  stuck_takers_fill(matching, shares)
 }
 
 proof fn stuck_takers_fill(matching: Matching, shares: [Int]) {
@@ -120,6 +158,24 @@ proof fn picks_are_marked(marks: [Bool], wanted: [Int], picks: [Size?], pick_mar
   }
 
   claim marked_sum(marks, wanted) <= marked_picks(picks, pick_marks)
+}
+
+proof fn unmarked_picks(
+  marks: [Bool],
+  few: [Size?],
+  few_ones: [Int],
+  many: [Size?],
+  many_ones: [Int],
+) {
+  require marks.size == few.size == few_ones.size == many.size == many_ones.size
+  require every at, is_marked in marks {
+    few_ones[at] == Int(few[at] is not none)
+      and many_ones[at] == Int(many[at] is not none)
+      and (is_marked or few_ones[at] <= many_ones[at])
+  }
+
+  claim number_picked(few) - marked_sum(marks, few_ones)
+    <= number_picked(many) - marked_sum(marks, many_ones)
 }
 
 proof fn marked_picks_fit(picks: [Size?], pick_marks: [Bool], marks: [Bool], ones: [Int]) {
@@ -188,8 +244,7 @@ proof fn picks_split(picks: [Size?], marks: [Bool], others: [Bool]) {
     if pick is some(at) { marks.get(at) == true or others.get(at) == true }
   }
 
-  claim picks.count(pick => pick is not none)
-    <= marked_picks(picks, marks) + marked_picks(picks, others)
+  claim number_picked(picks) <= marked_picks(picks, marks) + marked_picks(picks, others)
 }
 
 proof fn holders_split(holders: [List<Size>], marks: [Bool], others: [Bool]) {

@@ -53,7 +53,7 @@ proof fn stuck_is_crowded_out(
       other[at] is none
     }
   } by {
-    no_way_serves_more(matching, other, at)
+    no_way_serves_another(matching, other, at)
   }
 }
 
@@ -90,6 +90,27 @@ proof fn example_is_allowed(
 
   prove every at, waiver in example { (waiver is not none) == chosen.has(at) } by {
     has_a_share(matching.holders, at)
+  }
+}
+
+proof fn example_is_largest(
+  waivers: Waivers,
+  requests: [Request],
+  matching: Matching,
+  chosen: [Size],
+) {
+  require waivers.is_matched_by(requests, matching, chosen) and matching.is_at_rest()
+  require every at, request in requests {
+    request.waivers.is_empty() or chosen.has(at) or matching.is_stuck(at)
+  }
+
+  claim every other: List<Size?> {
+    if waivers.allows(requests, other) {
+      number_picked(other) <= number_picked(resources_held(matching))
+    }
+  } by {
+    example_is_allowed(waivers, requests, matching, chosen)
+    no_way_serves_more(matching, other, resources_held(matching))
   }
 }
 
@@ -163,8 +184,8 @@ proof fn all_chosen_are_excused(
 proof fn none_is_left_out(holders: [List<Size>], picks: [Size?]) {
   require holders.size == picks.size
   require every at, takers in holders { takers.size <= Int(picks[at] is not none) }
-  claim holders.sum(takers => takers.size) <= picks.count(pick => pick is not none)
-  claim if holders.sum(takers => takers.size) == picks.count(pick => pick is not none) {
+  claim holders.sum(takers => takers.size) <= number_picked(picks)
+  claim if holders.sum(takers => takers.size) == number_picked(picks) {
     every at, takers in holders { takers.size == Int(picks[at] is not none) }
   }
 }
