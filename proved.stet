@@ -178,6 +178,15 @@ spec fn keeps_the_needed(config: Config, kept: [Size], report: Report) -> Bool {
   }
 }
 
+// `explain` and `describe` accept all that a policy's own report has.
+pub fn put_into_words(policy: Policy, run: [Finding], today: Date) -> List<Text> {
+  claim never panics
+
+  report = policy.settle(run, today)
+  report.verdicts.map(verdict => policy.explain(verdict))
+    + report.notices.map(notice => policy.describe(notice))
+}
+
 // The verdicts share out the waivers, and no other way to do so is better.
 spec fn is_best(config: Config, verdicts: [Verdict], today: Date) -> Bool {
   is_sharing(config, verdicts, verdicts.map(verdict => verdict.waiver), today)
