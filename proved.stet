@@ -83,13 +83,14 @@ pub fn settle_by(config: Config, run: [Finding], today: Date) -> Report {
     }
   }
 
-  // A waiver excuses only what it names, and only until it expires.
+  // A waiver excuses only what it names, and only until it expires. What it excuses is silent.
   claim if succeeds {
     every verdict in result.verdicts {
       if verdict.waiver is some(at) {
         config.waivers.get(at) is some(waiver)
           and names(config, waiver.codes, waiver.region, verdict.finding)
           and is_live(waiver, today)
+          and verdict.severity == :silent
       }
     }
   }
