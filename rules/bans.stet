@@ -31,9 +31,10 @@ pub fn Bans.new(settings: Settings) -> Bans {
 // Returns the bans that a rule with this scope contradicts. A rule that's less specific than a ban
 // doesn't, since "warn about everything, but forbid leaks" is the ordinary way to state one.
 pub fn Bans.contradicted_by(self, scope: Scope, settings: Settings, groups: Groups) -> List<Size> {
-  proved require @are_of(settings)
-  claim every at: Size {
-    result.has(at) == (at < settings.list.size and contradicts(scope, settings.list[at], groups))
+  claim if @are_of(settings) {
+    every at: Size {
+      result.has(at) == (at < settings.list.size and contradicts(scope, settings.list[at], groups))
+    }
   }
 
   @index.find(scope.region.path, [:other]).filter(at => {

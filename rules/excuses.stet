@@ -79,7 +79,10 @@ pub data Shares { waiver_of: List<Size?>, used: List<Size> }
 
 // Excuses as many requests as the waivers' counts allow.
 pub fn Waivers.share_out(self, requests: [Request], groups: Groups) -> Shares {
-  proved require @can_share(requests)
+  // An importer's release would have to prove a `proved require` on a pub function all over again.
+  require requests.all(
+    request => request.waivers.all(waiver => waiver < @list.size and request.severity != :silent)
+  )
   claim @allows(requests, result.waiver_of)
   claim every other: List<Size?> {
     if @allows(requests, other) { is_no_better(requests, other, result.waiver_of) }
@@ -236,7 +239,7 @@ fn Waivers.by_priority(self, groups: Groups) -> List<Size> {
 }
 
 // The requests name only these waivers, and a silent one names none.
-pub spec fn Waivers.can_share(self, requests: [Request]) -> Bool {
+spec fn Waivers.can_share(self, requests: [Request]) -> Bool {
   every request in requests {
     every waiver in request.waivers { waiver < @list.size and request.severity != :silent }
   }

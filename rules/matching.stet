@@ -108,7 +108,7 @@ type Place { resource: Size, slot: Size, to_step: Size }
 
 // A taker that's served more than once should have only choices with room for one, or it may be
 // given the same resource twice.
-pub fn Matching.new(take choices: List<List<Size>>, take room: List<Size>) -> Matching {
+internal fn Matching.new(take choices: List<List<Size>>, take room: List<Size>) -> Matching {
   proved require are_all_below(choices, room.size)
   claim result.choices == old choices and result.capacity == old room
   claim result.is_at_rest()
@@ -128,7 +128,7 @@ pub fn Matching.new(take choices: List<List<Size>>, take room: List<Size>) -> Ma
 }
 
 // Gives a taker one more resource, or returns false if that would cost someone else theirs.
-pub fn Matching.serve(edit self, taker: Size) -> Bool {
+internal fn Matching.serve(edit self, taker: Size) -> Bool {
   proved require @is_at_rest() and taker < @choices.size
   claim never panics
   claim terminates
@@ -146,7 +146,7 @@ pub fn Matching.serve(edit self, taker: Size) -> Bool {
 }
 
 // Serves a taker `times` times, or until it can't be served.
-pub fn Matching.serve_up_to(edit self, taker: Size, times: Size) {
+internal fn Matching.serve_up_to(edit self, taker: Size, times: Size) {
   proved require @is_at_rest() and taker < @choices.size
   claim @is_at_rest() and @keeps_stuck(old self)
   claim share(@holders, taker) <= share(old @holders, taker) + times
