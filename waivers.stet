@@ -303,7 +303,7 @@ fn Policy.waiver_lowerings(self, verdicts: [Verdict], today: Date) -> List<Lower
     }
 
     if verdict.setting is some(ban) and @is_forbidden(verdict) {
-      pairs.extend(@waivers.covering(verdict.finding, @groups, today).map(at => (at, ban)))
+      add_pairs(edit pairs, @waivers.covering(verdict.finding, @groups, today), ban)
     }
   }
 
@@ -311,6 +311,14 @@ fn Policy.waiver_lowerings(self, verdicts: [Verdict], today: Date) -> List<Lower
 }
 
 // Each pair has the positions of a waiver and of a ban.
+fn add_pairs(edit pairs: Set<(Size, Size)>, waivers: [Size], ban: Size) {
+  claim every at: Size, other: Size {
+    pairs.has((at, other)) == ((old pairs).has((at, other)) or (other == ban and waivers.has(at)))
+  }
+
+  for at in waivers { pairs.add((at, ban)) }
+}
+
 fn in_order(pairs: Set<(Size, Size)>) -> List<Lowering> {
   claim every attempt: Lowering {
     result.has(attempt) == (attempt.rule is :waiver(at) and pairs.has((at, attempt.ban)))
