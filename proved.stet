@@ -159,7 +159,6 @@ pub fn settle_with_fewer(
   proof if keeps_the_needed(config, kept, before) {
     best_for_config(policy, config, before.verdicts, today)
     best_for_config(tidied, fewer, after.verdicts, today)
-    prove policy.judges_like(tidied)
     judged_alike(policy, tidied, config, fewer, before.verdicts, after.verdicts, today)
     prove every verdict in before.verdicts {
       if verdict.waiver is some(at) { kept.has(at) }

@@ -325,7 +325,6 @@ fn in_order(pairs: Set<(Size, Size)>) -> List<Lowering> {
   }
 
   sorted = pairs.keys().sorted()
-  prove every pair: (Size, Size) { sorted.has(pair) == pairs.has(pair) }
   sorted.map(((at, ban)) => Lowering { rule: :waiver(at), ban })
 }
 

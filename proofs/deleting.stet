@@ -34,11 +34,6 @@ proof fn judged_alike(
       verdict.severity == after[at].severity
     }
   }
-
-  prove every at, verdict in before {
-    verdict.finding == after[at].finding
-      and policy.severity_before_waivers(verdict) == tidied.severity_before_waivers(after[at])
-  }
 }
 
 proof fn same_are_excused(
@@ -63,7 +58,6 @@ proof fn same_are_excused(
   in_all = after.map(verdict => if verdict.waiver is some(now) { kept.get(now) } else { none })
   renumber(config, fewer, before, after, before.map(verdict => verdict.waiver), in_fewer, today)
   renumber(fewer, config, after, before, after.map(verdict => verdict.waiver), in_all, today)
-  prove is_no_better(config, in_all, before) and is_no_better(fewer, in_fewer, after)
   prove every at, verdict in before { (verdict.waiver is none) == (after[at].waiver is none) } by {
     neither_is_ahead(config, fewer, before, after, in_all, in_fewer, at)
   }
@@ -89,26 +83,6 @@ proof fn renumber(
   }
 
   claim is_sharing(to, others, moved, today)
-
-  prove every now, waiver in to.waivers {
-    if waiver.count is :up_to(limit) | :exactly(limit) {
-      moved.count(each => each is some(used) and used == now) <= limit
-    }
-  } by {
-    if moved.find_where(each => each is some(used) and used == now) is some(at)
-        and sharing[at] is some(was) {
-      used_no_more(moved, now, sharing, was)
-    }
-  }
-}
-
-proof fn used_no_more(moved: [Size?], now: Int, sharing: [Size?], was: Int) {
-  require moved.size == sharing.size and every at, pick in moved {
-    if pick is some(used) and used == now { sharing[at] is some(other) and other == was }
-  }
-
-  claim moved.count(each => each is some(used) and used == now)
-    <= sharing.count(each => each is some(used) and used == was)
 }
 
 // If the runs differed on a finding, they'd also differ on one that comes before it.

@@ -2,14 +2,6 @@
 
 part of proved
 
-proof fn same_excuses(policy: Policy, config: Config, verdict: Verdict, today: Date) {
-  require policy.is_of(config) and policy.is_justified(verdict, today)
-  claim policy.severity_before_waivers(verdict) == severity_before_waivers(config, verdict)
-  claim every at, waiver in config.waivers {
-    policy.may_excuse(at, verdict, today) == may_excuse(config, waiver, verdict, today)
-  }
-}
-
 proof fn best_for_config(policy: Policy, config: Config, verdicts: [Verdict], today: Date) {
   require policy.is_of(config) and every verdict in verdicts { policy.is_justified(verdict, today) }
   require every at, waiver in config.waivers {
@@ -27,16 +19,6 @@ proof fn best_for_config(policy: Policy, config: Config, verdicts: [Verdict], to
       and every at, waiver in config.waivers {
         policy.may_excuse(at, verdict, today) == may_excuse(config, waiver, verdict, today)
       }
-  } by {
-    same_excuses(policy, config, verdict, today)
-  }
-
-  prove is_sharing(config, verdicts, verdicts.map(verdict => verdict.waiver), today)
-  prove every other: List<Size?> {
-    if is_sharing(config, verdicts, other, today) { is_no_better(config, other, verdicts) }
-  } by {
-    prove policy.could_share(verdicts, other, today)
-    prove policy.is_no_better(other, verdicts)
   }
 }
 
@@ -73,5 +55,7 @@ proof fn waiver_is_full(
   sharing = verdicts.map(verdict => verdict.waiver)
   other = sharing.with_item_at(standing, at)
   prove not is_no_better(config, other, verdicts)
+
+  // So `other` has to break a rule, and the only one that it can break is this waiver's count.
   prove not is_sharing(config, verdicts, other, today)
 }

@@ -21,9 +21,10 @@ proof fn same_contradictions(
       and policy.groups.selects(ban.codes, code) == selects(config, ban.codes, code)
   }
 
-  // If they share any place, they share the first one of the rule, unless the ban is further in.
   first = if region.lines is some(lines) { lines.first } else { 0 }
   prove is_in(region.path, first, region)
+
+  // If they share any place, they share the rule's first one, unless the ban is further in.
   prove if share_a_place(region, ban.region) and not is_more_specific(config, ban, codes, region) {
     is_in(region.path, first, ban.region)
   }
@@ -44,6 +45,7 @@ proof fn same_notice(
       same_contradictions(policy, config, setting.codes, setting.region, attempt.ban)
     }
 
+    // A waiver goes against a ban by the same test as a setting.
     if attempt.rule is :waiver(at) and config.waivers.get(at) is some(waiver) {
       same_contradictions(policy, config, waiver.codes, waiver.region, attempt.ban)
     }

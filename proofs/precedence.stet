@@ -15,8 +15,6 @@ proof fn group_size(policy: Policy, config: Config, name: Text) {
     prove every code in members.keys() { listed.has(code) }
     pigeonhole(listed, code => code, members.keys())
     pigeonhole(members.keys(), code => code, listed)
-  } else {
-    prove listed.size == 0 or policy.groups.selects(:group(name), listed[0])
   }
 }
 
@@ -26,6 +24,8 @@ proof fn same_narrowness(policy: Policy, config: Config, one: Selector, other: S
     == (policy.groups.narrowness(one) > policy.groups.narrowness(other))
 
   if one is :group(name) { group_size(policy, config, name) }
+
+  // Only two groups are compared by size, so both sizes are needed.
   if other is :group(name) { group_size(policy, config, name) }
 }
 
@@ -42,7 +42,6 @@ proof fn same_rank(
   claim outranks(config, one, other) == levels.overrides(one, other, policy.groups)
 
   same_narrowness(policy, config, one.codes, other.codes)
-  same_narrowness(policy, config, other.codes, one.codes)
 }
 
 proof fn winner_for_config(policy: Policy, config: Config, verdict: Verdict, today: Date) {
@@ -58,7 +57,6 @@ proof fn winner_for_config(policy: Policy, config: Config, verdict: Verdict, tod
       }
     } by {
       same_rank(policy, config, chosen, other, verdict.finding.location)
-      same_rank(policy, config, other, chosen, verdict.finding.location)
     }
   }
 }

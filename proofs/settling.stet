@@ -32,8 +32,5 @@ proof fn verdicts_are_best(
 
   claim every other: List<Size?> {
     if policy.could_share(verdicts, other, today) { policy.is_no_better(other, verdicts) }
-  } by {
-    prove policy.waivers.allows(requests, other)
-    prove excuses.is_no_better(requests, other, waiver_of)
   }
 }

@@ -93,10 +93,7 @@ pub fn Waivers.share_out(self, requests: [Request], groups: Groups) -> Shares {
 
   waiver_of = @choose_waivers(requests, @choose_requests(requests), groups)
   var used = List.filled(@list.size, Size(0))
-  for at, choice in waiver_of {
-    invariant used.size == @list.size
-    invariant every waiver, count in used { count == uses(waiver_of[..at], waiver) }
-
+  for choice in waiver_of {
     if choice is some(waiver) { used[waiver] += 1 }
   }
 
@@ -162,8 +159,6 @@ fn with_severity(requests: [Request], severity: Severity) -> List<Size> {
 
   var found = List<Size>()
   for at, request in requests {
-    invariant every earlier in found { earlier < at }
-
     if request.severity == severity { found.push(at) }
   }
 

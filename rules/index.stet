@@ -62,7 +62,6 @@ pub fn Index.find(self, path: Str, keys: [Key]) -> List<Size> {
 
   var found = List<Size>()
   for size in 0..path.size + 1 {
-    invariant every rule in found { @added.has(rule) }
     invariant every outer: Text, rule: Size {
       every key in keys {
         if outer.size < size and is_within(path, outer) and @has(outer, key, rule) {

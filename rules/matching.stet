@@ -156,8 +156,6 @@ internal fn Matching.serve_up_to(edit self, taker: Size, times: Size) {
   }
 
   for done in 0..times {
-    invariant @is_at_rest() and @keeps_stuck(old self)
-    invariant @choices == old @choices and @capacity == old @capacity
     invariant every other in 0..@choices.size {
       share(@holders, other) == share(old @holders, other) + if other == taker { done } else { 0 }
     }
@@ -234,8 +232,6 @@ fn Matching.take_free(edit self, taker: Size) -> Bool {
   }
 
   for at in @full_choices[taker]..@choices[taker].size {
-    invariant @full_choices[taker] == at
-
     resource = @choices[taker][at]
     if @room[resource] > 0 {
       @room[resource] -= 1
@@ -265,13 +261,6 @@ fn Matching.find_resource(edit self, edit search: Search, at: Size) -> Bool {
   claim search.choices_left() < (old search).choices_left() or search.steps == old search.steps
 
   while search.steps[at].slots_left == 0 {
-    invariant @choices == old @choices and @capacity == old @capacity
-    invariant @is_sound(search)
-      and search.has_moved_only(at, old search)
-      and search.steps.size == old search.steps.size
-    invariant @is_thorough(search) and @has_marked(search)
-    invariant search.choices_left() < (old search).choices_left()
-      or search.steps == old search.steps
     decreases search.choices_left()
 
     if search.steps[at].choices_left == 0 { return false }
@@ -345,7 +334,6 @@ fn Matching.clear_marks(edit self, search: Search) {
   claim search.started_from(self)
 
   for done, step in search.steps {
-    invariant @is_taker_reached.size == search.was_taker_reached.size
     invariant every taker, was_reached in search.was_taker_reached {
       if was_reached {
         @is_taker_reached[taker]
@@ -358,7 +346,6 @@ fn Matching.clear_marks(edit self, search: Search) {
   }
 
   for done, resource in search.resources {
-    invariant @is_resource_reached.size == search.was_resource_reached.size
     invariant every other, was_reached in search.was_resource_reached {
       if was_reached {
         @is_resource_reached[other]
@@ -385,8 +372,6 @@ fn Matching.pass_places_back(edit self, steps: [Step]) {
 
   var giver = steps.size - 1
   while steps[giver].gives_up is some(place) {
-    invariant @choices == old @choices and @capacity == old @capacity
-    invariant @is_at_rest()
     invariant 0 <= giver < steps.size and every at in 0..=giver { @can_give_up(steps, at) }
     invariant every other in 0..@choices.size {
       share(@holders, other) + Int(other == steps[steps.size - 1].taker)

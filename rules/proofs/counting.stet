@@ -95,7 +95,6 @@ proof fn stuck_takers_get_no_more(
   used = range_list(0, resources.size).map(resource => uses(other, resource))
   picks_are_marked(matching.is_taker_reached, wanted, other, resources)
   picks_by_value(other, resources, used)
-  marked_sum_at_most(resources, used, matching.capacity)
   stuck_takers_fill(matching, shares)
 }
 
@@ -145,8 +144,6 @@ proof fn marked_sum_less(marks: [Bool], few: [Int], many: [Int], less: Int) {
   last = marks.size - 1
   if less < last {
     marked_sum_less(marks[..last], few[..last], many[..last], less)
-  } else {
-    marked_sum_at_most(marks[..last], few[..last], many[..last])
   }
 }
 
@@ -210,15 +207,7 @@ proof fn picks_by_value(picks: [Size?], marks: [Bool], used: [Int]) {
   if marks.size > 0 {
     last = marks.size - 1
     picks_by_value(picks, marks[..last], used[..last])
-    picks_of_last(picks, marks)
   }
-}
-
-proof fn picks_of_last(picks: [Size?], marks: [Bool]) {
-  require marks.size > 0
-  claim marked_picks(picks, marks)
-    == marked_picks(picks, marks[..marks.size - 1])
-      + if marks[marks.size - 1] { uses(picks, marks.size - 1) } else { 0 }
 }
 
 proof fn holders_by_taker(holders: [List<Size>], marks: [Bool], shares: [Int]) {

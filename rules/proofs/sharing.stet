@@ -87,10 +87,6 @@ proof fn example_is_allowed(
   prove every waiver, takers in matching.holders { uses(example, waiver) <= takers.size } by {
     uses_at_most(example, waiver, takers)
   }
-
-  prove every at, waiver in example { (waiver is not none) == chosen.has(at) } by {
-    has_a_share(matching.holders, at)
-  }
 }
 
 proof fn example_is_largest(
@@ -114,11 +110,6 @@ proof fn example_is_largest(
   }
 }
 
-proof fn has_a_share(holders: [List<Size>], taker: Size) {
-  claim share(holders, taker) >= 0
-  claim (share(holders, taker) > 0) == any takers in holders { takers.has(taker) }
-}
-
 proof fn uses_at_most(picks: [Size?], wanted: Int, takers: [Size]) {
   require picks.size <= 1 << 48
   require every at, pick in picks {
@@ -127,15 +118,7 @@ proof fn uses_at_most(picks: [Size?], wanted: Int, takers: [Size]) {
 
   claim uses(picks, wanted) <= takers.count(taker => taker < picks.size)
 
-  if picks.size > 0 {
-    uses_at_most(picks[..picks.size - 1], wanted, takers)
-    count_below_next(takers, picks.size - 1)
-  }
-}
-
-proof fn count_below_next(takers: [Size], limit: Size) {
-  claim takers.count(taker => taker < limit + 1)
-    >= takers.count(taker => taker < limit) + Int(takers.has(limit))
+  if picks.size > 0 { uses_at_most(picks[..picks.size - 1], wanted, takers) }
 }
 
 // In the second matching, waivers take requests. Each may take the chosen ones that it can excuse.
