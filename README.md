@@ -76,13 +76,23 @@ The notices assume that the run checked everything. If it skipped some files or 
 A million findings under 100,000 waivers and 20,000 settings take under two seconds and about 800 MB (test/large.stet). Time and memory grow with how many waivers cover each finding, so write one waiver for 5,000 findings, and not 5,000 that each cover them all, which take about 700 MB. Time also grows with the number of ranges of several lines in one file: 20,000 of them, with as many findings, take under a second.
 
 ## What's proved
-These hold of every call that returns. Most are stated in proved.stet, and the rest on `Policy.settle`.
+These hold for every Config and every run. Most are stated in proved.stet, and the rest on `Policy.new` and `Policy.settle`.
+- `Policy(config)` and `settle` always end, and never panic. Nor do `explain` and `describe` panic on a policy's own report.
+- A Config is refused exactly when it has one of the three mistakes above.
 - Every finding gets exactly one verdict, and the order in which they arrive never changes the report.
 - A forbidden finding is an error, and no waiver excuses it.
-- Otherwise the setting that a verdict names is the innermost one for that finding, and gives its severity unless a waiver makes it silent. A default applies only where no setting does.
-- A waiver is reported as expired exactly when its last day has passed. Until then, it's reported as unused exactly when it excused nothing, and as missing findings exactly when it excused fewer than it expects.
-- A Config is refused exactly when it has one of the three mistakes above.
+- A verdict names the setting that wins by the rules under Settings, and has its severity unless a waiver makes it silent. A default applies only where no setting does.
+- A waiver excuses no more than its count, only the codes and region that it names, and nothing after its last day. A verdict has room for only one waiver, and an allowed finding uses none.
+- No way of sharing out the waivers excuses more findings. One is left standing only if excusing it would leave another standing instead: an error where it's a warning, or an earlier one of its own severity.
+- Deleting any of the waivers that are reported as unused or expired changes no severity in that run on that day. Nor does reordering the waivers.
+- A waiver is reported as expired exactly when its last day has passed. Until then, it's reported as unused exactly when it excused nothing, and as missing findings exactly when it excused fewer than it expects, with both numbers right.
+- A setting other than a `:forbid`, or a waiver that hasn't expired, is reported as an attempt to lower exactly when it shares a code and a place with a ban and is at least as specific, or it's a waiver that covers a finding which that ban decides.
 
-**Checked on every call:** a waiver excuses no more than its count, only the codes and region that it names, and nothing after its last day. The search that shares out waivers isn't proved, so `settle` checks its answer, and would panic before it returned one that broke these rules. A verdict has room for only one waiver.
+**Where the proofs stop.** They start from the paths in a `Location` or a `Region`, which have already been cleaned. They say that a report has a notice, but not where or how often. They say which findings are excused, but not by which waiver, where several could be used. They set no limit on time or memory, and they assume that memory doesn't run out and that Stet's standard library works as it says.
 
-**Only tested,** mostly against a brute-force model: that waivers excuse as much as they can and in the order given, that deleting all the unused and expired ones changes no severity, which of a region's settings is the narrowest, the attempts to lower, the numbers in a notice of missing findings, the cleaning of paths, the messages, and that `settle` ends without a panic.
+**Only tested:**
+- Which of several waivers is used, and so which is left unused or short, and that the notices come in order and once each. Small worlds are compared with every possible sharing, and crowded ones with a plain search (tests/model.tests). test/large.stet checks every verdict and notice of five large runs.
+- That reordering the settings changes no severity, against the same worlds.
+- By examples: the cleaning of paths, the wording of messages, which mistake an `InvalidRule` names, and `Report.count`.
+
+No rule depends on a check at run time.
