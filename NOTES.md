@@ -21,7 +21,6 @@
 - Of two settings with the same scope and level, the first is named as the cause. Of several that
   forbid a finding, the innermost is.
 - Groups that share a name are merged. A code needn't be declared, so a misspelled one isn't caught.
-- A `..` that leads out of the project is kept in the path, like any other name.
 - A waiver's count is for one run. Identical findings count separately, and none is merged.
 - Among findings of one severity, waivers go to the first in the report's order that they can.
 - When waivers compete, those with an exact count are used first, then the more specific (as for

@@ -51,7 +51,7 @@ A setting gives a level to some codes (`:code("tabs")`, `:group("style")` or `:a
 
 The innermost setting wins, except that nothing lowers `:forbid`. In one region, a code beats a group, a smaller group beats a larger one, any group beats `:all`, and a tie goes to the stricter level. Where no setting applies, the Config's `code_defaults` do, and then its `default_severity`, which starts as `:warning`.
 
-`./src//a.c` and `src/a.c` are the same path. But paths are only text here: case counts, only `/` separates names, and an absolute path is never in a relative folder. **So write the paths of rules and findings from the same starting folder.**
+`./src//a.c` and `src/a.c` are the same path, and `..` has `.`, which has `src`. But paths are only text here: case counts, only `/` separates names, `../project/src` isn't known to be `src`, and an absolute path is never in a relative folder, not even `.`. **So write the paths of rules and findings from the same starting folder.** Only `Region.everywhere()`, which is the same as `Region("")`, has every path.
 
 ## Waivers
 A waiver has codes, a region, a reason, a count and perhaps a `last_day`, on which it still works. The count is `:up_to(n)`, `:unlimited`, or `:exactly(n)`, which also expects n findings. The default is `:up_to(1)`.
@@ -93,6 +93,7 @@ These hold for every Config and every run. Most are stated in proved.stet, and t
 **Only tested:**
 - Which of several waivers is used, and so which is left unused or short, and that the notices come in order and once each. Small worlds are compared with every possible sharing, and crowded ones with a plain search (tests/model.tests). test/large.stet checks every verdict and notice of five large runs.
 - That reordering the settings changes no severity, against the same worlds.
-- By examples: the cleaning of paths, the wording of messages, which mistake an `InvalidRule` names, and `Report.count`.
+- The cleaning of paths. Drawn paths are compared with a walk through a disk's folders (tests/paths.tests).
+- By examples: the wording of messages, which mistake an `InvalidRule` names, and `Report.count`.
 
 No rule depends on a check at run time.

@@ -128,6 +128,15 @@ pub fn settle_by(config: Config, run: [Finding], today: Date) -> Report {
     winner_for_config(policy, config, verdict, today)
   }
 
+  prove every verdict in report.verdicts {
+    if verdict.setting is some(at) {
+      config.settings.get(at) is some(chosen)
+        and names(config, chosen.codes, chosen.region, verdict.finding)
+    }
+  } by {
+    chosen_names_it(policy, config, verdict, today)
+  }
+
   proof same_notices(policy, config, report.verdicts, today)
   proof overruled_are_told(config, report.verdicts, report.notices, today)
   proof best_for_config(policy, config, report.verdicts, today)
@@ -365,9 +374,21 @@ spec fn is_in(path: Str, line: Int, region: Region) -> Bool {
     return path == region.path and lines.first <= line <= lines.last
   }
 
-  region.path == ""
-    or region.path == path
-    or path.starts_with(if region.path == "/" { "/" } else { region.path + "/" })
+  if region.path == "" { return true }
+  if not is_all_dots(region) { return is_at_or_below(path, region.path) }
+  not path.starts_with("/")
+    and not is_at_or_below(path, if region.path == "." { ".." } else { region.path + "/.." })
+}
+
+spec fn is_at_or_below(path: Str, folder: Str) -> Bool {
+  path == folder or path.starts_with(if folder == "/" { "/" } else { folder + "/" })
+}
+
+// The starting folder or one above it. A cleaned path has its ".." only at the front.
+spec fn is_all_dots(region: Region) -> Bool {
+  region.lines is none
+    and (region.path is "." | ".."
+      or (region.path.starts_with("../") and region.path.ends_with("/..")))
 }
 
 spec fn names_the_winner(config: Config, verdict: Verdict) -> Bool {
@@ -396,11 +417,18 @@ spec fn is_more_specific(
   codes: Selector,
   region: Region,
 ) -> Bool {
-  if setting.region == region { return is_narrower(config, setting.codes, codes) }
   is_further_in(setting.region, region)
+    or (not is_further_in(region, setting.region) and is_narrower(config, setting.codes, codes))
 }
 
 spec fn is_further_in(inner: Region, outer: Region) -> Bool {
+  if inner.path == "" and inner.lines is none { return false }
+  if outer.path == "" and outer.lines is none { return true }
+  if is_all_dots(inner) {
+    return is_all_dots(outer) and inner.path.size < outer.path.size
+  }
+
+  if is_all_dots(outer) { return true }
   if inner.path != outer.path { return inner.path.starts_with(outer.path) }
   few = inner.lines else return false
   many = outer.lines else return true

@@ -60,3 +60,11 @@ proof fn winner_for_config(policy: Policy, config: Config, verdict: Verdict, tod
     }
   }
 }
+
+proof fn chosen_names_it(policy: Policy, config: Config, verdict: Verdict, today: Date) {
+  require policy.is_of(config) and policy.is_justified(verdict, today)
+  claim if verdict.setting is some(at) {
+    config.settings.get(at) is some(chosen)
+      and names(config, chosen.codes, chosen.region, verdict.finding)
+  }
+}

@@ -13,7 +13,7 @@ pub spec fn Bans.are_of(self, settings: Settings) -> Bool {
     at < settings.list.size and settings.list[at].level == :forbid
   })
     and every at, setting in settings.list {
-      if setting.level == :forbid { @index.has(setting.region.path, :other, at) }
+      if setting.level == :forbid { @index.has(setting.region.prefix(), :other, at) }
     }
 }
 
@@ -22,7 +22,7 @@ pub fn Bans.new(settings: Settings) -> Bans {
 
   var index = Index()
   for at, setting in settings.list {
-    if setting.level == :forbid { index.add(setting.region.path, :other, at) }
+    if setting.level == :forbid { index.add(setting.region.prefix(), :other, at) }
   }
 
   Bans { index }

@@ -2,7 +2,7 @@
 
 import ./codes { Selector }
 import ./findings { Finding }
-import ./regions { Region, is_boundary, is_within }
+import ./regions { Region, is_boundary, is_spelled_within }
 
 // Under its path, a rule is filed by whatever sets it apart best.
 pub type Key = line(Size) | code(Text) | other
@@ -56,7 +56,7 @@ pub fn Index.find(self, path: Str, keys: [Key]) -> List<Size> {
   claim every rule in result { @added.has(rule) }
   claim every outer: Text, rule: Size {
     every key in keys {
-      if is_within(path, outer) and @has(outer, key, rule) { result.has(rule) }
+      if is_spelled_within(path, outer) and @has(outer, key, rule) { result.has(rule) }
     }
   }
 
@@ -64,7 +64,7 @@ pub fn Index.find(self, path: Str, keys: [Key]) -> List<Size> {
   for size in 0..path.size + 1 {
     invariant every outer: Text, rule: Size {
       every key in keys {
-        if outer.size < size and is_within(path, outer) and @has(outer, key, rule) {
+        if outer.size < size and is_spelled_within(path, outer) and @has(outer, key, rule) {
           found.has(rule)
         }
       }

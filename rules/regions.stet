@@ -15,8 +15,8 @@ Location is Shown {
 // A range of lines that includes both ends.
 pub data Lines { first: Size, last: Size }
 
-// A folder with all that's below it, a file, or some lines of a file. The empty path is the whole
-// project.
+// A folder with all that's below it, a file, or some lines of a file. The empty path is
+// everywhere, and "." is the folder that relative paths start from.
 pub type Region { pub readonly path: Text, pub readonly lines: Lines? }
 
 Region is Equal
@@ -39,10 +39,15 @@ Region is Shown {
 }
 
 pub fn Region.has(self, location: Location) -> Bool {
-  claim if result { is_within(location.path, @path) }
+  claim if result { is_spelled_within(location.path, @prefix()) }
 
   lines = @lines else return is_within(location.path, @path)
   lines.first <= location.line <= lines.last and location.path == @path
+}
+
+// The names that every path in this region starts with.
+internal fn Region.prefix(self) -> Str {
+  if @lines is none and is_upward(@path) { "" } else { @path }
 }
 
 pub spec fn Region.is_in_order(self) -> Bool {
@@ -62,21 +67,39 @@ internal fn Region.overlaps(self, other: Region) -> Bool {
 // Of two regions that share a location, the inner one has the greater depth. If two ranges of lines
 // cross, the one that starts later counts as the inner one.
 internal fn Region.depth(self) -> (Int, Int, Int) {
-  lines = @lines else return (@path.size, -1, 0)
-  (@path.size, lines.first, -lines.last)
+  if @lines is some(lines) { return (@path.size, lines.first, -lines.last) }
+  if @path.is_empty() { return (Int.min_value(), -1, 0) }
+  (if is_upward(@path) { -@path.size } else { @path.size }, -1, 0)
 }
 
 // Whether `path` is `outer` itself, or something below it.
-pub fn is_within(path: Str, outer: Str) -> Bool {
+fn is_within(path: Str, outer: Str) -> Bool {
+  if not is_upward(outer) { return is_spelled_within(path, outer) }
+
+  // This folder has every relative path that doesn't climb out of it.
+  if path.starts_with("/") { return false }
+  if outer == "." { return not is_spelled_within(path, "..") }
+  rest = path.strip_prefix(outer) else return true
+  not is_spelled_within(rest, "/..")
+}
+
+// Whether a cleaned path is the starting folder or one above it: ".", "..", "../.." and so on.
+fn is_upward(path: Str) -> Bool {
+  path == "." or path == ".." or (path.starts_with("../") and path.ends_with("/.."))
+}
+
+// Whether the names in `outer` are the first names in `path`.
+pub fn is_spelled_within(path: Str, outer: Str) -> Bool {
   path.starts_with(outer) and is_boundary(path, outer.size)
 }
 
-// Whether the first `size` bytes of a path name the project, a folder above it or the path itself.
+// Whether the first `size` bytes of a path are none of its names, some of them or all.
 pub fn is_boundary(path: Str, size: Size) -> Bool {
   size == 0 or size == path.size or path.get(size) == '/' or (size == 1 and path.get(0) == '/')
 }
 
-// Removes ".", repeated and final slashes, and each ".." that has a name before it.
+// Removes ".", repeated and final slashes, and each ".." that has a name before it. A relative
+// path with nothing left is ".", unless it was empty to begin with.
 fn clean(path: Str) -> Text {
   claim never panics
   claim terminates
@@ -94,5 +117,6 @@ fn clean(path: Str) -> Text {
     }
   }
 
-  if is_absolute { "/{names.join("/")}" } else { names.join("/") }
+  if is_absolute { return "/{names.join("/")}" }
+  if names.is_empty() and not path.is_empty() { "." } else { names.join("/") }
 }

@@ -1,6 +1,7 @@
 test "a path has one spelling" {
   expect clean(each("src/a.c", "./src//a.c", "src/./a.c/", "lib/../src/a.c")) == "src/a.c"
-  expect clean(each("", ".", "./", "src/..")) == ""
+  expect clean(each(".", "./", "src/..")) == "."
+  expect clean("") == ""
   expect clean("../../a.c") == "../../a.c"
   expect clean("/../usr//include/") == "/usr/include"
 }
@@ -15,7 +16,7 @@ test "a folder has what's below it, and not a neighbor with a longer name" {
   expect not folder.has(Location(each("src2/a.c", "src.c", "lib/src/a.c", "/src/a.c", ""), 1))
 }
 
-test "the root has only absolute paths, and the whole project has every path" {
+test "the root has only absolute paths, and everywhere has every path" {
   expect Region("/").has(Location("/usr/a.h", 1))
   expect not Region("/").has(Location("usr/a.h", 1))
   expect Region.everywhere().has(Location(each("", "a.c", "../a.c", "/usr/a.h"), 0))
@@ -31,6 +32,9 @@ test "a range has both of its ends, in its own file only" {
 test "an inner region is deeper" {
   nested = [
     Region.everywhere(),
+    Region("../.."),
+    Region(".."),
+    Region("."),
     Region("src"),
     Region("src/a.c"),
     Region.of_lines("src/a.c", 0, 90),

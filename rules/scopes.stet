@@ -15,8 +15,8 @@ pub fn Scope.covers(self, finding: Finding, groups: Groups) -> Bool {
 pub type Specificity = (Int, Int, Int, Int)
 
 pub fn Scope.specificity(self, groups: Groups) -> Specificity {
-  (path_size, first_line, negated_last_line) = @region.depth()
-  (path_size, first_line, negated_last_line, groups.narrowness(@codes))
+  (folder_depth, first_line, negated_last_line) = @region.depth()
+  (folder_depth, first_line, negated_last_line, groups.narrowness(@codes))
 }
 
 // The scopes of a list of rules, in the same order.
@@ -25,7 +25,7 @@ pub type Scopes { pub readonly list: List<Scope>, index: Index }
   claim every at in @index.added { at < @list.size }
 
 spec fn is_filed(index: Index, scope: Scope, at: Size) -> Bool {
-  index.has(scope.region.path, key_for_rule(scope.codes, scope.region), at)
+  index.has(scope.region.prefix(), key_for_rule(scope.codes, scope.region), at)
 }
 
 pub fn Scopes.new(take list: List<Scope>) -> Scopes {
@@ -33,7 +33,7 @@ pub fn Scopes.new(take list: List<Scope>) -> Scopes {
 
   var index = Index()
   for at, scope in list {
-    index.add(scope.region.path, key_for_rule(scope.codes, scope.region), at)
+    index.add(scope.region.prefix(), key_for_rule(scope.codes, scope.region), at)
   }
 
   Scopes { list, index }
