@@ -1,4 +1,4 @@
-import waivers { Config, Finding, InvalidRule, Lines, Policy, Region, Setting, Waiver }
+import waivers { Config, Finding, Group, InvalidRule, Lines, Policy, Region, Setting, Waiver }
 import ./helpers { date, finding, style, today, waiver }
 
 test "a verdict says what's responsible for it" {
@@ -49,4 +49,22 @@ test "a refusal says which rule is wrong, and how" {
     "settings[1] ends on line 8, before it starts on 9",
     "waivers[2] gives no reason",
   ]
+}
+
+test "no text from a finding or a rule can start another line, or steer a terminal" {
+  odd = "x{each("\n", "\r", "\u{1b}", "\u{2028}", "\u{202e}")}y"
+  policy = Policy(Config {
+    groups: [Group { name: odd, codes: [odd] }],
+    waivers: [Waiver { ..waiver(:group(odd), odd, :exactly(2)), reason: odd, source: odd }],
+  })
+
+  report = policy.settle([Finding { ..finding(odd, odd), message: odd }], today())
+  refusal = InvalidRule { rule: :setting(0), mistake: :unknown_group(odd) }
+
+  safe = "x\u{fffd}y"
+  rule = "'waive group {safe} in {safe}' ({safe})"
+  expect policy.explain(report.verdicts[0])
+    == "{safe}:1: silent: {safe}: {safe} [excused by {rule}: {safe}]"
+  expect policy.describe(report.notices[0]) == "{rule} expected 2 findings to excuse, but got 1"
+  expect "{refusal}" == "settings[0] names the group \"{safe}\", which isn't declared"
 }
