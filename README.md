@@ -70,7 +70,7 @@ Overlapping waivers are shared out to excuse as many findings as possible, with 
 
 The notices assume that the run checked everything. If it skipped some files or codes, their waivers will look unused.
 
-`Policy(config)` fails with an `InvalidRule` for a group that isn't declared, a range that ends before it starts, or a waiver with a blank reason. Give a rule a `source`, such as `"lint.toml:4"`, to have `explain` and `describe` mention it.
+`Policy(config)` fails with an `InvalidRule` for a group that isn't declared, a range that ends before it starts, or a waiver with a blank reason. Give a rule a `source`, such as `"lint.toml:4"`, to have `explain` and `describe` mention it. Each of those returns one line that's safe to print: a line break, a tab or a terminal code in a path, a message or a reason shows as `�`.
 
 ## Speed
 A million findings under 100,000 waivers and 20,000 settings take under two seconds and about 800 MB (test/large.stet). Time and memory grow with how many waivers cover each finding, so write one waiver for 5,000 findings, and not 5,000 that each cover them all, which take about 700 MB. Time also grows with the number of ranges of several lines in one file: 20,000 of them, with as many findings, take under a second.

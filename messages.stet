@@ -1,6 +1,9 @@
-// Puts verdicts, notices and refusals into words.
+// Puts verdicts, notices and refusals into words. Paths, messages and reasons may be anyone's text,
+// so each whole line is made safe to print.
 
 part of waivers
+
+import printf { replace_control_chars }
 
 InvalidRule is Shown {
   fn text(self) -> Text {
@@ -9,12 +12,14 @@ InvalidRule is Shown {
       :waiver(at) => "waivers[{at}]"
     }
 
-    match @mistake {
+    line = match @mistake {
       :unknown_group(name) => "{rule} names the group \"{name}\", which isn't declared"
       :backward_lines(lines) =>
         "{rule} ends on line {lines.last}, before it starts on {lines.first}"
       :no_reason => "{rule} gives no reason"
     }
+
+    replace_control_chars(line)
   }
 }
 
@@ -32,12 +37,13 @@ pub fn Policy.explain(self, verdict: Verdict) -> Text {
   finding = verdict.finding
   column = if finding.column == 0 { "" } else { ":{finding.column}" }
   message = if finding.message.is_empty() { "" } else { ": {finding.message}" }
-  "{finding.location}{column}: {verdict.severity.name}: {finding.code}{message} [{cause}]"
+  line = "{finding.location}{column}: {verdict.severity.name}: {finding.code}{message} [{cause}]"
+  replace_control_chars(line)
 }
 
 // Returns a line that says what's wrong with a rule. The notice has to come from this policy.
 pub fn Policy.describe(self, notice: Notice) -> Text {
-  match notice {
+  line = match notice {
     :expired_waiver(at) => {
       day = @waivers.list[at].last_day else panic("only a waiver with a last day expires")
       "{@name(:waiver(at))} expired after {day}"
@@ -49,6 +55,8 @@ pub fn Policy.describe(self, notice: Notice) -> Text {
     }
     :lowering(attempt) => "{@name(attempt.rule)} can't lower {@name(:setting(attempt.ban))}"
   }
+
+  replace_control_chars(line)
 }
 
 fn Policy.name(self, rule: Rule) -> Text {
