@@ -1,46 +1,71 @@
-// Rules that have nothing to do with a finding, or with each other, shouldn't slow a run down. Each
-// run here is timed against one of the same size whose rules are all for different files.
+// Rules that have nothing to do with a finding, or with each other, shouldn't slow a run down. This
+// tries each kind of region with each kind of selector, and times it against a run of the same size
+// whose rules are all for different files.
 
 import time { Date }
-import waivers { Config, Finding, Location, Policy, Region, Selector, Setting, Waiver }
+import waivers { Config, Finding, Group, Location, Policy, Region, Selector, Setting, Waiver }
 
 const count = 40_000
 
 type Wrong = too_slow | verdict(Text) | notices
 
-// What keeps the rules apart.
-type Layout = files | lines | ranges
+type Place = everywhere | folder | file | line | range | rest_of_file
 
-fn finding_at(layout: Layout, at: Size) -> Finding {
-  location = if layout == :files { Location("src/{at}.c", 1) } else { Location("a.c", 10 * at + 5) }
-  Finding { code: "tabs", location, tag: at }
+type Codes = code | group | every_code
+
+// What tells one finding, and so its rules, from the next.
+type Difference = path | line | code
+
+data Layout { place: Place, codes: Codes, difference: Difference }
+
+// Whether each rule would cover only its own finding.
+fn Layout.keeps_rules_apart(self) -> Bool {
+  match @difference {
+    :path => @place != :everywhere
+    :line => @place is :line | :range
+    :code => @codes == :code
+  }
 }
 
-fn region_of(layout: Layout, finding: Finding) -> Region {
+fn Layout.finding(self, at: Size) -> Finding {
+  folder = if @difference == :path { at } else { 0 }
+  line = if @difference == :line { 100 * at + 50 } else { 50 }
+  code = if @difference == :code { "code-{at}" } else { "tabs" }
+  Finding { code, location: Location("src/{folder}/a.c", line), tag: at }
+}
+
+fn Layout.region(self, finding: Finding) -> Region {
   path = finding.location.path
   line = finding.location.line
-  match layout {
-    :files => Region(path)
-    :lines => Region.of_lines(path, line, line)
-    :ranges => Region.of_lines(path, line - 5, line + 4)
+  match @place {
+    :everywhere => Region.everywhere()
+    :folder => Region("{path}/..")
+    :file => Region(path)
+    :line => Region.of_lines(path, line, line)
+    :range => Region.of_lines(path, line - finding.tag % 47, line + finding.tag % 43)
+    :rest_of_file => Region.of_lines(path, line, 1 << 56)
+  }
+}
+
+fn Layout.selector(self, finding: Finding) -> Selector {
+  match @codes {
+    :code => :code(finding.code)
+    :group => :group("style")
+    :every_code => :all
   }
 }
 
 // Each finding has a setting of its own. Half are forbidden, and the rest are denied and waived.
 // Returns how many milliseconds it took to settle them.
 fn time_run(layout: Layout) -> Int {
-  run = List.filled_by(count, at => finding_at(layout, at))
-  var config = Config {}
+  run = List.filled_by(count, at => layout.finding(at))
+  var config = Config { groups: [Group { name: "style", codes: ["tabs"] }] }
   for at, finding in run {
-    codes = Selector.code(finding.code)
-    region = region_of(layout, finding)
-    config.settings.push(Setting {
-      level: if at % 2 == 0 { :forbid } else { :deny },
-      codes,
-      region,
-    })
-
-    if at % 2 == 1 {
+    codes = layout.selector(finding)
+    region = layout.region(finding)
+    is_banned = at % 2 == 0
+    config.settings.push(Setting { level: if is_banned { :forbid } else { :deny }, codes, region })
+    if not is_banned {
       config.waivers.push(Waiver { codes, region, reason: "baseline" })
     }
   }
@@ -63,14 +88,19 @@ fn time_run(layout: Layout) -> Int {
 }
 
 fn main() {
-  // A search through all the rules takes a hundred times as long, so there's room for a busy
-  // machine.
-  limit = 10 * time_run(:files) + 1000
+  // Trying every rule takes a hundred times as long, so this leaves room for a busy machine.
+  limit = 10 * time_run(Layout { place: :file, codes: :code, difference: :path }) + 2000
   var are_fast = true
-  for layout in Layout.all {
-    elapsed = time_run(layout)
-    Console.print("{layout.name}: {elapsed} ms, of {limit} allowed")
-    if elapsed > limit { are_fast = false }
+  for difference in Difference.all {
+    for place in Place.all {
+      for codes in Codes.all {
+        layout = Layout { place, codes, difference }
+        if not layout.keeps_rules_apart() { continue }
+        elapsed = time_run(layout)
+        Console.print("{layout}: {elapsed} ms, of {limit} allowed")
+        if elapsed > limit { are_fast = false }
+      }
+    }
   }
 
   if not are_fast { fail Wrong.too_slow }
