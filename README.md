@@ -73,7 +73,10 @@ The notices assume that the run checked everything. If it skipped some files or 
 `Policy(config)` fails with an `InvalidRule` for a group that isn't declared, a range that ends before it starts, or a waiver with a blank reason. Give a rule a `source`, such as `"lint.toml:4"`, to have `explain` and `describe` mention it. Each of those returns one line that's safe to print: a line break, a tab or a terminal code in a path, a message or a reason shows as `�`.
 
 ## Speed
-A million findings under 100,000 waivers and 20,000 settings take under two seconds and about 800 MB (test/large.stet). Time and memory grow with how many waivers cover each finding, so write one waiver for 5,000 findings, and not 5,000 that each cover them all, which take about 700 MB. Time also grows with the number of ranges of several lines in one file: 20,000 of them, with as many findings, take under a second.
+A million findings under 100,000 waivers for single codes and 20,000 settings take about a second and a half and 800 MB (test/large.stet). Rules for other files, other lines or other single codes don't slow a finding down (test/growth.stet). These things do:
+- **Many rules that overlap.** Write one waiver for 5,000 findings, and not 5,000 that each cover them all, which take about 700 MB. Twice as many take four times that. 20,000 ranges nested in one another take five seconds for as many findings.
+- **Many rules for groups.** Each is tried on every finding in its region, so 500 take 20 seconds on a million findings. Each is also compared with every ban around it, code by code. With groups of 500 codes, 100,000 waivers under 20 bans take 25 seconds.
+- **Long chains of waivers,** where each shares a finding with the next. One of 50,000 takes under a second, and one of 200,000 takes 12.
 
 ## What's proved
 These hold for every Config and every run. Most are stated in proved.stet, and the rest on `Policy.new` and `Policy.settle`.

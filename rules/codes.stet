@@ -12,6 +12,10 @@ Selector is Shown {
   }
 }
 
+internal fn Selector.only_code(self) -> Text? {
+  if self is :code(code) { code } else { none }
+}
+
 // A code may be in any number of groups.
 pub data Group { name: Text, codes: List<Text> }
 

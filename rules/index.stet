@@ -1,42 +1,73 @@
-// Finds the rules that might cover a finding, so that a run needn't try every rule on every one.
+// Finds the rules that might apply to a place and a code, so that a run needn't try them all.
 
 import ./codes { Selector }
-import ./findings { Finding }
-import ./regions { Region, is_boundary, is_spelled_within }
+import ./regions { Lines, Region, is_boundary, is_spelled_within }
 
-// Under its path, a rule is filed by whatever sets it apart best.
-pub type Key = line(Size) | code(Text) | other
+// The 2^scale lines that start at `number << scale`.
+pub data Block { scale: Scale, number: Size }
 
-pub fn key_for_rule(codes: Selector, region: Region) -> Key {
-  if region.lines is some(lines) and lines.first == lines.last { return :line(lines.first) }
-  if codes is :code(code) { :code(code) } else { :other }
+// One block at the largest scale holds every Size.
+pub type Scale = Int where 0 <= it <= 57
+
+fn block_at(line: Size, scale: Scale) -> Block { Block { scale, number: line >> scale } }
+
+// The smallest block that holds a range. The range has the block's middle, so two that don't
+// overlap never share a block.
+fn block_around(lines: Lines) -> Block {
+  claim every line: Size {
+    if lines.first <= line <= lines.last { block_at(line, result.scale) == result }
+  }
+
+  for scale in 0..57 {
+    if lines.first >> scale == lines.last >> scale { return block_at(lines.first, scale) }
+  }
+
+  block_at(0, 57)
 }
 
-// A rule that covers this finding has one of these keys.
-pub fn keys_for_finding(finding: Finding) -> List<Key> {
-  [:line(finding.location.line), :code(finding.code), :other]
+// Under its path, a rule is filed by its code if it has just one, and by its lines if it has any.
+pub data Key { code: Text?, block: Block? }
+
+pub fn key_for_rule(codes: Selector, region: Region) -> Key {
+  Key { code: codes.only_code(), block: region.lines.map(lines => block_around(lines)) }
+}
+
+// Whether a rule with this key could be for this line and code.
+pub spec fn Key.fits(self, line: Size, code: Text?) -> Bool {
+  (@code is none or @code == code)
+    and if @block is some(block) { block_at(line, block.scale) == block }
+}
+
+// The rules for one path, and the scales of their blocks.
+type Shelf { by_key: Map<Key, List<Size>> = Map(), scales: List<Scale> = [] }
+
+spec fn Shelf.has(self, key: Key, rule: Size) -> Bool {
+  @by_key.get(key) is some(rules)
+    and rules.has(rule)
+    and if key.block is some(block) { @scales.has(block.scale) }
+}
+
+fn Shelf.add(edit self, key: Key, rule: Size) {
+  claim every other_key: Key, other: Size {
+    if (old self).has(other_key, other) { @has(other_key, other) }
+  }
+
+  @by_key.get_or_insert(key, []).push(rule)
+  if key.block is some(block) { @scales.push_unique(block.scale) }
 }
 
 // Holds the rules' positions in a list that the caller keeps.
-pub type Index {
-  by_path: Map<Text, Map<Key, List<Size>>>,
-  pub readonly added: ProofOnly<List<Size>>,
-}
+pub type Index { by_path: Map<Text, Shelf>, pub readonly added: ProofOnly<List<Size>> }
   claim every path: Text, key: Key, rule: Size {
-    if is_under(@by_path, path, key, rule) { @added.has(rule) }
+    if @by_path.get(path) is some(shelf) and is_under(shelf.by_key, key, rule) { @added.has(rule) }
   }
 
 pub spec fn Index.has(self, path: Str, key: Key, rule: Size) -> Bool {
-  is_under(@by_path, path, key, rule)
+  @by_path.get(path) is some(shelf) and shelf.has(key, rule)
 }
 
-spec fn is_under(
-  by_path: Map<Text, Map<Key, List<Size>>>,
-  path: Str,
-  key: Key,
-  rule: Size,
-) -> Bool {
-  by_path.get(path) is some(by_key) and by_key.get(key) is some(rules) and rules.has(rule)
+spec fn is_under(by_key: Map<Key, List<Size>>, key: Key, rule: Size) -> Bool {
+  by_key.get(key) is some(rules) and rules.has(rule)
 }
 
 pub fn Index.new() -> Index { Index { by_path: Map(), added: proof_only([]) } }
@@ -47,50 +78,61 @@ pub fn Index.add(edit self, path: Str, key: Key, rule: Size) {
     if (old self).has(other_path, other_key, other) { @has(other_path, other_key, other) }
   }
 
-  @by_path.get_or_insert(path, Map()).get_or_insert(key, []).push(rule)
+  @by_path.get_or_insert(path, Shelf {}).add(key, rule)
   @added = proof_only(@added + [rule])
 }
 
-// Returns the rules that have one of these keys, at this path or in a folder above it.
-pub fn Index.find(self, path: Str, keys: [Key]) -> List<Size> {
+// Returns the rules whose keys fit this line and code, at this path or in a folder above it.
+pub fn Index.find(self, path: Str, line: Size, code: Text?) -> List<Size> {
   claim every rule in result { @added.has(rule) }
-  claim every outer: Text, rule: Size {
-    every key in keys {
-      if is_spelled_within(path, outer) and @has(outer, key, rule) { result.has(rule) }
+  claim every outer: Text, key: Key, rule: Size {
+    if is_spelled_within(path, outer) and key.fits(line, code) and @has(outer, key, rule) {
+      result.has(rule)
     }
   }
 
   var found = List<Size>()
   for size in 0..path.size + 1 {
-    invariant every outer: Text, rule: Size {
-      every key in keys {
-        if outer.size < size and is_spelled_within(path, outer) and @has(outer, key, rule) {
-          found.has(rule)
-        }
+    invariant every outer: Text, key: Key, rule: Size {
+      if outer.size < size
+          and is_spelled_within(path, outer)
+          and key.fits(line, code)
+          and @has(outer, key, rule) {
+        found.has(rule)
       }
     }
 
     if not is_boundary(path, size) { continue }
 
-    if @by_path.get(path[..size]) is some(by_key) { add_rules(edit found, by_key, keys) }
+    shelf = @by_path.get(path[..size]) else continue
+    shelf.find(edit found, line, none)
+    if code is not none { shelf.find(edit found, line, code) }
   }
 
   found
 }
 
-fn add_rules(edit found: List<Size>, by_key: Map<Key, List<Size>>, keys: [Key]) {
+// Adds the rules that are filed under just this code, and whose blocks have this line.
+fn Shelf.find(self, edit found: List<Size>, line: Size, take code: Text?) {
   claim every rule in old found { found.has(rule) }
   claim every rule in found {
-    (old found).has(rule) or any key in keys { by_key.get(key) is some(rules) and rules.has(rule) }
+    (old found).has(rule) or any key: Key { is_under(@by_key, key, rule) }
   }
 
-  claim every key in keys {
-    if by_key.get(key) is some(rules) {
-      every rule in rules { found.has(rule) }
+  claim every key: Key, rule: Size {
+    if key.code == old code and key.fits(line, key.code) and @has(key, rule) { found.has(rule) }
+  }
+
+  var key = Key { code, block: none }
+  if @by_key.get(key) is some(rules) { found.extend(rules) }
+  for at, scale in @scales {
+    invariant key.code == old code and every other: Key, rule: Size {
+      if other.code == key.code and other.fits(line, key.code) and @has(other, rule) {
+        found.has(rule) or (other.block is some(block) and @scales[at..].has(block.scale))
+      }
     }
-  }
 
-  for key in keys {
-    if by_key.get(key) is some(rules) { found.extend(rules) }
+    key.block = block_at(line, scale)
+    if @by_key.get(key) is some(rules) { found.extend(rules) }
   }
 }

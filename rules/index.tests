@@ -1,5 +1,3 @@
-import ./regions { Location }
-
 test "only the rules for a finding's folders, line and code are found" {
   rules: List<(Selector, Region)> = [
     (:all, Region.everywhere()),
@@ -10,11 +8,14 @@ test "only the rules for a finding's folders, line and code are found" {
     (:code("tabs"), Region.of_lines("é/a.c", 6, 6)),
     (:all, Region("é/a")),
     (:all, Region("é/a.c/b")),
+    (:code("naming"), Region.of_lines("é/a.c", 5, 5)),
+    (:all, Region.of_lines("é/a.c", 10, 15)),
+    (:all, Region.of_lines("é/a.c", 5, 1 << 56)),
   ]
 
   var index = Index()
   for at, (codes, region) in rules { index.add(region.path, key_for_rule(codes, region), at) }
 
-  finding = Finding { location: Location("é/a.c", 5), code: "tabs" }
-  expect index.find("é/a.c", keys_for_finding(finding)).sorted() == [0, 1, 3, 4]
+  expect index.find("é/a.c", 5, "tabs").sorted() == [0, 1, 3, 4, 10]
+  expect index.find("é/a.c", 5, none).sorted() == [0, 3, 10]
 }

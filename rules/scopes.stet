@@ -2,7 +2,7 @@
 
 import ./codes { Groups, Selector }
 import ./findings { Finding }
-import ./index { Index, key_for_rule, keys_for_finding }
+import ./index { Index, key_for_rule }
 import ./regions { Region }
 
 pub data Scope { codes: Selector, region: Region }
@@ -46,6 +46,6 @@ pub fn Scopes.covering(self, finding: Finding, groups: Groups) -> List<Size> {
     if scope.covers(finding, groups) { result.has(at) }
   }
 
-  nearby = @index.find(finding.location.path, keys_for_finding(finding))
+  nearby = @index.find(finding.location.path, finding.location.line, finding.code)
   nearby.filter(at => @list[at].covers(finding, groups))
 }
