@@ -54,6 +54,8 @@ proof fn waiver_is_full(
 
   sharing = verdicts.map(verdict => verdict.waiver)
   other = sharing.with_item_at(standing, at)
+
+  // `other` excuses one more finding.
   prove not is_no_better(config, other, verdicts)
 
   // So `other` has to break a rule, and the only one that it can break is this waiver's count.
