@@ -6,6 +6,17 @@
 - **Can a waiver excuse a forbidden code?** No: "nothing can lower" is taken to include waivers.
 - **Is `deny` inside `forbid` an attempt to lower it?** Yes, since a denied finding can be waived.
 - **Does a waiver still work on its expiry date?** Yes, so the field is called `last_day`.
+- **Has an expected finding "appeared" if it needed no excuse?** No. An exact waiver counts only what
+  it excuses, so it's reported as missing a finding that was allowed, forbidden or taken by another
+  exact waiver. It could count every finding that it covers instead.
+- **What does `:exactly(0)` mean?** It's a waiver that excuses nothing, and so is always reported as
+  unused, whether or not a finding appears. It could be refused, or mean "expect none".
+- **Is a setting that's less specific than a ban an attempt to lower it?** No, so that "allow the
+  group, but forbid this code" is quiet. So with lines 10-20 forbidden, allowing 11-22 is reported
+  and allowing 9-12 isn't. The ban holds either way. Ranges that cross could always be reported.
+- **Should codes be declared?** They aren't, so a ban covers nothing, and nobody is told, if its code
+  is misspelled, its group is empty, or it uses a group's name as a code. Groups don't nest. A Config
+  could list the tool's codes, and be refused for any other.
 
 ## Rules that must always hold
 1. A forbidden finding is always an error, whatever other settings and waivers say.
@@ -20,7 +31,7 @@
 - Where two ranges of lines cross, the one that starts later counts as the inner one.
 - Of two settings with the same scope and level, the first is named as the cause. Of several that
   forbid a finding, the innermost is.
-- Groups that share a name are merged. A code needn't be declared, so a misspelled one isn't caught.
+- Groups that share a name are merged.
 - A waiver's count is for one run. Identical findings count separately, and none is merged.
 - Among findings of one severity, waivers go to the first in the report's order that they can.
 - When waivers compete, those with an exact count are used first, then the more specific (as for

@@ -70,7 +70,7 @@ Overlapping waivers are shared out to excuse as many findings as possible, with 
 
 The notices assume that the run checked everything. If it skipped some files or codes, their waivers will look unused.
 
-`Policy(config)` fails with an `InvalidRule` for a group that isn't declared, a range that ends before it starts, or a waiver with a blank reason. Give a rule a `source`, such as `"lint.toml:4"`, to have `explain` and `describe` mention it. Each of those returns one line that's safe to print: a line break, a tab or a terminal code in a path, a message or a reason shows as `�`.
+`Policy(config)` fails with an `InvalidRule` for a group that isn't declared, a range that ends before it starts, or a waiver with a blank reason. It doesn't know your tool's codes, so check those yourself: a `:forbid` for a misspelled one forbids nothing. Give a rule a `source`, such as `"lint.toml:4"`, to have `explain` and `describe` mention it. Each of those returns one line that's safe to print: a line break, a tab or a terminal code in a path, a message or a reason shows as `�`.
 
 ## Speed
 A million findings under 100,000 waivers for single codes and 20,000 settings take about a second and a half and 800 MB (test/large.stet). Rules for other files, other lines or other single codes don't slow a finding down (test/growth.stet). These things do:
@@ -97,6 +97,6 @@ These hold for every Config and every run. Most are stated in proved.stet, and t
 - Which of several waivers is used, and so which is left unused or short, and that the notices come in order and once each. Small worlds are compared with every possible sharing, and crowded ones with a plain search (tests/model.tests). test/large.stet checks every verdict and notice of five large runs.
 - That reordering the settings changes no severity, against the same worlds.
 - The cleaning of paths. Drawn paths are compared with a walk through a disk's folders (tests/paths.tests).
-- By examples: the wording of messages, which mistake an `InvalidRule` names, and `Report.count`.
+- By examples: the wording of messages and that each is one line, which mistake an `InvalidRule` names, and `Report.count`.
 
 No rule depends on a check at run time.
