@@ -1,22 +1,12 @@
 # Notes
 
 ## Open questions about the spec
-- **What is an "expected finding"?** The spec gives regions only four levels, so an expectation is
-  taken to be a waiver whose count is exact. A waiver for "up to" some number expects nothing.
-- **Can a waiver excuse a forbidden code?** No: "nothing can lower" is taken to include waivers.
-- **Is `deny` inside `forbid` an attempt to lower it?** Yes, since a denied finding can be waived.
-- **Does a waiver still work on its expiry date?** Yes, so the field is called `last_day`.
 - **Has an expected finding "appeared" if it needed no excuse?** No. An exact waiver counts only what
   it excuses, so it's reported as missing a finding that was allowed, forbidden or taken by another
   exact waiver. It could count every finding that it covers instead.
-- **What does `:exactly(0)` mean?** It's a waiver that excuses nothing, and so is always reported as
-  unused, whether or not a finding appears. It could be refused, or mean "expect none".
 - **Is a setting that's less specific than a ban an attempt to lower it?** No, so that "allow the
   group, but forbid this code" is quiet. So with lines 10-20 forbidden, allowing 11-22 is reported
   and allowing 9-12 isn't. The ban holds either way. Ranges that cross could always be reported.
-- **Should codes be declared?** They aren't, so a ban covers nothing, and nobody is told, if its code
-  is misspelled, its group is empty, or it uses a group's name as a code. Groups don't nest. A Config
-  could list the tool's codes, and be refused for any other.
 
 ## Rules that must always hold
 1. A forbidden finding is always an error, whatever other settings and waivers say.
@@ -26,12 +16,23 @@
 5. Every finding gets one verdict, and the order in which they arrive never changes the report.
 6. Deleting the waivers that are reported as unused or expired changes no finding's severity.
 7. No finding is left standing if the waivers could have been shared out to excuse it as well.
+8. When the tool's codes are listed, no accepted Config has a group, a setting or a waiver that names
+   another code.
 
 ## Other rules that a user would notice
 - Where two ranges of lines cross, the one that starts later counts as the inner one.
 - Of two settings with the same scope and level, the first is named as the cause. Of several that
   forbid a finding, the innermost is.
-- Groups that share a name are merged.
+- Groups that share a name are merged. A group may be empty, and groups don't nest.
+- A refusal names a Config's first mistake: groups come first, then settings, then waivers, each in
+  the order listed. Within a group, it's the first unlisted code. Within a rule, an unlisted code
+  comes before its other mistakes.
+- An expected finding is a waiver with an exact count. One for exactly 0 excuses nothing, and is
+  reported as unused.
+- No waiver excuses a forbidden code, and `deny` inside `forbid` is an attempt to lower it.
+- A waiver works on its last day.
+- A setting whose region contains a ban's and is larger, or that has the ban's own region and less
+  specific codes, isn't an attempt to lower it.
 - A waiver's count is for one run. Identical findings count separately, and none is merged.
 - Among findings of one severity, waivers go to the first in the report's order that they can.
 - When waivers compete, those with an exact count are used first, then the more specific (as for
