@@ -1,5 +1,5 @@
-import waivers { Config, Policy, Setting, Shortfall, Waiver }
-import ./helpers { date, finding, today, waiver }
+import waivers { Config, Policy, Region, Setting, Shortfall, Verdict, Waiver }
+import ./helpers { date, finding, severities, today, waiver, waivers_used }
 
 test "a waiver that excuses something isn't reported, even with room to spare" {
   policy = Policy(Config { waivers: [waiver(:all, "", each(:up_to(5), :exactly(1), :unlimited))] })
@@ -35,4 +35,52 @@ test "an expired waiver is reported only as expired" {
   expired = Waiver { ..waiver(:all, "", :exactly(2)), last_day: date("2027-01-05") }
   run = List.filled(each(0, 1), finding("tabs", "a.c"))
   expect Policy(Config { waivers: [expired] }).settle(run, today()).notices == [:expired_waiver(0)]
+}
+
+test "an expected finding that's already silent isn't missing" {
+  waivers: List<Waiver> = [waiver(:code("x"), "a.c", :exactly(1))]
+  allowed = Config { settings: [Setting { level: :allow, codes: :code("x") }], waivers }
+  by_code = Config { code_defaults: Map.of_pairs([("x", :silent)]), waivers }
+  config = each(allowed, by_code, Config { default_severity: :silent, waivers })
+  seen = finding("x", "a.c", 5)
+  report = Policy(config).settle([seen], today())
+  setting: Size? = if config.settings.is_empty() { none } else { 0 }
+  expect report.verdicts == [Verdict { finding: seen, severity: :silent, setting, waiver: none }]
+  expect report.notices == [:unused_waiver(0)]
+}
+
+test "an expected finding that's forbidden isn't missing" {
+  expected = each(Size(3), Size(2))
+  policy = Policy(Config {
+    settings: [Setting { level: :forbid, codes: :code("x"), region: Region.of_lines("a.c", 1, 5) }],
+    waivers: [waiver(:code("x"), "a.c", :exactly(expected))],
+  })
+
+  report = policy.settle([finding("x", "a.c", 3), finding("x", "a.c", 9)], today())
+  expect severities(report) == [:error, :silent] and waivers_used(report) == [none, 0]
+
+  missing = "'waive x in a.c' expected 3 findings, but got 2"
+  lowering = "'waive x in a.c' can't lower 'forbid x in a.c:1-5'"
+  lines: List<Text> = if expected == 3 { [missing, lowering] } else { [lowering] }
+  expect report.notices.map(notice => policy.describe(notice)) == lines
+}
+
+test "two expectations need two findings, unless the one that appears needs no excuse" {
+  waivers = List.filled(2, waiver(:code("x"), "a.c", :exactly(1)))
+  run = [finding("x", "a.c", 5)]
+  policy = Policy(Config { waivers })
+  report = policy.settle(run, today())
+  expect waivers_used(report) == [0]
+  expect report.notices
+    == [:unused_waiver(1), :missing_findings(Shortfall { waiver: 1, expected: 1, found: 0 })]
+  expect policy.describe(report.notices[1]) == "'waive x in a.c' expected 1 finding, but got 0"
+
+  expect Policy(Config { waivers, default_severity: :silent }).settle(run, today()).notices
+    == [:unused_waiver(0), :unused_waiver(1)]
+}
+
+test "a waiver for exactly none excuses nothing, and is only reported as unused" {
+  policy = Policy(Config { waivers: [waiver(:code("x"), "a.c", :exactly(0))] })
+  report = policy.settle(List.filled(each(0, 1), finding("x", "a.c")), today())
+  expect report.count(:silent) == 0 and report.notices == [:unused_waiver(0)]
 }
