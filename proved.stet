@@ -6,7 +6,7 @@ part proofs/deleting, proofs/laws, proofs/lowering, proofs/precedence
 import time { Date }
 import ./waivers {
   Config, Finding, Location, Lowering, Notice, Policy, Region, Report, Selector, Setting, Severity,
-  Verdict, Waiver,
+  Shortfall, Verdict, Waiver,
 }
 
 pub proof fn order_never_matters(policy: Policy, one: [Finding], other: [Finding], today: Date) {
@@ -117,6 +117,11 @@ pub fn settle_by(config: Config, run: [Finding], today: Date) -> Report {
     }
   }
 
+  // Nobody is told that findings are missing when they're there, or left to think that they are.
+  claim if succeeds {
+    every at in 0..config.waivers.size { tells_what_is_missing(config, at, result, today) }
+  }
+
   // Nobody who tried to silence a forbidden finding is overruled without being told.
   claim if succeeds {
     every verdict in result.verdicts { tells_the_overruled(config, verdict, result.notices, today) }
@@ -223,9 +228,46 @@ spec fn is_due(config: Config, notice: Notice, verdicts: [Verdict], today: Date)
     :missing_findings(short) => config.waivers.get(short.waiver) is some(waiver)
       and is_live(waiver, today)
       and waiver.count == :exactly(short.expected)
-      and short.found == excused_by(short.waiver, verdicts)
+      and short.found
+        == excused_by(short.waiver, verdicts) + beyond_excuse(config, waiver, verdicts)
       and short.found < short.expected
     :lowering(attempt) => is_attempt(config, attempt, verdicts, today)
+  }
+}
+
+// How many of the findings that a waiver names are forbidden or already silent.
+spec fn beyond_excuse(config: Config, waiver: Waiver, verdicts: [Verdict]) -> Int {
+  verdicts.count(
+    verdict => names(config, waiver.codes, waiver.region, verdict.finding)
+      and (severity_before_waivers(config, verdict) == :silent
+        or is_banned(config, verdict.finding))
+  )
+}
+
+spec fn is_banned(config: Config, finding: Finding) -> Bool {
+  any setting in config.settings {
+    setting.level == :forbid and names(config, setting.codes, setting.region, finding)
+  }
+}
+
+// Whatever its level, a finding has appeared for a waiver that names it, unless another took it.
+spec fn appeared_for(config: Config, at: Int, waiver: Waiver, verdicts: [Verdict]) -> Int {
+  verdicts.count(
+    verdict => names(config, waiver.codes, waiver.region, verdict.finding)
+      and if verdict.waiver is some(used) { used == at }
+  )
+}
+
+spec fn tells_what_is_missing(config: Config, at: Int, report: Report, today: Date) -> Bool {
+  waiver = config.waivers.get(at) else return true
+  every short: Shortfall {
+    if short.waiver == at {
+      report.notices.has(:missing_findings(short))
+        == (is_live(waiver, today)
+          and waiver.count == :exactly(short.expected)
+          and short.found == appeared_for(config, at, waiver, report.verdicts)
+          and short.found < short.expected)
+    }
   }
 }
 

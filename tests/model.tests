@@ -184,9 +184,10 @@ fn uses(sharing: [Size?], waiver: Size) -> Size { sharing.count(used => used == 
 fn World.expected_notices(self, sharing: [Size?]) -> List<Notice> {
   var notices = List<Notice>()
   for at, waiver in @waivers {
-    found = uses(sharing, at)
+    used = uses(sharing, at)
+    found = used + @seen.count(seen => waiver.reach.has(seen) and not @is_waivable(seen))
     if waiver.days_left < 0 { notices.push(:expired_waiver(at)) }
-    if waiver.days_left >= 0 and found == 0 { notices.push(:unused_waiver(at)) }
+    if waiver.days_left >= 0 and used == 0 { notices.push(:unused_waiver(at)) }
     if waiver.days_left >= 0 and waiver.count is :exactly(expected) and found < expected {
       notices.push(:missing_findings(Shortfall { waiver: at, expected, found }))
     }
