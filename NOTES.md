@@ -1,9 +1,6 @@
 # Notes
 
 ## Open questions about the spec
-- **Has an expected finding "appeared" if it needed no excuse?** No. An exact waiver counts only what
-  it excuses, so it's reported as missing a finding that was allowed, forbidden or taken by another
-  exact waiver. It could count every finding that it covers instead.
 - **Is a setting that's less specific than a ban an attempt to lower it?** No, so that "allow the
   group, but forbid this code" is quiet. So with lines 10-20 forbidden, allowing 11-22 is reported
   and allowing 9-12 isn't. The ban holds either way. Ranges that cross could always be reported.
@@ -18,6 +15,7 @@
 7. No finding is left standing if the waivers could have been shared out to excuse it as well.
 8. When the tool's codes are listed, no accepted Config has a group, a setting or a waiver that names
    another code.
+9. A waiver is reported as missing findings exactly when fewer appeared for it than it expects.
 
 ## Other rules that a user would notice
 - Where two ranges of lines cross, the one that starts later counts as the inner one.
@@ -39,7 +37,7 @@
   settings), and then the first listed. Two that are apart can compete through a third that covers
   both. Then the one with the longer path counts as the inner one, or else the one whose lines start
   later. This decides which waiver is used, and never a severity.
-- An expired waiver gets no other notice. A live one with an exact count that excuses nothing is
-  reported both as unused and as missing its findings.
+- An expired waiver gets no other notice. A live one that excuses nothing is reported as unused, even
+  if the findings that it expects appeared. If they didn't, it's then reported as missing them too.
 - An attempt to lower is reported once for each ban that it contradicts. A waiver that's less specific
   than a ban is reported only in a run where it covers a finding that the ban decides.

@@ -58,6 +58,8 @@ A waiver has codes, a region, a reason, a count and perhaps a `last_day`, on whi
 
 Overlapping waivers are shared out to excuse as many findings as possible, with errors before warnings. A finding that's already allowed doesn't use one.
 
+An expected finding has appeared if its waiver excused it, or if it was forbidden or already silent. One that's forbidden or silent counts for every exact waiver that covers it. One that another waiver excused doesn't count, since two expectations need two findings.
+
 ## The report
 `report.verdicts` has each finding with its `severity`, the `setting` that decided its level and the `waiver` that excused it, if any. Those two are positions in the Config's lists. The verdicts are sorted by location, so set a finding's `tag` if you need to get back to a record of your own.
 
@@ -65,7 +67,7 @@ Overlapping waivers are shared out to excuse as many findings as possible, with 
 |-|-|
 | `:unused_waiver` | It excused nothing. |
 | `:expired_waiver` | Its last day has passed. |
-| `:missing_findings` | A waiver for `:exactly(n)` had fewer than n findings to excuse. |
+| `:missing_findings` | Fewer than n findings appeared for a waiver for `:exactly(n)`. |
 | `:lowering` | A setting or a waiver contradicts a `:forbid`, and was overruled. One that's less specific than the ban isn't reported, unless it's a waiver that covers a forbidden finding. |
 
 The notices assume that the run checked everything. If it skipped some files or codes, their waivers will look unused.
@@ -88,13 +90,13 @@ These hold for every Config and every run. Most are stated in proved.stet, and t
 - A waiver excuses no more than its count, only the codes and region that it names, and nothing after its last day. A verdict has room for only one waiver, and an allowed finding uses none.
 - No way of sharing out the waivers excuses more findings. One is left standing only if excusing it would leave another standing instead: an error where it's a warning, or an earlier one of its own severity.
 - Deleting any of the waivers that are reported as unused or expired changes no severity in that run on that day. Nor does reordering the waivers.
-- A waiver is reported as expired exactly when its last day has passed. Until then, it's reported as unused exactly when it excused nothing, and as missing findings exactly when it excused fewer than it expects, with both numbers right.
+- A waiver is reported as expired exactly when its last day has passed. Until then, it's reported as unused exactly when it excused nothing, and as missing findings exactly when fewer appeared for it than it expects, with both numbers right. The number in that notice is of all the findings that it covers and no other waiver excused.
 - A setting other than a `:forbid`, or a waiver that hasn't expired, is reported as an attempt to lower exactly when it shares a code and a place with a ban and is at least as specific, or it's a waiver that covers a finding which that ban decides.
 
 **Where the proofs stop.** They start from the paths in a `Location` or a `Region`, which have already been cleaned. They say that a report has a notice, but not where or how often. They say which findings are excused, but not by which waiver, where several could be used. They set no limit on time or memory, and they assume that memory doesn't run out and that Stet's standard library works as it says.
 
 **Only tested:**
-- Which of several waivers is used, and so which is left unused or short, and that the notices come in order and once each. Small worlds are compared with every possible sharing, and crowded ones with a plain search (tests/model.tests). test/large.stet checks every verdict and notice of five large runs.
+- Which of several waivers is used, and so which is left unused or short, and that the notices come in order and once each. Small worlds are compared with every possible sharing, and crowded ones with a plain search (tests/model.tests). test/large.stet checks every verdict and notice of six large runs.
 - That reordering the settings changes no severity, against the same worlds.
 - The cleaning of paths. Drawn paths are compared with a walk through a disk's folders (tests/paths.tests).
 - By examples: the wording of messages and that each is one line, which mistake an `InvalidRule` names, and `Report.count`.

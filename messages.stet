@@ -51,7 +51,7 @@ pub fn Policy.describe(self, notice: Notice) -> Text {
     :unused_waiver(at) => "{@name(:waiver(at))} excuses nothing"
     :missing_findings(short) => {
       expected = short.expected.with_noun("finding", "findings")
-      "{@name(:waiver(short.waiver))} expected {expected} to excuse, but got {short.found}"
+      "{@name(:waiver(short.waiver))} expected {expected}, but got {short.found}"
     }
     :lowering(attempt) => "{@name(attempt.rule)} can't lower {@name(:setting(attempt.ban))}"
   }

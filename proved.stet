@@ -1,7 +1,7 @@
 // The rules that users rely on, stated from a Config in the spec's words. The definitions here
 // deliberately share nothing with the code. The package's users can't import this file.
 
-part proofs/deleting, proofs/laws, proofs/lowering, proofs/precedence
+part proofs/deleting, proofs/laws, proofs/lowering, proofs/missing, proofs/precedence
 
 import time { Date }
 import ./waivers {
@@ -146,6 +146,10 @@ pub fn settle_by(config: Config, run: [Finding], today: Date) -> Report {
   proof overruled_are_told(config, report.verdicts, report.notices, today)
   proof best_for_config(policy, config, report.verdicts, today)
   proof best_leaves_no_room(config, report.verdicts, today)
+  prove every at in 0..config.waivers.size { tells_what_is_missing(config, at, report, today) } by {
+    missing_is_told(config, at, report, today)
+  }
+
   report
 }
 

@@ -9,12 +9,12 @@ part messages, proofs/settling
 import time { Date }
 import ./rules/bans { Bans, contradicts }
 import ./rules/codes { Groups }
-import ./rules/excuses { Request, Waivers }
+import ./rules/excuses { Request, Waivers, is_short }
 import ./rules/findings
 import ./rules/levels { Settings }
 import ./rules/matching { number_picked, uses }
 import ./rules/regions
-import ./rules/scopes { Scope }
+import ./rules/scopes { Scope, Scopes }
 
 pub type Location = regions.Location
 pub type Lines = regions.Lines
@@ -66,7 +66,8 @@ pub data Verdict {
   waiver: Size? = none,
 }
 
-// A waiver with an exact count that had fewer findings to excuse.
+// A waiver with an exact count for which fewer findings appeared. `found` counts those that it
+// excused, and those that it covers which were forbidden or already silent.
 pub data Shortfall { waiver: Size, expected: Size, found: Size }
 
 // A rule that tried to lower a forbidden code, and the position of the setting that forbids it.
@@ -165,7 +166,9 @@ fn Policy.settle_in_order(self, run: [Finding], today: Date) -> Report {
   prove @are_requests_of(verdicts, requests, today)
   proof verdicts_are_best(self, verdicts, requests, shares.waiver_of, today)
   lowerings = @setting_lowerings() + @waiver_lowerings(verdicts, today)
-  notices = @waiver_notices(shares.used, today) + lowerings.map(each => Notice.lowering(each))
+  found = @count_found(shares.used, verdicts, today)
+  notices =
+    @waiver_notices(shares.used, found, today) + lowerings.map(each => Notice.lowering(each))
   Report { verdicts, notices }
 }
 
@@ -184,22 +187,24 @@ fn Policy.judge(self, finding: Finding) -> Verdict {
   Verdict { finding, severity, setting }
 }
 
-// A finding that's allowed needs no waiver, and one that's forbidden can't have one.
 fn Policy.request(self, verdict: Verdict, today: Date) -> Request {
-  proved require verdict.severity == @severity_before_waivers(verdict)
+  proved require verdict.waiver is none and verdict.severity == @severity_before_waivers(verdict)
   claim result.severity == verdict.severity
   claim every waiver: Size {
     result.waivers.has(waiver) == @may_excuse(waiver, verdict, today)
   }
 
-  if verdict.severity == :silent or @is_forbidden(verdict) {
-    return Request { severity: verdict.severity, waivers: [] }
-  }
+  if @is_beyond_excuse(verdict) { return Request { severity: verdict.severity, waivers: [] } }
 
   Request {
     severity: verdict.severity,
     waivers: @waivers.covering(verdict.finding, @groups, today),
   }
+}
+
+// A finding that's allowed needs no waiver, and one that's forbidden can't have one.
+internal fn Policy.is_beyond_excuse(self, verdict: Verdict) -> Bool {
+  verdict.waiver is none and (verdict.severity == :silent or @is_forbidden(verdict))
 }
 
 fn Policy.is_forbidden(self, verdict: Verdict) -> Bool {
@@ -225,14 +230,78 @@ fn excuse(take verdicts: List<Verdict>, waiver_of: [Size?]) -> List<Verdict> {
   verdicts
 }
 
-// `used` says how many findings each waiver excused.
-fn Policy.waiver_notices(self, used: [Size], today: Date) -> List<Notice> {
+// Returns `used`, which says how many findings each waiver excused. But a waiver that's short of
+// what it expects also gets those that it covers which were beyond excuse. Only such waivers are
+// looked up, so that no other slows down a finding that's already silent.
+fn Policy.count_found(self, used: [Size], verdicts: [Verdict], today: Date) -> List<Size> {
   require used.size == @waivers.list.size
+  claim result.size == used.size
+  claim every at, waiver in @waivers.list {
+    result[at]
+      == used[at]
+        + if is_short(waiver, used[at], today) {
+          @beyond_excuse(@waivers.scopes.list[at], verdicts)
+        } else {
+          0
+        }
+  }
+
+  var found = copy used
+  short = @waivers.short_of_findings(used, today)
+  if short.is_empty() { return found }
+
+  counts = @count_beyond_excuse(Scopes(short.map(at => @waivers.scopes.list[at])), verdicts)
+  for each, at in short {
+    invariant found.size == used.size and every other, excused in used {
+      found[other]
+        == excused
+          + if short[..each].has(other) {
+            @beyond_excuse(@waivers.scopes.list[other], verdicts)
+          } else {
+            0
+          }
+    }
+
+    found[at] = used[at] + counts[each]
+  }
+
+  found
+}
+
+fn Policy.count_beyond_excuse(self, scopes: Scopes, verdicts: [Verdict]) -> List<Size> {
+  claim result.size == scopes.list.size
+  claim every at, scope in scopes.list { result[at] == @beyond_excuse(scope, verdicts) }
+
+  var counts = List.filled(scopes.list.size, Size(0))
+  for done, verdict in verdicts {
+    invariant counts.size == scopes.list.size
+    invariant every at, scope in scopes.list {
+      counts[at] == @beyond_excuse(scope, verdicts[..done])
+    }
+
+    if not @is_beyond_excuse(verdict) { continue }
+    covering = scopes.covering(verdict.finding, @groups)
+    spec before = counts
+    for each, at in covering {
+      invariant counts.size == before.size and every other, count in before {
+        counts[other] == count + Int(covering[..each].has(other))
+      }
+
+      counts[at] += 1
+    }
+  }
+
+  counts
+}
+
+// `used` says how many findings each waiver excused, and `found` how many appeared for it.
+fn Policy.waiver_notices(self, used: [Size], found: [Size], today: Date) -> List<Notice> {
+  require used.size == found.size == @waivers.list.size
   claim every notice: Notice {
     result.has(notice)
       == (subject(notice) is some(at)
         and at < used.size
-        and is_due_to(@waivers.list[at], used[at], notice, today))
+        and is_due_to(@waivers.list[at], used[at], found[at], notice, today))
   }
 
   var notices = List<Notice>()
@@ -241,7 +310,7 @@ fn Policy.waiver_notices(self, used: [Size], today: Date) -> List<Notice> {
       notices.has(notice)
         == (subject(notice) is some(done)
           and done < at
-          and is_due_to(@waivers.list[done], used[done], notice, today))
+          and is_due_to(@waivers.list[done], used[done], found[done], notice, today))
     }
 
     if waiver.has_expired(today) {
@@ -250,8 +319,8 @@ fn Policy.waiver_notices(self, used: [Size], today: Date) -> List<Notice> {
     }
 
     if used[at] == 0 { notices.push(:unused_waiver(at)) }
-    if waiver.count is :exactly(expected) and used[at] < expected {
-      notices.push(:missing_findings(Shortfall { waiver: at, expected, found: used[at] }))
+    if waiver.count is :exactly(expected) and found[at] < expected {
+      notices.push(:missing_findings(Shortfall { waiver: at, expected, found: found[at] }))
     }
   }
 
@@ -422,9 +491,16 @@ internal spec fn Policy.is_due(self, notice: Notice, verdicts: [Verdict], today:
     }
   }
 
-  subject(notice) is some(at)
-    and at < @waivers.list.size
-    and is_due_to(@waivers.list[at], excused_by(at, verdicts), notice, today)
+  at = subject(notice) else return false
+  waiver = @waivers.list.get(at) else return false
+  used = excused_by(at, verdicts)
+  found = used + @beyond_excuse(Scope { codes: waiver.codes, region: waiver.region }, verdicts)
+  is_due_to(waiver, used, found, notice, today)
+}
+
+// How many of the findings in a scope are forbidden or already silent.
+internal spec fn Policy.beyond_excuse(self, scope: Scope, verdicts: [Verdict]) -> Int {
+  verdicts.count(verdict => @is_beyond_excuse(verdict) and scope.covers(verdict.finding, @groups))
 }
 
 spec fn Policy.setting_lowers(self, at: Size, ban: Size) -> Bool {
@@ -448,16 +524,16 @@ internal spec fn Policy.contradicts(self, selector: Selector, region: Region, ba
     and contradicts(Scope { codes: selector, region }, @settings.list[ban], @groups)
 }
 
-// Whether a waiver that excused `used` findings should get this notice.
-spec fn is_due_to(waiver: Waiver, used: Int, notice: Notice, today: Date) -> Bool {
+// Whether a waiver that excused `used` findings, of `found` that appeared, should get this notice.
+spec fn is_due_to(waiver: Waiver, used: Int, found: Int, notice: Notice, today: Date) -> Bool {
   is_live = if waiver.last_day is some(day) { today <= day } else { true }
   match notice {
     :expired_waiver(_) => not is_live
     :unused_waiver(_) => is_live and used == 0
     :missing_findings(short) => is_live
       and waiver.count == :exactly(short.expected)
-      and short.found == used
-      and used < short.expected
+      and short.found == found
+      and found < short.expected
     :lowering(_) => false
   }
 }

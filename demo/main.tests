@@ -13,7 +13,7 @@ test "the demo prints every verdict and notice, and fails the run" {
     src/old.c:90: error: tabs [set by 'deny group style everywhere' (lint.toml:2)]
     test/leaks.c:8: silent: leak [excused by 'waive leak in test': tests the leak check]
     vendor/zip.c:1: silent: naming [set by 'allow all codes in vendor' (lint.toml:5)]
-    note: 'waive leak in test' expected 2 findings to excuse, but got 1
+    note: 'waive leak in test' expected 2 findings, but got 1
     note: 'waive naming in src/io.c' excuses nothing
     note: 'waive leak in src/io.c' expired after 2026-12-31
     note: 'allow gets in src/io.c:10-30' can't lower 'forbid gets in src' (lint.toml:8)

@@ -37,8 +37,12 @@ proof fn same_notice(
   verdicts: [Verdict],
   today: Date,
 ) {
-  require policy.is_of(config)
+  require policy.is_of(config) and every verdict in verdicts { policy.is_justified(verdict, today) }
   claim policy.is_due(notice, verdicts, today) == is_due(config, notice, verdicts, today)
+
+  if notice is :missing_findings(short) and config.waivers.get(short.waiver) is some(waiver) {
+    same_beyond_excuse(policy, config, waiver, verdicts, today)
+  }
 
   if notice is :lowering(attempt) and config.settings.get(attempt.ban)?.level == :forbid {
     if attempt.rule is :setting(at) and config.settings.get(at) is some(setting) {
@@ -53,7 +57,7 @@ proof fn same_notice(
 }
 
 proof fn same_notices(policy: Policy, config: Config, verdicts: [Verdict], today: Date) {
-  require policy.is_of(config)
+  require policy.is_of(config) and every verdict in verdicts { policy.is_justified(verdict, today) }
   claim every notice: Notice {
     policy.is_due(notice, verdicts, today) == is_due(config, notice, verdicts, today)
   } by {

@@ -31,6 +31,11 @@ internal fn Waiver.scope(self) -> Scope { Scope { codes: @codes, region: @region
 
 pub fn Waiver.has_expired(self, today: Date) -> Bool { @last_day is some(day) and day < today }
 
+// Whether a waiver is live, and expects more findings than the `used` that it excused.
+pub fn is_short(waiver: Waiver, used: Size, today: Date) -> Bool {
+  waiver.count is :exactly(expected) and used < expected and not waiver.has_expired(today)
+}
+
 // How many findings this waiver may excuse, in a run that has `total`.
 fn Waiver.limit(self, total: Size) -> Size {
   match @count {
@@ -69,6 +74,20 @@ pub spec fn Waivers.is_live_for(
   at < @list.size
     and @list[at].scope().covers(finding, groups)
     and if @list[at].last_day is some(day) { today <= day }
+}
+
+// Returns the positions of the live waivers that excused fewer findings than they expect.
+pub fn Waivers.short_of_findings(self, used: [Size], today: Date) -> List<Size> {
+  require used.size == @list.size
+  claim every at in result { at < @list.size }
+  claim every at, waiver in @list { result.has(at) == is_short(waiver, used[at], today) }
+
+  var short = List<Size>()
+  for at, waiver in @list {
+    if is_short(waiver, used[at], today) { short.push(at) }
+  }
+
+  short
 }
 
 // A finding's severity before any waiver, and the waivers that may excuse it.

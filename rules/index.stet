@@ -47,9 +47,29 @@ spec fn Shelf.has(self, key: Key, rule: Size) -> Bool {
     and if key.block is some(block) { @scales.has(block.scale) }
 }
 
+spec fn Shelf.has_no_repeats(self) -> Bool {
+  @scales.all_distinct(scale => scale)
+    and (every key: Key {
+      if @by_key.get(key) is some(rules) { rules.all_distinct(rule => rule) }
+    })
+    and every key: Key, other: Key, rule: Size {
+      if is_under(@by_key, key, rule) and is_under(@by_key, other, rule) { key == other }
+    }
+}
+
 fn Shelf.add(edit self, key: Key, rule: Size) {
   claim every other_key: Key, other: Size {
     if (old self).has(other_key, other) { @has(other_key, other) }
+  }
+
+  claim every other_key: Key, other: Size {
+    is_under(@by_key, other_key, other)
+      == (is_under(old @by_key, other_key, other) or (other_key == key and other == rule))
+  }
+
+  claim if (old self).has_no_repeats()
+      and every other: Key { not is_under(old @by_key, other, rule) } {
+    @has_no_repeats()
   }
 
   @by_key.get_or_insert(key, []).push(rule)
@@ -61,6 +81,20 @@ pub type Index { by_path: Map<Text, Shelf>, pub readonly added: ProofOnly<List<S
   claim every path: Text, key: Key, rule: Size {
     if @by_path.get(path) is some(shelf) and is_under(shelf.by_key, key, rule) { @added.has(rule) }
   }
+  claim if @added.all_distinct(rule => rule) { has_no_repeats(@by_path) }
+
+spec fn has_no_repeats(by_path: Map<Text, Shelf>) -> Bool {
+  (every path: Text {
+    if by_path.get(path) is some(shelf) { shelf.has_no_repeats() }
+  })
+    and every path: Text, other: Text, rule: Size {
+      if is_at(by_path, path, rule) and is_at(by_path, other, rule) { path == other }
+    }
+}
+
+spec fn is_at(by_path: Map<Text, Shelf>, path: Str, rule: Size) -> Bool {
+  by_path.get(path) is some(shelf) and any key: Key { is_under(shelf.by_key, key, rule) }
+}
 
 pub spec fn Index.has(self, path: Str, key: Key, rule: Size) -> Bool {
   @by_path.get(path) is some(shelf) and shelf.has(key, rule)
@@ -78,13 +112,25 @@ pub fn Index.add(edit self, path: Str, key: Key, rule: Size) {
     if (old self).has(other_path, other_key, other) { @has(other_path, other_key, other) }
   }
 
+  spec before = @by_path
   @by_path.get_or_insert(path, Shelf {}).add(key, rule)
+  prove every other_path: Text, other: Size {
+    if is_at(@by_path, other_path, other) {
+      is_at(before, other_path, other) or (other_path == path and other == rule)
+    }
+  }
+
+  prove if (@added + [rule]).all_distinct(each => each) {
+    @added.all_distinct(each => each) and not @added.has(rule)
+  }
+
   @added = proof_only(@added + [rule])
 }
 
 // Returns the rules whose keys fit this line and code, at this path or in a folder above it.
 pub fn Index.find(self, path: Str, line: Size, code: Text?) -> List<Size> {
   claim every rule in result { @added.has(rule) }
+  claim if @added.all_distinct(rule => rule) { result.all_distinct(rule => rule) }
   claim every outer: Text, key: Key, rule: Size {
     if is_spelled_within(path, outer) and key.fits(line, code) and @has(outer, key, rule) {
       result.has(rule)
@@ -102,6 +148,12 @@ pub fn Index.find(self, path: Str, line: Size, code: Text?) -> List<Size> {
       }
     }
 
+    invariant every rule in found {
+      any outer: Text { outer.size < size and is_at(@by_path, outer, rule) }
+    }
+
+    invariant if @added.all_distinct(rule => rule) { found.all_distinct(rule => rule) }
+
     if not is_boundary(path, size) { continue }
 
     shelf = @by_path.get(path[..size]) else continue
@@ -116,8 +168,16 @@ pub fn Index.find(self, path: Str, line: Size, code: Text?) -> List<Size> {
 fn Shelf.find(self, edit found: List<Size>, line: Size, take code: Text?) {
   claim every rule in old found { found.has(rule) }
   claim every rule in found {
-    (old found).has(rule) or any key: Key { is_under(@by_key, key, rule) }
+    (old found).has(rule) or any key: Key { key.code == old code and is_under(@by_key, key, rule) }
   }
+
+  spec is_fresh = @has_no_repeats()
+    and (old found).all_distinct(rule => rule)
+    and every key: Key, rule: Size {
+      if key.code == old code and is_under(@by_key, key, rule) { not (old found).has(rule) }
+    }
+
+  claim if is_fresh { found.all_distinct(rule => rule) }
 
   claim every key: Key, rule: Size {
     if key.code == old code and key.fits(line, key.code) and @has(key, rule) { found.has(rule) }
@@ -131,6 +191,16 @@ fn Shelf.find(self, edit found: List<Size>, line: Size, take code: Text?) {
         found.has(rule) or (other.block is some(block) and @scales[at..].has(block.scale))
       }
     }
+
+    invariant every rule in found {
+      (old found).has(rule) or any other: Key {
+        other.code == old code
+          and is_under(@by_key, other, rule)
+          and if other.block is some(block) { @scales[..at].has(block.scale) }
+      }
+    }
+
+    invariant if is_fresh { found.all_distinct(rule => rule) }
 
     key.block = block_at(line, scale)
     if @by_key.get(key) is some(rules) { found.extend(rules) }

@@ -23,6 +23,7 @@ pub fn Scope.specificity(self, groups: Groups) -> Specificity {
 pub type Scopes { pub readonly list: List<Scope>, index: Index }
   claim every at, scope in @list { is_filed(@index, scope, at) }
   claim every at in @index.added { at < @list.size }
+  claim @index.added.all_distinct(at => at)
 
 spec fn is_filed(index: Index, scope: Scope, at: Size) -> Bool {
   index.has(scope.region.prefix(), key_for_rule(scope.codes, scope.region), at)
@@ -39,8 +40,9 @@ pub fn Scopes.new(take list: List<Scope>) -> Scopes {
   Scopes { list, index }
 }
 
-// Returns the positions of exactly the scopes that cover a finding.
+// Returns the positions of exactly the scopes that cover a finding, once each.
 pub fn Scopes.covering(self, finding: Finding, groups: Groups) -> List<Size> {
+  claim result.all_distinct(at => at)
   claim every at in result { at < @list.size and @list[at].covers(finding, groups) }
   claim every at, scope in @list {
     if scope.covers(finding, groups) { result.has(at) }

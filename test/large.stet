@@ -3,7 +3,8 @@
 
 import time { Date }
 import waivers {
-  Config, Count, Finding, Group, Location, Notice, Policy, Region, Setting, Verdict, Waiver,
+  Config, Count, Finding, Group, Location, Notice, Policy, Region, Setting, Shortfall, Verdict,
+  Waiver,
 }
 
 type Wrong = verdict(Text) | notices | number_of_verdicts
@@ -163,10 +164,35 @@ fn two_moves_for_each(count: Size) {
   })
 }
 
+// Each pair of lines has a waiver that expects three findings, and gets two that are silent. The
+// waivers for the whole file expect nothing, and so needn't be tried on any of them.
+fn silent_but_expected(count: Size) {
+  var waivers = List<Waiver>(), notices = List<Notice>()
+  for at in 0..count {
+    waivers.push(waive(Region.of_lines("a.c", 2 * at, 2 * at + 1), :exactly(3)))
+    notices.push(:unused_waiver(at))
+    notices.push(:missing_findings(Shortfall { waiver: at, expected: 3, found: 2 }))
+  }
+
+  for at in count..2 * count {
+    waivers.push(waive(Region("a.c"), :unlimited))
+    notices.push(:unused_waiver(at))
+  }
+
+  check(
+    "expected findings that are already silent",
+    Config { waivers, default_severity: :silent },
+    findings_in("a.c", 2 * count),
+    finding => Verdict { finding, severity: :silent, setting: none },
+    notices,
+  )
+}
+
 fn main() {
   large_project()
   waiver_on_every_line(200_000)
   crowded_waiver(50_000)
   trading_waivers(50_000)
   two_moves_for_each(50_000)
+  silent_but_expected(100_000)
 }

@@ -32,7 +32,7 @@ test "a notice names the rules that it's about" {
   expect policy.settle([], today()).notices.map(notice => policy.describe(notice)) == [
     "'waive all codes in a.c' (waivers.toml:1) expired after 2026-12-31",
     "'waive tabs in b.c' excuses nothing",
-    "'waive tabs in b.c' expected 1 finding to excuse, but got 0",
+    "'waive tabs in b.c' expected 1 finding, but got 0",
     "'allow all codes in src/a.c:4-9' can't lower 'forbid leak in src'",
   ]
 }
@@ -65,6 +65,6 @@ test "no text from a finding or a rule can start another line, or steer a termin
   rule = "'waive group {safe} in {safe}' ({safe})"
   expect policy.explain(report.verdicts[0])
     == "{safe}:1: silent: {safe}: {safe} [excused by {rule}: {safe}]"
-  expect policy.describe(report.notices[0]) == "{rule} expected 2 findings to excuse, but got 1"
+  expect policy.describe(report.notices[0]) == "{rule} expected 2 findings, but got 1"
   expect "{refusal}" == "settings[0] names the group \"{safe}\", which isn't declared"
 }
