@@ -53,3 +53,27 @@ test "a waiver around a ban is reported when it meets a forbidden finding" {
   expect lowerings([ban()], [outer], [finding("tabs", "src/a.c")])
     == [Lowering { rule: :waiver(0), ban: 0 }]
 }
+
+fn in_lines(level: Level, codes: Selector, first: Size, last: Size) -> Setting {
+  Setting { level, codes, region: Region.of_lines("a.c", first, last) }
+}
+
+test "a range that crosses a ban's is reported, even if it starts first" {
+  policy = Policy(Config {
+    settings: [
+      in_lines(:forbid, :code("x"), 10, 20),
+      in_lines(:allow, :code("x"), 9, 12),
+      in_lines(:allow, :all, 5, 10),
+      in_lines(:allow, :code("x"), 9, 20),
+      in_lines(:allow, :code("x"), 1, 9),
+    ],
+    waivers: [Waiver { ..waiver(:code("x"), "a.c"), region: Region.of_lines("a.c", 9, 12) }],
+  })
+
+  expect policy.settle([], today()).notices == [
+    :unused_waiver(0),
+    :lowering(Lowering { rule: :setting(1), ban: 0 }),
+    :lowering(Lowering { rule: :setting(2), ban: 0 }),
+    :lowering(Lowering { rule: :waiver(0), ban: 0 }),
+  ]
+}
