@@ -287,7 +287,8 @@ spec fn tells_the_overruled(
       (every at, setting in config.settings {
         if setting.level != :forbid
             and names(config, setting.codes, setting.region, verdict.finding)
-            and is_further_in(setting.region, forbidding.region) {
+            and (is_further_in(setting.region, forbidding.region)
+              or lacks_a_line_of(setting.region, forbidding.region)) {
           notices.has(:lowering(Lowering { rule: :setting(at), ban }))
         }
       })
@@ -317,13 +318,25 @@ spec fn is_attempt(config: Config, attempt: Lowering, verdicts: [Verdict], today
   }
 }
 
-// A rule and a ban could be for the same finding, and the ban isn't the more specific.
+// A rule and a ban could be for the same finding, and their lines cross or the ban isn't the more
+// specific.
 spec fn goes_against(config: Config, codes: Selector, region: Region, ban: Setting) -> Bool {
   (any code: Text {
     selects(config, codes, code) and selects(config, ban.codes, code)
   })
     and share_a_place(region, ban.region)
-    and not is_more_specific(config, ban, codes, region)
+    and (neither_contains(region, ban.region) or not is_more_specific(config, ban, codes, region))
+}
+
+spec fn neither_contains(one: Region, other: Region) -> Bool {
+  lacks_a_line_of(one, other) and lacks_a_line_of(other, one)
+}
+
+// Both are ranges of lines, and `other` goes past an end of `one`.
+spec fn lacks_a_line_of(one: Region, other: Region) -> Bool {
+  one.lines is some(these)
+    and other.lines is some(those)
+    and (those.first < these.first or these.last < those.last)
 }
 
 spec fn share_a_place(one: Region, other: Region) -> Bool {

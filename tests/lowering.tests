@@ -77,3 +77,29 @@ test "a range that crosses a ban's is reported, even if it starts first" {
     :lowering(Lowering { rule: :waiver(0), ban: 0 }),
   ]
 }
+
+// The index files ranges by powers of two, so these lines are also tried around a large one.
+test "every range is reported against each ban that it meets but doesn't contain" {
+  start = each(Size(0), Size((1 << 40) - 8))
+  var ranges = List<(Size, Size)>()
+  for first in start..start + 16 {
+    for last in first..start + 16 { ranges.push((first, last)) }
+  }
+
+  bans = ranges.map(((first, last)) => in_lines(:forbid, :code("tabs"), first, last))
+  codes: Selector = each(:code("tabs"), :group("style"), :all)
+  for (first, last) in ranges {
+    allow = in_lines(:allow, codes, first, last)
+    var expected = List<Size>()
+    for ban, (ban_first, ban_last) in ranges {
+      shared = min(last, ban_last) - max(first, ban_first) + 1
+      has_all = shared == ban_last - ban_first + 1
+      is_same = (first, last) == (ban_first, ban_last)
+      if shared > 0 and (not has_all or (is_same and codes is :code(_))) { expected.push(ban) }
+    }
+
+    expect lowerings(bans + [allow], [Waiver { codes, region: allow.region, reason: "old code" }])
+      == expected.map(ban => Lowering { rule: :setting(bans.size), ban })
+        + expected.map(ban => Lowering { rule: :waiver(0), ban })
+  }
+}

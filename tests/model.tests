@@ -114,7 +114,11 @@ fn Reach.size(self) -> (Int, Int) { (-depth(@area), codes(@pick).size) }
 fn Reach.contradicts(self, ban: Reach) -> Bool {
   places(@area).any(place => places(ban.area).has(place))
     and codes(@pick).any(code => codes(ban.pick).has(code))
-    and @size() <= ban.size()
+    and (@size() <= ban.size() or (not contains(@area, ban.area) and not contains(ban.area, @area)))
+}
+
+fn contains(outer: Area, inner: Area) -> Bool {
+  places(inner).all(place => places(outer).has(place))
 }
 
 fn positions(count: Size) -> List<Size> { List.filled_by(count, at => Size(at)) }
