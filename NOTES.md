@@ -1,9 +1,7 @@
 # Notes
 
 ## Open questions about the spec
-- **Is a setting that's less specific than a ban an attempt to lower it?** No, so that "allow the
-  group, but forbid this code" is quiet. So with lines 10-20 forbidden, allowing 11-22 is reported
-  and allowing 9-12 isn't. The ban holds either way. Ranges that cross could always be reported.
+None.
 
 ## Rules that must always hold
 1. A forbidden finding is always an error, whatever other settings and waivers say.
@@ -18,7 +16,8 @@
 9. A waiver is reported as missing findings exactly when fewer appeared for it than it expects.
 
 ## Other rules that a user would notice
-- Where two ranges of lines cross, the one that starts later counts as the inner one.
+- Where two ranges of lines cross, the one that starts later counts as the inner one. That decides
+  between two settings, but a rule that crosses a ban is an attempt to lower it either way.
 - Of two settings with the same scope and level, the first is named as the cause. Of several that
   forbid a finding, the innermost is.
 - Groups that share a name are merged. A group may be empty, and groups don't nest.
@@ -40,4 +39,5 @@
 - An expired waiver gets no other notice. A live one that excuses nothing is reported as unused, even
   if the findings that it expects appeared. If they didn't, it's then reported as missing them too.
 - An attempt to lower is reported once for each ban that it contradicts. A waiver that's less specific
-  than a ban is reported only in a run where it covers a finding that the ban decides.
+  than a ban, and doesn't cross it, is reported only in a run where it covers a finding that the ban
+  decides.

@@ -68,7 +68,7 @@ An expected finding has appeared if its waiver excused it, or if it was forbidde
 | `:unused_waiver` | It excused nothing. |
 | `:expired_waiver` | Its last day has passed. |
 | `:missing_findings` | Fewer than n findings appeared for a waiver for `:exactly(n)`. |
-| `:lowering` | A setting or a waiver contradicts a `:forbid`, and was overruled. One that's less specific than the ban isn't reported, unless it's a waiver that covers a forbidden finding. |
+| `:lowering` | A setting or a waiver contradicts a `:forbid`, and was overruled. One that's less specific than the ban isn't reported, unless their ranges of lines cross, or it's a waiver that covers a forbidden finding. Two ranges cross if they share a line and neither contains the other. |
 
 The notices assume that the run checked everything. If it skipped some files or codes, their waivers will look unused.
 
@@ -91,7 +91,7 @@ These hold for every Config and every run. Most are stated in proved.stet, and t
 - No way of sharing out the waivers excuses more findings. One is left standing only if excusing it would leave another standing instead: an error where it's a warning, or an earlier one of its own severity.
 - Deleting any of the waivers that are reported as unused or expired changes no severity in that run on that day. Nor does reordering the waivers.
 - A waiver is reported as expired exactly when its last day has passed. Until then, it's reported as unused exactly when it excused nothing, and as missing findings exactly when fewer appeared for it than it expects, with both numbers right. The number in that notice is of all the findings that it covers and no other waiver excused.
-- A setting other than a `:forbid`, or a waiver that hasn't expired, is reported as an attempt to lower exactly when it shares a code and a place with a ban and is at least as specific, or it's a waiver that covers a finding which that ban decides.
+- A setting other than a `:forbid`, or a waiver that hasn't expired, is reported as an attempt to lower exactly when it shares a code and a place with a ban and either is at least as specific or crosses its lines, or when it's a waiver that covers a finding which that ban decides.
 
 **Where the proofs stop.** They start from the paths in a `Location` or a `Region`, which have already been cleaned. They say that a report has a notice, but not where or how often. They say which findings are excused, but not by which waiver, where several could be used. They set no limit on time or memory, and they assume that memory doesn't run out and that Stet's standard library works as it says.
 

@@ -64,6 +64,12 @@ internal fn Region.overlaps(self, other: Region) -> Bool {
   }
 }
 
+// Whether this range of lines starts before another, and ends inside it, short of its last line.
+internal fn Region.runs_into(self, other: Region) -> Bool {
+  (some(a), some(b)) = (@lines, other.lines) else return false
+  a.first < b.first <= a.last < b.last and @path == other.path
+}
+
 // Of two regions that share a location, the inner one has the greater depth. If two ranges of lines
 // cross, the one that starts later counts as the inner one.
 internal fn Region.depth(self) -> (Int, Int, Int) {
