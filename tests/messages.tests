@@ -68,3 +68,13 @@ test "no text from a finding or a rule can start another line, or steer a termin
   expect policy.describe(report.notices[0]) == "{rule} expected 2 findings, but got 1"
   expect "{refusal}" == "settings[0] names the group \"{safe}\", which isn't declared"
 }
+
+test "a reason over two lines reads as one, and a terminal code is still marked" {
+  reason = "legacy,\n\tsee 12"
+  policy = Policy(Config { waivers: [Waiver { ..waiver(:code("x"), "a.c"), reason }] })
+  seen = Finding { ..finding("x", "a.c"), message: "bad\u{1b}[2J" }
+  verdict = policy.settle([seen], today()).verdicts[0]
+  expect policy.explain(verdict)
+    == "a.c:1: silent: x: bad\u{fffd}[2J [excused by 'waive x in a.c': legacy,  see 12]"
+  expect verdict.finding == seen
+}
