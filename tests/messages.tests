@@ -52,7 +52,27 @@ test "a refusal says which rule is wrong, and how" {
 }
 
 test "no text from a finding or a rule can start another line, or steer a terminal" {
-  odd = "x{each("\n", "\r", "\u{1b}", "\u{2028}", "\u{202e}")}y"
+  expect_shown_as("x{each("\u{1b}", "\u{2028}", "\u{202e}")}y", "x\u{fffd}y")
+  expect_shown_as("x{each("\n", "\r", "\t")}y", "x y")
+  expect_shown_as("x\r\ny", "x  y")
+}
+
+test "every character shows as itself, as one space or as a mark" {
+  var text = "", shown = ""
+  for number in 0..=0x10ffff {
+    char = Char.of(u32(number)) else continue
+    text.push_char(char)
+    shown.push_char(match char {
+      '\t' | '\n' | '\r' => ' '
+      else => if char.is_unsafe_to_print() { '\u{fffd}' } else { char }
+    })
+  }
+
+  expect_shown_as(text, shown)
+}
+
+// Puts `odd` in every text of a finding, a rule and a refusal, and expects `safe` in its place.
+fn expect_shown_as(odd: Str, safe: Str) {
   policy = Policy(Config {
     groups: [Group { name: odd, codes: [odd] }],
     waivers: [Waiver { ..waiver(:group(odd), odd, :exactly(2)), reason: odd, source: odd }],
@@ -61,7 +81,7 @@ test "no text from a finding or a rule can start another line, or steer a termin
   report = policy.settle([Finding { ..finding(odd, odd), message: odd }], today())
   refusal = InvalidRule { rule: :setting(0), mistake: :unknown_group(odd) }
 
-  safe = "x\u{fffd}y"
+  expect report.verdicts[0].finding.message == odd
   rule = "'waive group {safe} in {safe}' ({safe})"
   expect policy.explain(report.verdicts[0])
     == "{safe}:1: silent: {safe}: {safe} [excused by {rule}: {safe}]"
