@@ -72,7 +72,7 @@ An expected finding has appeared if its waiver excused it, or if it was forbidde
 
 The notices assume that the run checked everything. If it skipped some files or codes, their waivers will look unused.
 
-`Policy(config)` fails with an `InvalidRule` for a group that isn't declared, a range that ends before it starts, or a waiver with a blank reason. It doesn't know your tool's codes, so check those yourself: a `:forbid` for a misspelled one forbids nothing. Give a rule a `source`, such as `"lint.toml:4"`, to have `explain` and `describe` mention it. Each of those returns one line that's safe to print: a line break, a tab or a terminal code in a path, a message or a reason shows as `�`.
+`Policy(config)` fails with an `InvalidRule` for a group that isn't declared, a range that ends before it starts, or a waiver with a blank reason. It doesn't know your tool's codes, so check those yourself: a `:forbid` for a misspelled one forbids nothing. Give a rule a `source`, such as `"lint.toml:4"`, to have `explain` and `describe` mention it. Each of those returns one line that's safe to print: each tab, line feed or carriage return in a path, a message or a reason shows as one space, and a terminal code or any other unsafe character as `�`. A refusal's text is shown the same way. The Report keeps the original.
 
 ## Speed
 A million findings under 100,000 waivers for single codes and 20,000 settings take about a second and a half and 800 MB (test/large.stet). Rules for other files, other lines or other single codes don't slow a finding down (test/growth.stet). These things do:

@@ -19,7 +19,7 @@ InvalidRule is Shown {
       :no_reason => "{rule} gives no reason"
     }
 
-    replace_control_chars(line)
+    printable(line)
   }
 }
 
@@ -38,7 +38,7 @@ pub fn Policy.explain(self, verdict: Verdict) -> Text {
   column = if finding.column == 0 { "" } else { ":{finding.column}" }
   message = if finding.message.is_empty() { "" } else { ": {finding.message}" }
   line = "{finding.location}{column}: {verdict.severity.name}: {finding.code}{message} [{cause}]"
-  replace_control_chars(line)
+  printable(line)
 }
 
 // Returns a line that says what's wrong with a rule. The notice has to come from this policy.
@@ -56,7 +56,7 @@ pub fn Policy.describe(self, notice: Notice) -> Text {
     :lowering(attempt) => "{@name(attempt.rule)} can't lower {@name(:setting(attempt.ban))}"
   }
 
-  replace_control_chars(line)
+  printable(line)
 }
 
 fn Policy.name(self, rule: Rule) -> Text {
@@ -76,4 +76,10 @@ fn rule_text(verb: Str, selector: Selector, region: Region, source: Str) -> Text
   place = if region == Region.everywhere() { "everywhere" } else { "in {region}" }
   origin = if source.is_empty() { "" } else { " ({source})" }
   "'{verb} {selector} {place}'{origin}"
+}
+
+// Tabs and line breaks are common in honest text, so each becomes a space, and not a mark.
+fn printable(line: Str) -> Text {
+  if line.bytes.all(byte => byte >= ' ') { return replace_control_chars(line) }
+  replace_control_chars(line.replace("\t", " ").replace("\n", " ").replace("\r", " "))
 }
