@@ -9,6 +9,7 @@ import local/waivers { Config, Finding, Group, Location, Policy, Region, Setting
 
 fn main() -> u8 {
   policy = Policy(Config {
+    codes: ["tabs", "naming", "gets"],
     groups: [Group { name: "style", codes: ["tabs", "naming"] }],
     settings: [
       Setting { level: :deny, codes: :group("style") },
@@ -72,7 +73,12 @@ An expected finding has appeared if its waiver excused it, or if it was forbidde
 
 The notices assume that the run checked everything. If it skipped some files or codes, their waivers will look unused.
 
-`Policy(config)` fails with an `InvalidRule` for a group that isn't declared, a range that ends before it starts, or a waiver with a blank reason. It doesn't know your tool's codes, so check those yourself: a `:forbid` for a misspelled one forbids nothing. Give a rule a `source`, such as `"lint.toml:4"`, to have `explain` and `describe` mention it. Each of those returns one line that's safe to print: each tab, line feed or carriage return in a path, a message or a reason shows as one space, and a terminal code or any other unsafe character as `�`. A refusal's text is shown the same way. The Report keeps the original.
+Give a rule a `source`, such as `"lint.toml:4"`, to have `explain` and `describe` mention it. Each of those returns one line that's safe to print: each tab, line feed or carriage return in a path, a message or a reason shows as one space, and a terminal code or any other unsafe character as `�`. A refusal's text is shown the same way. The Report keeps the original.
+
+## Refusals
+`Policy(config)` fails with an `InvalidRule` for a code that isn't listed, a group that isn't declared, a range that ends before it starts, or a waiver with a blank reason. Its `rule` is the position of the first group, setting or waiver with a mistake, and it prints as `settings[0] names the code "get", which isn't listed`.
+
+**List your tool's codes in the Config's `codes`.** Then no group, setting or waiver may name another. With no list, or an empty one, any code is accepted, and a `:forbid` for a misspelled one forbids nothing. Findings and `code_defaults` are the tool's own, and aren't checked against the list.
 
 ## Speed
 A million findings under 100,000 waivers for single codes and 20,000 settings take about a second and a half and 800 MB (test/large.stet). Rules for other files, other lines or other single codes don't slow a finding down (test/growth.stet). These things do:
@@ -83,7 +89,7 @@ A million findings under 100,000 waivers for single codes and 20,000 settings ta
 ## What's proved
 These hold for every Config and every run. Most are stated in proved.stet, and the rest on `Policy.new` and `Policy.settle`.
 - `Policy(config)` and `settle` always end, and never panic. Nor do `explain` and `describe` panic on a policy's own report.
-- A Config is refused exactly when it has one of the three mistakes above.
+- A Config is refused exactly when it has one of the four mistakes above.
 - Every finding gets exactly one verdict, and the order in which they arrive never changes the report.
 - A forbidden finding is an error, and no waiver excuses it.
 - A verdict names the setting that wins by the rules under Settings, and has its severity unless a waiver makes it silent. A default applies only where no setting does.

@@ -8,11 +8,13 @@ import printf { replace_control_chars }
 InvalidRule is Shown {
   fn text(self) -> Text {
     rule = match @rule {
+      :group(at) => "groups[{at}]"
       :setting(at) => "settings[{at}]"
       :waiver(at) => "waivers[{at}]"
     }
 
     line = match @mistake {
+      :unknown_code(code) => "{rule} names the code \"{code}\", which isn't listed"
       :unknown_group(name) => "{rule} names the group \"{name}\", which isn't declared"
       :backward_lines(lines) =>
         "{rule} ends on line {lines.last}, before it starts on {lines.first}"

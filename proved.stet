@@ -21,7 +21,8 @@ pub proof fn order_never_matters(policy: Policy, one: [Finding], other: [Finding
 pub fn settle_by(config: Config, run: [Finding], today: Date) -> Report {
   // A Config is refused only for one of these mistakes.
   claim succeeds
-    == (config.settings.all(setting => is_well_formed(config, setting.codes, setting.region))
+    == (config.groups.all(group => group.codes.all(code => is_known(config, code)))
+      and config.settings.all(setting => is_well_formed(config, setting.codes, setting.region))
       and config.waivers.all(
         waiver => is_well_formed(config, waiver.codes, waiver.region)
           and not waiver.reason.is_blank()
@@ -410,9 +411,15 @@ spec fn is_no_better(config: Config, other: [Size?], verdicts: [Verdict]) -> Boo
 }
 
 spec fn is_well_formed(config: Config, codes: Selector, region: Region) -> Bool {
-  (if codes is :group(name) {
-    any group in config.groups { group.name == name }
-  }) and if region.lines is some(lines) { lines.first <= lines.last }
+  (if codes is :code(code) { is_known(config, code) })
+    and (if codes is :group(name) {
+      any group in config.groups { group.name == name }
+    })
+    and if region.lines is some(lines) { lines.first <= lines.last }
+}
+
+spec fn is_known(config: Config, code: Str) -> Bool {
+  config.codes.is_empty() or config.codes.has(code)
 }
 
 spec fn names(config: Config, codes: Selector, region: Region, finding: Finding) -> Bool {

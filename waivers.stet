@@ -29,6 +29,8 @@ pub type Count = excuses.Count
 pub type Waiver = excuses.Waiver
 
 pub data Config {
+  // All of the tool's codes. If there are any, no group, setting or waiver may name another.
+  codes: List<Text> = [],
   groups: List<Group> = [],
   settings: List<Setting> = [],
   waivers: List<Waiver> = [],
@@ -41,10 +43,13 @@ pub data Config {
 // A setting or a waiver, by its position in the Config's list.
 pub type Rule = setting(Size) | waiver(Size)
 
-pub type Mistake = unknown_group(Text) | backward_lines(Lines) | no_reason
+// The same, where it may also be a group.
+pub type GroupOrRule = group(Size) | setting(Size) | waiver(Size)
 
-// The first rule of a Config that can't mean what its author wanted.
-pub data InvalidRule { rule: Rule, mistake: Mistake }
+pub type Mistake = unknown_code(Text) | unknown_group(Text) | backward_lines(Lines) | no_reason
+
+// The first group or rule of a Config that can't mean what its author wanted.
+pub data InvalidRule { rule: GroupOrRule, mistake: Mistake }
 
 // A Config that has been checked and indexed. One policy can settle any number of runs.
 pub type Policy {
@@ -96,13 +101,18 @@ pub fn Policy.new(config: Config) -> Policy fails InvalidRule {
   claim terminates
   claim if succeeds { result.is_of(config) }
 
+  listed = Set.of(config.codes)
+  for at, group in config.groups {
+    for code in group.codes { check_code(:group(at), code, listed) }
+  }
+
   groups = Groups(config.groups)
   for at, setting in config.settings {
-    check_scope(:setting(at), setting.codes, setting.region, groups)
+    check_scope(:setting(at), setting.codes, setting.region, groups, listed)
   }
 
   for at, waiver in config.waivers {
-    check_scope(:waiver(at), waiver.codes, waiver.region, groups)
+    check_scope(:waiver(at), waiver.codes, waiver.region, groups, listed)
     if waiver.reason.is_blank() { fail InvalidRule { rule: :waiver(at), mistake: :no_reason } }
   }
 
@@ -117,8 +127,21 @@ pub fn Policy.new(config: Config) -> Policy fails InvalidRule {
   }
 }
 
-// Either mistake would leave a rule that covers nothing, and so a ban that's never enforced.
-fn check_scope(rule: Rule, selector: Selector, region: Region, groups: Groups) fails InvalidRule {
+fn check_code(rule: GroupOrRule, code: Str, listed: Set<Text>) fails InvalidRule {
+  if not listed.is_empty() and not listed.has(code) {
+    fail InvalidRule { rule, mistake: :unknown_code(code) }
+  }
+}
+
+// Each mistake would leave a rule that covers nothing, and so a ban that's never enforced.
+fn check_scope(
+  rule: GroupOrRule,
+  selector: Selector,
+  region: Region,
+  groups: Groups,
+  listed: Set<Text>,
+) fails InvalidRule {
+  if selector is :code(code) { check_code(rule, code, listed) }
   if selector is :group(name) and not groups.knows(selector) {
     fail InvalidRule { rule, mistake: :unknown_group(name) }
   }

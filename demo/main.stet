@@ -5,6 +5,7 @@ import waivers { Config, Finding, Group, Location, Policy, Region, Setting, Waiv
 
 fn config() -> Config {
   Config {
+    codes: ["gets", "leak", "naming", "tabs"],
     groups: [Group { name: "style", codes: ["tabs", "naming"] }],
     settings: [
       Setting { level: :deny, codes: :group("style"), source: "lint.toml:2" },

@@ -52,7 +52,7 @@ fn findings_in(path: Str, count: Size) -> List<Finding> {
 // has one that allows its last 5 findings, and each file has waivers for 3 findings of each code.
 fn large_project() {
   codes = List.filled_by(500, number => "code-{number}")
-  var config = Config { groups: [Group { name: "known", codes }] }, run = List<Finding>()
+  var config = Config { codes, groups: [Group { name: "known", codes }] }, run = List<Finding>()
   for code in codes {
     config.settings.push(Setting { level: :deny, codes: :code(code) })
   }

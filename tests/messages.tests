@@ -42,12 +42,14 @@ test "a refusal says which rule is wrong, and how" {
     InvalidRule { rule: :setting(0), mistake: :unknown_group("stlye") },
     InvalidRule { rule: :setting(1), mistake: :backward_lines(Lines { first: 9, last: 8 }) },
     InvalidRule { rule: :waiver(2), mistake: :no_reason },
+    InvalidRule { rule: :group(3), mistake: :unknown_code("strcyp") },
   ]
 
   expect refusals.map(refusal => "{refusal}") == [
     `settings[0] names the group "stlye", which isn't declared`,
     "settings[1] ends on line 8, before it starts on 9",
     "waivers[2] gives no reason",
+    `groups[3] names the code "strcyp", which isn't listed`,
   ]
 }
 
@@ -87,6 +89,9 @@ fn expect_shown_as(odd: Str, safe: Str) {
     == "{safe}:1: silent: {safe}: {safe} [excused by {rule}: {safe}]"
   expect policy.describe(report.notices[0]) == "{rule} expected 2 findings, but got 1"
   expect "{refusal}" == "settings[0] names the group \"{safe}\", which isn't declared"
+
+  unlisted = InvalidRule { rule: :group(0), mistake: :unknown_code(odd) }
+  expect "{unlisted}" == "groups[0] names the code \"{safe}\", which isn't listed"
 }
 
 test "a reason over two lines reads as one, and a terminal code is still marked" {

@@ -440,3 +440,11 @@ test "deleting the unused and expired waivers changes no severity, and leaves no
   expect severities(tidied) == severities(report)
   expect not tidied.notices.any(notice => notice is :unused_waiver(_) | :expired_waiver(_))
 }
+
+test "listing the tool's codes changes no report" (seed: u64) {
+  var rng = random.new(seed)
+  world = draw_world(edit rng)
+  listing = Config { ..world.config(), codes: Code.all.map(code => "{code.name}") }
+  expect Policy(listing).settle(world.run(), today())
+    == Policy(world.config()).settle(world.run(), today())
+}
