@@ -89,7 +89,8 @@ A million findings under 100,000 waivers for single codes and 20,000 settings ta
 ## What's proved
 These hold for every Config and every run. Most are stated in proved.stet, and the rest on `Policy.new` and `Policy.settle`.
 - `Policy(config)` and `settle` always end, and never panic. Nor do `explain` and `describe` panic on a policy's own report.
-- A Config is refused exactly when it has one of the four mistakes above.
+- A Config is refused exactly when it has one of the four mistakes above. So once the tool's codes are listed, no accepted Config has a group, a setting or a waiver that names another.
+- A refusal names the first group or rule that has a mistake, in the order groups, settings, waivers. If that one has an unlisted code, the refusal gives the first.
 - Every finding gets exactly one verdict, and the order in which they arrive never changes the report.
 - A forbidden finding is an error, and no waiver excuses it.
 - A verdict names the setting that wins by the rules under Settings, and has its severity unless a waiver makes it silent. A default applies only where no setting does.
@@ -103,8 +104,8 @@ These hold for every Config and every run. Most are stated in proved.stet, and t
 
 **Only tested:**
 - Which of several waivers is used, and so which is left unused or short, and that the notices come in order and once each. Small worlds are compared with every possible sharing, and crowded ones with a plain search (tests/model.tests). test/large.stet checks every verdict and notice of six large runs.
-- That reordering the settings changes no severity, against the same worlds.
+- That reordering the settings changes no severity, and that listing the codes changes no report, against the same worlds.
 - The cleaning of paths. Drawn paths are compared with a walk through a disk's folders (tests/paths.tests).
-- By examples: the wording of messages and that each is one line, which mistake an `InvalidRule` names, and `Report.count`.
+- By examples: the wording of messages and that each is one line, which of a rule's other mistakes an `InvalidRule` names, and `Report.count`. Every character is tried in the texts of a verdict, a notice and a refusal (tests/messages.tests).
 
 No rule depends on a check at run time.

@@ -5,8 +5,8 @@ part proofs/deleting, proofs/laws, proofs/lowering, proofs/missing, proofs/prece
 
 import time { Date }
 import ./waivers {
-  Config, Finding, Location, Lowering, Notice, Policy, Region, Report, Selector, Setting, Severity,
-  Shortfall, Verdict, Waiver,
+  Config, Finding, GroupOrRule, InvalidRule, Location, Lowering, Notice, Policy, Region, Report,
+  Selector, Setting, Severity, Shortfall, Verdict, Waiver,
 }
 
 pub proof fn order_never_matters(policy: Policy, one: [Finding], other: [Finding], today: Date) {
@@ -152,6 +152,74 @@ pub fn settle_by(config: Config, run: [Finding], today: Date) -> Report {
   }
 
   report
+}
+
+pub fn accept(config: Config) -> Policy {
+  // Once the tool's codes are listed, no group has another, and no rule singles one out.
+  claim if succeeds and not config.codes.is_empty() {
+    every code: Text {
+      if is_singled_out(config, code) { config.codes.has(code) }
+    }
+  }
+
+  // A code that's blamed is unlisted, and is the first such where the refusal says.
+  claim if fails InvalidRule { rule, mistake: :unknown_code(code) } {
+    first_unlisted(config, rule) == code
+  }
+
+  // Another mistake is named only in a rule whose code is listed.
+  claim if fails InvalidRule { rule, mistake } {
+    mistake is :unknown_code(_) or first_unlisted(config, rule) is none
+  }
+
+  // What's blamed has a mistake, and nothing before it has.
+  claim if fails InvalidRule { rule, mistake: _ } {
+    has_a_mistake(config, rule) and every earlier: GroupOrRule {
+      if turn_to_be_checked(earlier) < turn_to_be_checked(rule) {
+        not has_a_mistake(config, earlier)
+      }
+    }
+  }
+
+  Policy(config)
+}
+
+spec fn is_singled_out(config: Config, code: Str) -> Bool {
+  (any group in config.groups { group.codes.has(code) })
+    or (any setting in config.settings {
+      setting.codes != :all and selects(config, setting.codes, code)
+    })
+    or any waiver in config.waivers { waiver.codes != :all and selects(config, waiver.codes, code) }
+}
+
+spec fn first_unlisted(config: Config, rule: GroupOrRule) -> Text? {
+  selector = match rule {
+    :group(at) =>
+      return (try config.groups.get(at)).codes.first_where(code => not is_known(config, code))
+    :setting(at) => (try config.settings.get(at)).codes
+    :waiver(at) => (try config.waivers.get(at)).codes
+  }
+
+  if selector is :code(code) and not is_known(config, code) { code } else { none }
+}
+
+spec fn has_a_mistake(config: Config, rule: GroupOrRule) -> Bool {
+  match rule {
+    :group(at) => config.groups.get(at) is some(group)
+      and any code in group.codes { not is_known(config, code) }
+    :setting(at) => config.settings.get(at) is some(setting)
+      and not is_well_formed(config, setting.codes, setting.region)
+    :waiver(at) => config.waivers.get(at) is some(waiver)
+      and (not is_well_formed(config, waiver.codes, waiver.region) or waiver.reason.is_blank())
+  }
+}
+
+spec fn turn_to_be_checked(rule: GroupOrRule) -> (Int, Int) {
+  match rule {
+    :group(at) => (0, at)
+    :setting(at) => (1, at)
+    :waiver(at) => (2, at)
+  }
 }
 
 // Settles a run, and then again with only the waivers at the positions in `kept`, in that order.
