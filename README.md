@@ -86,6 +86,8 @@ A million findings under 100,000 waivers for single codes and 20,000 settings ta
 - **Many rules for groups.** Each is tried on every finding in its region, so 500 take 20 seconds on a million findings. Each is also compared with every ban around it, code by code. With groups of 500 codes, 100,000 waivers under 20 bans take 25 seconds.
 - **Long chains of waivers,** where each shares a finding with the next. One of 50,000 takes under a second, and one of 200,000 takes 12.
 
+A finding that's already silent is tried only against exact waivers that excused fewer than they expect. Those are slow in the same ways: 500 for groups take 11 seconds on a million silent findings.
+
 ## What's proved
 These hold for every Config and every run. Most are stated in proved.stet, and the rest on `Policy.new` and `Policy.settle`.
 - `Policy(config)` and `settle` always end, and never panic. Nor do `explain` and `describe` panic on a policy's own report.
