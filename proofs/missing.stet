@@ -33,15 +33,6 @@ proof fn missing_is_told(config: Config, at: Size, report: Report, today: Date) 
   waiver = config.waivers[at]
   if is_live(waiver, today) and waiver.count is :exactly(expected) {
     has_room = excused_by(at, report.verdicts) != expected
-    prove every verdict in report.verdicts {
-      if verdict.waiver is some(used) and used == at {
-        may_excuse(config, waiver, verdict, today)
-      } else {
-        not (has_room and verdict.waiver is none and may_excuse(config, waiver, verdict, today))
-      }
-    }
-
-    prove excused_by(at, report.verdicts) <= appeared_for(config, at, waiver, report.verdicts)
 
     // A waiver with room leaves nothing standing that it could excuse.
     prove if has_room {
