@@ -7,13 +7,20 @@ None.
 1. A forbidden finding is always an error, whatever other settings and waivers say.
 2. Otherwise the innermost setting that covers a finding sets its level, and is named as the cause.
 3. A waiver for three findings excuses at most three, and each finding uses only one waiver.
-4. A waiver excuses only the codes and the region that it names, and nothing once it has expired.
+4. A waiver excuses only the codes, the region and any message that it names, and nothing once it has
+   expired.
 5. Every finding gets one verdict, and the order in which they arrive never changes the report.
 6. Deleting the waivers that are reported as unused or expired changes no finding's severity.
 7. No finding is left standing if the waivers could have been shared out to excuse it as well.
 8. When the tool's codes are listed, no accepted Config has a group, a setting or a waiver that names
    another code.
-9. A waiver is reported as missing findings exactly when fewer appeared for it than it expects.
+9. A checked waiver is reported as missing findings exactly when fewer appeared for it than it
+   expects. An unchecked one is never reported as unused, as missing findings or as having spare room.
+10. With its baseline added, a Config is accepted, and in the same run on that day every finding that
+    isn't forbidden is silent.
+11. Tightening never widens a waiver, and changes no severity on that day: neither in that run, nor in
+    a run over everything that has the same findings in the checked places.
+12. The list of what was checked never changes a severity.
 
 ## Other rules that a user would notice
 - Where two ranges of lines cross, the one that starts later counts as the inner one. That decides
@@ -32,12 +39,20 @@ None.
   specific codes, isn't an attempt to lower it.
 - A waiver's count is for one run. Identical findings count separately, and none is merged.
 - Among findings of one severity, waivers go to the first in the report's order that they can.
-- When waivers compete, those with an exact count are used first, then the more specific (as for
-  settings), and then the first listed. Two that are apart can compete through a third that covers
-  both. Then the one with the longer path counts as the inner one, or else the one whose lines start
-  later. This decides which waiver is used, and never a severity.
-- An expired waiver gets no other notice. A live one that excuses nothing is reported as unused, even
-  if the findings that it expects appeared. If they didn't, it's then reported as missing them too.
+- When waivers compete, checked ones are used first, then those with an exact count, then the more
+  specific (as for settings), then those with a message, and then the first listed. Two that are apart
+  can compete through a third that covers both. Then the one with the longer path counts as the inner
+  one, or else the one whose lines start later. This decides which waiver is used, and never a
+  severity.
+- An expired waiver gets no other notice. A live, checked one that excuses nothing is reported as
+  unused, even if the findings that it expects appeared. If they didn't, it's then reported as missing
+  them too. A notice of spare room stands where the unused one would.
 - An attempt to lower is reported once for each ban that it contradicts. A waiver that's less specific
   than a ban, and doesn't cross it, is reported only in a run where it covers a finding that the ban
   decides.
+- A waiver's message makes no difference to whether it's as specific as a ban.
+- A waiver for everywhere is checked only by a run that checked everywhere, since `.` lacks absolute
+  paths and those above it. Two entries of the list never add up to check one waiver.
+- A blank reason or a past last day is refused even if the baseline would be empty.
+- If a finding's path is a folder, its baseline waiver is for all of that folder, and if the path is
+  empty, for everywhere. It's still limited to the finding's code, message and number.
