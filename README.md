@@ -57,6 +57,8 @@ The innermost setting wins, except that nothing lowers `:forbid`. In one region,
 ## Waivers
 A waiver has codes, a region, a reason, a count and perhaps a `last_day`, on which it still works. The count is `:up_to(n)`, `:unlimited`, or `:exactly(n)`, which also expects n findings. The default is `:up_to(1)`.
 
+A waiver that gives a `message` covers only findings with exactly that message, even if it's empty, and is named as `'waive x "MESSAGE" in a.c'`. **Findings with the same path, code and message can't be told apart, and a reworded message no longer matches.**
+
 Overlapping waivers are shared out to excuse as many findings as possible, with errors before warnings. A finding that's already allowed doesn't use one.
 
 An expected finding has appeared if its waiver excused it, or if it was forbidden or already silent. One that's forbidden or silent counts for every exact waiver that covers it. One that another waiver excused doesn't count, since two expectations need two findings.

@@ -65,19 +65,20 @@ fn Policy.name(self, rule: Rule) -> Text {
   match rule {
     :setting(at) => {
       setting = @settings.list[at]
-      rule_text(setting.level.name, setting.codes, setting.region, setting.source)
+      rule_text("{setting.level.name} {setting.codes}", setting.region, setting.source)
     }
     :waiver(at) => {
       waiver = @waivers.list[at]
-      rule_text("waive", waiver.codes, waiver.region, waiver.source)
+      message = if waiver.message is some(text) { " \"{text}\"" } else { "" }
+      rule_text("waive {waiver.codes}{message}", waiver.region, waiver.source)
     }
   }
 }
 
-fn rule_text(verb: Str, selector: Selector, region: Region, source: Str) -> Text {
+fn rule_text(action: Str, region: Region, source: Str) -> Text {
   place = if region == Region.everywhere() { "everywhere" } else { "in {region}" }
   origin = if source.is_empty() { "" } else { " ({source})" }
-  "'{verb} {selector} {place}'{origin}"
+  "'{action} {place}'{origin}"
 }
 
 // Tabs and line breaks are common in honest text, so each becomes a space, and not a mark.

@@ -89,7 +89,7 @@ pub fn settle_by(config: Config, run: [Finding], today: Date) -> Report {
     every verdict in result.verdicts {
       if verdict.waiver is some(at) {
         config.waivers.get(at) is some(waiver)
-          and names(config, waiver.codes, waiver.region, verdict.finding)
+          and covers(config, waiver, verdict.finding)
           and is_live(waiver, today)
           and verdict.severity == :silent
       }
@@ -311,7 +311,7 @@ spec fn is_due(config: Config, notice: Notice, verdicts: [Verdict], today: Date)
 // How many of the findings that a waiver names are forbidden or already silent.
 spec fn beyond_excuse(config: Config, waiver: Waiver, verdicts: [Verdict]) -> Int {
   verdicts.count(
-    verdict => names(config, waiver.codes, waiver.region, verdict.finding)
+    verdict => covers(config, waiver, verdict.finding)
       and (severity_before_waivers(config, verdict) == :silent
         or is_banned(config, verdict.finding))
   )
@@ -326,7 +326,7 @@ spec fn is_banned(config: Config, finding: Finding) -> Bool {
 // Whatever its level, a finding has appeared for a waiver that names it, unless another took it.
 spec fn appeared_for(config: Config, at: Int, waiver: Waiver, verdicts: [Verdict]) -> Int {
   verdicts.count(
-    verdict => names(config, waiver.codes, waiver.region, verdict.finding)
+    verdict => covers(config, waiver, verdict.finding)
       and if verdict.waiver is some(used) { used == at }
   )
 }
@@ -362,8 +362,7 @@ spec fn tells_the_overruled(
         }
       })
         and every at, waiver in config.waivers {
-          if is_live(waiver, today)
-              and names(config, waiver.codes, waiver.region, verdict.finding) {
+          if is_live(waiver, today) and covers(config, waiver, verdict.finding) {
             verdict.setting is some(named)
               and notices.has(:lowering(Lowering { rule: :waiver(at), ban: named }))
           }
@@ -381,8 +380,7 @@ spec fn is_attempt(config: Config, attempt: Lowering, verdicts: [Verdict], today
     :waiver(at) => config.waivers.get(at) is some(waiver)
       and is_live(waiver, today)
       and (goes_against(config, waiver.codes, waiver.region, ban) or any verdict in verdicts {
-        verdict.setting == attempt.ban
-          and names(config, waiver.codes, waiver.region, verdict.finding)
+        verdict.setting == attempt.ban and covers(config, waiver, verdict.finding)
       })
   }
 }
@@ -421,7 +419,7 @@ spec fn excused_by(waiver: Int, verdicts: [Verdict]) -> Int {
 }
 
 spec fn may_excuse(config: Config, waiver: Waiver, verdict: Verdict, today: Date) -> Bool {
-  names(config, waiver.codes, waiver.region, verdict.finding)
+  covers(config, waiver, verdict.finding)
     and is_live(waiver, today)
     and severity_before_waivers(config, verdict) != :silent
     and every setting in config.settings {
@@ -493,6 +491,11 @@ spec fn is_known(config: Config, code: Str) -> Bool {
 spec fn names(config: Config, codes: Selector, region: Region, finding: Finding) -> Bool {
   is_in(finding.location.path, finding.location.line, region)
     and selects(config, codes, finding.code)
+}
+
+spec fn covers(config: Config, waiver: Waiver, finding: Finding) -> Bool {
+  names(config, waiver.codes, waiver.region, finding)
+    and if waiver.message is some(message) { message == finding.message }
 }
 
 spec fn selects(config: Config, codes: Selector, code: Str) -> Bool {

@@ -517,7 +517,10 @@ internal spec fn Policy.is_due(self, notice: Notice, verdicts: [Verdict], today:
   at = subject(notice) else return false
   waiver = @waivers.list.get(at) else return false
   used = excused_by(at, verdicts)
-  found = used + @beyond_excuse(Scope { codes: waiver.codes, region: waiver.region }, verdicts)
+  found = used + @beyond_excuse(
+    Scope { codes: waiver.codes, region: waiver.region, message: waiver.message },
+    verdicts,
+  )
   is_due_to(waiver, used, found, notice, today)
 }
 

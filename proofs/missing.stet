@@ -12,8 +12,10 @@ proof fn same_beyond_excuse(
   today: Date,
 ) {
   require policy.is_of(config) and every verdict in verdicts { policy.is_justified(verdict, today) }
-  claim policy.beyond_excuse(Scope { codes: waiver.codes, region: waiver.region }, verdicts)
-    == beyond_excuse(config, waiver, verdicts)
+  claim policy.beyond_excuse(
+    Scope { codes: waiver.codes, region: waiver.region, message: waiver.message },
+    verdicts,
+  ) == beyond_excuse(config, waiver, verdicts)
 
   prove every verdict in verdicts {
     policy.is_beyond_excuse(verdict)

@@ -96,8 +96,8 @@ fn Bans.near(self, scope: Scope, line: Size) -> List<Size> {
 
 spec fn is_near(ban: Setting, scope: Scope, line: Size) -> Bool {
   is_spelled_within(scope.region.path, ban.region.prefix())
-    and key_for_rule(:all, ban.region).fits(line, none)
-    and if scope.codes is :code(code) { key_for_rule(ban.codes, ban.region).fits(line, code) }
+    and key_for_rule(:all, ban.region).fits(line, none, "")
+    and if scope.codes is :code(code) { key_for_rule(ban.codes, ban.region).fits(line, code, "") }
 }
 
 pub spec fn contradicts(scope: Scope, ban: Setting, groups: Groups) -> Bool {

@@ -19,6 +19,8 @@ pub type Count = up_to(Size) | exactly(Size) | unlimited
 pub data Waiver {
   codes: Selector,
   region: Region,
+  // If there is one, the waiver covers only findings with exactly this message, which may be empty.
+  message: Text? = none,
   reason: Text,
   count: Count = :up_to(1),
   // The last day on which it works, or none if it never expires.
@@ -27,7 +29,9 @@ pub data Waiver {
   source: Text = "",
 }
 
-internal fn Waiver.scope(self) -> Scope { Scope { codes: @codes, region: @region } }
+internal fn Waiver.scope(self) -> Scope {
+  Scope { codes: @codes, region: @region, message: @message }
+}
 
 pub fn Waiver.has_expired(self, today: Date) -> Bool { @last_day is some(day) and day < today }
 
@@ -241,13 +245,20 @@ fn Waivers.requests_by_waiver(self, requests: [Request], chosen: [Size]) -> List
 }
 
 // Waivers that expect their findings come first, or another could take one and have it reported as
-// missing. Then come the more specific, and then those that were listed first.
+// missing. Then come the more specific, those with a message, and those that were listed first.
 fn Waivers.by_priority(self, groups: Groups) -> List<Size> {
   claim every at in result { at < @list.size }
   claim result.all_distinct(at => at) and every at in 0..@list.size { result.has(at) }
 
   var order = List.filled_by(@list.size, at => Size(at))
-  order.sort_by(at => (@list[at].count is :exactly(_), @scopes.list[at].specificity(groups), -at))
+  order.sort_by(
+    at => (
+      @list[at].count is :exactly(_),
+      @scopes.list[at].specificity(groups),
+      @list[at].message is not none,
+      -at,
+    )
+  )
   order.reverse()
   order
 }

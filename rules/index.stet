@@ -1,4 +1,4 @@
-// Finds the rules that might apply to a place and a code, so that a run needn't try them all.
+// Finds the rules that might apply to a finding, so that a run needn't try them all.
 
 import ./codes { Selector }
 import ./regions { Lines, Region, is_boundary, is_spelled_within }
@@ -25,25 +25,41 @@ fn block_around(lines: Lines) -> Block {
   block_at(0, 57)
 }
 
-// Under its path, a rule is filed by its code if it has just one, and by its lines if it has any.
-pub data Key { code: Text?, block: Block? }
+// A rule's code, if it has just one, and its message, if it has one.
+pub data Topic { code: Text?, message: Text? }
 
-pub fn key_for_rule(codes: Selector, region: Region) -> Key {
-  Key { code: codes.only_code(), block: region.lines.map(lines => block_around(lines)) }
+// Under its path, a rule is filed by its topic, and by its lines if it has any.
+pub data Key { topic: Topic, block: Block? }
+
+pub fn key_for_rule(codes: Selector, region: Region, message: Text? = none) -> Key {
+  Key {
+    topic: Topic { code: codes.only_code(), message },
+    block: region.lines.map(lines => block_around(lines)),
+  }
 }
 
-// Whether a rule with this key could be for this line and code.
-pub spec fn Key.fits(self, line: Size, code: Text?) -> Bool {
-  (@code is none or @code == code)
-    and if @block is some(block) { block_at(line, block.scale) == block }
+// Whether a rule with this key could be for this line, code and message.
+pub spec fn Key.fits(self, line: Size, code: Text?, message: Str) -> Bool {
+  (@topic.code is none or @topic.code == code)
+    and (@topic.message is none or @topic.message == message)
+    and @fits_line(line)
 }
 
-// The rules for one path, and the scales of their blocks.
-type Shelf { by_key: Map<Key, List<Size>> = Map(), scales: List<Scale> = [] }
+spec fn Key.fits_line(self, line: Size) -> Bool {
+  if @block is some(block) { block_at(line, block.scale) == block }
+}
+
+// The rules for one path, the scales of their blocks, and whether any of them has a message.
+type Shelf {
+  by_key: Map<Key, List<Size>> = Map(),
+  scales: List<Scale> = [],
+  has_messages: Bool = false,
+}
 
 spec fn Shelf.has(self, key: Key, rule: Size) -> Bool {
   @by_key.get(key) is some(rules)
     and rules.has(rule)
+    and (key.topic.message is none or @has_messages)
     and if key.block is some(block) { @scales.has(block.scale) }
 }
 
@@ -74,6 +90,7 @@ fn Shelf.add(edit self, key: Key, rule: Size) {
 
   @by_key.get_or_insert(key, []).push(rule)
   if key.block is some(block) { @scales.push_unique(block.scale) }
+  if key.topic.message is not none { @has_messages = true }
 }
 
 // Holds the rules' positions in a list that the caller keeps.
@@ -127,12 +144,12 @@ pub fn Index.add(edit self, path: Str, key: Key, rule: Size) {
   @added = proof_only(@added + [rule])
 }
 
-// Returns the rules whose keys fit this line and code, at this path or in a folder above it.
-pub fn Index.find(self, path: Str, line: Size, code: Text?) -> List<Size> {
+// Returns the rules whose keys fit this line, code and message, at this path or in a folder above.
+pub fn Index.find(self, path: Str, line: Size, code: Text?, message: Str = "") -> List<Size> {
   claim every rule in result { @added.has(rule) }
   claim if @added.all_distinct(rule => rule) { result.all_distinct(rule => rule) }
   claim every outer: Text, key: Key, rule: Size {
-    if is_spelled_within(path, outer) and key.fits(line, code) and @has(outer, key, rule) {
+    if is_spelled_within(path, outer) and key.fits(line, code, message) and @has(outer, key, rule) {
       result.has(rule)
     }
   }
@@ -142,7 +159,7 @@ pub fn Index.find(self, path: Str, line: Size, code: Text?) -> List<Size> {
     invariant every outer: Text, key: Key, rule: Size {
       if outer.size < size
           and is_spelled_within(path, outer)
-          and key.fits(line, code)
+          and key.fits(line, code, message)
           and @has(outer, key, rule) {
         found.has(rule)
       }
@@ -157,44 +174,48 @@ pub fn Index.find(self, path: Str, line: Size, code: Text?) -> List<Size> {
     if not is_boundary(path, size) { continue }
 
     shelf = @by_path.get(path[..size]) else continue
-    shelf.find(edit found, line, none)
-    if code is not none { shelf.find(edit found, line, code) }
+    shelf.find(edit found, line, Topic { code: none, message: none })
+    if code is not none { shelf.find(edit found, line, Topic { code, message: none }) }
+    if not shelf.has_messages { continue }
+    shelf.find(edit found, line, Topic { code: none, message })
+    if code is not none { shelf.find(edit found, line, Topic { code, message }) }
   }
 
   found
 }
 
-// Adds the rules that are filed under just this code, and whose blocks have this line.
-fn Shelf.find(self, edit found: List<Size>, line: Size, take code: Text?) {
+// Adds the rules that are filed under just this topic, and whose blocks have this line.
+fn Shelf.find(self, edit found: List<Size>, line: Size, take topic: Topic) {
   claim every rule in old found { found.has(rule) }
   claim every rule in found {
-    (old found).has(rule) or any key: Key { key.code == old code and is_under(@by_key, key, rule) }
+    (old found).has(rule)
+      or any key: Key { key.topic == old topic and is_under(@by_key, key, rule) }
   }
 
   spec is_fresh = @has_no_repeats()
     and (old found).all_distinct(rule => rule)
     and every key: Key, rule: Size {
-      if key.code == old code and is_under(@by_key, key, rule) { not (old found).has(rule) }
+      if key.topic == old topic and is_under(@by_key, key, rule) { not (old found).has(rule) }
     }
 
   claim if is_fresh { found.all_distinct(rule => rule) }
 
   claim every key: Key, rule: Size {
-    if key.code == old code and key.fits(line, key.code) and @has(key, rule) { found.has(rule) }
+    if key.topic == old topic and key.fits_line(line) and @has(key, rule) { found.has(rule) }
   }
 
-  var key = Key { code, block: none }
+  var key = Key { topic, block: none }
   if @by_key.get(key) is some(rules) { found.extend(rules) }
   for at, scale in @scales {
-    invariant key.code == old code and every other: Key, rule: Size {
-      if other.code == key.code and other.fits(line, key.code) and @has(other, rule) {
+    invariant key.topic == old topic and every other: Key, rule: Size {
+      if other.topic == key.topic and other.fits_line(line) and @has(other, rule) {
         found.has(rule) or (other.block is some(block) and @scales[at..].has(block.scale))
       }
     }
 
     invariant every rule in found {
       (old found).has(rule) or any other: Key {
-        other.code == old code
+        other.topic == old topic
           and is_under(@by_key, other, rule)
           and if other.block is some(block) { @scales[..at].has(block.scale) }
       }

@@ -19,3 +19,22 @@ test "only the rules for a finding's folders, line and code are found" {
   expect index.find("é/a.c", 5, "tabs").sorted() == [0, 1, 3, 4, 10]
   expect index.find("é/a.c", 5, none).sorted() == [0, 3, 10]
 }
+
+test "a rule with a message is found only by that message" {
+  rules: List<(Selector, Text?)> = [
+    (:all, none),
+    (:all, "m"),
+    (:code("x"), "m"),
+    (:code("y"), "m"),
+    (:code("x"), ""),
+  ]
+
+  var index = Index()
+  for at, (codes, message) in rules {
+    index.add("a.c", key_for_rule(codes, Region("a.c"), message), at)
+  }
+
+  expect index.find("a.c", 5, "x", "m").sorted() == [0, 1, 2]
+  expect index.find("a.c", 5, "x", "").sorted() == [0, 4]
+  expect index.find("a.c", 5, "x", "M") == [0]
+}

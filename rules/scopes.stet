@@ -1,17 +1,19 @@
-// What a setting or a waiver applies to: some codes in a region.
+// What a setting or a waiver applies to: some codes in a region, perhaps with just one message.
 
 import ./codes { Groups, Selector }
 import ./findings { Finding }
 import ./index { Index, key_for_rule }
 import ./regions { Region }
 
-pub data Scope { codes: Selector, region: Region }
+pub data Scope { codes: Selector, region: Region, message: Text? = none }
 
 pub fn Scope.covers(self, finding: Finding, groups: Groups) -> Bool {
-  @region.has(finding.location) and groups.selects(@codes, finding.code)
+  @region.has(finding.location)
+    and groups.selects(@codes, finding.code)
+    and (@message is none or @message == finding.message)
 }
 
-// Greater for an inner region, and within one region for fewer codes.
+// Greater for an inner region, and within one region for fewer codes. A message doesn't count.
 pub type Specificity = (Int, Int, Int, Int)
 
 pub fn Scope.specificity(self, groups: Groups) -> Specificity {
@@ -26,7 +28,7 @@ pub type Scopes { pub readonly list: List<Scope>, index: Index }
   claim @index.added.all_distinct(at => at)
 
 spec fn is_filed(index: Index, scope: Scope, at: Size) -> Bool {
-  index.has(scope.region.prefix(), key_for_rule(scope.codes, scope.region), at)
+  index.has(scope.region.prefix(), key_for_rule(scope.codes, scope.region, scope.message), at)
 }
 
 pub fn Scopes.new(take list: List<Scope>) -> Scopes {
@@ -34,7 +36,7 @@ pub fn Scopes.new(take list: List<Scope>) -> Scopes {
 
   var index = Index()
   for at, scope in list {
-    index.add(scope.region.prefix(), key_for_rule(scope.codes, scope.region), at)
+    index.add(scope.region.prefix(), key_for_rule(scope.codes, scope.region, scope.message), at)
   }
 
   Scopes { list, index }
@@ -48,6 +50,6 @@ pub fn Scopes.covering(self, finding: Finding, groups: Groups) -> List<Size> {
     if scope.covers(finding, groups) { result.has(at) }
   }
 
-  nearby = @index.find(finding.location.path, finding.location.line, finding.code)
+  nearby = @index.find(finding.location.path, finding.location.line, finding.code, finding.message)
   nearby.filter(at => @list[at].covers(finding, groups))
 }

@@ -1,8 +1,10 @@
 import time { Date }
-import waivers { Count, Finding, Group, Location, Region, Report, Selector, Severity, Waiver }
+import waivers {
+  Count, Finding, Group, Location, Policy, Region, Report, Selector, Severity, Waiver,
+}
 
-pub fn finding(code: Str, path: Str, line: Size = 1) -> Finding {
-  Finding { code, location: Location(path, line) }
+pub fn finding(code: Str, path: Str, line: Size = 1, message: Str = "") -> Finding {
+  Finding { code, location: Location(path, line), message }
 }
 
 pub fn style() -> Group { Group { name: "style", codes: ["tabs", "naming"] } }
@@ -21,4 +23,8 @@ pub fn waiver(codes: Selector, path: Str, count: Count = :up_to(1)) -> Waiver {
 
 pub fn waivers_used(report: Report) -> List<Size?> {
   report.verdicts.map(verdict => verdict.waiver)
+}
+
+pub fn notice_lines(policy: Policy, report: Report) -> List<Text> {
+  report.notices.map(notice => policy.describe(notice))
 }

@@ -91,10 +91,15 @@ table selector(pick: Pick) -> Selector {
   :only_leak       => :code("leak")
 }
 
-data Seen { place: Place, code: Code }
+table Message | wording: Str {
+  empty       | ""
+  short       | "m"
+}
+
+data Seen { place: Place, code: Code, message: Message }
 data Reach { area: Area, pick: Pick }
 data ModelSetting { reach: Reach, level: Level }
-data ModelWaiver { reach: Reach, count: Count, days_left: Int }
+data ModelWaiver { reach: Reach, message: Message?, count: Count, days_left: Int }
 
 data World {
   settings: List<ModelSetting> = [],
@@ -106,6 +111,10 @@ data World {
 
 fn Reach.has(self, seen: Seen) -> Bool {
   places(@area).has(seen.place) and codes(@pick).has(seen.code)
+}
+
+fn ModelWaiver.has(self, seen: Seen) -> Bool {
+  @reach.has(seen) and (@message is none or @message == seen.message)
 }
 
 // The smaller reach is the more specific.
@@ -142,7 +151,7 @@ fn World.is_waivable(self, seen: Seen) -> Bool {
 }
 
 fn World.may_excuse(self, waiver: Size, seen: Seen) -> Bool {
-  @waivers[waiver].days_left >= 0 and @waivers[waiver].reach.has(seen) and @is_waivable(seen)
+  @waivers[waiver].days_left >= 0 and @waivers[waiver].has(seen) and @is_waivable(seen)
 }
 
 fn World.limit(self, waiver: Size) -> Size {
@@ -159,8 +168,13 @@ fn World.by_need(self) -> List<Size> {
 
 // The waivers, in the order in which they're offered findings.
 fn World.by_claim(self) -> List<Size> {
-  positions(@waivers.size)
-    .sorted_by(at => (@waivers[at].count is not :exactly(_), @waivers[at].reach.size()))
+  positions(@waivers.size).sorted_by(
+    at => (
+      @waivers[at].count is not :exactly(_),
+      @waivers[at].reach.size(),
+      @waivers[at].message is none,
+    )
+  )
 }
 
 // Every way to give each finding a waiver or none.
@@ -189,7 +203,7 @@ fn World.expected_notices(self, sharing: [Size?]) -> List<Notice> {
   var notices = List<Notice>()
   for at, waiver in @waivers {
     used = uses(sharing, at)
-    found = used + @seen.count(seen => waiver.reach.has(seen) and not @is_waivable(seen))
+    found = used + @seen.count(seen => waiver.has(seen) and not @is_waivable(seen))
     if waiver.days_left < 0 { notices.push(:expired_waiver(at)) }
     if waiver.days_left >= 0 and used == 0 { notices.push(:unused_waiver(at)) }
     if waiver.days_left >= 0 and waiver.count is :exactly(expected) and found < expected {
@@ -208,7 +222,7 @@ fn World.expected_notices(self, sharing: [Size?]) -> List<Notice> {
 
   for at, waiver in @waivers {
     for ban in bans {
-      has_met = @seen.any(seen => waiver.reach.has(seen) and @setting_for(seen) == ban)
+      has_met = @seen.any(seen => waiver.has(seen) and @setting_for(seen) == ban)
       if waiver.days_left >= 0 and (has_met or waiver.reach.contradicts(@settings[ban].reach)) {
         notices.push(:lowering(Lowering { rule: :waiver(at), ban }))
       }
@@ -232,6 +246,7 @@ fn World.config(self) -> Config {
     waivers: @waivers.map(waiver => Waiver {
       codes: selector(waiver.reach.pick),
       region: region(waiver.reach.area),
+      message: waiver.message.map(message => "{message.wording}"),
       reason: "old code",
       count: waiver.count,
       last_day: today().plus_days(waiver.days_left),
@@ -242,13 +257,17 @@ fn World.config(self) -> Config {
 }
 
 fn World.run(self) -> List<Finding> {
-  @seen.map(seen => finding(seen.code.name, seen.place.path, seen.place.line))
+  @seen.map(seen => finding(seen.code.name, seen.place.path, seen.place.line, seen.message.wording))
 }
 
 fn draw_reach(edit rng: random.Rng) -> Reach {
   // Wide reaches are likelier, since only those that overlap are hard.
   area = Area.all[min(rng.below(Area.all.size), rng.below(Area.all.size))]
   Reach { area, pick: Pick.all[rng.below(Pick.all.size)] }
+}
+
+fn draw_message(edit rng: random.Rng) -> Message? {
+  if rng.below(3) == 0 { Message.all[rng.below(2)] } else { none }
 }
 
 fn draw_world(edit rng: random.Rng) -> World {
@@ -281,6 +300,7 @@ fn draw_world(edit rng: random.Rng) -> World {
     count = counts[rng.below(counts.size)]
     world.waivers.push(ModelWaiver {
       reach: draw_reach(edit rng),
+      message: draw_message(edit rng),
       count,
       days_left: rng.below(6) - 1,
     })
@@ -298,6 +318,7 @@ fn draw_crowded_world(edit rng: random.Rng) -> World {
     limit = rng.below(7)
     world.waivers.push(ModelWaiver {
       reach: draw_reach(edit rng),
+      message: draw_message(edit rng),
       count: if rng.below(3) == 0 { :exactly(limit) } else { :up_to(limit) },
       days_left: rng.below(12) - 1,
     })
@@ -309,10 +330,14 @@ fn draw_crowded_world(edit rng: random.Rng) -> World {
 
 fn World.add_findings(edit self, count: Size, edit rng: random.Rng) {
   for _ in 0..count {
-    @seen.push(Seen { place: Place.all[rng.below(6)], code: Code.all[rng.below(3)] })
+    @seen.push(Seen {
+      place: Place.all[rng.below(6)],
+      code: Code.all[rng.below(3)],
+      message: Message.all[rng.below(2)],
+    })
   }
 
-  @seen.sort_by(seen => (Int(seen.place), Int(seen.code)))
+  @seen.sort_by(seen => (Int(seen.place), Int(seen.code), Int(seen.message)))
 }
 
 table severity(level: Level) -> Severity {
