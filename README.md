@@ -69,6 +69,7 @@ An expected finding has appeared if its waiver excused it, or if it was forbidde
 | In `report.notices` | Means |
 |-|-|
 | `:unused_waiver` | It excused nothing. |
+| `:spare_room` | A waiver for `:up_to(n)` excused some findings, but fewer than n. |
 | `:expired_waiver` | Its last day has passed. |
 | `:missing_findings` | Fewer than n findings appeared for a waiver for `:exactly(n)`. |
 | `:lowering` | A setting or a waiver contradicts a `:forbid`, and was overruled. One that's less specific than the ban isn't reported, unless their ranges of lines cross, or it's a waiver that covers a forbidden finding. Two ranges cross if they share a line and neither contains the other. |

@@ -51,6 +51,7 @@ pub fn Policy.describe(self, notice: Notice) -> Text {
       "{@name(:waiver(at))} expired after {day}"
     }
     :unused_waiver(at) => "{@name(:waiver(at))} excuses nothing"
+    :spare_room(spare) => "{@name(:waiver(spare.waiver))} allows {spare.allowed} findings, but excuses only {spare.excused}"
     :missing_findings(short) => {
       expected = short.expected.with_noun("finding", "findings")
       "{@name(:waiver(short.waiver))} expected {expected}, but got {short.found}"

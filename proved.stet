@@ -298,6 +298,11 @@ spec fn is_due(config: Config, notice: Notice, verdicts: [Verdict], today: Date)
     :unused_waiver(at) => config.waivers.get(at) is some(waiver)
       and is_live(waiver, today)
       and excused_by(at, verdicts) == 0
+    :spare_room(spare) => config.waivers.get(spare.waiver) is some(waiver)
+      and is_live(waiver, today)
+      and waiver.count == :up_to(spare.allowed)
+      and spare.excused == excused_by(spare.waiver, verdicts)
+      and 0 < spare.excused < spare.allowed
     :missing_findings(short) => config.waivers.get(short.waiver) is some(waiver)
       and is_live(waiver, today)
       and waiver.count == :exactly(short.expected)

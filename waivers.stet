@@ -75,6 +75,9 @@ pub data Verdict {
 // excused, and those that it covers which were forbidden or already silent.
 pub data Shortfall { waiver: Size, expected: Size, found: Size }
 
+// A waiver for up to `allowed` findings that excused some, but fewer than that.
+pub data SpareRoom { waiver: Size, allowed: Size, excused: Size }
+
 // A rule that tried to lower a forbidden code, and the position of the setting that forbids it.
 pub data Lowering { rule: Rule, ban: Size }
 
@@ -83,6 +86,7 @@ pub data Lowering { rule: Rule, ban: Size }
 pub type Notice =
   | expired_waiver(Size)
   | unused_waiver(Size)
+  | spare_room(SpareRoom)
   | missing_findings(Shortfall)
   | lowering(Lowering)
 
@@ -342,6 +346,10 @@ fn Policy.waiver_notices(self, used: [Size], found: [Size], today: Date) -> List
     }
 
     if used[at] == 0 { notices.push(:unused_waiver(at)) }
+    if waiver.count is :up_to(allowed) and 0 < used[at] < allowed {
+      notices.push(:spare_room(SpareRoom { waiver: at, allowed, excused: used[at] }))
+    }
+
     if waiver.count is :exactly(expected) and found[at] < expected {
       notices.push(:missing_findings(Shortfall { waiver: at, expected, found: found[at] }))
     }
@@ -556,6 +564,10 @@ spec fn is_due_to(waiver: Waiver, used: Int, found: Int, notice: Notice, today: 
   match notice {
     :expired_waiver(_) => not is_live
     :unused_waiver(_) => is_live and used == 0
+    :spare_room(spare) => is_live
+      and waiver.count == :up_to(spare.allowed)
+      and spare.excused == used
+      and 0 < used < spare.allowed
     :missing_findings(short) => is_live
       and waiver.count == :exactly(short.expected)
       and short.found == found
@@ -568,6 +580,7 @@ spec fn is_due_to(waiver: Waiver, used: Int, found: Int, notice: Notice, today: 
 spec fn subject(notice: Notice) -> Size? {
   match notice {
     :expired_waiver(at) | :unused_waiver(at) => at
+    :spare_room(spare) => spare.waiver
     :missing_findings(shortfall) => shortfall.waiver
     :lowering(_) => none
   }

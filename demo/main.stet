@@ -34,6 +34,13 @@ fn config() -> Config {
       },
       Waiver { codes: :code("naming"), region: Region("src/io.c"), reason: "public API" },
       Waiver {
+        codes: :code("naming"),
+        region: Region("src/old.c"),
+        message: "too short",
+        count: :up_to(3),
+        reason: "to be rewritten",
+      },
+      Waiver {
         codes: :code("leak"),
         region: Region("src/io.c"),
         last_day: Date.of(2026, 12, 31),
@@ -48,6 +55,7 @@ fn findings() -> List<Finding> {
     Finding { code: "tabs", location: Location("src/old.c", 90) },
     Finding { code: "tabs", location: Location("src/old.c", 3) },
     Finding { code: "tabs", location: Location("src/old.c", 4) },
+    Finding { code: "naming", location: Location("src/old.c", 7), message: "too short" },
     Finding { code: "gets", location: Location("src/io.c", 12), message: "may overflow" },
     Finding { code: "leak", location: Location("src/io.c", 50), message: "line isn't freed" },
     Finding { code: "leak", location: Location("test/leaks.c", 8) },

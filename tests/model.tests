@@ -5,7 +5,7 @@
 import random
 import waivers {
   Config, Count, Finding, Group, Level, Lowering, Notice, Policy, Region, Report, Selector, Setting,
-  Severity, Shortfall, Waiver,
+  Severity, Shortfall, SpareRoom, Waiver,
 }
 import ./helpers { date, finding, severities, today, waivers_used }
 
@@ -206,6 +206,10 @@ fn World.expected_notices(self, sharing: [Size?]) -> List<Notice> {
     found = used + @seen.count(seen => waiver.has(seen) and not @is_waivable(seen))
     if waiver.days_left < 0 { notices.push(:expired_waiver(at)) }
     if waiver.days_left >= 0 and used == 0 { notices.push(:unused_waiver(at)) }
+    if waiver.count is :up_to(allowed) and used != 0 and used != allowed {
+      notices.push(:spare_room(SpareRoom { waiver: at, allowed, excused: used }))
+    }
+
     if waiver.days_left >= 0 and waiver.count is :exactly(expected) and found < expected {
       notices.push(:missing_findings(Shortfall { waiver: at, expected, found }))
     }

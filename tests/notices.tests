@@ -1,9 +1,24 @@
-import waivers { Config, Policy, Region, Setting, Shortfall, Verdict, Waiver }
-import ./helpers { date, finding, severities, today, waiver, waivers_used }
+import waivers { Config, Policy, Region, Setting, Shortfall, SpareRoom, Verdict, Waiver }
+import ./helpers { date, finding, notice_lines, severities, today, waiver, waivers_used }
 
-test "a waiver that excuses something isn't reported, even with room to spare" {
-  policy = Policy(Config { waivers: [waiver(:all, "", each(:up_to(5), :exactly(1), :unlimited))] })
+test "a waiver that excuses something isn't reported, if it's full or unlimited" {
+  policy = Policy(Config { waivers: [waiver(:all, "", each(:up_to(1), :exactly(1), :unlimited))] })
   expect policy.settle([finding("tabs", "a.c")], today()).notices == []
+}
+
+test "a waiver that excuses some findings, but fewer than it allows, has spare room" {
+  policy = Policy(Config {
+    waivers: ["b.c", "a.c", "c.c"].map(path => waiver(:code("x"), path, :up_to(50))),
+  })
+
+  report = policy.settle([finding("x", "a.c")], today())
+  expect report.notices == [
+    :unused_waiver(0),
+    :spare_room(SpareRoom { waiver: 1, allowed: 50, excused: 1 }),
+    :unused_waiver(2),
+  ]
+  expect notice_lines(policy, report)[1]
+    == "'waive x in a.c' allows 50 findings, but excuses only 1"
 }
 
 test "a waiver is unused if its finding is gone, allowed or excused by another" {
