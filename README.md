@@ -74,9 +74,12 @@ An expected finding has appeared if its waiver excused it, or if it was forbidde
 | `:missing_findings` | Fewer than n findings appeared for a waiver for `:exactly(n)`. |
 | `:lowering` | A setting or a waiver contradicts a `:forbid`, and was overruled. One that's less specific than the ban isn't reported, unless their ranges of lines cross, or it's a waiver that covers a forbidden finding. Two ranges cross if they share a line and neither contains the other. |
 
-The notices assume that the run checked everything. If it skipped some files or codes, their waivers will look unused.
-
 Give a rule a `source`, such as `"lint.toml:4"`, to have `explain` and `describe` mention it. Each of those returns one line that's safe to print: each tab, line feed or carriage return in a path, a message or a reason shows as one space, and a terminal code or any other unsafe character as `�`. A refusal's text is shown the same way. The Report keeps the original.
+
+## Runs that check only some files
+List the folders and files that the run checked, as in `policy.settle(findings, today, checked: [Region("src/a.c"), Region("lib")])`. With no list it checked everywhere, and with an empty one nothing. A waiver is *checked* if its whole region lies within one entry.
+
+An unchecked waiver excuses findings as usual, but is never reported as unused, as missing findings or as having spare room. Expiry and attempts to lower are still reported, and findings outside the list are settled like any other. The list is only of places, so if a run skipped some codes, their waivers will look unused.
 
 ## Refusals
 `Policy(config)` fails with an `InvalidRule` for a code that isn't listed, a group that isn't declared, a range that ends before it starts, or a waiver with a blank reason. Its `rule` is the position of the first group, setting or waiver with a mistake, and it prints as `settings[0] names the code "get", which isn't listed`.

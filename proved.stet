@@ -9,16 +9,23 @@ import ./waivers {
   Selector, Setting, Severity, Shortfall, Verdict, Waiver,
 }
 
-pub proof fn order_never_matters(policy: Policy, one: [Finding], other: [Finding], today: Date) {
+pub proof fn order_never_matters(
+  policy: Policy,
+  one: [Finding],
+  other: [Finding],
+  today: Date,
+  checked: [Region],
+) {
   require is_permutation(one, other)
-  claim if policy.settle(one, today) returns first and policy.settle(other, today) returns second {
+  claim if policy.settle(one, today, checked) returns first
+      and policy.settle(other, today, checked) returns second {
     first == second
   }
 
   prove one.sorted() == other.sorted()
 }
 
-pub fn settle_by(config: Config, run: [Finding], today: Date) -> Report {
+pub fn settle_by(config: Config, run: [Finding], today: Date, checked: [Region]) -> Report {
   // A Config is refused only for one of these mistakes.
   claim succeeds
     == (config.groups.all(group => group.codes.all(code => is_known(config, code)))
@@ -114,13 +121,13 @@ pub fn settle_by(config: Config, run: [Finding], today: Date) -> Report {
   // The report has each notice that's due, and no other.
   claim if succeeds {
     every notice: Notice {
-      result.notices.has(notice) == is_due(config, notice, result.verdicts, today)
+      result.notices.has(notice) == is_due(config, notice, result.verdicts, today, checked)
     }
   }
 
   // Nobody is told that findings are missing when they're there, or left to think that they are.
   claim if succeeds {
-    every at in 0..config.waivers.size { tells_what_is_missing(config, at, result, today) }
+    every at in 0..config.waivers.size { tells_what_is_missing(config, at, result, today, checked) }
   }
 
   // Nobody who tried to silence a forbidden finding is overruled without being told.
@@ -129,7 +136,7 @@ pub fn settle_by(config: Config, run: [Finding], today: Date) -> Report {
   }
 
   policy = Policy(config)
-  report = policy.settle(run, today)
+  report = policy.settle(run, today, checked)
   prove every verdict in report.verdicts { names_the_winner(config, verdict) } by {
     winner_for_config(policy, config, verdict, today)
   }
@@ -143,12 +150,14 @@ pub fn settle_by(config: Config, run: [Finding], today: Date) -> Report {
     chosen_names_it(policy, config, verdict, today)
   }
 
-  proof same_notices(policy, config, report.verdicts, today)
+  proof same_notices(policy, config, report.verdicts, today, checked)
   proof overruled_are_told(config, report.verdicts, report.notices, today)
   proof best_for_config(policy, config, report.verdicts, today)
   proof best_leaves_no_room(config, report.verdicts, today)
-  prove every at in 0..config.waivers.size { tells_what_is_missing(config, at, report, today) } by {
-    missing_is_told(config, at, report, today)
+  prove every at in 0..config.waivers.size {
+    tells_what_is_missing(config, at, report, today, checked)
+  } by {
+    missing_is_told(config, at, report, today, checked)
   }
 
   report
@@ -222,17 +231,20 @@ spec fn turn_to_be_checked(rule: GroupOrRule) -> (Int, Int) {
   }
 }
 
-// Settles a run, and then again with only the waivers at the positions in `kept`, in that order.
+// Settles a run, and then again with only the waivers at the positions in `kept`, in that order,
+// and with any list of what was checked.
 pub fn settle_with_fewer(
   config: Config,
   kept: [Size],
   run: [Finding],
   today: Date,
+  checked: [Region],
+  checked_again: [Region],
 ) -> (Report, Report) {
   proved require kept.all_distinct(at => at) and every at in kept { at < config.waivers.size }
 
   // Deleting waivers that are reported as unused or expired changes no finding's severity, and nor
-  // does putting the rest in another order.
+  // does putting the rest in another order, or changing the list of what was checked.
   claim if succeeds and keeps_the_needed(config, kept, result.0) {
     result.0.verdicts.map(verdict => (verdict.finding, verdict.severity))
       == result.1.verdicts.map(verdict => (verdict.finding, verdict.severity))
@@ -241,8 +253,8 @@ pub fn settle_with_fewer(
   fewer = Config { ..config, waivers: kept.map(at => config.waivers[at]) }
   policy = Policy(config)
   tidied = Policy(fewer)
-  before = policy.settle(run, today)
-  after = tidied.settle(run, today)
+  before = policy.settle(run, today, checked)
+  after = tidied.settle(run, today, checked_again)
   proof if keeps_the_needed(config, kept, before) {
     best_for_config(policy, config, before.verdicts, today)
     best_for_config(tidied, fewer, after.verdicts, today)
@@ -266,10 +278,15 @@ spec fn keeps_the_needed(config: Config, kept: [Size], report: Report) -> Bool {
 }
 
 // `explain` and `describe` accept all that a policy's own report has.
-pub fn put_into_words(policy: Policy, run: [Finding], today: Date) -> List<Text> {
+pub fn put_into_words(
+  policy: Policy,
+  run: [Finding],
+  today: Date,
+  checked: [Region],
+) -> List<Text> {
   claim never panics
 
-  report = policy.settle(run, today)
+  report = policy.settle(run, today, checked)
   report.verdicts.map(verdict => policy.explain(verdict))
     + report.notices.map(notice => policy.describe(notice))
 }
@@ -292,19 +309,28 @@ spec fn leaves_no_room(config: Config, verdicts: [Verdict], today: Date) -> Bool
   }
 }
 
-spec fn is_due(config: Config, notice: Notice, verdicts: [Verdict], today: Date) -> Bool {
+spec fn is_due(
+  config: Config,
+  notice: Notice,
+  verdicts: [Verdict],
+  today: Date,
+  checked: [Region],
+) -> Bool {
   match notice {
     :expired_waiver(at) => config.waivers.get(at) is some(waiver) and not is_live(waiver, today)
     :unused_waiver(at) => config.waivers.get(at) is some(waiver)
       and is_live(waiver, today)
+      and is_checked(waiver, checked)
       and excused_by(at, verdicts) == 0
     :spare_room(spare) => config.waivers.get(spare.waiver) is some(waiver)
       and is_live(waiver, today)
+      and is_checked(waiver, checked)
       and waiver.count == :up_to(spare.allowed)
       and spare.excused == excused_by(spare.waiver, verdicts)
       and 0 < spare.excused < spare.allowed
     :missing_findings(short) => config.waivers.get(short.waiver) is some(waiver)
       and is_live(waiver, today)
+      and is_checked(waiver, checked)
       and waiver.count == :exactly(short.expected)
       and short.found
         == excused_by(short.waiver, verdicts) + beyond_excuse(config, waiver, verdicts)
@@ -336,12 +362,19 @@ spec fn appeared_for(config: Config, at: Int, waiver: Waiver, verdicts: [Verdict
   )
 }
 
-spec fn tells_what_is_missing(config: Config, at: Int, report: Report, today: Date) -> Bool {
+spec fn tells_what_is_missing(
+  config: Config,
+  at: Int,
+  report: Report,
+  today: Date,
+  checked: [Region],
+) -> Bool {
   waiver = config.waivers.get(at) else return true
   every short: Shortfall {
     if short.waiver == at {
       report.notices.has(:missing_findings(short))
         == (is_live(waiver, today)
+          and is_checked(waiver, checked)
           and waiver.count == :exactly(short.expected)
           and short.found == appeared_for(config, at, waiver, report.verdicts)
           and short.found < short.expected)
@@ -413,6 +446,21 @@ spec fn lacks_a_line_of(one: Region, other: Region) -> Bool {
 
 spec fn share_a_place(one: Region, other: Region) -> Bool {
   any path: Text, line: Size { is_in(path, line, one) and is_in(path, line, other) }
+}
+
+spec fn is_checked(waiver: Waiver, checked: [Region]) -> Bool {
+  any entry in checked { is_wholly_in(waiver.region, entry) }
+}
+
+// A range is in whatever has both of its ends. A folder or a file is in any folder that has its
+// path.
+spec fn is_wholly_in(region: Region, entry: Region) -> Bool {
+  if region.lines is some(lines) {
+    return is_in(region.path, lines.first, entry) and is_in(region.path, lines.last, entry)
+  }
+
+  entry.lines is none
+    and if region.path == "" { entry.path == "" } else { is_in(region.path, 0, entry) }
 }
 
 spec fn is_live(waiver: Waiver, today: Date) -> Bool {

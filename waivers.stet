@@ -9,7 +9,7 @@ part messages, proofs/settling
 import time { Date }
 import ./rules/bans { Bans, contradicts }
 import ./rules/codes { Groups }
-import ./rules/excuses { Request, Waivers, is_short }
+import ./rules/excuses { Request, Waivers, is_short, was_checked }
 import ./rules/findings
 import ./rules/levels { Settings }
 import ./rules/matching { number_picked, uses }
@@ -61,6 +61,7 @@ pub type Policy {
   default_severity: Severity,
 }
   claim @bans.are_of(@settings)
+  claim every waiver in @waivers.list { waiver.region.is_in_order() }
 
 pub data Verdict {
   finding: Finding,
@@ -156,7 +157,14 @@ fn check_scope(
 }
 
 // Gives each of a run's findings its final severity. `today` says which waivers have expired.
-pub fn Policy.settle(self, run: [Finding], today: Date) -> Report {
+// `checked` has the folders and files that the run looked at. A waiver that isn't wholly within one
+// of them isn't reported as unused, as missing findings or as having spare room.
+pub fn Policy.settle(
+  self,
+  run: [Finding],
+  today: Date,
+  checked: [Region] = [Region.everywhere()],
+) -> Report {
   claim never panics
   claim terminates
   claim result.verdicts.map(verdict => verdict.finding) == run.sorted()
@@ -170,32 +178,33 @@ pub fn Policy.settle(self, run: [Finding], today: Date) -> Report {
   }
 
   claim every notice: Notice {
-    result.notices.has(notice) == @is_due(notice, result.verdicts, today)
+    result.notices.has(notice) == @is_due(notice, result.verdicts, today, checked)
   }
 
   // What follows sees only the sorted findings, so the order in which they came can't matter.
-  @settle_in_order(run.sorted(), today)
+  @settle_in_order(run.sorted(), today, checked)
 }
 
-fn Policy.settle_in_order(self, run: [Finding], today: Date) -> Report {
+fn Policy.settle_in_order(self, run: [Finding], today: Date, checked: [Region]) -> Report {
   claim every other: List<Size?> {
     if @could_share(result.verdicts, other, today) { @is_no_better(other, result.verdicts) }
   }
 
   claim every notice: Notice {
-    result.notices.has(notice) == @is_due(notice, result.verdicts, today)
+    result.notices.has(notice) == @is_due(notice, result.verdicts, today, checked)
   }
 
   judged = run.map(finding => @judge(finding))
   requests = judged.map(verdict => @request(verdict, today))
-  shares = @waivers.share_out(requests, @groups)
+  is_checked = @waivers.are_checked(checked)
+  shares = @waivers.share_out(requests, is_checked, @groups)
   verdicts = excuse(judged, shares.waiver_of)
   prove @are_requests_of(verdicts, requests, today)
   proof verdicts_are_best(self, verdicts, requests, shares.waiver_of, today)
   lowerings = @setting_lowerings() + @waiver_lowerings(verdicts, today)
-  found = @count_found(shares.used, verdicts, today)
-  notices =
-    @waiver_notices(shares.used, found, today) + lowerings.map(each => Notice.lowering(each))
+  found = @count_found(shares.used, is_checked, verdicts, today)
+  notices = @waiver_notices(shares.used, found, is_checked, today)
+    + lowerings.map(each => Notice.lowering(each))
   Report { verdicts, notices }
 }
 
@@ -257,16 +266,22 @@ fn excuse(take verdicts: List<Verdict>, waiver_of: [Size?]) -> List<Verdict> {
   verdicts
 }
 
-// Returns `used`, which says how many findings each waiver excused. But a waiver that's short of
-// what it expects also gets those that it covers which were beyond excuse. Only such waivers are
-// looked up, so that no other slows down a finding that's already silent.
-fn Policy.count_found(self, used: [Size], verdicts: [Verdict], today: Date) -> List<Size> {
-  require used.size == @waivers.list.size
+// Returns `used`, which says how many findings each waiver excused. But a checked waiver that's
+// short of what it expects also gets those that it covers which were beyond excuse. Only such
+// waivers are looked up, so that no other slows down a finding that's already silent.
+fn Policy.count_found(
+  self,
+  used: [Size],
+  is_checked: [Bool],
+  verdicts: [Verdict],
+  today: Date,
+) -> List<Size> {
+  require used.size == is_checked.size == @waivers.list.size
   claim result.size == used.size
   claim every at, waiver in @waivers.list {
     result[at]
       == used[at]
-        + if is_short(waiver, used[at], today) {
+        + if is_checked[at] and is_short(waiver, used[at], today) {
           @beyond_excuse(@waivers.scopes.list[at], verdicts)
         } else {
           0
@@ -274,7 +289,7 @@ fn Policy.count_found(self, used: [Size], verdicts: [Verdict], today: Date) -> L
   }
 
   var found = copy used
-  short = @waivers.short_of_findings(used, today)
+  short = @waivers.short_of_findings(used, is_checked, today)
   if short.is_empty() { return found }
 
   counts = @count_beyond_excuse(Scopes(short.map(at => @waivers.scopes.list[at])), verdicts)
@@ -322,13 +337,19 @@ fn Policy.count_beyond_excuse(self, scopes: Scopes, verdicts: [Verdict]) -> List
 }
 
 // `used` says how many findings each waiver excused, and `found` how many appeared for it.
-fn Policy.waiver_notices(self, used: [Size], found: [Size], today: Date) -> List<Notice> {
-  require used.size == found.size == @waivers.list.size
+fn Policy.waiver_notices(
+  self,
+  used: [Size],
+  found: [Size],
+  is_checked: [Bool],
+  today: Date,
+) -> List<Notice> {
+  require used.size == found.size == is_checked.size == @waivers.list.size
   claim every notice: Notice {
     result.has(notice)
       == (subject(notice) is some(at)
         and at < used.size
-        and is_due_to(@waivers.list[at], used[at], found[at], notice, today))
+        and is_due_to(@waivers.list[at], used[at], found[at], is_checked[at], notice, today))
   }
 
   var notices = List<Notice>()
@@ -337,7 +358,14 @@ fn Policy.waiver_notices(self, used: [Size], found: [Size], today: Date) -> List
       notices.has(notice)
         == (subject(notice) is some(done)
           and done < at
-          and is_due_to(@waivers.list[done], used[done], found[done], notice, today))
+          and is_due_to(
+            @waivers.list[done],
+            used[done],
+            found[done],
+            is_checked[done],
+            notice,
+            today,
+          ))
     }
 
     if waiver.has_expired(today) {
@@ -345,6 +373,7 @@ fn Policy.waiver_notices(self, used: [Size], found: [Size], today: Date) -> List
       continue
     }
 
+    if not is_checked[at] { continue }
     if used[at] == 0 { notices.push(:unused_waiver(at)) }
     if waiver.count is :up_to(allowed) and 0 < used[at] < allowed {
       notices.push(:spare_room(SpareRoom { waiver: at, allowed, excused: used[at] }))
@@ -514,7 +543,13 @@ spec fn excused_by(waiver: Int, verdicts: [Verdict]) -> Int {
   verdicts.count(verdict => verdict.waiver is some(at) and at == waiver)
 }
 
-internal spec fn Policy.is_due(self, notice: Notice, verdicts: [Verdict], today: Date) -> Bool {
+internal spec fn Policy.is_due(
+  self,
+  notice: Notice,
+  verdicts: [Verdict],
+  today: Date,
+  checked: [Region],
+) -> Bool {
   if notice is :lowering(attempt) {
     return match attempt.rule {
       :setting(at) => @setting_lowers(at, attempt.ban)
@@ -529,7 +564,7 @@ internal spec fn Policy.is_due(self, notice: Notice, verdicts: [Verdict], today:
     Scope { codes: waiver.codes, region: waiver.region, message: waiver.message },
     verdicts,
   )
-  is_due_to(waiver, used, found, notice, today)
+  is_due_to(waiver, used, found, was_checked(waiver, checked), notice, today)
 }
 
 // How many of the findings in a scope are forbidden or already silent.
@@ -559,16 +594,25 @@ internal spec fn Policy.contradicts(self, selector: Selector, region: Region, ba
 }
 
 // Whether a waiver that excused `used` findings, of `found` that appeared, should get this notice.
-spec fn is_due_to(waiver: Waiver, used: Int, found: Int, notice: Notice, today: Date) -> Bool {
+spec fn is_due_to(
+  waiver: Waiver,
+  used: Int,
+  found: Int,
+  is_checked: Bool,
+  notice: Notice,
+  today: Date,
+) -> Bool {
   is_live = if waiver.last_day is some(day) { today <= day } else { true }
   match notice {
     :expired_waiver(_) => not is_live
-    :unused_waiver(_) => is_live and used == 0
+    :unused_waiver(_) => is_live and is_checked and used == 0
     :spare_room(spare) => is_live
+      and is_checked
       and waiver.count == :up_to(spare.allowed)
       and spare.excused == used
       and 0 < used < spare.allowed
     :missing_findings(short) => is_live
+      and is_checked
       and waiver.count == :exactly(short.expected)
       and short.found == found
       and found < short.expected

@@ -36,9 +36,11 @@ proof fn same_notice(
   notice: Notice,
   verdicts: [Verdict],
   today: Date,
+  checked: [Region],
 ) {
   require policy.is_of(config) and every verdict in verdicts { policy.is_justified(verdict, today) }
-  claim policy.is_due(notice, verdicts, today) == is_due(config, notice, verdicts, today)
+  claim policy.is_due(notice, verdicts, today, checked)
+    == is_due(config, notice, verdicts, today, checked)
 
   if notice is :missing_findings(short) and config.waivers.get(short.waiver) is some(waiver) {
     same_beyond_excuse(policy, config, waiver, verdicts, today)
@@ -56,12 +58,19 @@ proof fn same_notice(
   }
 }
 
-proof fn same_notices(policy: Policy, config: Config, verdicts: [Verdict], today: Date) {
+proof fn same_notices(
+  policy: Policy,
+  config: Config,
+  verdicts: [Verdict],
+  today: Date,
+  checked: [Region],
+) {
   require policy.is_of(config) and every verdict in verdicts { policy.is_justified(verdict, today) }
   claim every notice: Notice {
-    policy.is_due(notice, verdicts, today) == is_due(config, notice, verdicts, today)
+    policy.is_due(notice, verdicts, today, checked)
+      == is_due(config, notice, verdicts, today, checked)
   } by {
-    same_notice(policy, config, notice, verdicts, today)
+    same_notice(policy, config, notice, verdicts, today, checked)
   }
 }
 

@@ -23,14 +23,14 @@ proof fn same_beyond_excuse(
   }
 }
 
-proof fn missing_is_told(config: Config, at: Size, report: Report, today: Date) {
+proof fn missing_is_told(config: Config, at: Size, report: Report, today: Date, checked: [Region]) {
   require at < config.waivers.size
   require is_best(config, report.verdicts, today) and leaves_no_room(config, report.verdicts, today)
   require every notice: Notice {
-    report.notices.has(notice) == is_due(config, notice, report.verdicts, today)
+    report.notices.has(notice) == is_due(config, notice, report.verdicts, today, checked)
   }
 
-  claim tells_what_is_missing(config, at, report, today)
+  claim tells_what_is_missing(config, at, report, today, checked)
 
   waiver = config.waivers[at]
   if is_live(waiver, today) and waiver.count is :exactly(expected) {

@@ -10,7 +10,7 @@ import ./matching {
   Matching, no_way_gives_out_more, no_way_serves_another, no_way_serves_more, number_picked, share,
   uses,
 }
-import ./regions { Region }
+import ./regions { Region, lies_within }
 import ./scopes { Scope, Scopes }
 
 // How many findings a waiver may excuse in one run. With `exactly`, it also expects that many.
@@ -38,6 +38,10 @@ pub fn Waiver.has_expired(self, today: Date) -> Bool { @last_day is some(day) an
 // Whether a waiver is live, and expects more findings than the `used` that it excused.
 pub fn is_short(waiver: Waiver, used: Size, today: Date) -> Bool {
   waiver.count is :exactly(expected) and used < expected and not waiver.has_expired(today)
+}
+
+pub spec fn was_checked(waiver: Waiver, checked: [Region]) -> Bool {
+  any region in checked { lies_within(waiver.region, region) }
 }
 
 // How many findings this waiver may excuse, in a run that has `total`.
@@ -80,15 +84,34 @@ pub spec fn Waivers.is_live_for(
     and if @list[at].last_day is some(day) { today <= day }
 }
 
-// Returns the positions of the live waivers that excused fewer findings than they expect.
-pub fn Waivers.short_of_findings(self, used: [Size], today: Date) -> List<Size> {
-  require used.size == @list.size
+// Says for each waiver whether its whole region lies within one of those that a run checked.
+pub fn Waivers.are_checked(self, checked: [Region]) -> List<Bool> {
+  claim result.size == @list.size
+  claim every at, waiver in @list {
+    if waiver.region.is_in_order() { result[at] == was_checked(waiver, checked) }
+  }
+
+  // A tool may list a folder once for each file in it, and every waiver there would find them all.
+  places = Scopes(Set.of(checked).map(region => Scope { codes: :all, region }))
+  @list.map(waiver => places.enclose(waiver.region))
+}
+
+// Returns the positions of the live, checked waivers that excused fewer findings than they expect.
+pub fn Waivers.short_of_findings(
+  self,
+  used: [Size],
+  is_checked: [Bool],
+  today: Date,
+) -> List<Size> {
+  require used.size == is_checked.size == @list.size
   claim every at in result { at < @list.size }
-  claim every at, waiver in @list { result.has(at) == is_short(waiver, used[at], today) }
+  claim every at, waiver in @list {
+    result.has(at) == (is_checked[at] and is_short(waiver, used[at], today))
+  }
 
   var short = List<Size>()
   for at, waiver in @list {
-    if is_short(waiver, used[at], today) { short.push(at) }
+    if is_checked[at] and is_short(waiver, used[at], today) { short.push(at) }
   }
 
   short
@@ -101,11 +124,12 @@ pub data Request { severity: Severity, waivers: List<Size> }
 pub data Shares { waiver_of: List<Size?>, used: List<Size> }
 
 // Excuses as many requests as the waivers' counts allow.
-pub fn Waivers.share_out(self, requests: [Request], groups: Groups) -> Shares {
+pub fn Waivers.share_out(self, requests: [Request], is_checked: [Bool], groups: Groups) -> Shares {
   // An importer's release would have to prove a `proved require` on a pub function all over again.
   require requests.all(
     request => request.waivers.all(waiver => waiver < @list.size and request.severity != :silent)
   )
+  require is_checked.size == @list.size
   claim @allows(requests, result.waiver_of)
   claim every other: List<Size?> {
     if @allows(requests, other) { is_no_better(requests, other, result.waiver_of) }
@@ -114,7 +138,7 @@ pub fn Waivers.share_out(self, requests: [Request], groups: Groups) -> Shares {
   claim result.used.size == @list.size
   claim every at, used in result.used { used == uses(result.waiver_of, at) }
 
-  waiver_of = @choose_waivers(requests, @choose_requests(requests), groups)
+  waiver_of = @choose_waivers(requests, @choose_requests(requests), is_checked, groups)
   var used = List.filled(@list.size, Size(0))
   for choice in waiver_of {
     if choice is some(waiver) { used[waiver] += 1 }
@@ -195,16 +219,18 @@ fn Waivers.choose_waivers(
   self,
   requests: [Request],
   chosen: Chosen,
+  is_checked: [Bool],
   groups: Groups,
 ) -> List<Size?> {
   proved require @can_share(requests) and @is_possible(requests, chosen)
+  proved require is_checked.size == @list.size
   claim @allows(requests, result)
   claim every at, waiver in result { (waiver is not none) == chosen.list.has(at) }
   claim number_picked(result) == number_picked(chosen.example)
 
   var matching =
     Matching(@requests_by_waiver(requests, chosen.list), List.filled(requests.size, Size(1)))
-  order = @by_priority(groups)
+  order = @by_priority(is_checked, groups)
   for done, waiver in order {
     invariant matching.is_at_rest()
     invariant every other in order[..done] {
@@ -244,15 +270,19 @@ fn Waivers.requests_by_waiver(self, requests: [Request], chosen: [Size]) -> List
   choices
 }
 
-// Waivers that expect their findings come first, or another could take one and have it reported as
-// missing. Then come the more specific, those with a message, and those that were listed first.
-fn Waivers.by_priority(self, groups: Groups) -> List<Size> {
+// Checked waivers come first. An unchecked one may be needed for findings that the run didn't see,
+// so it mustn't make a checked one look idle. Next are those that expect their findings, or another
+// could take one and have it reported as missing. Then come the more specific, those with a
+// message, and those that were listed first.
+fn Waivers.by_priority(self, is_checked: [Bool], groups: Groups) -> List<Size> {
+  proved require is_checked.size == @list.size
   claim every at in result { at < @list.size }
   claim result.all_distinct(at => at) and every at in 0..@list.size { result.has(at) }
 
   var order = List.filled_by(@list.size, at => Size(at))
   order.sort_by(
     at => (
+      is_checked[at],
       @list[at].count is :exactly(_),
       @scopes.list[at].specificity(groups),
       @list[at].message is not none,

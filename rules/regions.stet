@@ -64,6 +64,17 @@ internal fn Region.overlaps(self, other: Region) -> Bool {
   }
 }
 
+// Whether all of this region is in another.
+pub fn lies_within(inner: Region, outer: Region) -> Bool {
+  match (inner.lines, outer.lines) {
+    (some(a), some(b)) => b.first <= a.first and a.last <= b.last and inner.path == outer.path
+    (none, some(_)) => false
+    // Everywhere is more than any folder, though a location with an empty path is in ".".
+    (none, none) if inner.path.is_empty() => outer.path.is_empty()
+    (_, none) => is_within(inner.path, outer.path)
+  }
+}
+
 // Whether this range of lines starts before another, and ends inside it, short of its last line.
 internal fn Region.runs_into(self, other: Region) -> Bool {
   (some(a), some(b)) = (@lines, other.lines) else return false

@@ -3,7 +3,7 @@
 import ./codes { Groups, Selector }
 import ./findings { Finding }
 import ./index { Index, key_for_rule }
-import ./regions { Region }
+import ./regions { Region, lies_within }
 
 pub data Scope { codes: Selector, region: Region, message: Text? = none }
 
@@ -52,4 +52,16 @@ pub fn Scopes.covering(self, finding: Finding, groups: Groups) -> List<Size> {
 
   nearby = @index.find(finding.location.path, finding.location.line, finding.code, finding.message)
   nearby.filter(at => @list[at].covers(finding, groups))
+}
+
+// Whether all of a region is in that of one scope. Only scopes for all codes and messages count.
+pub fn Scopes.enclose(self, region: Region) -> Bool {
+  claim if every scope in @list { scope.codes == :all and scope.message is none } {
+    if region.is_in_order() {
+      result == any scope in @list { lies_within(region, scope.region) }
+    }
+  }
+
+  nearby = @index.find(region.path, region.lines?.first else 0, none)
+  nearby.any(at => lies_within(region, @list[at].region))
 }

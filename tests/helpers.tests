@@ -21,6 +21,18 @@ pub fn waiver(codes: Selector, path: Str, count: Count = :up_to(1)) -> Waiver {
   Waiver { codes, region: Region(path), count, reason: "old code" }
 }
 
+// With findings at a.c and d.c, these have spare room, are unused, are short, are in use and have
+// expired.
+pub fn one_of_each() -> List<Waiver> {
+  [
+    Waiver { ..waiver(:code("x"), "a.c", :up_to(50)), reason: "adopted" },
+    waiver(:code("x"), "b.c"),
+    waiver(:code("x"), "c.c", :exactly(2)),
+    waiver(:code("x"), "d.c", :unlimited),
+    Waiver { ..waiver(:code("x"), "e.c"), last_day: date("2027-01-06") },
+  ]
+}
+
 pub fn waivers_used(report: Report) -> List<Size?> {
   report.verdicts.map(verdict => verdict.waiver)
 }

@@ -105,6 +105,7 @@ data World {
   settings: List<ModelSetting> = [],
   waivers: List<ModelWaiver> = [],
   seen: List<Seen> = [],
+  checked: List<Area> = [:project],
   code_defaults: List<(Code, Severity)> = [],
   default_severity: Severity,
 }
@@ -128,6 +129,11 @@ fn Reach.contradicts(self, ban: Reach) -> Bool {
 
 fn contains(outer: Area, inner: Area) -> Bool {
   places(inner).all(place => places(outer).has(place))
+}
+
+fn World.is_checked(self, waiver: Size) -> Bool {
+  area = @waivers[waiver].reach.area
+  @checked.any(entry => contains(entry, area) and depth(entry) <= depth(area))
 }
 
 fn positions(count: Size) -> List<Size> { List.filled_by(count, at => Size(at)) }
@@ -170,6 +176,7 @@ fn World.by_need(self) -> List<Size> {
 fn World.by_claim(self) -> List<Size> {
   positions(@waivers.size).sorted_by(
     at => (
+      not @is_checked(at),
       @waivers[at].count is not :exactly(_),
       @waivers[at].reach.size(),
       @waivers[at].message is none,
@@ -205,6 +212,7 @@ fn World.expected_notices(self, sharing: [Size?]) -> List<Notice> {
     used = uses(sharing, at)
     found = used + @seen.count(seen => waiver.has(seen) and not @is_waivable(seen))
     if waiver.days_left < 0 { notices.push(:expired_waiver(at)) }
+    if not @is_checked(at) { continue }
     if waiver.days_left >= 0 and used == 0 { notices.push(:unused_waiver(at)) }
     if waiver.count is :up_to(allowed) and used != 0 and used != allowed {
       notices.push(:spare_room(SpareRoom { waiver: at, allowed, excused: used }))
@@ -264,6 +272,8 @@ fn World.run(self) -> List<Finding> {
   @seen.map(seen => finding(seen.code.name, seen.place.path, seen.place.line, seen.message.wording))
 }
 
+fn World.list(self) -> List<Region> { @checked.map(area => region(area)) }
+
 fn draw_reach(edit rng: random.Rng) -> Reach {
   // Wide reaches are likelier, since only those that overlap are hard.
   area = Area.all[min(rng.below(Area.all.size), rng.below(Area.all.size))]
@@ -308,6 +318,10 @@ fn draw_world(edit rng: random.Rng) -> World {
       count,
       days_left: rng.below(6) - 1,
     })
+  }
+
+  if rng.below(2) == 0 {
+    world.checked = List.filled_by(rng.below(4), _ => Area.all[rng.below(Area.all.size)])
   }
 
   world.add_findings(rng.below(8), edit rng)
@@ -381,7 +395,7 @@ test "a report agrees with a plain search, where there are too many sharings to 
 
 // Returns the waiver that the package gives each finding, and checks the rest of its report.
 fn checked_sharing(world: World) -> List<Size?> {
-  report = Policy(world.config()).settle(world.run(), today())
+  report = Policy(world.config()).settle(world.run(), today(), world.list())
   sharing = waivers_used(report)
   expect report.notices == world.expected_notices(sharing)
   for at, seen in world.seen {
@@ -445,9 +459,9 @@ test "the order of the findings changes nothing, and that of the rules no severi
   var rng = random.new(seed)
   world = if each(false, true) { draw_crowded_world(edit rng) } else { draw_world(edit rng) }
   var config = world.config(), run = world.run()
-  report = Policy(config).settle(run, today())
+  report = Policy(config).settle(run, today(), world.list())
   rng.shuffle(edit run)
-  expect Policy(config).settle(run, today()) == report
+  expect Policy(config).settle(run, today(), world.list()) == report
 
   rng.shuffle(edit config.settings)
   rng.shuffle(edit config.waivers)
@@ -460,14 +474,22 @@ test "deleting the unused and expired waivers changes no severity, and leaves no
   var rng = random.new(seed)
   world = if each(false, true) { draw_crowded_world(edit rng) } else { draw_world(edit rng) }
   config = world.config()
-  report = Policy(config).settle(world.run(), today())
+  report = Policy(config).settle(world.run(), today(), world.list())
   kept = positions(config.waivers.size).filter(
     at => not report.notices.has(:unused_waiver(at)) and not report.notices.has(:expired_waiver(at))
   )
   tidied = Policy(Config { ..config, waivers: kept.map(at => config.waivers[at]) })
-    .settle(world.run(), today())
+    .settle(world.run(), today(), world.list())
   expect severities(tidied) == severities(report)
   expect not tidied.notices.any(notice => notice is :unused_waiver(_) | :expired_waiver(_))
+}
+
+test "the list of what was checked changes no severity" (seed: u64) {
+  var rng = random.new(seed)
+  world = if each(false, true) { draw_crowded_world(edit rng) } else { draw_world(edit rng) }
+  policy = Policy(world.config())
+  expect severities(policy.settle(world.run(), today(), world.list()))
+    == severities(policy.settle(world.run(), today()))
 }
 
 test "listing the tool's codes changes no report" (seed: u64) {

@@ -54,7 +54,7 @@ fn way_to(region: Str) -> List<Text> {
 
 fn leads_on(way: [Text], from: [Text]) -> Bool { way.first_items(from.size) == from }
 
-test "rules apply, win and contradict a ban by where their paths lead" (seed: u64) {
+test "rules apply, win, are checked and contradict a ban by where their paths lead" (seed: u64) {
   var rng = random.new(seed)
   for _ in 0..200 {
     compare_with_disk(draw_path(edit rng), draw_path(edit rng), draw_path(edit rng))
@@ -70,6 +70,10 @@ fn compare_with_disk(strict: Str, lenient: Str, file: Str) {
 
   waived = Policy(Config { waivers: [waiver(:all, lenient)] }).settle(run, today())
   expect (waived.verdicts[0].waiver is not none) == is_in_lenient
+
+  partial =
+    Policy(Config { waivers: [waiver(:all, lenient)] }).settle([], today(), [Region(strict)])
+  expect partial.notices.has(:unused_waiver(0)) == is_nested
 
   deny = Setting { level: :deny, codes: :all, region: Region(strict) }
   denied = Policy(Config { settings: [deny, allow] }).settle(run, today())

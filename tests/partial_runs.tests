@@ -1,0 +1,69 @@
+import waivers { Config, Lowering, Policy, Region, Setting, Shortfall, SpareRoom, Waiver }
+import ./helpers { date, finding, notice_lines, one_of_each, today, waiver, waivers_used }
+
+test "an unchecked waiver excuses as usual, and is reported only if it has expired" {
+  policy = Policy(Config { waivers: one_of_each() })
+  run = [finding("x", "a.c", 5), finding("x", "d.c", 5)]
+  day = date("2027-01-07")
+  whole = policy.settle(run, day)
+  expect notice_lines(policy, whole) == [
+    "'waive x in a.c' allows 50 findings, but excuses only 1",
+    "'waive x in b.c' excuses nothing",
+    "'waive x in c.c' excuses nothing",
+    "'waive x in c.c' expected 2 findings, but got 0",
+    "'waive x in e.c' expired after 2027-01-06",
+  ]
+
+  partial = policy.settle(run, day, checked: [Region("./a.c")])
+  expect waivers_used(partial) == [0, 3] and partial.verdicts == whole.verdicts
+  expect partial.notices
+    == [:spare_room(SpareRoom { waiver: 0, allowed: 50, excused: 1 }), :expired_waiver(4)]
+
+  nothing = policy.settle(run, day, checked: [])
+  expect nothing.verdicts == whole.verdicts and nothing.notices == [:expired_waiver(4)]
+}
+
+test "a checked waiver is used before an unchecked one that expects the finding" {
+  policy = Policy(Config {
+    waivers: [waiver(:code("x"), "src", :exactly(2)), waiver(:code("x"), "src/a.c")],
+  })
+
+  run = [finding("x", "src/a.c", 5)]
+  partial = policy.settle(run, today(), checked: [Region("src/a.c")])
+  expect waivers_used(partial) == [1] and partial.notices == []
+
+  whole = policy.settle(run, today(), checked: [Region(".")])
+  expect waivers_used(whole) == [0]
+  expect whole.notices
+    == [:missing_findings(Shortfall { waiver: 0, expected: 2, found: 1 }), :unused_waiver(1)]
+}
+
+test "an unchecked waiver is still reported for an attempt to lower" {
+  policy = Policy(Config {
+    settings: [Setting { level: :forbid, codes: :code("x"), region: Region("a.c") }],
+    waivers: [waiver(:code("x"), "a.c"), waiver(:all, "")],
+  })
+
+  expect policy.settle([finding("x", "a.c")], today(), checked: []).notices == [
+    :lowering(Lowering { rule: :waiver(0), ban: 0 }),
+    :lowering(Lowering { rule: :waiver(1), ban: 0 }),
+  ]
+}
+
+fn is_checked(region: Region, checked: [Region]) -> Bool {
+  policy = Policy(Config { waivers: [Waiver { ..waiver(:all, ""), region }] })
+  policy.settle([], today(), checked).notices == [:unused_waiver(0)]
+}
+
+test "a waiver is checked only if all of its region is within one entry" {
+  lines = Region.of_lines("src/a.c", 3, 9)
+  expect is_checked(lines, [Region("b.c"), Region(each("src/a.c", "src/", ".", "..", ""))])
+  expect not is_checked(lines, ["src/a", "src/a.c/b", "a.c", "/"].map(path => Region(path)))
+  expect not is_checked(Region("src"), [Region("src/a.c"), Region("src/b.c")])
+  expect not is_checked(Region.everywhere(), [Region("."), Region(".."), Region("/")])
+  expect is_checked(Region.everywhere(), [Region.everywhere()])
+
+  expect is_checked(lines, [lines])
+  expect not is_checked(lines, [Region.of_lines("src/a.c", 1, 8), Region.of_lines("src/a.c", 4, 9)])
+  expect not is_checked(Region("src/a.c"), [lines])
+}
