@@ -81,6 +81,11 @@ List the folders and files that the run checked, as in `policy.settle(findings, 
 
 An unchecked waiver excuses findings as usual, but is never reported as unused, as missing findings or as having spare room. Expiry and attempts to lower are still reported, and findings outside the list are settled like any other. The list is only of places, so if a run skipped some codes, their waivers will look unused.
 
+## Baselines
+To adopt a tool on old code, `policy.baseline(findings, today, "adopted", last_day)` returns the waivers to add after the Config's own. The last day is optional. It takes the findings that end as warnings or errors, except the forbidden ones. For each path, code and message among them, in that order, it gives one waiver for that whole path, for up to as many as there are.
+
+It fails with an `InvalidBaseline` for a blank reason, then for a last day before today, and then for the first waiver that would name an unlisted code.
+
 ## Refusals
 `Policy(config)` fails with an `InvalidRule` for a code that isn't listed, a group that isn't declared, a range that ends before it starts, or a waiver with a blank reason. Its `rule` is the position of the first group, setting or waiver with a mistake, and it prints as `settings[0] names the code "get", which isn't listed`.
 

@@ -25,6 +25,18 @@ InvalidRule is Shown {
   }
 }
 
+InvalidBaseline is Shown {
+  fn text(self) -> Text {
+    line = match self {
+      :no_reason => "the baseline gives no reason"
+      :past_last_day(day) => "the baseline's last day, {day}, has passed"
+      :unknown_code(code) => "the baseline would name the code \"{code}\", which isn't listed"
+    }
+
+    printable(line)
+  }
+}
+
 // Returns a line that gives a finding, its severity and what's responsible for that. The verdict
 // has to come from this policy.
 pub fn Policy.explain(self, verdict: Verdict) -> Text {

@@ -4,7 +4,7 @@
 
 pub module
 
-part messages, proofs/settling
+part baselines, messages, proofs/settling
 
 import time { Date }
 import ./rules/bans { Bans, contradicts }
@@ -53,6 +53,7 @@ pub data InvalidRule { rule: GroupOrRule, mistake: Mistake }
 
 // A Config that has been checked and indexed. One policy can settle any number of runs.
 pub type Policy {
+  listed: Set<Text>,
   internal readonly groups: Groups,
   internal readonly settings: Settings,
   bans: Bans,
@@ -123,6 +124,7 @@ pub fn Policy.new(config: Config) -> Policy fails InvalidRule {
 
   settings = Settings(config.settings)
   Policy {
+    listed,
     groups,
     bans: Bans(settings),
     settings,
@@ -133,10 +135,10 @@ pub fn Policy.new(config: Config) -> Policy fails InvalidRule {
 }
 
 fn check_code(rule: GroupOrRule, code: Str, listed: Set<Text>) fails InvalidRule {
-  if not listed.is_empty() and not listed.has(code) {
-    fail InvalidRule { rule, mistake: :unknown_code(code) }
-  }
+  if not is_known(code, listed) { fail InvalidRule { rule, mistake: :unknown_code(code) } }
 }
+
+fn is_known(code: Str, listed: Set<Text>) -> Bool { listed.is_empty() or listed.has(code) }
 
 // Each mistake would leave a rule that covers nothing, and so a ban that's never enforced.
 fn check_scope(
@@ -462,6 +464,9 @@ fn in_order(pairs: Set<(Size, Size)>) -> List<Lowering> {
 internal spec fn Policy.is_of(self, config: Config) -> Bool {
   @settings.list == config.settings
     and @waivers.list == config.waivers
+    and (every code: Text {
+      is_known(code, @listed) == (config.codes.is_empty() or config.codes.has(code))
+    })
     and (every setting in config.settings { setting.region.is_in_order() })
     and (every waiver in config.waivers { waiver.region.is_in_order() })
     and identical(@code_defaults, config.code_defaults)

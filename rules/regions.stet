@@ -30,6 +30,9 @@ pub fn Region.of_lines(path: Str, first: Size, last: Size) -> Region {
   Region { path: clean(path), lines: Lines { first, last } }
 }
 
+// The file or folder that a location is in, with all of its lines.
+pub fn whole_path(location: Location) -> Region { Region { path: location.path, lines: none } }
+
 Region is Shown {
   fn text(self) -> Text {
     lines = @lines else return if @path.is_empty() { "the whole project" } else { @path }

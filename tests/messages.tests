@@ -1,4 +1,6 @@
-import waivers { Config, Finding, Group, InvalidRule, Lines, Policy, Region, Setting, Waiver }
+import waivers {
+  Config, Finding, Group, InvalidBaseline, InvalidRule, Lines, Policy, Region, Setting, Waiver,
+}
 import ./helpers { date, finding, style, today, waiver }
 
 test "a verdict says what's responsible for it" {
@@ -53,6 +55,19 @@ test "a refusal says which rule is wrong, and how" {
   ]
 }
 
+test "a baseline's refusal says what's wrong" {
+  refusals: List<InvalidBaseline> = [
+    :no_reason,
+    :past_last_day(date("2027-01-06")),
+    :unknown_code("w"),
+  ]
+  expect refusals.map(refusal => "{refusal}") == [
+    "the baseline gives no reason",
+    "the baseline's last day, 2027-01-06, has passed",
+    `the baseline would name the code "w", which isn't listed`,
+  ]
+}
+
 test "no text from a finding or a rule can start another line, or steer a terminal" {
   expect_shown_as("x{each("\u{1b}", "\u{2028}", "\u{202e}")}y", "x\u{fffd}y")
   expect_shown_as("x{each("\n", "\r", "\t")}y", "x y")
@@ -92,6 +107,8 @@ fn expect_shown_as(odd: Str, safe: Str) {
 
   unlisted = InvalidRule { rule: :group(0), mistake: :unknown_code(odd) }
   expect "{unlisted}" == "groups[0] names the code \"{safe}\", which isn't listed"
+  expect "{InvalidBaseline.unknown_code(odd)}"
+    == "the baseline would name the code \"{safe}\", which isn't listed"
 }
 
 test "a reason over two lines reads as one, and a terminal code is still marked" {

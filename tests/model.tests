@@ -499,3 +499,48 @@ test "listing the tool's codes changes no report" (seed: u64) {
   expect Policy(listing).settle(world.run(), today())
     == Policy(world.config()).settle(world.run(), today())
 }
+
+test "a baseline has just what's left standing, and silences all that isn't forbidden" (seed: u64) {
+  var rng = random.new(seed)
+  for _ in 0..20 { check_baseline(draw_world(edit rng)) }
+  check_baseline(draw_crowded_world(edit rng))
+}
+
+fn check_baseline(world: World) {
+  config = Config { ..world.config(), codes: Code.all.map(code => "{code.name}") }
+  sharing = checked_sharing(world)
+  standing = positions(world.seen.size)
+    .filter(at => sharing[at] is none and world.is_waivable(world.seen[at]))
+    .map(at => world.seen[at])
+
+  var expected = List<Waiver>()
+  for path in [Place.beside, Place.a1, Place.b1].map(place => place.path) {
+    for code in Code.all {
+      for message in Message.all {
+        count = standing.count(
+          seen => seen.place.path == path and seen.code == code and seen.message == message
+        )
+        if count == 0 { continue }
+        expected.push(Waiver {
+          codes: :code(code.name),
+          region: Region(path),
+          message: message.wording,
+          count: :up_to(count),
+          reason: "adopted",
+          last_day: today(),
+        })
+      }
+    }
+  }
+
+  baseline = Policy(config).baseline(world.run().reversed(), today(), "adopted", today())
+  expect baseline == expected
+
+  adopted = Policy(Config { ..config, waivers: config.waivers + baseline })
+  expect severities(adopted.settle(world.run(), today(), world.list()))
+    == world.seen.map(seen => if world.is_waivable(seen) {
+      :silent
+    } else {
+      world.severity_of(seen)
+    })
+}
