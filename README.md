@@ -86,6 +86,14 @@ To adopt a tool on old code, `policy.baseline(findings, today, "adopted", last_d
 
 It fails with an `InvalidBaseline` for a blank reason, then for a last day before today, and then for the first waiver that would name an unlisted code.
 
+## Tightening
+As findings are fixed, `policy.tighten(findings, today)` returns the Config's waivers in their order, with only these changes:
+- Expired waivers go.
+- Unused ones go too, unless they have an exact count, since that's an expectation.
+- One with spare room has its count lowered to what it excused.
+
+It takes the same `checked` list as `settle`, and leaves an unchecked waiver alone unless it has expired. **Pass the list whenever the run skipped files, and don't tighten by a run that skipped codes,** or their waivers will go as unused.
+
 ## Refusals
 `Policy(config)` fails with an `InvalidRule` for a code that isn't listed, a group that isn't declared, a range that ends before it starts, or a waiver with a blank reason. Its `rule` is the position of the first group, setting or waiver with a mistake, and it prints as `settings[0] names the code "get", which isn't listed`.
 

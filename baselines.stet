@@ -1,4 +1,4 @@
-// Writes the waivers that excuse a project's old findings.
+// Writes the waivers that excuse a project's old findings, and tightens them as those are fixed.
 
 part of waivers
 
@@ -55,4 +55,31 @@ fn Policy.count_standing(self, verdicts: [Verdict]) -> Map<Kind, Size> {
   }
 
   counts
+}
+
+// Returns the Config's waivers in their order, less what this run shows that they don't need. It
+// acts on the run's notices, so a waiver that wasn't checked is left alone unless it has expired.
+pub fn Policy.tighten(
+  self,
+  run: [Finding],
+  today: Date,
+  checked: [Region] = [Region.everywhere()],
+) -> List<Waiver> {
+  var counts = @waivers.list.map(waiver => some(waiver.count))
+  for notice in @settle(run, today, checked).notices {
+    match notice {
+      :expired_waiver(at) => counts[at] = none
+      // An exact count is an expectation, which is worth keeping even when it isn't met.
+      :unused_waiver(at) => if @waivers.list[at].count is not :exactly(_) { counts[at] = none }
+      :spare_room(spare) => counts[spare.waiver] = :up_to(spare.excused)
+      :missing_findings(_) | :lowering(_) => {}
+    }
+  }
+
+  var kept = List<Waiver>()
+  for at, waiver in @waivers.list {
+    if counts[at] is some(count) { kept.push(Waiver { ..waiver, count }) }
+  }
+
+  kept
 }

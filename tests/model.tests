@@ -544,3 +544,47 @@ fn check_baseline(world: World) {
       world.severity_of(seen)
     })
 }
+
+test "tightening agrees with the model, and changes no severity in this run or a whole one" (
+  seed: u64,
+) {
+  var rng = random.new(seed)
+  for _ in 0..50 { check_tightening(draw_world(edit rng), edit rng) }
+  check_tightening(draw_crowded_world(edit rng), edit rng)
+}
+
+fn check_tightening(world: World, edit rng: random.Rng) {
+  config = world.config()
+  sharing = checked_sharing(world)
+  var expected = List<Waiver>()
+  for at, waiver in config.waivers {
+    used = uses(sharing, at)
+    if world.waivers[at].days_left < 0 { continue }
+    if not world.is_checked(at) or waiver.count is :exactly(_) {
+      expected.push(waiver)
+    } else if used > 0 {
+      count: Count = if waiver.count == :unlimited { :unlimited } else { :up_to(used) }
+      expected.push(Waiver { ..waiver, count })
+    }
+  }
+
+  policy = Policy(config)
+  waivers = policy.tighten(world.run(), today(), world.list())
+  expect waivers == expected
+
+  tightened = Policy(Config { ..config, waivers })
+  expect tightened.tighten(world.run(), today(), world.list()) == waivers
+  for run in [world.run(), draw_whole_run(world, edit rng), draw_whole_run(world, edit rng)] {
+    expect severities(tightened.settle(run, today())) == severities(policy.settle(run, today()))
+  }
+}
+
+// Has the world's findings in the places that it checked, and any others elsewhere.
+fn draw_whole_run(world: World, edit rng: random.Rng) -> List<Finding> {
+  looked_at = world.checked.flat_map(area => places(area))
+  var whole = World { ..world, seen: [] }
+  whole.add_findings(rng.below(4 * world.waivers.size + 1), edit rng)
+  whole.seen.retain(seen => not looked_at.has(seen.place))
+  whole.seen.append(world.seen.filter(seen => looked_at.has(seen.place)))
+  whole.run()
+}
