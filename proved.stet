@@ -259,10 +259,7 @@ pub fn settle_with_fewer(
     best_for_config(policy, config, before.verdicts, today)
     best_for_config(tidied, fewer, after.verdicts, today)
     judged_alike(policy, tidied, config, fewer, before.verdicts, after.verdicts, today)
-    prove every verdict in before.verdicts {
-      if verdict.waiver is some(at) { kept.has(at) }
-    }
-
+    used_are_kept(policy, config, kept, before, today, checked)
     same_are_excused(config, fewer, kept, before.verdicts, after.verdicts, today)
   }
 

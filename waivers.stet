@@ -245,7 +245,7 @@ internal fn Policy.is_beyond_excuse(self, verdict: Verdict) -> Bool {
   verdict.waiver is none and (verdict.severity == :silent or @is_forbidden(verdict))
 }
 
-fn Policy.is_forbidden(self, verdict: Verdict) -> Bool {
+internal fn Policy.is_forbidden(self, verdict: Verdict) -> Bool {
   verdict.setting is some(at) and @settings.list.get(at)?.level == :forbid
 }
 

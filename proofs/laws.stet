@@ -19,6 +19,23 @@ proof fn best_for_config(policy: Policy, config: Config, verdicts: [Verdict], to
       and every at, waiver in config.waivers {
         policy.may_excuse(at, verdict, today) == may_excuse(config, waiver, verdict, today)
       }
+  } by {
+    same_excuses(policy, config, verdict, today)
+  }
+}
+
+proof fn same_excuses(policy: Policy, config: Config, verdict: Verdict, today: Date) {
+  require policy.is_of(config) and policy.is_justified(verdict, today)
+  claim policy.severity_before_waivers(verdict) == severity_before_waivers(config, verdict)
+  claim every at, waiver in config.waivers {
+    policy.may_excuse(at, verdict, today) == may_excuse(config, waiver, verdict, today)
+  }
+
+  prove policy.is_forbidden(verdict) == is_banned(config, verdict.finding)
+  prove every waiver in config.waivers {
+    Scope { codes: waiver.codes, region: waiver.region, message: waiver.message }.covers(
+      verdict.finding, policy.groups,
+    ) == covers(config, waiver, verdict.finding)
   }
 }
 

@@ -174,18 +174,40 @@ pub fn Index.find(self, path: Str, line: Size, code: Text?, message: Str = "") -
     if not is_boundary(path, size) { continue }
 
     shelf = @by_path.get(path[..size]) else continue
-    shelf.find(edit found, line, Topic { code: none, message: none })
-    if code is not none { shelf.find(edit found, line, Topic { code, message: none }) }
-    if not shelf.has_messages { continue }
-    shelf.find(edit found, line, Topic { code: none, message })
-    if code is not none { shelf.find(edit found, line, Topic { code, message }) }
+    shelf.find(edit found, line, code, message)
   }
 
   found
 }
 
+// Adds the rules whose keys fit this line, code and message.
+fn Shelf.find(self, edit found: List<Size>, line: Size, code: Text?, message: Str) {
+  claim every rule in old found { found.has(rule) }
+  claim every rule in found {
+    (old found).has(rule) or any key: Key { is_under(@by_key, key, rule) }
+  }
+
+  spec is_fresh = @has_no_repeats()
+    and (old found).all_distinct(rule => rule)
+    and every key: Key, rule: Size {
+      if is_under(@by_key, key, rule) { not (old found).has(rule) }
+    }
+
+  claim if is_fresh { found.all_distinct(rule => rule) }
+
+  claim every key: Key, rule: Size {
+    if key.fits(line, code, message) and @has(key, rule) { found.has(rule) }
+  }
+
+  @find_topic(edit found, line, Topic { code: none, message: none })
+  if code is not none { @find_topic(edit found, line, Topic { code, message: none }) }
+  if not @has_messages { return }
+  @find_topic(edit found, line, Topic { code: none, message })
+  if code is not none { @find_topic(edit found, line, Topic { code, message }) }
+}
+
 // Adds the rules that are filed under just this topic, and whose blocks have this line.
-fn Shelf.find(self, edit found: List<Size>, line: Size, take topic: Topic) {
+fn Shelf.find_topic(self, edit found: List<Size>, line: Size, take topic: Topic) {
   claim every rule in old found { found.has(rule) }
   claim every rule in found {
     (old found).has(rule)
