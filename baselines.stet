@@ -25,14 +25,47 @@ pub fn Policy.baseline(
   reason: Str,
   last_day: Date? = none,
 ) -> List<Waiver> fails InvalidBaseline {
+  spec verdicts = @settle(run, today).verdicts
+  spec has_passed = last_day is some(day) and day < today
+
+  claim never panics
+  claim terminates
+  claim (fails InvalidBaseline.no_reason) == reason.is_blank()
+  claim (fails InvalidBaseline.past_last_day(_)) == (has_passed and not reason.is_blank())
+  claim if fails InvalidBaseline.unknown_code(code) { @is_first_unknown(code, verdicts) }
+  claim if succeeds {
+    @is_baseline(result, verdicts, reason, last_day) and are_in_order(result)
+  }
+
   if reason.is_blank() { fail :no_reason }
   if last_day is some(day) and day < today { fail :past_last_day(day) }
 
-  counts = @count_standing(@settle(run, today).verdicts)
-  var kinds = counts.keys()
-  kinds.sort_by(kind => (kind.region.path[..], kind.code[..], kind.message[..]))
-  for kind in kinds {
-    if not is_known(kind.code, @listed) { fail :unknown_code(kind.code) }
+  @waive_standing(@settle(run, today).verdicts, reason, last_day)
+}
+
+fn Policy.waive_standing(self, verdicts: [Verdict], reason: Str, last_day: Date?) -> List<Waiver>
+    fails InvalidBaseline {
+  claim if fails { fails InvalidBaseline.unknown_code(_) }
+  claim if fails InvalidBaseline.unknown_code(code) { @is_first_unknown(code, verdicts) }
+  claim if succeeds {
+    @is_baseline(result, verdicts, reason, last_day) and are_in_order(result)
+  }
+
+  counts = @count_standing(verdicts)
+  kinds = counts.keys().sorted_by(kind => (kind.region.path[..], kind.code[..], kind.message[..]))
+  prove every verdict in verdicts {
+    if @is_standing(verdict) {
+      counts.has(kind_of(verdict.finding)) and kinds.has(kind_of(verdict.finding))
+    }
+  }
+
+  prove every kind in kinds {
+    counts.has(kind)
+      and any verdict in verdicts { @is_standing(verdict) and is_of_kind(verdict.finding, kind) }
+  }
+
+  if kinds.first_where(kind => not is_known(kind.code, @listed)) is some(kind) {
+    fail :unknown_code(kind.code)
   }
 
   kinds.map(kind => Waiver {
@@ -47,8 +80,12 @@ pub fn Policy.baseline(
 
 // Counts the warnings and errors of each kind, apart from the forbidden ones.
 fn Policy.count_standing(self, verdicts: [Verdict]) -> Map<Kind, Size> {
+  claim every kind: Kind { @is_count_of(kind, result.get(kind), verdicts) }
+
   var counts = Map<Kind, Size>()
-  for verdict in verdicts {
+  for done, verdict in verdicts {
+    invariant every kind: Kind { @is_count_of(kind, counts.get(kind), verdicts[..done]) }
+
     if verdict.severity != :silent and not @is_forbidden(verdict) {
       counts.get_or_insert(kind_of(verdict.finding), 0) += 1
     }
@@ -82,4 +119,77 @@ pub fn Policy.tighten(
   }
 
   kept
+}
+
+// The claims above are written in these terms.
+
+internal spec fn Policy.is_standing(self, verdict: Verdict) -> Bool {
+  verdict.severity != :silent and not @is_forbidden(verdict)
+}
+
+spec fn Policy.is_count_of(self, kind: Kind, count: Size?, verdicts: [Verdict]) -> Bool {
+  standing = verdicts.count(verdict => @is_standing(verdict) and is_of_kind(verdict.finding, kind))
+  if count is some(number) { 0 < number == standing } else { standing == 0 }
+}
+
+spec fn is_of_kind(finding: Finding, kind: Kind) -> Bool {
+  kind.region.lines is none
+    and kind.region.path == finding.location.path
+    and kind.code == finding.code
+    and kind.message == finding.message
+}
+
+internal spec fn is_written_for(waiver: Waiver, finding: Finding) -> Bool {
+  waiver.region.lines is none
+    and waiver.region.path == finding.location.path
+    and waiver.codes == :code(finding.code)
+    and waiver.message == finding.message
+}
+
+internal spec fn Policy.is_baseline(
+  self,
+  waivers: [Waiver],
+  verdicts: [Verdict],
+  reason: Str,
+  last_day: Date?,
+) -> Bool {
+  (every waiver in waivers {
+    waiver.reason == reason
+      and waiver.last_day == last_day
+      and waiver.codes is :code(code)
+      and is_known(code, @listed)
+      and waiver.count is :up_to(limit)
+      and 0 < limit
+      and limit == verdicts.count(
+        verdict => @is_standing(verdict) and is_written_for(waiver, verdict.finding)
+      )
+  })
+    and every verdict in verdicts {
+      if @is_standing(verdict) {
+        any waiver in waivers { is_written_for(waiver, verdict.finding) }
+      }
+    }
+}
+
+internal spec fn are_in_order(waivers: [Waiver]) -> Bool {
+  every later in 0..waivers.size {
+    every earlier in 0..later {
+      (waivers[earlier].codes, waivers[later].codes) is (:code(code), :code(later_code))
+        and (waivers[earlier].message, waivers[later].message)
+          is (some(message), some(later_message))
+        and (waivers[earlier].region.path[..], code[..], message[..])
+          < (waivers[later].region.path[..], later_code[..], later_message[..])
+    }
+  }
+}
+
+internal spec fn Policy.is_first_unknown(self, code: Str, verdicts: [Verdict]) -> Bool {
+  not is_known(code, @listed) and any first in verdicts {
+    @is_standing(first) and first.finding.code == code and every other in verdicts {
+      if @is_standing(other) and not is_known(other.finding.code, @listed) {
+        (first.finding.location.path[..], code)
+          <= (other.finding.location.path[..], other.finding.code[..])
+      }
+    }
+  }
 }

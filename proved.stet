@@ -1,12 +1,17 @@
 // The rules that users rely on, stated from a Config in the spec's words. The definitions here
 // deliberately share nothing with the code. The package's users can't import this file.
 
-part proofs/deleting, proofs/laws, proofs/lowering, proofs/missing, proofs/precedence
+part proofs/adopting
+part proofs/deleting
+part proofs/laws
+part proofs/lowering
+part proofs/missing
+part proofs/precedence
 
 import time { Date }
 import ./waivers {
-  Config, Finding, GroupOrRule, InvalidRule, Location, Lowering, Notice, Policy, Region, Report,
-  Selector, Setting, Severity, Shortfall, Verdict, Waiver,
+  Config, Finding, GroupOrRule, InvalidBaseline, InvalidRule, Location, Lowering, Notice, Policy,
+  Region, Report, Selector, Setting, Severity, Shortfall, Verdict, Waiver,
 }
 
 pub proof fn order_never_matters(
@@ -26,14 +31,8 @@ pub proof fn order_never_matters(
 }
 
 pub fn settle_by(config: Config, run: [Finding], today: Date, checked: [Region]) -> Report {
-  // A Config is refused only for one of these mistakes.
-  claim succeeds
-    == (config.groups.all(group => group.codes.all(code => is_known(config, code)))
-      and config.settings.all(setting => is_well_formed(config, setting.codes, setting.region))
-      and config.waivers.all(
-        waiver => is_well_formed(config, waiver.codes, waiver.region)
-          and not waiver.reason.is_blank()
-      ))
+  // A Config is refused exactly when it has a mistake.
+  claim succeeds == has_no_mistake(config)
 
   // No finding is lost, repeated or changed.
   claim if succeeds {
@@ -164,6 +163,9 @@ pub fn settle_by(config: Config, run: [Finding], today: Date, checked: [Region])
 }
 
 pub fn accept(config: Config) -> Policy {
+  claim succeeds == has_no_mistake(config)
+  claim if succeeds { result.is_of(config) }
+
   // Once the tool's codes are listed, no group has another, and no rule singles one out.
   claim if succeeds and not config.codes.is_empty() {
     every code: Text {
@@ -191,6 +193,14 @@ pub fn accept(config: Config) -> Policy {
   }
 
   Policy(config)
+}
+
+spec fn has_no_mistake(config: Config) -> Bool {
+  config.groups.all(group => group.codes.all(code => is_known(config, code)))
+    and config.settings.all(setting => is_well_formed(config, setting.codes, setting.region))
+    and config.waivers.all(
+      waiver => is_well_formed(config, waiver.codes, waiver.region) and not waiver.reason.is_blank()
+    )
 }
 
 spec fn is_singled_out(config: Config, code: Str) -> Bool {
@@ -272,6 +282,42 @@ spec fn keeps_the_needed(config: Config, kept: [Size], report: Report) -> Bool {
       or report.notices.has(:unused_waiver(at))
       or report.notices.has(:expired_waiver(at))
   }
+}
+
+// Adds a run's baseline to a Config, and settles that run again.
+pub fn settle_with_baseline(
+  config: Config,
+  run: [Finding],
+  today: Date,
+  reason: Str,
+  last_day: Date?,
+  checked: [Region],
+) -> Report {
+  // With its baseline added, a Config is accepted.
+  claim if fails InvalidRule { .. } { not has_no_mistake(config) }
+
+  // Every finding that isn't forbidden is then silent.
+  claim if succeeds {
+    every verdict in result.verdicts {
+      verdict.severity == :silent or is_banned(config, verdict.finding)
+    }
+  }
+
+  policy = accept(config)
+  added = policy.baseline(run, today, reason, last_day)
+  spec baseline = added
+  adopted = Config { ..config, waivers: config.waivers + added }
+  spec before = policy.settle(run, today).verdicts
+  proof settled_for_config(policy, config, run, today, [Region.everywhere()])
+  proof baseline_for_config(policy, config, baseline, before, reason, last_day, today)
+  prove has_no_mistake(adopted)
+
+  adopting = accept(adopted)
+  after = adopting.settle(run, today, checked)
+  proof settled_for_config(adopting, adopted, run, today, checked)
+  proof judged_the_same(config, adopted, before, after.verdicts)
+  proof all_are_excused(config, adopted, baseline, before, after.verdicts, today)
+  after
 }
 
 // `explain` and `describe` accept all that a policy's own report has.

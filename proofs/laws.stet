@@ -27,11 +27,11 @@ proof fn best_for_config(policy: Policy, config: Config, verdicts: [Verdict], to
 proof fn same_excuses(policy: Policy, config: Config, verdict: Verdict, today: Date) {
   require policy.is_of(config) and policy.is_justified(verdict, today)
   claim policy.severity_before_waivers(verdict) == severity_before_waivers(config, verdict)
+  claim policy.is_forbidden(verdict) == is_banned(config, verdict.finding)
   claim every at, waiver in config.waivers {
     policy.may_excuse(at, verdict, today) == may_excuse(config, waiver, verdict, today)
   }
 
-  prove policy.is_forbidden(verdict) == is_banned(config, verdict.finding)
   prove every waiver in config.waivers {
     Scope { codes: waiver.codes, region: waiver.region, message: waiver.message }.covers(
       verdict.finding, policy.groups,
@@ -77,4 +77,67 @@ proof fn waiver_is_full(
 
   // So `other` has to break a rule, and the only one that it can break is this waiver's count.
   prove not is_sharing(config, verdicts, other, today)
+}
+
+// The verdict has the setting that wins, and its severity unless a waiver makes it silent.
+spec fn is_judged(config: Config, verdict: Verdict) -> Bool {
+  names_the_winner(config, verdict)
+    and (if verdict.setting is some(at) {
+      config.settings.get(at) is some(chosen)
+        and names(config, chosen.codes, chosen.region, verdict.finding)
+    })
+    and verdict.severity
+      == if verdict.waiver is none { severity_before_waivers(config, verdict) } else { :silent }
+}
+
+spec fn are_judged(config: Config, verdicts: [Verdict]) -> Bool {
+  verdicts.size <= 1 << 48 and every verdict in verdicts { is_judged(config, verdict) }
+}
+
+proof fn settled_for_config(
+  policy: Policy,
+  config: Config,
+  run: [Finding],
+  today: Date,
+  checked: [Region],
+) {
+  require policy.is_of(config)
+  claim if policy.settle(run, today, checked) returns report {
+    are_judged(config, report.verdicts) and is_best(config, report.verdicts, today)
+  }
+
+  verdicts = policy.settle(run, today, checked).verdicts
+  prove every verdict in verdicts { is_judged(config, verdict) } by {
+    winner_for_config(policy, config, verdict, today)
+    chosen_names_it(policy, config, verdict, today)
+    same_excuses(policy, config, verdict, today)
+  }
+
+  best_for_config(policy, config, verdicts, today)
+}
+
+spec fn differ_only_in_waivers(config: Config, other: Config) -> Bool {
+  identical(other, Config { ..config, waivers: other.waivers })
+}
+
+// Only one setting can win.
+proof fn same_setting(config: Config, other: Config, one: Verdict, another: Verdict) {
+  require differ_only_in_waivers(config, other) and one.finding == another.finding
+  require is_judged(config, one) and is_judged(other, another)
+  claim severity_before_waivers(config, one) == severity_before_waivers(other, another)
+
+  prove one.setting == another.setting
+}
+
+proof fn judged_the_same(config: Config, other: Config, verdicts: [Verdict], others: [Verdict]) {
+  require differ_only_in_waivers(config, other)
+  require are_judged(config, verdicts) and are_judged(other, others)
+  require verdicts.map(verdict => verdict.finding) == others.map(verdict => verdict.finding)
+  claim are_alike(config, other, verdicts, others)
+
+  prove every at, verdict in verdicts {
+    severity_before_waivers(config, verdict) == severity_before_waivers(other, others[at])
+  } by {
+    same_setting(config, other, verdict, others[at])
+  }
 }
