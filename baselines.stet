@@ -102,8 +102,27 @@ pub fn Policy.tighten(
   today: Date,
   checked: [Region] = [Region.everywhere()],
 ) -> List<Waiver> {
+  claim never panics
+  claim terminates
+  claim are_recounted(
+    result,
+    @waivers.list,
+    @needed_counts(@settle(run, today, checked).verdicts, today, checked),
+  )
+
+  report = @settle(run, today, checked)
+  spec needed = @needed_counts(report.verdicts, today, checked)
   var counts = @waivers.list.map(waiver => some(waiver.count))
-  for notice in @settle(run, today, checked).notices {
+  for done, notice in report.notices {
+    invariant counts.size == @waivers.list.size and every at, waiver in @waivers.list {
+      counts[at]
+        == if report.notices[..done].any(each => is_acted_on(each, at, waiver)) {
+          needed[at]
+        } else {
+          waiver.count
+        }
+    }
+
     match notice {
       :expired_waiver(at) => counts[at] = none
       // An exact count is an expectation, which is worth keeping even when it isn't met.
@@ -113,8 +132,28 @@ pub fn Policy.tighten(
     }
   }
 
+  prove every at, waiver in @waivers.list {
+    used = excused_by(at, report.verdicts)
+    needed[at] == waiver.count
+      or report.notices.has(:expired_waiver(at))
+      or (report.notices.has(:unused_waiver(at)) and waiver.count is not :exactly(_))
+      or (waiver.count is :up_to(allowed)
+        and report.notices.has(:spare_room(SpareRoom { waiver: at, allowed, excused: used })))
+  }
+
+  prove counts == needed
+  recount(@waivers.list, counts)
+}
+
+// Gives each waiver its new count, and leaves out those that have none.
+fn recount(waivers: [Waiver], counts: [Count?]) -> List<Waiver> {
+  require counts.size == waivers.size
+  claim are_recounted(result, waivers, counts)
+
   var kept = List<Waiver>()
-  for at, waiver in @waivers.list {
+  for at, waiver in waivers {
+    invariant are_recounted(kept, waivers, counts[..at])
+
     if counts[at] is some(count) { kept.push(Waiver { ..waiver, count }) }
   }
 
@@ -192,4 +231,55 @@ internal spec fn Policy.is_first_unknown(self, code: Str, verdicts: [Verdict]) -
       }
     }
   }
+}
+
+// The count that tightening leaves each waiver with, or none if it goes.
+internal spec fn Policy.needed_counts(
+  self,
+  verdicts: [Verdict],
+  today: Date,
+  checked: [Region],
+) -> [Count?] {
+  range_list(0, @waivers.list.size)
+    .map(at => needed_count(@waivers.list.get(at), excused_by(at, verdicts), today, checked))
+}
+
+spec fn needed_count(listed: Waiver?, used: Int, today: Date, checked: [Region]) -> Count? {
+  waiver = try listed
+  if waiver.last_day is some(day) and day < today { return none }
+  if not was_checked(waiver, checked) or waiver.count is :exactly(_) { return waiver.count }
+  if used <= 0 { return none }
+  if waiver.count is :up_to(allowed) and used < allowed { :up_to(used) } else { waiver.count }
+}
+
+spec fn is_acted_on(notice: Notice, at: Int, waiver: Waiver) -> Bool {
+  match notice {
+    :expired_waiver(named) => named == at
+    :unused_waiver(named) => named == at and waiver.count is not :exactly(_)
+    :spare_room(spare) => spare.waiver == at
+    :missing_findings(_) | :lowering(_) => false
+  }
+}
+
+// The positions that have a count, in order.
+internal spec fn positions_kept(counts: [Count?]) -> [Size] {
+  claim every was in result { 0 <= was < counts.size and counts[was] is not none }
+  claim every at, count in counts { count is none or result.has(at) }
+  claim every later in 0..result.size {
+    every earlier in 0..later { result[earlier] < result[later] }
+  }
+
+  last = counts.last() else return []
+  earlier = positions_kept(counts[..counts.size - 1])
+  if last is none { earlier } else { earlier + [counts.size - 1] }
+}
+
+// `kept` has the waivers that have a count, in their order, with that count and nothing else
+// changed.
+internal spec fn are_recounted(kept: [Waiver], waivers: [Waiver], counts: [Count?]) -> Bool {
+  counts.size <= waivers.size
+    and kept.size == positions_kept(counts).size
+    and every now, was in positions_kept(counts) {
+      counts[was] is some(count) and kept[now] == Waiver { ..waivers[was], count }
+    }
 }
