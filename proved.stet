@@ -7,11 +7,12 @@ part proofs/laws
 part proofs/lowering
 part proofs/missing
 part proofs/precedence
+part proofs/tightening
 
 import time { Date }
 import ./waivers {
-  Config, Finding, GroupOrRule, InvalidBaseline, InvalidRule, Location, Lowering, Notice, Policy,
-  Region, Report, Selector, Setting, Severity, Shortfall, Verdict, Waiver,
+  Config, Count, Finding, GroupOrRule, InvalidRule, Location, Lowering, Notice, Policy, Region,
+  Report, Selector, Setting, Severity, Shortfall, Verdict, Waiver,
 }
 
 pub proof fn order_never_matters(
@@ -318,6 +319,92 @@ pub fn settle_with_baseline(
   proof judged_the_same(config, adopted, before, after.verdicts)
   proof all_are_excused(config, adopted, baseline, before, after.verdicts, today)
   after
+}
+
+pub fn tighten_by(config: Config, run: [Finding], today: Date, checked: [Region]) -> List<Waiver> {
+  // Tightening never widens a waiver. Nor does it add, repeat or reorder any.
+  claim if succeeds {
+    any kept: List<Size> { are_no_wider(result, kept, config.waivers) }
+  }
+
+  policy = accept(config)
+  tightened = policy.tighten(run, today, checked)
+  spec counts = policy.needed_counts(policy.settle(run, today, checked).verdicts, today, checked)
+  prove are_no_wider(tightened, waivers.positions_kept(counts), config.waivers)
+  tightened
+}
+
+// Each of `tightened` is the waiver at its position in `kept`, but for a count that may be lower.
+spec fn are_no_wider(tightened: [Waiver], kept: [Size], listed: [Waiver]) -> Bool {
+  kept.size == tightened.size and every now, was in kept {
+    (every earlier in 0..now { kept[earlier] < was })
+      and listed.get(was) is some(waiver)
+      and tightened[now] == Waiver { ..waiver, count: tightened[now].count }
+      and is_at_most(tightened[now].count, waiver.count)
+  }
+}
+
+spec fn is_at_most(count: Count, other: Count) -> Bool {
+  count == other or ((count, other) is (:up_to(few), :up_to(many)) and few < many)
+}
+
+// Tightens a Config by one run, and settles a second with the waivers as they were and as they are.
+pub fn settle_tightened(
+  config: Config,
+  run: [Finding],
+  today: Date,
+  checked: [Region],
+  second: [Finding],
+  checked_again: [Region],
+) -> (Report, Report) {
+  claim succeeds == has_no_mistake(config)
+
+  // No severity changes if the second run has the same findings in the checked waivers' regions,
+  // whatever it has elsewhere. That includes the first run itself.
+  claim if succeeds and agree_where_checked(config, checked, run, second) {
+    result.0.verdicts.map(verdict => (verdict.finding, verdict.severity))
+      == result.1.verdicts.map(verdict => (verdict.finding, verdict.severity))
+  }
+
+  policy = accept(config)
+  tight = Config { ..config, waivers: policy.tighten(run, today, checked) }
+  first = policy.settle(run, today, checked).verdicts
+  spec counts = policy.needed_counts(first, today, checked)
+  proof recounted_is_accepted(config, tight, counts)
+  tightened = accept(tight)
+  before = policy.settle(second, today, checked_again)
+  after = tightened.settle(second, today, checked_again)
+  proof if agree_where_checked(config, checked, run, second) {
+    settled_for_config(policy, config, run, today, checked)
+    settled_for_config(policy, config, second, today, checked_again)
+    settled_for_config(tightened, tight, second, today, checked_again)
+    judged_the_same(config, tight, before.verdicts, after.verdicts)
+    verdicts_agree(config, checked, run, second, first, before.verdicts)
+    counts_suffice(policy, config, first, before.verdicts, today, checked)
+    same_severities(config, tight, counts, before.verdicts, after.verdicts, today)
+  }
+
+  (before, after)
+}
+
+spec fn agree_where_checked(
+  config: Config,
+  checked: [Region],
+  run: [Finding],
+  other: [Finding],
+) -> Bool {
+  every finding: Finding {
+    if is_under_checked_waiver(config, checked, finding) {
+      run.count_of(finding) == other.count_of(finding)
+    }
+  }
+}
+
+spec fn is_under_checked_waiver(config: Config, checked: [Region], finding: Finding) -> Bool {
+  any waiver in config.waivers {
+    is_checked(waiver, checked)
+      and is_in(finding.location.path, finding.location.line, waiver.region)
+  }
 }
 
 // `explain` and `describe` accept all that a policy's own report has.

@@ -9,10 +9,10 @@ part baselines, messages, proofs/settling
 import time { Date }
 import ./rules/bans { Bans, contradicts }
 import ./rules/codes { Groups }
-import ./rules/excuses { Request, Waivers, is_short, was_checked }
+import ./rules/excuses { Request, Waivers, is_full, is_short, was_checked }
 import ./rules/findings
 import ./rules/levels { Settings }
-import ./rules/matching { number_picked, uses }
+import ./rules/matching { is_marked, number_picked, uses }
 import ./rules/regions
 import ./rules/scopes { Scope, Scopes }
 
@@ -179,6 +179,7 @@ pub fn Policy.settle(
     if @could_share(result.verdicts, other, today) { @is_no_better(other, result.verdicts) }
   }
 
+  claim any slack: List<Bool> { @is_slack(slack, result.verdicts, today, checked) }
   claim every notice: Notice {
     result.notices.has(notice) == @is_due(notice, result.verdicts, today, checked)
   }
@@ -192,6 +193,7 @@ fn Policy.settle_in_order(self, run: [Finding], today: Date, checked: [Region]) 
     if @could_share(result.verdicts, other, today) { @is_no_better(other, result.verdicts) }
   }
 
+  claim any slack: List<Bool> { @is_slack(slack, result.verdicts, today, checked) }
   claim every notice: Notice {
     result.notices.has(notice) == @is_due(notice, result.verdicts, today, checked)
   }
@@ -203,6 +205,7 @@ fn Policy.settle_in_order(self, run: [Finding], today: Date, checked: [Region]) 
   verdicts = excuse(judged, shares.waiver_of)
   prove @are_requests_of(verdicts, requests, today)
   proof verdicts_are_best(self, verdicts, requests, shares.waiver_of, today)
+  proof verdicts_have_slack(self, verdicts, requests, is_checked, shares.waiver_of, today, checked)
   lowerings = @setting_lowerings() + @waiver_lowerings(verdicts, today)
   found = @count_found(shares.used, is_checked, verdicts, today)
   notices = @waiver_notices(shares.used, found, is_checked, today)
@@ -534,6 +537,26 @@ internal spec fn Policy.is_no_better(self, other: [Size?], verdicts: [Verdict]) 
         }
       }
     }
+}
+
+// `slack` marks some checked waivers, and every other checked one is full. The marked ones excuse
+// all the findings that any of them could, so they need none of their spare room.
+internal spec fn Policy.is_slack(
+  self,
+  slack: [Bool],
+  verdicts: [Verdict],
+  today: Date,
+  checked: [Region],
+) -> Bool {
+  slack.size == @waivers.list.size and every at, waiver in @waivers.list {
+    if slack[at] {
+      was_checked(waiver, checked) and every verdict in verdicts {
+        if @may_excuse(at, verdict, today) { is_marked(slack, verdict.waiver) }
+      }
+    } else {
+      not was_checked(waiver, checked) or is_full(waiver, excused_by(at, verdicts), verdicts.size)
+    }
+  }
 }
 
 internal spec fn Policy.severity_before_waivers(self, verdict: Verdict) -> Severity {

@@ -34,3 +34,31 @@ proof fn verdicts_are_best(
     if policy.could_share(verdicts, other, today) { policy.is_no_better(other, verdicts) }
   }
 }
+
+proof fn verdicts_have_slack(
+  policy: Policy,
+  verdicts: [Verdict],
+  requests: [Request],
+  is_checked: [Bool],
+  waiver_of: [Size?],
+  today: Date,
+  checked: [Region],
+) {
+  require policy.are_requests_of(verdicts, requests, today) and waiver_of.size == verdicts.size
+  require every at, verdict in verdicts { verdict.waiver == waiver_of[at] }
+  require is_checked.size == policy.waivers.list.size
+    and every at, waiver in policy.waivers.list { is_checked[at] == was_checked(waiver, checked) }
+
+  require any slack: List<Bool> {
+    policy.waivers.is_slack(requests, is_checked, waiver_of, slack)
+  }
+
+  claim any slack: List<Bool> { policy.is_slack(slack, verdicts, today, checked) }
+
+  prove every at in 0..is_checked.size { uses(waiver_of, at) == excused_by(at, verdicts) }
+  prove every slack: List<Bool> {
+    if policy.waivers.is_slack(requests, is_checked, waiver_of, slack) {
+      policy.is_slack(slack, verdicts, today, checked)
+    }
+  }
+}

@@ -1,14 +1,14 @@
 // Waivers, and which findings each one excuses.
 
-part proofs/sharing
+part proofs/sharing, proofs/slack
 
 import time { Date }
 import ./codes { Groups, Selector }
 import ./findings { Finding }
 import ./levels { Severity }
 import ./matching {
-  Matching, no_way_gives_out_more, no_way_serves_another, no_way_serves_more, number_picked, share,
-  uses,
+  Matching, is_marked, no_way_frees_room, same_picks_are_marked, no_way_gives_out_more,
+  no_way_serves_another, no_way_serves_more, number_picked, share, uses,
 }
 import ./regions { Region, lies_within }
 import ./scopes { Scope, Scopes }
@@ -135,6 +135,7 @@ pub fn Waivers.share_out(self, requests: [Request], is_checked: [Bool], groups: 
     if @allows(requests, other) { is_no_better(requests, other, result.waiver_of) }
   }
 
+  claim any slack: List<Bool> { @is_slack(requests, is_checked, result.waiver_of, slack) }
   claim result.used.size == @list.size
   claim every at, used in result.used { used == uses(result.waiver_of, at) }
 
@@ -147,13 +148,13 @@ pub fn Waivers.share_out(self, requests: [Request], is_checked: [Bool], groups: 
   Shares { waiver_of, used }
 }
 
-// The requests to excuse, and one way to excuse just those.
-type Chosen { list: List<Size>, example: ProofOnly<List<Size?>> }
+// The requests to excuse, one way to excuse just those, and the waivers that the rest lost out on.
+type Chosen { list: List<Size>, example: ProofOnly<List<Size?>>, scarce: ProofOnly<List<Bool>> }
 
 // Offers each request a waiver in turn, and chooses it if that costs no earlier one its waiver.
 fn Waivers.choose_requests(self, requests: [Request]) -> Chosen {
   proved require @can_share(requests)
-  claim @is_possible(requests, result)
+  claim @is_possible(requests, result) and @are_scarce(requests, result.list, result.scarce)
   claim every other: List<Size?> {
     if @allows(requests, other) { number_picked(other) <= number_picked(result.example) }
   }
@@ -183,7 +184,12 @@ fn Waivers.choose_requests(self, requests: [Request]) -> Chosen {
 
   proof example_is_allowed(self, requests, matching, chosen)
   proof example_is_largest(self, requests, matching, chosen)
-  Chosen { list: chosen, example: proof_only(resources_held(matching)) }
+  proof contested_are_scarce(self, requests, matching, chosen)
+  Chosen {
+    list: chosen,
+    example: proof_only(resources_held(matching)),
+    scarce: proof_only(matching.contested()),
+  }
 }
 
 // Errors come before warnings, and then earlier before later.
@@ -223,14 +229,16 @@ fn Waivers.choose_waivers(
   groups: Groups,
 ) -> List<Size?> {
   proved require @can_share(requests) and @is_possible(requests, chosen)
-  proved require is_checked.size == @list.size
+  proved require @are_scarce(requests, chosen.list, chosen.scarce) and is_checked.size == @list.size
   claim @allows(requests, result)
+  claim any slack: List<Bool> { @is_slack(requests, is_checked, result, slack) }
   claim every at, waiver in result { (waiver is not none) == chosen.list.has(at) }
   claim number_picked(result) == number_picked(chosen.example)
 
   var matching =
     Matching(@requests_by_waiver(requests, chosen.list), List.filled(requests.size, Size(1)))
   order = @by_priority(is_checked, groups)
+  spec var after_checked = matching
   for done, waiver in order {
     invariant matching.is_at_rest()
     invariant every other in order[..done] {
@@ -243,7 +251,22 @@ fn Waivers.choose_waivers(
         <= if order[..done].has(other) { @list[other].limit(requests.size) } else { 0 }
     }
 
+    invariant after_checked.is_at_rest()
+      and after_checked.choices == matching.choices
+      and after_checked.capacity == matching.capacity
+    invariant every other, is_first in is_checked {
+      share(after_checked.holders, other)
+        == if is_first { share(matching.holders, other) } else { 0 }
+    }
+
+    invariant every other in order[..done] {
+      not is_checked[other]
+        or after_checked.is_stuck(other)
+        or share(matching.holders, other) == @list[other].limit(requests.size)
+    }
+
     matching.serve_up_to(waiver, @list[waiver].limit(requests.size))
+    spec after_checked = if is_checked[waiver] { matching } else { after_checked }
   }
 
   waiver_of = matching.holders.map(holders => holders.first())
@@ -254,6 +277,9 @@ fn Waivers.choose_waivers(
   }
 
   proof all_chosen_are_excused(self, requests, chosen, matching, waiver_of)
+  proof checked_have_slack(
+    self, requests, chosen.list, chosen.scarce, is_checked, after_checked, waiver_of,
+  )
   waiver_of
 }
 
@@ -278,6 +304,9 @@ fn Waivers.by_priority(self, is_checked: [Bool], groups: Groups) -> List<Size> {
   proved require is_checked.size == @list.size
   claim every at in result { at < @list.size }
   claim result.all_distinct(at => at) and every at in 0..@list.size { result.has(at) }
+  claim every later in 0..result.size {
+    every earlier in 0..later { is_checked[result[earlier]] or not is_checked[result[later]] }
+  }
 
   var order = List.filled_by(@list.size, at => Size(at))
   order.sort_by(
@@ -323,6 +352,35 @@ pub spec fn is_no_better(requests: [Request], other: [Size?], waiver_of: [Size?]
         }
       }
     }
+}
+
+// `slack` marks some checked waivers, and every other checked one is full. The marked ones excuse
+// all the requests that any of them could, so they need none of their spare room.
+pub spec fn Waivers.is_slack(
+  self,
+  requests: [Request],
+  is_checked: [Bool],
+  waiver_of: [Size?],
+  slack: [Bool],
+) -> Bool {
+  slack.size == is_checked.size == @list.size
+    and waiver_of.size == requests.size
+    and (every at, waiver in @list {
+      if slack[at] {
+        is_checked[at]
+      } else {
+        not is_checked[at] or is_full(waiver, uses(waiver_of, at), requests.size)
+      }
+    })
+    and every at, request in requests {
+      every waiver in request.waivers {
+        if is_marked(slack, waiver) { is_marked(slack, waiver_of[at]) }
+      }
+    }
+}
+
+pub spec fn is_full(waiver: Waiver, used: Int, total: Int) -> Bool {
+  used == if waiver.count is :up_to(limit) | :exactly(limit) { limit } else { total }
 }
 
 pub spec fn comes_before(requests: [Request], one: Int, other: Int) -> Bool {

@@ -79,6 +79,13 @@ pub spec fn Matching.is_at_rest(self) -> Bool {
 
 pub spec fn Matching.is_stuck(self, taker: Int) -> Bool { @is_taker_reached.get(taker) == true }
 
+// The resources that stuck takers compete for.
+pub spec fn Matching.contested(self) -> [Bool] { @is_resource_reached }
+
+pub spec fn is_marked(marks: [Bool], pick: Size?) -> Bool {
+  pick is some(at) and marks.get(at) == true
+}
+
 pub spec fn Matching.keeps_stuck(self, before: Matching) -> Bool {
   every taker in 0..before.choices.size {
     if before.is_stuck(taker) { @is_stuck(taker) }

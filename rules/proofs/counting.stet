@@ -75,6 +75,51 @@ pub proof fn no_way_gives_out_more(matching: Matching, other: [Size?]) {
   holders_split(matching.holders, stuck, free)
 }
 
+// Any way to serve just the same takers fills the contested resources, and only with stuck takers.
+pub proof fn no_way_frees_room(matching: Matching, other: [Size?]) {
+  require matching.is_at_rest() and matching.could_be(other)
+  require every taker, pick in other { share(matching.holders, taker) == Int(pick is not none) }
+  claim every resource, capacity in matching.capacity {
+    if matching.contested()[resource] { uses(other, resource) == capacity }
+  }
+
+  claim every taker, pick in other {
+    if is_marked(matching.contested(), pick) { matching.is_stuck(taker) }
+  }
+
+  stuck = matching.is_taker_reached
+  resources = matching.is_resource_reached
+  shares = other.map(pick => Int(pick is not none))
+  used = range_list(0, resources.size).map(resource => uses(other, resource))
+  stuck_takers_fill(matching, shares)
+  picks_are_marked(stuck, shares, other, resources)
+  picks_by_value(other, resources, used)
+  marked_sum_at_most(resources, used, matching.capacity)
+  prove every resource, capacity in matching.capacity {
+    not (resources[resource] and used[resource] < capacity)
+  } by {
+    if resources[resource] and used[resource] < capacity {
+      marked_sum_less(resources, used, matching.capacity, resource)
+    }
+  }
+}
+
+// Two ways use each marked value equally often. If the second does so only where the first does,
+// it does so everywhere that the first does.
+pub proof fn same_picks_are_marked(first: [Size?], second: [Size?], marks: [Bool]) {
+  require first.size == second.size
+  require every value, is_set in marks { not is_set or uses(first, value) == uses(second, value) }
+  require every at, pick in second { not is_marked(marks, pick) or is_marked(marks, first[at]) }
+  claim every at, pick in first { not is_marked(marks, pick) or is_marked(marks, second[at]) }
+
+  first_used = range_list(0, marks.size).map(value => uses(first, value))
+  second_used = range_list(0, marks.size).map(value => uses(second, value))
+  picks_by_value(first, marks, first_used)
+  picks_by_value(second, marks, second_used)
+  marked_sum_at_most(marks, first_used, second_used)
+  fewer_are_marked(second, first, marks)
+}
+
 proof fn stuck_takers_get_no_more(
   matching: Matching,
   other: [Size?],
@@ -155,6 +200,18 @@ proof fn picks_are_marked(marks: [Bool], wanted: [Int], picks: [Size?], pick_mar
   }
 
   claim marked_sum(marks, wanted) <= marked_picks(picks, pick_marks)
+  claim if marked_sum(marks, wanted) == marked_picks(picks, pick_marks) {
+    every at, pick in picks { marks[at] or not is_marked(pick_marks, pick) }
+  }
+}
+
+proof fn fewer_are_marked(few: [Size?], many: [Size?], marks: [Bool]) {
+  require few.size == many.size
+  require every at, pick in few { not is_marked(marks, pick) or is_marked(marks, many[at]) }
+  claim marked_picks(few, marks) <= marked_picks(many, marks)
+  claim if marked_picks(few, marks) == marked_picks(many, marks) {
+    every at, pick in many { not is_marked(marks, pick) or is_marked(marks, few[at]) }
+  }
 }
 
 proof fn unmarked_picks(

@@ -1,0 +1,102 @@
+// Why the checked waivers need none of their spare room. They're served first, so those that get
+// stuck hold every chosen request that they could excuse. A request that wasn't chosen could use
+// only scarce waivers, and those are full.
+
+part of excuses
+
+spec fn needs_only(request: Request, marks: [Bool]) -> Bool {
+  every waiver in request.waivers { is_marked(marks, waiver) }
+}
+
+spec fn excuses_just(waiver_of: [Size?], chosen: [Size]) -> Bool {
+  every at, waiver in waiver_of { (waiver is not none) == chosen.has(at) }
+}
+
+// The requests that weren't chosen could use only these waivers. However the chosen are excused,
+// these are full, of requests that could use no others.
+spec fn Waivers.are_scarce(self, requests: [Request], chosen: [Size], scarce: [Bool]) -> Bool {
+  scarce.size == @list.size
+    and (every at, request in requests { chosen.has(at) or needs_only(request, scarce) })
+    and every other: List<Size?> {
+      if @allows(requests, other) and excuses_just(other, chosen) {
+        @are_filled(requests, other, scarce)
+      }
+    }
+}
+
+spec fn Waivers.are_filled(self, requests: [Request], waiver_of: [Size?], scarce: [Bool]) -> Bool {
+  scarce.size == @list.size
+    and waiver_of.size == requests.size
+    and (every at, waiver in @list {
+      not scarce[at] or is_full(waiver, uses(waiver_of, at), requests.size)
+    })
+    and every at, request in requests {
+      not is_marked(scarce, waiver_of[at]) or needs_only(request, scarce)
+    }
+}
+
+proof fn contested_are_scarce(
+  waivers: Waivers,
+  requests: [Request],
+  matching: Matching,
+  chosen: [Size],
+) {
+  require waivers.is_matched_by(requests, matching, chosen) and matching.is_at_rest()
+  require every at, request in requests {
+    request.waivers.is_empty() or chosen.has(at) or matching.is_stuck(at)
+  }
+
+  claim waivers.are_scarce(requests, chosen, matching.contested())
+
+  prove every other: List<Size?> {
+    if waivers.allows(requests, other) and excuses_just(other, chosen) {
+      waivers.are_filled(requests, other, matching.contested())
+    }
+  } by {
+    no_way_frees_room(matching, other)
+  }
+}
+
+// `early` is the second matching as it was when the checked waivers had all been served.
+proof fn checked_have_slack(
+  waivers: Waivers,
+  requests: [Request],
+  chosen: [Size],
+  scarce: [Bool],
+  is_checked: [Bool],
+  early: Matching,
+  waiver_of: [Size?],
+) {
+  require waivers.are_scarce(requests, chosen, scarce) and is_checked.size == waivers.list.size
+  require waivers.allows(requests, waiver_of) and excuses_just(waiver_of, chosen)
+  require early.is_at_rest() and waivers.are_choices_of(requests, chosen, early.choices)
+  require early.capacity.size == requests.size
+    and every capacity in early.capacity { capacity == 1 }
+  require every at in 0..waivers.list.size {
+    share(early.holders, at) == if is_checked[at] { uses(waiver_of, at) } else { 0 }
+  }
+
+  require every at, waiver in waivers.list {
+    not is_checked[at] or early.is_stuck(at) or is_full(waiver, uses(waiver_of, at), requests.size)
+  }
+
+  claim any slack: List<Bool> { waivers.is_slack(requests, is_checked, waiver_of, slack) }
+
+  positions = range_list(0, is_checked.size)
+  stuck = positions.map(at => is_checked[at] and early.is_stuck(at))
+  first = early.holders.map(holders => holders.first())
+  prove every at in 0..is_checked.size { uses(first, at) == share(early.holders, at) } by {
+    first_holders(early.holders, first, at)
+  }
+
+  prove every at, request in requests {
+    every waiver in request.waivers {
+      if chosen.has(at) and is_marked(stuck, waiver) { is_marked(stuck, first[at]) }
+    }
+  }
+
+  same_picks_are_marked(first, waiver_of, stuck)
+  prove waivers.are_filled(requests, waiver_of, scarce)
+  slack = positions.map(at => stuck[at] and not scarce[at])
+  prove waivers.is_slack(requests, is_checked, waiver_of, slack)
+}
