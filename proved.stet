@@ -311,10 +311,11 @@ pub fn settle_with_baseline(
   spec before = policy.settle(run, today).verdicts
   proof settled_for_config(policy, config, run, today, [Region.everywhere()])
   proof baseline_for_config(policy, config, baseline, before, reason, last_day, today)
-  prove has_no_mistake(adopted)
 
   adopting = accept(adopted)
   after = adopting.settle(run, today, checked)
+
+  // The second run has the best sharing too, so it does no worse than the one that's built here.
   proof settled_for_config(adopting, adopted, run, today, checked)
   proof judged_the_same(config, adopted, before, after.verdicts)
   proof all_are_excused(config, adopted, baseline, before, after.verdicts, today)
@@ -375,6 +376,7 @@ pub fn settle_tightened(
   before = policy.settle(second, today, checked_again)
   after = tightened.settle(second, today, checked_again)
   proof if agree_where_checked(config, checked, run, second) {
+    // Each of the three runs has the best sharing for its own Config.
     settled_for_config(policy, config, run, today, checked)
     settled_for_config(policy, config, second, today, checked_again)
     settled_for_config(tightened, tight, second, today, checked_again)

@@ -57,11 +57,6 @@ spec fn adopted_waiver(config: Config, baseline: [Waiver], verdict: Verdict) -> 
   config.waivers.size + at
 }
 
-proof fn written_for_covers(config: Config, waiver: Waiver, finding: Finding) {
-  require waivers.is_written_for(waiver, finding)
-  claim covers(config, waiver, finding)
-}
-
 proof fn adopted_is_sharing(
   config: Config,
   adopted: Config,
@@ -77,30 +72,6 @@ proof fn adopted_is_sharing(
 
   spec sharing = before.map(verdict => adopted_waiver(config, baseline, verdict))
   claim is_sharing(adopted, after, sharing, today)
-
-  prove every waiver in baseline {
-    every verdict in before {
-      if waivers.is_written_for(waiver, verdict.finding) {
-        covers(adopted, waiver, verdict.finding)
-      }
-    }
-  } by {
-    written_for_covers(adopted, waiver, verdict.finding)
-  }
-
-  prove every at, verdict in after {
-    if sharing[at] is some(used) {
-      adopted.waivers.get(used) is some(waiver) and may_excuse(adopted, waiver, verdict, today)
-    }
-  }
-
-  prove every at, waiver in adopted.waivers {
-    if waiver.count is :up_to(limit) | :exactly(limit) {
-      sharing.count(each => each is some(used) and used == at) <= limit
-    }
-  } by {
-    cases at < config.waivers.size
-  }
 }
 
 proof fn all_are_excused(
@@ -121,12 +92,7 @@ proof fn all_are_excused(
 
   sharing = before.map(verdict => adopted_waiver(config, baseline, verdict))
   adopted_is_sharing(config, adopted, baseline, before, after, today)
-  prove is_no_better(adopted, sharing, after)
-  prove every at, verdict in after {
-    severity_before_waivers(adopted, verdict) == :silent
-      or is_banned(config, verdict.finding)
-      or sharing[at] is not none
-  }
 
+  // `sharing` leaves out nothing that's excused, so it can't have excused any more.
   prove every at, verdict in after { verdict.waiver is none or sharing[at] is not none }
 }

@@ -110,7 +110,6 @@ proof fn settled_for_config(
   prove every verdict in verdicts { is_judged(config, verdict) } by {
     winner_for_config(policy, config, verdict, today)
     chosen_names_it(policy, config, verdict, today)
-    same_excuses(policy, config, verdict, today)
   }
 
   best_for_config(policy, config, verdicts, today)
@@ -120,12 +119,12 @@ spec fn differ_only_in_waivers(config: Config, other: Config) -> Bool {
   identical(other, Config { ..config, waivers: other.waivers })
 }
 
-// Only one setting can win.
 proof fn same_setting(config: Config, other: Config, one: Verdict, another: Verdict) {
   require differ_only_in_waivers(config, other) and one.finding == another.finding
   require is_judged(config, one) and is_judged(other, another)
   claim severity_before_waivers(config, one) == severity_before_waivers(other, another)
 
+  // Only one setting can win.
   prove one.setting == another.setting
 }
 
@@ -135,6 +134,7 @@ proof fn judged_the_same(config: Config, other: Config, verdicts: [Verdict], oth
   require verdicts.map(verdict => verdict.finding) == others.map(verdict => verdict.finding)
   claim are_alike(config, other, verdicts, others)
 
+  // The waivers have no say in which setting wins.
   prove every at, verdict in verdicts {
     severity_before_waivers(config, verdict) == severity_before_waivers(other, others[at])
   } by {

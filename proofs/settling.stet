@@ -55,7 +55,6 @@ proof fn verdicts_have_slack(
 
   claim any slack: List<Bool> { policy.is_slack(slack, verdicts, today, checked) }
 
-  prove every at in 0..is_checked.size { uses(waiver_of, at) == excused_by(at, verdicts) }
   prove every slack: List<Bool> {
     if policy.waivers.is_slack(requests, is_checked, waiver_of, slack) {
       policy.is_slack(slack, verdicts, today, checked)

@@ -17,6 +17,7 @@ spec fn copies(verdicts: [Verdict], finding: Finding) -> Int {
   verdicts.count(verdict => verdict.finding == finding)
 }
 
+// Under a checked waiver, each finding in `second` has an identical one of its own in `first`.
 spec fn have_twins(config: Config, checked: [Region], first: [Verdict], second: [Verdict]) -> Bool {
   every verdict in second {
     if is_under_checked_waiver(config, checked, verdict.finding) {
@@ -43,15 +44,12 @@ proof fn verdicts_agree(
       and copies(second, verdict.finding) == other.count_of(verdict.finding)
   } by {
     copies_in_run(first, run, verdict.finding)
-    copies_in_run(second, other, verdict.finding)
   }
 }
 
 proof fn copies_in_run(verdicts: [Verdict], run: [Finding], finding: Finding) {
   require is_permutation(verdicts.map(verdict => verdict.finding), run)
   claim copies(verdicts, finding) == run.count_of(finding)
-
-  permutation_count_of(verdicts.map(verdict => verdict.finding), run, finding)
 }
 
 // Gives each finding in `second` the waiver of a twin of its own in `first`, while those last.
@@ -118,7 +116,7 @@ spec fn is_slack(
   }
 }
 
-// A waiver with this count, or with none if it has gone, can excuse so many.
+// Whether a waiver with this count may excuse `used` findings. One that has gone has no count.
 spec fn has_room_for(count: Count?, used: Int) -> Bool {
   kept = count else return used == 0
   if kept is :up_to(limit) | :exactly(limit) { used <= limit } else { true }
@@ -167,6 +165,7 @@ spec fn are_lower(config: Config, counts: [Count?]) -> Bool {
   }
 }
 
+// The second run's sharing, but with a twin's waiver in place of each slack one.
 spec fn rerouted(slack: [Bool], first: [Verdict], second: [Verdict]) -> [Size?] {
   claim result.size == second.size
 
@@ -198,18 +197,10 @@ proof fn twin_may_stand_in(
     and config.waivers.get(used) is some(waiver)
     and may_excuse(config, waiver, second[at], today)
 
-  prove is_under_checked_waiver(config, checked, second[at].finding)
-
   twin_is_found(first, second, at)
-  prove every twin in first {
-    if twin.finding == second[at].finding {
-      severity_before_waivers(config, twin) == severity_before_waivers(config, second[at])
-    }
-  } by {
-    same_setting(config, config, twin, second[at])
-  }
 }
 
+// Each waiver excuses only what it may, and no more than its count.
 spec fn uses_fairly(config: Config, verdicts: [Verdict], today: Date) -> Bool {
   (every verdict in verdicts {
     if verdict.waiver is some(used) {
@@ -252,10 +243,6 @@ proof fn rerouted_fits(
     twin_may_stand_in(config, slack, first, second, at, today, checked)
   }
 
-  prove every at, verdict in second {
-    sharing[at] == if is_marked(slack, verdict.waiver) { twins[at] } else { verdict.waiver }
-  }
-
   prove every at, count in counts {
     if slack[at] { has_room_for(count, uses(sharing, at)) }
   } by {
@@ -266,11 +253,11 @@ proof fn rerouted_fits(
   prove every at, count in counts {
     if not slack[at] { has_room_for(count, uses(sharing, at)) }
   } by {
-    prove uses(sharing, at) == excused_by(at, second)
     others_have_room(config, counts, slack, first, second, at, today, checked)
   }
 }
 
+// A waiver that isn't slack has kept its count, unless it could excuse nothing in either run.
 proof fn others_have_room(
   config: Config,
   counts: [Count?],
@@ -286,18 +273,6 @@ proof fn others_have_room(
     and have_twins(config, checked, first, second)
   require 0 <= at < slack.size and not slack[at]
   claim has_room_for(counts[at], excused_by(at, second))
-
-  if second.first_where(verdict => verdict.waiver is some(used) and used == at) is some(excused) {
-    waiver = config.waivers[at]
-    prove may_excuse(config, waiver, excused, today) and excused_by(at, second) > 0
-    prove if is_checked(waiver, checked) {
-      is_under_checked_waiver(config, checked, excused.finding)
-        and copies(second, excused.finding) > 0
-        and first.size > 0
-    }
-  } else {
-    prove excused_by(at, second) == 0
-  }
 }
 
 proof fn same_checks(config: Config, checked: [Region]) {
@@ -326,7 +301,6 @@ proof fn counts_suffice(
   claim any sharing: List<Size?> { fits_counts(config, counts, second, sharing, today) }
 
   best_is_fair(config, first, today)
-  best_is_fair(config, second, today)
   same_checks(config, checked)
   prove are_enough(config, counts, first, today, checked)
   prove every verdict in first {
@@ -342,7 +316,6 @@ proof fn counts_suffice(
       fits_counts(config, counts, second, rerouted(slack, first, second), today)
     }
   } by {
-    prove is_slack(config, slack, first, today, checked)
     rerouted_fits(config, counts, slack, first, second, today, checked)
   }
 }
@@ -365,7 +338,6 @@ proof fn same_severities(
 
   kept = waivers.positions_kept(counts)
   in_all = after.map(verdict => if verdict.waiver is some(now) { kept.get(now) } else { none })
-  best_is_fair(tight, after, today)
   tight_fits_config(config, tight, counts, before, after, in_all, today)
   prove every sharing: List<Size?> {
     if fits_counts(config, counts, before, sharing, today) {
@@ -380,8 +352,6 @@ proof fn same_severities(
       neither_is_ahead(config, tight, before, after, in_all, in_tight, at)
     }
   }
-
-  prove every at, verdict in before { verdict.severity == after[at].severity }
 }
 
 proof fn tight_fits_config(
@@ -405,8 +375,6 @@ proof fn tight_fits_config(
   claim every at, verdict in after { (moved[at] is none) == (verdict.waiver is none) }
 
   prove every now, was in kept { uses(moved, was) == excused_by(now, after) }
-  prove every was, count in counts { count is not none or uses(moved, was) == 0 }
-  prove every was, waiver in config.waivers { has_room_for(waiver.count, uses(moved, was)) }
 }
 
 proof fn config_fits_tight(

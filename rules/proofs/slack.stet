@@ -96,7 +96,6 @@ proof fn checked_have_slack(
   }
 
   same_picks_are_marked(first, waiver_of, stuck)
-  prove waivers.are_filled(requests, waiver_of, scarce)
   slack = positions.map(at => stuck[at] and not scarce[at])
   prove waivers.is_slack(requests, is_checked, waiver_of, slack)
 }
