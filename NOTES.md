@@ -1,19 +1,26 @@
 # Notes
 
 ## Open questions about the spec
-None.
+- **Should a cap lower a forbidden code?** The ticket for caps says that one turns the errors it covers
+  into warnings, even under settings further in. SPEC.md says that nothing can lower a forbidden code
+  (rule 1), and that's what holds: the finding stays an error, and its verdict names no cap. So a
+  forbidden code in vendored code still fails the build. Use `deny` for a code that caps may lower.
+- **Should such a cap be reported?** The ticket doesn't say, and SPEC.md has attempts to lower
+  reported. So it is, but only in a run where it covers a forbidden finding. Unlike a setting or a
+  waiver, it isn't reported just for lying inside a ban, as a cap for a folder usually does.
 
 ## Rules that must always hold
-1. A forbidden finding is always an error, whatever other settings and waivers say.
-2. Otherwise the innermost setting that covers a finding sets its level, and is named as the cause.
+1. A forbidden finding is always an error, whatever other settings, caps and waivers say.
+2. Otherwise the innermost setting that covers a finding sets its level, and is named as the cause,
+   even if a cap then lowers it.
 3. A waiver for three findings excuses at most three, and each finding uses only one waiver.
 4. A waiver excuses only the codes, the region and any message that it names, and nothing once it has
    expired.
 5. Every finding gets one verdict, and the order in which they arrive never changes the report.
 6. Deleting the waivers that are reported as unused or expired changes no finding's severity.
 7. No finding is left standing if the waivers could have been shared out to excuse it as well.
-8. When the tool's codes are listed, no accepted Config has a group, a setting or a waiver that names
-   another code.
+8. When the tool's codes are listed, no accepted Config has a group, a setting, a waiver or a cap that
+   names another code.
 9. A checked waiver is reported as missing findings exactly when fewer appeared for it than it
    expects. An unchecked one is never reported as unused, as missing findings or as having spare room.
 10. With its baseline added, a Config is accepted, and in the same run on that day every finding that
@@ -21,6 +28,8 @@ None.
 11. Tightening never widens a waiver, and changes no severity on that day: neither in that run, nor in
     a run over everything that has the same findings in the checked places.
 12. The list of what was checked never changes a severity.
+13. A finding is capped only by a cap for its own code and place.
+14. Adding a cap never turns a finding into an error, and never changes how many findings are silent.
 
 ## Other rules that a user would notice
 - Where two ranges of lines cross, the one that starts later counts as the inner one. That decides
@@ -28,9 +37,9 @@ None.
 - Of two settings with the same scope and level, the first is named as the cause. Of several that
   forbid a finding, the innermost is.
 - Groups that share a name are merged. A group may be empty, and groups don't nest.
-- A refusal names a Config's first mistake: groups come first, then settings, then waivers, each in
-  the order listed. Within a group, it's the first unlisted code. Within a rule, an unlisted code
-  comes before its other mistakes.
+- A refusal names a Config's first mistake: groups come first, then settings, then waivers, then caps,
+  each in the order listed. Within a group, it's the first unlisted code. Within a rule, an unlisted
+  code comes before its other mistakes.
 - An expected finding is a waiver with an exact count. One for exactly 0 excuses nothing, and is
   reported as unused.
 - No waiver excuses a forbidden code, and `deny` inside `forbid` is an attempt to lower it.
@@ -50,6 +59,8 @@ None.
 - An attempt to lower is reported once for each ban that it contradicts. A waiver that's less specific
   than a ban, and doesn't cross it, is reported only in a run where it covers a finding that the ban
   decides.
+- Every cap that covers a forbidden finding is reported, and not just the first. Those notices come
+  last, in the order of the caps and then of the bans.
 - A waiver's message makes no difference to whether it's as specific as a ban.
 - A waiver for everywhere is checked only by a run that checked everywhere, since `.` lacks absolute
   paths and those above it. Two entries of the list never add up to check one waiver.
