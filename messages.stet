@@ -42,10 +42,9 @@ InvalidBaseline is Shown {
 pub fn Policy.explain(self, verdict: Verdict) -> Text {
   cause = if verdict.waiver is some(at) {
     "excused by {@name(:waiver(at))}: {@waivers.list[at].reason}"
-  } else if verdict.setting is some(at) {
-    "set by {@name(:setting(at))}"
   } else {
-    "the default"
+    level = if verdict.setting is some(at) { "set by {@name(:setting(at))}" } else { "the default" }
+    if verdict.cap is some(at) { "{level}, capped by {@name(:cap(at))}" } else { level }
   }
 
   finding = verdict.finding
@@ -84,6 +83,10 @@ fn Policy.name(self, rule: Rule) -> Text {
       waiver = @waivers.list[at]
       message = if waiver.message is some(text) { " \"{text}\"" } else { "" }
       rule_text("waive {waiver.codes}{message}", waiver.region, waiver.source)
+    }
+    :cap(at) => {
+      cap = @caps.list[at]
+      rule_text("cap {cap.codes}", cap.region, cap.source)
     }
   }
 }

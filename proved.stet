@@ -552,6 +552,7 @@ spec fn is_attempt(config: Config, attempt: Lowering, verdicts: [Verdict], today
       and (goes_against(config, waiver.codes, waiver.region, ban) or any verdict in verdicts {
         verdict.setting == attempt.ban and covers(config, waiver, verdict.finding)
       })
+    :cap(_) => false
   }
 }
 

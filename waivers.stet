@@ -1,4 +1,4 @@
-// Settles the severity of a tool's findings under nested regions, groups of codes and waivers.
+// Settles the severity of a tool's findings under nested regions, groups, caps and waivers.
 //
 // Describe the rules in a Config, make a Policy from it, and give each run's findings to `settle`.
 
@@ -8,6 +8,7 @@ part baselines, messages, proofs/settling
 
 import time { Date }
 import ./rules/bans { Bans, contradicts }
+import ./rules/caps { Caps }
 import ./rules/codes { Groups }
 import ./rules/excuses { Request, Waivers, is_full, is_short, was_checked }
 import ./rules/findings
@@ -25,6 +26,7 @@ pub type Finding = findings.Finding
 pub type Severity = levels.Severity
 pub type Level = levels.Level
 pub type Setting = levels.Setting
+pub type Cap = caps.Cap
 pub type Count = excuses.Count
 pub type Waiver = excuses.Waiver
 
@@ -34,14 +36,16 @@ pub data Config {
   groups: List<Group> = [],
   settings: List<Setting> = [],
   waivers: List<Waiver> = [],
+  // Each turns the errors that it covers into warnings, unless they're forbidden.
+  caps: List<Cap> = [],
   // The tool's own severity for each code, which applies where no setting does.
   code_defaults: Map<Text, Severity> = Map(),
   // The same, for a code that isn't in `code_defaults`.
   default_severity: Severity = :warning,
 }
 
-// A setting or a waiver, by its position in the Config's list.
-pub type Rule = setting(Size) | waiver(Size)
+// A setting, a waiver or a cap, by its position in the Config's list.
+pub type Rule = setting(Size) | waiver(Size) | cap(Size)
 
 // The same, where it may also be a group.
 pub type GroupOrRule = group(Size) | setting(Size) | waiver(Size)
@@ -58,6 +62,7 @@ pub type Policy {
   internal readonly settings: Settings,
   bans: Bans,
   waivers: Waivers,
+  caps: Caps,
   code_defaults: Map<Text, Severity>,
   default_severity: Severity,
 }
@@ -71,6 +76,8 @@ pub data Verdict {
   setting: Size?,
   // The waiver that excused the finding, and so made it silent.
   waiver: Size? = none,
+  // The cap that turned it from an error into a warning, even if a waiver then excused it.
+  cap: Size? = none,
 }
 
 // A waiver with an exact count for which fewer findings appeared. `found` counts those that it
@@ -129,6 +136,7 @@ pub fn Policy.new(config: Config) -> Policy fails InvalidRule {
     bans: Bans(settings),
     settings,
     waivers: Waivers(config.waivers),
+    caps: Caps(config.caps),
     code_defaults: config.code_defaults,
     default_severity: config.default_severity,
   }
@@ -216,7 +224,7 @@ fn Policy.settle_in_order(self, run: [Finding], today: Date, checked: [Region]) 
 // Returns a finding's verdict before any waiver.
 fn Policy.judge(self, finding: Finding) -> Verdict {
   claim result.finding == finding and result.waiver is none
-  claim @settings.is_decided_by(result.setting, finding, @groups)
+  claim @settings.is_decided_by(result.setting, finding, @groups) and @has_right_cap(result)
   claim result.severity == @severity_before_waivers(result)
 
   setting = @settings.deciding(finding, @groups)
@@ -225,7 +233,10 @@ fn Policy.judge(self, finding: Finding) -> Verdict {
     none => @code_defaults.get(finding.code) else @default_severity
   }
 
-  Verdict { finding, severity, setting }
+  verdict = Verdict { finding, severity, setting }
+  if severity != :error or @is_forbidden(verdict) { return verdict }
+  cap = @caps.covering(finding, @groups).min() else return verdict
+  Verdict { ..verdict, severity: :warning, cap }
 }
 
 fn Policy.request(self, verdict: Verdict, today: Date) -> Request {
@@ -467,6 +478,7 @@ fn in_order(pairs: Set<(Size, Size)>) -> List<Lowering> {
 internal spec fn Policy.is_of(self, config: Config) -> Bool {
   @settings.list == config.settings
     and @waivers.list == config.waivers
+    and @caps.list == config.caps
     and (every code: Text {
       is_known(code, @listed) == (config.codes.is_empty() or config.codes.has(code))
     })
@@ -485,16 +497,28 @@ internal spec fn Policy.is_of(self, config: Config) -> Bool {
 
 internal spec fn Policy.judges_like(self, other: Policy) -> Bool {
   @settings.list == other.settings.list
+    and @caps.list == other.caps.list
     and identical(@groups, other.groups)
     and identical(@code_defaults, other.code_defaults)
     and @default_severity == other.default_severity
 }
 
-// The verdict names the setting that wins, and has its severity unless a waiver may excuse it.
+// The verdict names the setting that wins and any cap that lowers it, and has their severity unless
+// a waiver may excuse it.
 internal spec fn Policy.is_justified(self, verdict: Verdict, today: Date) -> Bool {
   if not @settings.is_decided_by(verdict.setting, verdict.finding, @groups) { return false }
+  if not @has_right_cap(verdict) { return false }
   waiver = verdict.waiver else return verdict.severity == @severity_before_waivers(verdict)
   verdict.severity == :silent and @may_excuse(waiver, verdict, today)
+}
+
+// An error that isn't forbidden names the first cap that covers it. No other verdict names one.
+internal spec fn Policy.has_right_cap(self, verdict: Verdict) -> Bool {
+  if @severity_before_caps(verdict) == :error and not @is_forbidden(verdict) {
+    @caps.is_first(verdict.cap, verdict.finding, @groups)
+  } else {
+    verdict.cap is none
+  }
 }
 
 internal spec fn Policy.may_excuse(self, waiver: Size, verdict: Verdict, today: Date) -> Bool {
@@ -560,6 +584,11 @@ internal spec fn Policy.is_slack(
 }
 
 internal spec fn Policy.severity_before_waivers(self, verdict: Verdict) -> Severity {
+  severity = @severity_before_caps(verdict)
+  if severity == :error and verdict.cap is not none { :warning } else { severity }
+}
+
+internal spec fn Policy.severity_before_caps(self, verdict: Verdict) -> Severity {
   if verdict.setting is some(at) and @settings.list.get(at) is some(setting) {
     return setting.level.severity
   }
@@ -582,6 +611,7 @@ internal spec fn Policy.is_due(
     return match attempt.rule {
       :setting(at) => @setting_lowers(at, attempt.ban)
       :waiver(at) => @waiver_lowers(at, attempt.ban, verdicts, today)
+      :cap(_) => false
     }
   }
 

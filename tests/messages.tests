@@ -1,5 +1,5 @@
 import waivers {
-  Config, Finding, Group, InvalidBaseline, InvalidRule, Lines, Policy, Region, Setting, Waiver,
+  Cap, Config, Finding, Group, InvalidBaseline, InvalidRule, Lines, Policy, Region, Setting, Waiver,
 }
 import ./helpers { date, finding, style, today, waiver }
 
@@ -104,6 +104,14 @@ fn expect_shown_as(odd: Str, safe: Str) {
     == "{safe}:1: silent: {safe}: {safe} [excused by {rule}: {safe}]"
   expect policy.describe(report.notices[0]) == "{rule} expected 2 findings, but got 1"
   expect "{refusal}" == "settings[0] names the group \"{safe}\", which isn't declared"
+
+  capped = Policy(Config {
+    caps: [Cap { codes: :code(odd), region: Region(odd), source: odd }],
+    default_severity: :error,
+  })
+
+  expect capped.explain(capped.settle([finding(odd, odd)], today()).verdicts[0])
+    == "{safe}:1: warning: {safe} [the default, capped by 'cap {safe} in {safe}' ({safe})]"
 
   unlisted = InvalidRule { rule: :group(0), mistake: :unknown_code(odd) }
   expect "{unlisted}" == "groups[0] names the code \"{safe}\", which isn't listed"

@@ -4,8 +4,8 @@
 
 import random
 import waivers {
-  Config, Count, Finding, Group, Level, Lowering, Notice, Policy, Region, Report, Selector, Setting,
-  Severity, Shortfall, SpareRoom, Waiver,
+  Cap, Config, Count, Finding, Group, Level, Lowering, Notice, Policy, Region, Report, Selector,
+  Setting, Severity, Shortfall, SpareRoom, Waiver,
 }
 import ./helpers { date, finding, severities, today, waivers_used }
 
@@ -104,6 +104,7 @@ data ModelWaiver { reach: Reach, message: Message?, count: Count, days_left: Int
 data World {
   settings: List<ModelSetting> = [],
   waivers: List<ModelWaiver> = [],
+  caps: List<Reach> = [],
   seen: List<Seen> = [],
   checked: List<Area> = [:project],
   code_defaults: List<(Code, Severity)> = [],
@@ -145,15 +146,27 @@ fn World.setting_for(self, seen: Seen) -> Size? {
   rivals.min_by(at => (@settings[at].reach.size(), -Int(@settings[at].level), at))
 }
 
+fn World.is_forbidden(self, seen: Seen) -> Bool {
+  @settings.any(setting => setting.level == :forbid and setting.reach.has(seen))
+}
+
+fn World.cap_for(self, seen: Seen) -> Size? {
+  if @uncapped_severity_of(seen) != :error or @is_forbidden(seen) { return none }
+  @caps.find_where(cap => cap.has(seen))
+}
+
 // A finding's severity before any waiver.
 fn World.severity_of(self, seen: Seen) -> Severity {
+  if @cap_for(seen) is none { @uncapped_severity_of(seen) } else { :warning }
+}
+
+fn World.uncapped_severity_of(self, seen: Seen) -> Severity {
   if @setting_for(seen) is some(at) { return severity(@settings[at].level) }
   @code_defaults.first_where(((code, _)) => code == seen.code)?.1 else @default_severity
 }
 
 fn World.is_waivable(self, seen: Seen) -> Bool {
-  @severity_of(seen) != :silent
-    and not @settings.any(setting => setting.level == :forbid and setting.reach.has(seen))
+  @severity_of(seen) != :silent and not @is_forbidden(seen)
 }
 
 fn World.may_excuse(self, waiver: Size, seen: Seen) -> Bool {
@@ -263,9 +276,14 @@ fn World.config(self) -> Config {
       count: waiver.count,
       last_day: today().plus_days(waiver.days_left),
     }),
+    caps: @caps.map(reach => cap(reach)),
     code_defaults: Map.of(@code_defaults, ((code, severity)) => ("{code.name}", severity)),
     default_severity: @default_severity,
   }
+}
+
+fn cap(reach: Reach) -> Cap {
+  Cap { codes: selector(reach.pick), region: region(reach.area) }
 }
 
 fn World.run(self) -> List<Finding> {
@@ -322,6 +340,10 @@ fn draw_world(edit rng: random.Rng) -> World {
 
   if rng.below(2) == 0 {
     world.checked = List.filled_by(rng.below(4), _ => Area.all[rng.below(Area.all.size)])
+  }
+
+  if rng.below(2) == 0 {
+    for _ in 0..=rng.below(3) { world.caps.push(draw_reach(edit rng)) }
   }
 
   world.add_findings(rng.below(8), edit rng)
@@ -400,6 +422,7 @@ fn checked_sharing(world: World) -> List<Size?> {
   expect report.notices == world.expected_notices(sharing)
   for at, seen in world.seen {
     expect report.verdicts[at].setting == world.setting_for(seen)
+    expect report.verdicts[at].cap == world.cap_for(seen)
     expect report.verdicts[at].severity
       == if sharing[at] is none { world.severity_of(seen) } else { :silent }
     if sharing[at] is some(waiver) { expect world.may_excuse(waiver, seen) }
@@ -465,6 +488,7 @@ test "the order of the findings changes nothing, and that of the rules no severi
 
   rng.shuffle(edit config.settings)
   rng.shuffle(edit config.waivers)
+  rng.shuffle(edit config.caps)
   expect severities(Policy(config).settle(run, today())) == severities(report)
 }
 
@@ -490,6 +514,23 @@ test "the list of what was checked changes no severity" (seed: u64) {
   policy = Policy(world.config())
   expect severities(policy.settle(world.run(), today(), world.list()))
     == severities(policy.settle(world.run(), today()))
+}
+
+test "adding a cap makes no error, and leaves as many findings silent" (seed: u64) {
+  var rng = random.new(seed)
+  for _ in 0..20 { check_another_cap(draw_world(edit rng), edit rng) }
+  check_another_cap(draw_crowded_world(edit rng), edit rng)
+}
+
+fn check_another_cap(world: World, edit rng: random.Rng) {
+  var config = world.config()
+  before = Policy(config).settle(world.run(), today(), world.list())
+  config.caps.insert(rng.below(config.caps.size + 1), cap(draw_reach(edit rng)))
+  after = Policy(config).settle(world.run(), today(), world.list())
+  expect after.count(:silent) == before.count(:silent)
+  for at, verdict in after.verdicts {
+    if verdict.severity == :error { expect before.verdicts[at].severity == :error }
+  }
 }
 
 test "listing the tool's codes changes no report" (seed: u64) {
