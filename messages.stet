@@ -11,6 +11,7 @@ InvalidRule is Shown {
       :group(at) => "groups[{at}]"
       :setting(at) => "settings[{at}]"
       :waiver(at) => "waivers[{at}]"
+      :cap(at) => "caps[{at}]"
     }
 
     line = match @mistake {

@@ -202,6 +202,7 @@ spec fn has_no_mistake(config: Config) -> Bool {
     and config.waivers.all(
       waiver => is_well_formed(config, waiver.codes, waiver.region) and not waiver.reason.is_blank()
     )
+    and config.caps.all(cap => is_well_formed(config, cap.codes, cap.region))
 }
 
 spec fn is_singled_out(config: Config, code: Str) -> Bool {
@@ -209,6 +210,7 @@ spec fn is_singled_out(config: Config, code: Str) -> Bool {
     or (any setting in config.settings {
       setting.codes != :all and selects(config, setting.codes, code)
     })
+    or (any cap in config.caps { cap.codes != :all and selects(config, cap.codes, code) })
     or any waiver in config.waivers { waiver.codes != :all and selects(config, waiver.codes, code) }
 }
 
@@ -218,6 +220,7 @@ spec fn first_unlisted(config: Config, rule: GroupOrRule) -> Text? {
       return (try config.groups.get(at)).codes.first_where(code => not is_known(config, code))
     :setting(at) => (try config.settings.get(at)).codes
     :waiver(at) => (try config.waivers.get(at)).codes
+    :cap(at) => (try config.caps.get(at)).codes
   }
 
   if selector is :code(code) and not is_known(config, code) { code } else { none }
@@ -231,6 +234,8 @@ spec fn has_a_mistake(config: Config, rule: GroupOrRule) -> Bool {
       and not is_well_formed(config, setting.codes, setting.region)
     :waiver(at) => config.waivers.get(at) is some(waiver)
       and (not is_well_formed(config, waiver.codes, waiver.region) or waiver.reason.is_blank())
+    :cap(at) =>
+      config.caps.get(at) is some(cap) and not is_well_formed(config, cap.codes, cap.region)
   }
 }
 
@@ -239,6 +244,7 @@ spec fn turn_to_be_checked(rule: GroupOrRule) -> (Int, Int) {
     :group(at) => (0, at)
     :setting(at) => (1, at)
     :waiver(at) => (2, at)
+    :cap(at) => (3, at)
   }
 }
 

@@ -31,7 +31,7 @@ pub type Count = excuses.Count
 pub type Waiver = excuses.Waiver
 
 pub data Config {
-  // All of the tool's codes. If there are any, no group, setting or waiver may name another.
+  // All of the tool's codes. If there are any, no group or rule may name another.
   codes: List<Text> = [],
   groups: List<Group> = [],
   settings: List<Setting> = [],
@@ -48,7 +48,7 @@ pub data Config {
 pub type Rule = setting(Size) | waiver(Size) | cap(Size)
 
 // The same, where it may also be a group.
-pub type GroupOrRule = group(Size) | setting(Size) | waiver(Size)
+pub type GroupOrRule = group(Size) | setting(Size) | waiver(Size) | cap(Size)
 
 pub type Mistake = unknown_code(Text) | unknown_group(Text) | backward_lines(Lines) | no_reason
 
@@ -128,6 +128,8 @@ pub fn Policy.new(config: Config) -> Policy fails InvalidRule {
     check_scope(:waiver(at), waiver.codes, waiver.region, groups, listed)
     if waiver.reason.is_blank() { fail InvalidRule { rule: :waiver(at), mistake: :no_reason } }
   }
+
+  for at, cap in config.caps { check_scope(:cap(at), cap.codes, cap.region, groups, listed) }
 
   settings = Settings(config.settings)
   Policy {

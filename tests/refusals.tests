@@ -1,4 +1,4 @@
-import waivers { Config, Group, InvalidRule, Policy, Region, Setting, Verdict, Waiver }
+import waivers { Cap, Config, Group, InvalidRule, Policy, Region, Setting, Verdict, Waiver }
 import ./helpers { date, finding, today, waiver }
 
 fn forbid(code: Str) -> Setting { Setting { level: :forbid, codes: :code(code) } }
@@ -58,6 +58,7 @@ test "each mistake is named once those before it are mended" {
       Waiver { codes: :code("e"), region: backward, reason: "" },
       Waiver { ..waiver(:code("f"), "a.c"), last_day: date("2020-01-01") },
     ],
+    caps: [Cap { codes: :code("h"), region: backward }, Cap { codes: :code("i") }],
   }
 
   expect Policy(config) fails InvalidRule { rule: :group(1), mistake: :unknown_code("b") }
@@ -78,5 +79,33 @@ test "each mistake is named once those before it are mended" {
   config.waivers[0].reason = "old code"
   expect Policy(config) fails InvalidRule { rule: :waiver(1), mistake: :unknown_code("f") }
   config.codes.push("f")
+  expect Policy(config) fails InvalidRule { rule: :cap(0), mistake: :unknown_code("h") }
+  config.codes.push("h")
+  expect Policy(config) fails InvalidRule { rule: :cap(0), mistake: :backward_lines(_) }
+  config.caps[0].region = Region("a.c")
+  expect Policy(config) fails InvalidRule { rule: :cap(1), mistake: :unknown_code("i") }
+  config.codes.push("i")
   expect Policy(config) succeeds
+}
+
+fn refusal(config: Config) -> Text? {
+  _ = Policy(config) catch e { return "{e}" }
+  none
+}
+
+test "a cap is refused for the same mistakes as a setting, but after any waiver" {
+  (cap, expected) = each(
+    (Cap { codes: :code("get") }, `caps[0] names the code "get", which isn't listed`),
+    (Cap { codes: :group("nope") }, `caps[0] names the group "nope", which isn't declared`),
+    (
+      Cap { codes: :all, region: Region.of_lines("a.c", 9, 3) },
+      "caps[0] ends on line 3, before it starts on 9",
+    ),
+  )
+
+  config = Config { codes: ["x"], caps: [cap] }
+  expect refusal(config) == expected
+
+  blank = Waiver { ..waiver(:code("x"), "a.c"), reason: " " }
+  expect refusal(Config { ..config, waivers: [blank] }) == "waivers[0] gives no reason"
 }
