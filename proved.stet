@@ -537,6 +537,12 @@ spec fn tells_the_overruled(
           notices.has(:lowering(Lowering { rule: :setting(at), ban }))
         }
       })
+        and (every at, cap in config.caps {
+          if names(config, cap.codes, cap.region, verdict.finding) {
+            verdict.setting is some(named)
+              and notices.has(:lowering(Lowering { rule: :cap(at), ban: named }))
+          }
+        })
         and every at, waiver in config.waivers {
           if is_live(waiver, today) and covers(config, waiver, verdict.finding) {
             verdict.setting is some(named)
@@ -558,7 +564,9 @@ spec fn is_attempt(config: Config, attempt: Lowering, verdicts: [Verdict], today
       and (goes_against(config, waiver.codes, waiver.region, ban) or any verdict in verdicts {
         verdict.setting == attempt.ban and covers(config, waiver, verdict.finding)
       })
-    :cap(_) => false
+    :cap(at) => config.caps.get(at) is some(cap) and any verdict in verdicts {
+      verdict.setting == attempt.ban and names(config, cap.codes, cap.region, verdict.finding)
+    }
   }
 }
 

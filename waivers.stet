@@ -216,7 +216,7 @@ fn Policy.settle_in_order(self, run: [Finding], today: Date, checked: [Region]) 
   prove @are_requests_of(verdicts, requests, today)
   proof verdicts_are_best(self, verdicts, requests, shares.waiver_of, today)
   proof verdicts_have_slack(self, verdicts, requests, is_checked, shares.waiver_of, today, checked)
-  lowerings = @setting_lowerings() + @waiver_lowerings(verdicts, today)
+  lowerings = @setting_lowerings() + @waiver_lowerings(verdicts, today) + @cap_lowerings(verdicts)
   found = @count_found(shares.used, is_checked, verdicts, today)
   notices = @waiver_notices(shares.used, found, is_checked, today)
     + lowerings.map(each => Notice.lowering(each))
@@ -457,13 +457,35 @@ fn Policy.waiver_lowerings(self, verdicts: [Verdict], today: Date) -> List<Lower
   in_order(pairs)
 }
 
-// Each pair has the positions of a waiver and of a ban.
-fn add_pairs(edit pairs: Set<(Size, Size)>, waivers: [Size], ban: Size) {
-  claim every at: Size, other: Size {
-    pairs.has((at, other)) == ((old pairs).has((at, other)) or (other == ban and waivers.has(at)))
+// A cap for a folder often lies inside a ban, and its author needn't mend that. So it's an attempt
+// to lower only when it covers a forbidden finding.
+fn Policy.cap_lowerings(self, verdicts: [Verdict]) -> List<Lowering> {
+  claim every attempt: Lowering {
+    result.has(attempt) == (attempt.rule is :cap(at) and @cap_lowers(at, attempt.ban, verdicts))
   }
 
-  for at in waivers { pairs.add((at, ban)) }
+  var pairs = Set<(Size, Size)>()
+  for done, verdict in verdicts {
+    invariant every at: Size, ban: Size {
+      pairs.has((at, ban)) == @cap_lowers(at, ban, verdicts[..done])
+    }
+
+    if verdict.setting is some(ban) and @is_forbidden(verdict) {
+      add_pairs(edit pairs, @caps.covering(verdict.finding, @groups), ban)
+    }
+  }
+
+  sorted = pairs.keys().sorted()
+  sorted.map(((at, ban)) => Lowering { rule: :cap(at), ban })
+}
+
+// Each pair has the positions of a waiver or a cap, and of a ban.
+fn add_pairs(edit pairs: Set<(Size, Size)>, rules: [Size], ban: Size) {
+  claim every at: Size, other: Size {
+    pairs.has((at, other)) == ((old pairs).has((at, other)) or (other == ban and rules.has(at)))
+  }
+
+  for at in rules { pairs.add((at, ban)) }
 }
 
 fn in_order(pairs: Set<(Size, Size)>) -> List<Lowering> {
@@ -613,7 +635,7 @@ internal spec fn Policy.is_due(
     return match attempt.rule {
       :setting(at) => @setting_lowers(at, attempt.ban)
       :waiver(at) => @waiver_lowers(at, attempt.ban, verdicts, today)
-      :cap(_) => false
+      :cap(at) => @cap_lowers(at, attempt.ban, verdicts)
     }
   }
 
@@ -645,6 +667,12 @@ spec fn Policy.waiver_lowers(self, at: Size, ban: Size, verdicts: [Verdict], tod
     verdict.setting == ban
       and @is_forbidden(verdict)
       and @waivers.is_live_for(at, verdict.finding, @groups, today)
+  }
+}
+
+spec fn Policy.cap_lowers(self, at: Size, ban: Size, verdicts: [Verdict]) -> Bool {
+  any verdict in verdicts {
+    verdict.setting == ban and @is_forbidden(verdict) and @caps.covers(at, verdict.finding, @groups)
   }
 }
 

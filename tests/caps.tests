@@ -1,5 +1,5 @@
 import waivers { Cap, Config, Finding, Group, Policy, Region, Report, Setting, Verdict, Waiver }
-import ./helpers { finding, severities, today, waiver, waivers_used }
+import ./helpers { finding, notice_lines, severities, today, waiver, waivers_used }
 
 fn deny_x() -> Setting { Setting { level: :deny, codes: :code("x") } }
 
@@ -113,4 +113,19 @@ test "no cap lowers a forbidden finding" {
   seen = finding("x", "vendor/a.c")
   expect policy.settle([seen], today()).verdicts
     == [Verdict { finding: seen, severity: :error, setting: 0 }]
+}
+
+test "each cap that covers a forbidden finding is reported once, and only in such a run" {
+  policy = Policy(Config {
+    settings: [Setting { level: :forbid, codes: :code("x") }],
+    caps: [Cap { ..cap("vendor"), source: "lint.toml:4" }, cap("lib"), cap("vendor/a.c")],
+  })
+
+  run = [finding("x", "vendor/a.c", 1), finding("x", "vendor/a.c", 2), finding("y", "lib/a.c")]
+  expect notice_lines(policy, policy.settle(run, today())) == [
+    "'cap all codes in vendor' (lint.toml:4) can't lower 'forbid x everywhere'",
+    "'cap all codes in vendor/a.c' can't lower 'forbid x everywhere'",
+  ]
+
+  expect policy.settle([finding("x", "src/a.c")], today()).notices == []
 }

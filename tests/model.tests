@@ -254,6 +254,14 @@ fn World.expected_notices(self, sharing: [Size?]) -> List<Notice> {
     }
   }
 
+  for at, reach in @caps {
+    for ban in bans {
+      if @seen.any(seen => reach.has(seen) and @setting_for(seen) == ban) {
+        notices.push(:lowering(Lowering { rule: :cap(at), ban }))
+      }
+    }
+  }
+
   notices
 }
 
