@@ -3,7 +3,7 @@
 // whose rules are all for different files.
 
 import time { Date }
-import waivers { Config, Finding, Group, Location, Policy, Region, Selector, Setting, Waiver }
+import waivers { Cap, Config, Finding, Group, Location, Policy, Region, Selector, Setting, Waiver }
 
 const count = 40_000
 
@@ -55,8 +55,8 @@ fn Layout.selector(self, finding: Finding) -> Selector {
   }
 }
 
-// Each finding has a setting of its own. Half are forbidden, and the rest are denied and waived.
-// Returns how many milliseconds it took to settle them.
+// Each finding has a setting of its own. Half are forbidden, and the rest are denied, capped and
+// waived. Returns how many milliseconds it took to settle them.
 fn time_run(layout: Layout) -> Int {
   run = List.filled_by(count, at => layout.finding(at))
   var config = Config { groups: [Group { name: "style", codes: ["tabs"] }] }
@@ -67,6 +67,7 @@ fn time_run(layout: Layout) -> Int {
     config.settings.push(Setting { level: if is_banned { :forbid } else { :deny }, codes, region })
     if not is_banned {
       config.waivers.push(Waiver { codes, region, reason: "baseline" })
+      config.caps.push(Cap { codes, region })
     }
   }
 
@@ -78,7 +79,7 @@ fn time_run(layout: Layout) -> Int {
   for verdict in report.verdicts {
     at = verdict.finding.tag
     waiver: Int? = if at % 2 == 0 { none } else { at / 2 }
-    if verdict.setting != at or verdict.waiver != waiver {
+    if verdict.setting != at or verdict.waiver != waiver or verdict.cap != waiver {
       fail Wrong.verdict(policy.explain(verdict))
     }
   }

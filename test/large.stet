@@ -3,8 +3,8 @@
 
 import time { Date }
 import waivers {
-  Config, Count, Finding, Group, Location, Notice, Policy, Region, Setting, Shortfall, Verdict,
-  Waiver,
+  Cap, Config, Count, Finding, Group, Location, Lowering, Notice, Policy, Region, Setting,
+  Shortfall, Verdict, Waiver,
 }
 
 type Wrong = verdict(Text) | notices | number_of_verdicts
@@ -90,6 +90,38 @@ fn large_project() {
       denied
     }
   })
+}
+
+// 20,000 files have 50 errors each, and a waiver for 10. Each has a cap for its first 25 lines, and
+// the finding on its first line is forbidden. The waiver has to pass over the capped ones.
+fn capped_project() {
+  var config = Config {
+    default_severity: :error,
+    settings: [Setting { level: :forbid, codes: :code("gets") }],
+  }
+
+  var run = List<Finding>(), notices = List<Notice>()
+  for file in 0..20_000 {
+    path = "vendor/part-{file % 97}/module-{file % 13}/file-{file}.c"
+    config.caps.push(Cap { codes: :all, region: Region.of_lines(path, 0, 24) })
+    config.waivers.push(Waiver { ..waive(Region(path), :up_to(10)), codes: :code("tabs") })
+    notices.push(:lowering(Lowering { rule: :cap(file), ban: 0 }))
+    for line in 0..50 {
+      code = if line == 0 { "gets" } else { "tabs" }
+      run.push(Finding { code, location: Location(path, line), tag: file })
+    }
+  }
+
+  check("1,000,000 findings, 20,000 caps", config, run, finding => {
+    line = finding.location.line
+    error = Verdict { finding, severity: :error, setting: none }
+    if line == 0 { return Verdict { ..error, setting: 0 } }
+    if line < 25 {
+      return Verdict { ..error, severity: :warning, cap: finding.tag }
+    }
+
+    if line < 35 { excused_by(finding.tag, finding) } else { error }
+  }, notices)
 }
 
 // The waiver that expects findings takes half of them, from the lines whose waivers come last.
@@ -190,6 +222,7 @@ fn silent_but_expected(count: Size) {
 
 fn main() {
   large_project()
+  capped_project()
   waiver_on_every_line(200_000)
   crowded_waiver(50_000)
   trading_waivers(50_000)
