@@ -46,7 +46,7 @@ pub fn settle_by(config: Config, run: [Finding], today: Date, checked: [Region])
       every setting in config.settings {
         if setting.level == :forbid
             and names(config, setting.codes, setting.region, verdict.finding) {
-          verdict.severity == :error and verdict.waiver is none
+          verdict.severity == :error and verdict.waiver is none and verdict.cap is none
         }
       }
     }
@@ -70,7 +70,8 @@ pub fn settle_by(config: Config, run: [Finding], today: Date, checked: [Region])
     every verdict in result.verdicts { names_the_winner(config, verdict) }
   }
 
-  // The setting that's named is for that finding, and gives its severity unless a waiver does.
+  // The setting that's named is for that finding, and gives its severity unless a waiver or a cap
+  // does.
   claim if succeeds {
     every verdict in result.verdicts {
       if verdict.setting is some(at) {
@@ -79,14 +80,43 @@ pub fn settle_by(config: Config, run: [Finding], today: Date, checked: [Region])
           and verdict.severity
             == if verdict.waiver is not none or chosen.level == :allow {
               :silent
-            } else if chosen.level == :warn {
+            } else if chosen.level == :warn or verdict.cap is not none {
               :warning
             } else {
               :error
             }
       } else if verdict.waiver is none {
         verdict.severity
-          == (config.code_defaults.get(verdict.finding.code) else config.default_severity)
+          == if verdict.cap is none {
+            config.code_defaults.get(verdict.finding.code) else config.default_severity
+          } else {
+            :warning
+          }
+      }
+    }
+  }
+
+  // A finding is capped only by a cap for its own code and place.
+  claim if succeeds {
+    every verdict in result.verdicts {
+      if verdict.cap is some(at) {
+        config.caps.get(at) is some(cap) and names(config, cap.codes, cap.region, verdict.finding)
+      }
+    }
+  }
+
+  // Just the errors that aren't forbidden are capped, each by the first cap that's for it.
+  claim if succeeds {
+    every verdict in result.verdicts { names_the_cap(config, verdict) }
+  }
+
+  // So nothing under a cap fails the build, unless it's forbidden.
+  claim if succeeds {
+    every verdict in result.verdicts {
+      every cap in config.caps {
+        if verdict.severity == :error and names(config, cap.codes, cap.region, verdict.finding) {
+          is_banned(config, verdict.finding)
+        }
       }
     }
   }
@@ -148,6 +178,10 @@ pub fn settle_by(config: Config, run: [Finding], today: Date, checked: [Region])
     }
   } by {
     chosen_names_it(policy, config, verdict, today)
+  }
+
+  prove every verdict in report.verdicts { names_the_cap(config, verdict) } by {
+    cap_for_config(policy, config, verdict, today)
   }
 
   proof same_notices(policy, config, report.verdicts, today, checked)
@@ -628,6 +662,11 @@ spec fn may_excuse(config: Config, waiver: Waiver, verdict: Verdict, today: Date
 }
 
 spec fn severity_before_waivers(config: Config, verdict: Verdict) -> Severity {
+  severity = severity_before_caps(config, verdict)
+  if severity == :error and verdict.cap is not none { :warning } else { severity }
+}
+
+spec fn severity_before_caps(config: Config, verdict: Verdict) -> Severity {
   if verdict.setting is some(at) and config.settings.get(at) is some(chosen) {
     return match chosen.level {
       :allow => :silent
@@ -737,6 +776,21 @@ spec fn names_the_winner(config: Config, verdict: Verdict) -> Bool {
         and (at <= position or outranks(config, chosen, other))
     }
   }
+}
+
+spec fn names_the_cap(config: Config, verdict: Verdict) -> Bool {
+  if severity_before_caps(config, verdict) != :error or is_banned(config, verdict.finding) {
+    return verdict.cap is none
+  }
+
+  (if verdict.cap is some(at) {
+    config.caps.get(at) is some(cap) and names(config, cap.codes, cap.region, verdict.finding)
+  })
+    and every position, other in config.caps {
+      if names(config, other.codes, other.region, verdict.finding) {
+        verdict.cap is some(at) and at <= position
+      }
+    }
 }
 
 spec fn outranks(config: Config, one: Setting, other: Setting) -> Bool {

@@ -62,7 +62,7 @@ pub type Policy {
   internal readonly settings: Settings,
   bans: Bans,
   waivers: Waivers,
-  caps: Caps,
+  internal readonly caps: Caps,
   code_defaults: Map<Text, Severity>,
   default_severity: Severity,
 }
@@ -454,7 +454,7 @@ fn Policy.waiver_lowerings(self, verdicts: [Verdict], today: Date) -> List<Lower
     }
   }
 
-  in_order(pairs)
+  in_order(pairs, at => :waiver(at))
 }
 
 // A cap for a folder often lies inside a ban, and its author needn't mend that. So it's an attempt
@@ -475,8 +475,7 @@ fn Policy.cap_lowerings(self, verdicts: [Verdict]) -> List<Lowering> {
     }
   }
 
-  sorted = pairs.keys().sorted()
-  sorted.map(((at, ban)) => Lowering { rule: :cap(at), ban })
+  in_order(pairs, at => :cap(at))
 }
 
 // Each pair has the positions of a waiver or a cap, and of a ban.
@@ -488,13 +487,16 @@ fn add_pairs(edit pairs: Set<(Size, Size)>, rules: [Size], ban: Size) {
   for at in rules { pairs.add((at, ban)) }
 }
 
-fn in_order(pairs: Set<(Size, Size)>) -> List<Lowering> {
+fn in_order(pairs: Set<(Size, Size)>, rule_at: pure fn(Size) -> Rule) -> List<Lowering> {
   claim every attempt: Lowering {
-    result.has(attempt) == (attempt.rule is :waiver(at) and pairs.has((at, attempt.ban)))
+    result.has(attempt)
+      == (attempt.rule is :waiver(at) | :cap(at)
+        and attempt.rule == rule_at(at)
+        and pairs.has((at, attempt.ban)))
   }
 
   sorted = pairs.keys().sorted()
-  sorted.map(((at, ban)) => Lowering { rule: :waiver(at), ban })
+  sorted.map(((at, ban)) => Lowering { rule: rule_at(at), ban })
 }
 
 // The claims above are written in these terms.

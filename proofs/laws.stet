@@ -79,9 +79,10 @@ proof fn waiver_is_full(
   prove not is_sharing(config, verdicts, other, today)
 }
 
-// The verdict has the setting that wins, and its severity unless a waiver makes it silent.
+// The verdict has the right setting and cap, and their severity unless a waiver makes it silent.
 spec fn is_judged(config: Config, verdict: Verdict) -> Bool {
   names_the_winner(config, verdict)
+    and names_the_cap(config, verdict)
     and (if verdict.setting is some(at) {
       config.settings.get(at) is some(chosen)
         and names(config, chosen.codes, chosen.region, verdict.finding)
@@ -110,6 +111,7 @@ proof fn settled_for_config(
   prove every verdict in verdicts { is_judged(config, verdict) } by {
     winner_for_config(policy, config, verdict, today)
     chosen_names_it(policy, config, verdict, today)
+    cap_for_config(policy, config, verdict, today)
   }
 
   best_for_config(policy, config, verdicts, today)

@@ -68,3 +68,14 @@ proof fn chosen_names_it(policy: Policy, config: Config, verdict: Verdict, today
       and names(config, chosen.codes, chosen.region, verdict.finding)
   }
 }
+
+proof fn cap_for_config(policy: Policy, config: Config, verdict: Verdict, today: Date) {
+  require policy.is_of(config) and policy.is_justified(verdict, today)
+  claim names_the_cap(config, verdict)
+
+  same_excuses(policy, config, verdict, today)
+  prove every at, cap in config.caps {
+    policy.caps.covers(at, verdict.finding, policy.groups)
+      == names(config, cap.codes, cap.region, verdict.finding)
+  }
+}
