@@ -2,6 +2,7 @@
 // deliberately share nothing with the code. The package's users can't import this file.
 
 part proofs/adopting
+part proofs/capping
 part proofs/deleting
 part proofs/laws
 part proofs/lowering
@@ -11,7 +12,7 @@ part proofs/tightening
 
 import time { Date }
 import ./waivers {
-  Config, Count, Finding, GroupOrRule, InvalidRule, Location, Lowering, Notice, Policy, Region,
+  Cap, Config, Count, Finding, GroupOrRule, InvalidRule, Location, Lowering, Notice, Policy, Region,
   Report, Selector, Setting, Severity, Shortfall, Verdict, Waiver,
 }
 
@@ -323,6 +324,49 @@ spec fn keeps_the_needed(config: Config, kept: [Size], report: Report) -> Bool {
       or report.notices.has(:unused_waiver(at))
       or report.notices.has(:expired_waiver(at))
   }
+}
+
+// Settles a run, and then again with `caps` in place of the Config's own.
+pub fn settle_with_caps(
+  config: Config,
+  caps: List<Cap>,
+  run: [Finding],
+  today: Date,
+  checked: [Region],
+) -> (Report, Report) {
+  // The new list has all the old caps, in any order, and any others.
+  proved require every cap in config.caps { caps.has(cap) }
+
+  // Adding caps never turns a finding into an error.
+  claim if succeeds {
+    result.0.verdicts.size == result.1.verdicts.size and every at, verdict in result.1.verdicts {
+      verdict.finding == result.0.verdicts[at].finding
+        and if verdict.severity == :error { result.0.verdicts[at].severity == :error }
+    }
+  }
+
+  // Nor does it change how many are silent.
+  claim if succeeds {
+    result.0.verdicts.count(verdict => verdict.severity == :silent)
+      == result.1.verdicts.count(verdict => verdict.severity == :silent)
+  }
+
+  capped = Config { ..config, caps }
+  policy = accept(config)
+  capping = accept(capped)
+  before = policy.settle(run, today, checked)
+  after = capping.settle(run, today, checked)
+  proof settled_for_config(policy, config, run, today, checked)
+  proof settled_for_config(capping, capped, run, today, checked)
+  proof judged_milder(config, capped, before.verdicts, after.verdicts)
+  proof as_many_are_silent(config, capped, before.verdicts, after.verdicts, today)
+  prove every at, verdict in after.verdicts {
+    if verdict.severity == :error { before.verdicts[at].severity == :error }
+  } by {
+    was_an_error(config, capped, before.verdicts, after.verdicts, at, today)
+  }
+
+  (before, after)
 }
 
 // Adds a run's baseline to a Config, and settles that run again.
