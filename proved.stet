@@ -356,6 +356,8 @@ pub fn settle_with_caps(
   capping = accept(capped)
   before = policy.settle(run, today, checked)
   after = capping.settle(run, today, checked)
+
+  // Each run has the best sharing for its own Config.
   proof settled_for_config(policy, config, run, today, checked)
   proof settled_for_config(capping, capped, run, today, checked)
   proof judged_milder(config, capped, before.verdicts, after.verdicts)

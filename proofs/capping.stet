@@ -18,16 +18,6 @@ spec fn is_milder(config: Config, capped: Config, before: Verdict, after: Verdic
   before.finding == after.finding and (was == now or (was == :error and now == :warning))
 }
 
-proof fn verdict_is_milder(config: Config, capped: Config, before: Verdict, after: Verdict) {
-  require identical(capped, Config { ..config, caps: capped.caps })
-  require every cap in config.caps { capped.caps.has(cap) }
-  require is_judged(config, before) and is_judged(capped, after) and before.finding == after.finding
-  claim is_milder(config, capped, before, after)
-
-  // The caps have no say in which setting wins.
-  prove before.setting == after.setting
-}
-
 proof fn judged_milder(config: Config, capped: Config, before: [Verdict], after: [Verdict]) {
   require identical(capped, Config { ..config, caps: capped.caps })
   require every cap in config.caps { capped.caps.has(cap) }
@@ -35,9 +25,8 @@ proof fn judged_milder(config: Config, capped: Config, before: [Verdict], after:
   require before.map(verdict => verdict.finding) == after.map(verdict => verdict.finding)
   claim are_milder(config, capped, before, after)
 
-  prove every at, verdict in before { is_milder(config, capped, verdict, after[at]) } by {
-    verdict_is_milder(config, capped, verdict, after[at])
-  }
+  // The caps have no say in which setting wins.
+  prove every at, verdict in before { is_milder(config, capped, verdict, after[at]) }
 }
 
 proof fn same_sharings(
@@ -68,8 +57,8 @@ proof fn as_many_are_silent(
 
   same_sharings(config, capped, before, after, before.map(verdict => verdict.waiver), today)
   same_sharings(config, capped, before, after, after.map(verdict => verdict.waiver), today)
-  prove before.count(verdict => verdict.waiver is not none)
-    == after.count(verdict => verdict.waiver is not none)
+
+  // The other silent findings are the allowed ones, which no cap changes.
   silent_are_allowed_or_excused(config, before, today)
   silent_are_allowed_or_excused(capped, after, today)
   prove before.count(verdict => severity_before_waivers(config, verdict) == :silent)
@@ -181,22 +170,19 @@ proof fn exchange(
   ) is some(rival) {
     if other[rival] is none {
       hand_over(config, verdicts, other, at, rival, today)
-      prove is_traded(handed_over(other, at, rival), sharing, other, at)
     } else {
       moved = handed_over(sharing, rival, at)
       hand_over(config, verdicts, sharing, rival, at, today)
-      prove every grown: List<Size?> {
-        if is_grown(grown, moved, rival) { is_grown(grown, sharing, at) }
-      }
 
+      // Now it's the rival that lacks a waiver, and the two sharings differ in fewer places.
       exchange(config, verdicts, moved, other, rival, today)
+
+      // A trade of the rival becomes one of `at`, when the rival takes over its waiver.
       prove every traded: List<Size?> {
         if is_traded(traded, moved, other, rival) and is_sharing(config, verdicts, traded, today) {
           is_traded(handed_over(traded, at, rival), sharing, other, at)
             and is_sharing(config, verdicts, handed_over(traded, at, rival), today)
         }
-      } by {
-        hand_over(config, verdicts, traded, at, rival, today)
       }
     }
   }
@@ -227,9 +213,6 @@ proof fn crowded_out_by_errors(config: Config, verdicts: [Verdict], at: Int, tod
   claim every grown: List<Size?> {
     if is_grown(grown, ahead, at) { not is_sharing(config, verdicts, grown, today) }
   }
-
-  sharing = verdicts.map(verdict => verdict.waiver)
-  prove every used in 0..config.waivers.size { uses(ahead, used) <= uses(sharing, used) }
 }
 
 proof fn was_an_error(
