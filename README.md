@@ -54,6 +54,23 @@ The innermost setting wins, except that nothing lowers `:forbid`. In one region,
 
 `./src//a.c` and `src/a.c` are the same path, and `..` has `.`, which has `src`. But paths are only text here: case counts, only `/` separates names, `../project/src` isn't known to be `src`, and an absolute path is never in a relative folder, not even `.`. **So write the paths of rules and findings from the same starting folder.** Only `Region.everywhere()`, which is the same as `Region("")`, has every path.
 
+## Caps
+To see the problems in vendored code without failing the build, cap its folder:
+
+```stet
+policy = Policy(Config {
+  settings: [Setting { level: :deny, codes: :code("tabs") }],
+  caps: [Cap { codes: :all, region: Region("vendor") }],
+})
+```
+Import `Cap` with the other names. A finding there is then explained as:
+```
+vendor/a.c:3: warning: tabs [set by 'deny tabs everywhere', capped by 'cap all codes in vendor']
+```
+A cap has codes, a region and perhaps a `source`, as a setting does, but no level. It turns the errors that it covers into warnings, whether they come from a default or a setting, even one that's further in. Warnings and silent findings stay as they are. **No cap lowers `:forbid`.** Such a finding stays an error, and each cap that covers it is reported as an attempt to lower. A cap gets no other notice, even if it covers nothing.
+
+Caps apply before waivers, so a capped finding competes for a waiver as a warning, and goes into a baseline like any other. Adding a cap can therefore move a waiver from a capped finding to another.
+
 ## Waivers
 A waiver has codes, a region, a reason, a count and perhaps a `last_day`, on which it still works. The count is `:up_to(n)`, `:unlimited`, or `:exactly(n)`, which also expects n findings. The default is `:up_to(1)`.
 
@@ -64,7 +81,7 @@ Overlapping waivers are shared out to excuse as many findings as possible, with 
 An expected finding has appeared if its waiver excused it, or if it was forbidden or already silent. One that's forbidden or silent counts for every exact waiver that covers it. One that another waiver excused doesn't count, since two expectations need two findings.
 
 ## The report
-`report.verdicts` has each finding with its `severity`, the `setting` that decided its level and the `waiver` that excused it, if any. Those two are positions in the Config's lists. The verdicts are sorted by location, so set a finding's `tag` if you need to get back to a record of your own.
+`report.verdicts` has each finding with its `severity`, the `setting` that decided its level, the `cap` that lowered it and the `waiver` that excused it, if any. Those three are positions in the Config's lists. Of several caps, the first listed is named, even if a waiver then excuses the finding. The verdicts are sorted by location, so set a finding's `tag` if you need to get back to a record of your own.
 
 | In `report.notices` | Means |
 |-|-|
@@ -72,7 +89,7 @@ An expected finding has appeared if its waiver excused it, or if it was forbidde
 | `:spare_room` | A waiver for `:up_to(n)` excused some findings, but fewer than n. |
 | `:expired_waiver` | Its last day has passed. |
 | `:missing_findings` | Fewer than n findings appeared for a waiver for `:exactly(n)`. |
-| `:lowering` | A setting or a waiver contradicts a `:forbid`, and was overruled. One that's less specific than the ban isn't reported, unless their ranges of lines cross, or it's a waiver that covers a forbidden finding. Two ranges cross if they share a line and neither contains the other. |
+| `:lowering` | A setting or a waiver contradicts a `:forbid`, and was overruled. One that's less specific than the ban isn't reported, unless their ranges of lines cross, or it's a waiver that covers a forbidden finding. Two ranges cross if they share a line and neither contains the other. A cap is reported only in a run where it covers a forbidden finding. |
 
 Give a rule a `source`, such as `"lint.toml:4"`, to have `explain` and `describe` mention it. Each of those returns one line that's safe to print: each tab, line feed or carriage return in a path, a message or a reason shows as one space, and a terminal code or any other unsafe character as `�`. A refusal's text is shown the same way. The Report keeps the original.
 
@@ -95,12 +112,12 @@ As findings are fixed, `policy.tighten(findings, today)` returns the Config's wa
 It takes the same `checked` list as `settle`, and leaves an unchecked waiver alone unless it has expired. **Pass the list whenever the run skipped files, and don't tighten by a run that skipped codes,** or their waivers will go as unused.
 
 ## Refusals
-`Policy(config)` fails with an `InvalidRule` for a code that isn't listed, a group that isn't declared, a range that ends before it starts, or a waiver with a blank reason. Its `rule` is the position of the first group, setting or waiver with a mistake, and it prints as `settings[0] names the code "get", which isn't listed`.
+`Policy(config)` fails with an `InvalidRule` for a code that isn't listed, a group that isn't declared, a range that ends before it starts, or a waiver with a blank reason. Its `rule` is the position of the first group, setting, waiver or cap with a mistake, and it prints as `settings[0] names the code "get", which isn't listed`.
 
-**List your tool's codes in the Config's `codes`.** Then no group, setting or waiver may name another. With no list, or an empty one, any code is accepted, and a `:forbid` for a misspelled one forbids nothing. Findings and `code_defaults` are the tool's own, and aren't checked against the list.
+**List your tool's codes in the Config's `codes`.** Then no group, setting, waiver or cap may name another. With no list, or an empty one, any code is accepted, and a `:forbid` for a misspelled one forbids nothing. Findings and `code_defaults` are the tool's own, and aren't checked against the list.
 
 ## Speed
-A million findings under 100,000 waivers for single codes and 20,000 settings take about a second and a half and 800 MB (test/large.stet). A baseline for a million findings takes two to five seconds each to write, settle and tighten, whether it has a million waivers or 50,000 for one code in one file (test/baseline.stet).
+A million findings under 100,000 waivers for single codes and 20,000 settings take about a second and a half and 800 MB (test/large.stet). Under 20,000 caps, they take about as long. A baseline for a million findings takes two to five seconds each to write, settle and tighten, whether it has a million waivers or 50,000 for one code in one file (test/baseline.stet).
 
 Rules for other files, other lines or other single codes don't slow a finding down (test/growth.stet), and nor do waivers for other messages. These things do:
 - **Many rules that overlap.** Write one waiver for 5,000 findings, and not 5,000 that each cover them all, which take about 700 MB. Twice as many take four times that. 20,000 ranges nested in one another take five seconds for as many findings.
@@ -112,16 +129,18 @@ A finding that's already silent is tried only against checked, exact waivers tha
 ## What's proved
 These hold for every Config and every run. Most are stated in proved.stet, and the rest on `Policy.new`, `settle`, `baseline` and `tighten`.
 - `Policy(config)`, `settle`, `baseline` and `tighten` always end, and never panic. Nor do `explain` and `describe` panic on a policy's own report.
-- A Config is refused exactly when it has one of the four mistakes above. So once the tool's codes are listed, no accepted Config has a group, a setting or a waiver that names another.
-- A refusal names the first group or rule that has a mistake, in the order groups, settings, waivers. If that one has an unlisted code, the refusal gives the first.
+- A Config is refused exactly when it has one of the four mistakes above. So once the tool's codes are listed, no accepted Config has a group, a setting, a waiver or a cap that names another.
+- A refusal names the first group or rule that has a mistake, in the order groups, settings, waivers, caps. If that one has an unlisted code, the refusal gives the first.
 - Every finding gets exactly one verdict, and the order in which they arrive never changes the report.
-- A forbidden finding is an error, and no waiver excuses it.
-- A verdict names the setting that wins by the rules under Settings, and has its severity unless a waiver makes it silent. A default applies only where no setting does.
+- A forbidden finding is an error. No cap lowers it, and no waiver excuses it.
+- A verdict names the setting that wins by the rules under Settings, and has its severity unless a cap makes it a warning or a waiver makes it silent. A default applies only where no setting does.
+- A finding is capped exactly when it would be an error, isn't forbidden, and has a cap for its own code and place. Its verdict names the first such cap, and it's a warning unless a waiver excuses it. No other verdict names a cap.
+- Adding caps, anywhere in the list, never turns a finding into an error, and never changes how many findings are silent.
 - A waiver excuses no more than its count, only the codes, the region and any message that it names, and nothing after its last day. A verdict has room for only one waiver, and an allowed finding uses none.
 - No way of sharing out the waivers excuses more findings. One is left standing only if excusing it would leave another standing instead: an error where it's a warning, or an earlier one of its own severity.
 - Deleting any of the waivers that are reported as unused or expired changes no severity in that run on that day. Nor does reordering the waivers, or changing the list of what was checked.
 - A waiver is reported as expired exactly when its last day has passed. Until then, a checked one is reported as unused exactly when it excused nothing, as having spare room exactly when it's for up to n and excused some but fewer, and as missing findings exactly when fewer appeared for it than it expects, with all the numbers right. The number that appeared is of all the findings that it covers and no other waiver excused. An unchecked one gets none of those three notices.
-- A setting other than a `:forbid`, or a waiver that hasn't expired, is reported as an attempt to lower exactly when it shares a code and a place with a ban and either is at least as specific or crosses its lines, or when it's a waiver that covers a finding which that ban decides.
+- A setting other than a `:forbid`, or a waiver that hasn't expired, is reported as an attempt to lower exactly when it shares a code and a place with a ban and either is at least as specific or crosses its lines, or when it's a waiver that covers a finding which that ban decides. A cap is reported exactly when it covers such a finding.
 - A baseline has exactly one waiver for each path, code and message that's left standing and isn't forbidden, in that order, with their number and the given reason and last day. It's refused exactly for the three mistakes under Baselines, in that order, and names the first unlisted code.
 - With its baseline added, a Config is accepted, and in the same run on that day every finding that isn't forbidden is silent.
 - Tightening makes just the changes under Tightening, so it never widens a waiver, and the Config is still accepted. On that day it changes no severity in any run that has the same findings in the checked waivers' regions, which includes the run itself.
@@ -129,8 +148,8 @@ These hold for every Config and every run. Most are stated in proved.stet, and t
 **Where the proofs stop.** They start from the paths in a `Location` or a `Region`, which have already been cleaned. They say that a report has a notice, but not where or how often. They say which findings are excused, but not by which waiver, where several could be used. They set no limit on time or memory, and they assume that memory doesn't run out and that Stet's standard library works as it says.
 
 **Only tested:**
-- Which of several waivers is used, and so which is left unused or short, and that the notices come in order and once each. Small worlds are compared with every possible sharing, and crowded ones with a plain search (tests/model.tests). test/large.stet checks every verdict and notice of six large runs.
-- That reordering the settings changes no severity, and that listing the codes changes no report, against the same worlds.
+- Which of several waivers is used, and so which is left unused or short, and that the notices come in order and once each. Small worlds are compared with every possible sharing, and crowded ones with a plain search (tests/model.tests). test/large.stet checks every verdict and notice of seven large runs.
+- That reordering the settings or the caps changes no severity, and that listing the codes changes no report, against the same worlds.
 - The cleaning of paths, and that a waiver whose path is within an entry of the checked list covers nothing outside that entry. Drawn paths are compared with a walk through a disk's folders (tests/paths.tests). Tightened worlds are also settled with other findings outside the list (tests/model.tests).
 - By examples: the wording of messages and that each is one line, which of a rule's other mistakes an `InvalidRule` names, and `Report.count`. Every character is tried in the texts of a verdict, a notice and a refusal (tests/messages.tests).
 
