@@ -127,30 +127,56 @@ Rules for other files, other lines or other single codes don't slow a finding do
 A finding that's already silent is tried only against checked, exact waivers that excused fewer than they expect. Those are slow in the same ways: 500 for groups take 11 seconds on a million silent findings.
 
 ## What's proved
-These hold for every Config and every run. Most are stated in proved.stet, and the rest on `Policy.new`, `settle`, `baseline` and `tighten`.
-- `Policy(config)`, `settle`, `baseline` and `tighten` always end, and never panic. Nor do `explain` and `describe` panic on a policy's own report.
-- A Config is refused exactly when it has one of the four mistakes above. So once the tool's codes are listed, no accepted Config has a group, a setting, a waiver or a cap that names another.
-- A refusal names the first group or rule that has a mistake, in the order groups, settings, waivers, caps. If that one has an unlisted code, the refusal gives the first.
-- Every finding gets exactly one verdict, and the order in which they arrive never changes the report.
+These hold for every Config and every run, within the limits that follow them. Most are stated in proved.stet, and the rest on `Policy.new`, `settle`, `baseline` and `tighten`. Here a *ban* is a `:forbid` setting, and a finding is *left standing* if it ends as a warning or an error.
+
+**Every call**
+- `Policy(config)`, `settle`, `baseline` and `tighten` always end, and never panic. `explain` and `describe` never panic on a policy's own report.
+- A Config is refused exactly when it has one of the four mistakes under Refusals. So once the tool's codes are listed, an accepted Config has no group or rule that names another.
+- A refusal names the first group or rule with a mistake, looking at groups, then settings, waivers and caps. If that one has unlisted codes, it gives the first.
+- Every finding gets exactly one verdict. The order in which findings arrive never changes the report.
+
+**Settings and caps**
 - A forbidden finding is an error. No cap lowers it, and no waiver excuses it.
-- A verdict names the setting that wins by the rules under Settings, and has its severity unless a cap makes it a warning or a waiver makes it silent. A default applies only where no setting does.
-- A finding is capped exactly when it would be an error, isn't forbidden, and has a cap for its own code and place. Its verdict names the first such cap, and it's a warning unless a waiver excuses it. No other verdict names a cap.
-- Adding caps, anywhere in the list, never turns a finding into an error, and never changes how many findings are silent.
-- A waiver excuses no more than its count, only the codes, the region and any message that it names, and nothing after its last day. A verdict has room for only one waiver, and an allowed finding uses none.
-- No way of sharing out the waivers excuses more findings. One is left standing only if excusing it would leave another standing instead: an error where it's a warning, or an earlier one of its own severity.
-- Deleting any of the waivers that are reported as unused or expired changes no severity in that run on that day. Nor does reordering the waivers, or changing the list of what was checked.
-- A waiver is reported as expired exactly when its last day has passed. Until then, a checked one is reported as unused exactly when it excused nothing, as having spare room exactly when it's for up to n and excused some but fewer, and as missing findings exactly when fewer appeared for it than it expects, with all the numbers right. The number that appeared is of all the findings that it covers and no other waiver excused. An unchecked one gets none of those three notices.
-- A setting other than a `:forbid`, or a waiver that hasn't expired, is reported as an attempt to lower exactly when it shares a code and a place with a ban and either is at least as specific or crosses its lines, or when it's a waiver that covers a finding which that ban decides. A cap is reported exactly when it covers such a finding.
-- A baseline has exactly one waiver for each path, code and message that's left standing and isn't forbidden, in that order, with their number and the given reason and last day. It's refused exactly for the three mistakes under Baselines, in that order, and names the first unlisted code.
-- With its baseline added, a Config is accepted, and in the same run on that day every finding that isn't forbidden is silent.
-- Tightening makes just the changes under Tightening, so it never widens a waiver, and the Config is still accepted. On that day it changes no severity in any run that has the same findings in the checked waivers' regions, which includes the run itself.
+- A verdict names the setting that wins by the rules under Settings. Where two ranges of lines cross, the one that starts later counts as the inner one. A default applies only where no setting does.
+- A finding has the severity of that setting or default, unless a cap makes it a warning or a waiver makes it silent.
+- A finding is capped exactly when it would be an error, isn't forbidden, and has a cap for its own code and place. Its verdict names the first such cap, and no other verdict names one.
+- Adding caps never turns a finding into an error, and never changes how many findings are silent. It can change which ones are.
 
-**Where the proofs stop.** They start from the paths in a `Location` or a `Region`, which have already been cleaned. They say that a report has a notice, but not where or how often. They say which findings are excused, but not by which waiver, where several could be used. They set no limit on time or memory, and they assume that memory doesn't run out and that Stet's standard library works as it says.
+**Waivers**
+- A waiver excuses no more than its count, and nothing after its last day. It excuses only findings with its codes, its region and its message, if it has one.
+- A finding uses at most one waiver, and one that's already silent uses none.
+- The waivers excuse as many findings as they possibly can. Where they can't excuse all, errors go before warnings, and then earlier findings in the report before later ones.
+- Deleting waivers that are reported as unused or expired changes no severity in that run on that day.
+- Reordering the waivers changes no severity, and nor does changing the list of what was checked.
 
-**Only tested:**
-- Which of several waivers is used, and so which is left unused or short, and that the notices come in order and once each. Small worlds are compared with every possible sharing, and crowded ones with a plain search (tests/model.tests). test/large.stet checks every verdict and notice of seven large runs.
-- That reordering the settings or the caps changes no severity, and that listing the codes changes no report, against the same worlds.
-- The cleaning of paths, and that a waiver whose path is within an entry of the checked list covers nothing outside that entry. Drawn paths are compared with a walk through a disk's folders (tests/paths.tests). Tightened worlds are also settled with other findings outside the list (tests/model.tests).
-- By examples: the wording of messages and that each is one line, which of a rule's other mistakes an `InvalidRule` names, and `Report.count`. Every character is tried in the texts of a verdict, a notice and a refusal (tests/messages.tests).
+**Notices**
+- A waiver is reported as expired exactly when its last day has passed.
+- A waiver gets the next three notices only if it's checked and hasn't expired. Then it gets each exactly when it applies, with the right numbers:
+  - Unused: it excused nothing.
+  - Spare room: it's for up to n, and excused some findings but fewer than n.
+  - Missing findings: it expects n, and covers fewer than n findings that no other waiver excused.
+- An attempt to lower a ban is reported in these cases, and no others:
+  - A setting or a waiver shares a code and a place with the ban, and either is at least as specific or crosses its lines. Another ban doesn't count, and nor does an expired waiver.
+  - A cap, or a waiver that hasn't expired, covers a finding whose verdict names the ban.
+
+**Baselines and tightening**
+- A baseline has one waiver for each path, code and message among the findings that are left standing and aren't forbidden, and no others. They come in that order. Each is for up to as many findings as there are, with the given reason and last day.
+- A baseline is refused exactly for the three mistakes under Baselines, in that order. Of several unlisted codes, it names the first.
+- With its baseline added, a Config is accepted. In the same run on that day, every finding that isn't forbidden is then silent.
+- Tightening makes just the changes under Tightening. So it never widens a waiver, and the Config is still accepted.
+- Tightening changes no severity in that run on that day. Nor does it in another run that day, if the checked waivers' regions have the same findings.
+
+**Where the proofs stop**
+- They start from paths that are already cleaned. So it's only tested that a rule for `src` applies to `./src//a.c`, even if the rule is a ban.
+- They say which findings are excused, but not by which waiver, where several could be used. So they don't say which of those waivers is reported as unused, as having spare room or as missing findings, or which one tightening drops.
+- They compare runs on one day only. Deleting or tightening can leave a finding to a waiver that will expire, where it had one that would last.
+- They say that a report has a notice, but not where or how often.
+- They set no limit on time or memory. They assume that memory doesn't run out, and that Stet's standard library works as it says.
+
+**Only tested**
+- Which of several waivers is used, and that the notices come in order and once each. Small Configs and runs are compared with every way to share out the waivers, and crowded ones with a plain search (tests/model.tests). test/large.stet checks every verdict and notice of seven large runs.
+- That reordering the settings or the caps changes no severity, and that listing the codes changes no report (tests/model.tests).
+- The cleaning of paths, and that a checked waiver covers nothing outside the places that the run checked. Drawn paths are compared with a walk through a disk's folders (tests/paths.tests). Tightened Configs are also settled with other findings outside those places (tests/model.tests).
+- `Report.count`, the wording of messages, that each is one line, and which mistake a refusal names if it isn't an unlisted code. These are tested by examples, and every character is tried in a verdict, a notice and a refusal (tests/messages.tests).
 
 No rule depends on a check at run time.
