@@ -1,5 +1,7 @@
 import waivers { Config, Lowering, Policy, Region, Setting, Shortfall, SpareRoom, Waiver }
-import ./helpers { date, finding, notice_lines, one_of_each, today, waiver, waivers_used }
+import ./helpers {
+  date, finding, notice_lines, one_of_each, severities, today, waiver, waivers_used,
+}
 
 test "an unchecked waiver excuses as usual, and is reported only if it has expired" {
   policy = Policy(Config { waivers: one_of_each() })
@@ -66,4 +68,30 @@ test "a waiver is checked only if all of its region is within one entry" {
   expect is_checked(lines, [lines])
   expect not is_checked(lines, [Region.of_lines("src/a.c", 1, 8), Region.of_lines("src/a.c", 4, 9)])
   expect not is_checked(Region("src/a.c"), [lines])
+}
+
+fn two_files_and_everywhere() -> List<Waiver> {
+  [waiver(:code("x"), "a.c", :up_to(2)), waiver(:code("x"), "b.c"), waiver(:code("x"), "")]
+}
+
+test "an empty path beside a checked file checks nothing more" {
+  waivers = two_files_and_everywhere()
+  policy = Policy(Config { waivers, default_severity: :error })
+  run = [finding("x", "a.c", 1)]
+  checked = "a.c\n".split('\n').map(path => Region(path))
+  report = policy.settle(run, today(), checked)
+  expect severities(report) == [:silent]
+  expect notice_lines(policy, report) == ["'waive x in a.c' allows 2 findings, but excuses only 1"]
+  expect policy.tighten(run, today(), checked)
+    == waivers.map(each => Waiver { ..each, count: :up_to(1) })
+}
+
+test "a list of just an empty path checks nothing, and no list checks everywhere" {
+  waivers = two_files_and_everywhere()
+  policy = Policy(Config { waivers, default_severity: :error })
+  expect policy.settle([], today(), checked: [Region("")]).notices == []
+  expect policy.tighten([], today(), checked: [Region("")]) == waivers
+  expect policy.settle([], today()).notices
+    == [:unused_waiver(0), :unused_waiver(1), :unused_waiver(2)]
+  expect policy.tighten([], today()) == []
 }
