@@ -13,7 +13,7 @@ part proofs/tightening
 import time { Date }
 import ./waivers {
   Cap, Config, Count, Finding, GroupOrRule, InvalidRule, Location, Lowering, Notice, Policy, Region,
-  Report, Selector, Setting, Severity, Shortfall, Verdict, Waiver,
+  Report, Selector, Setting, Severity, Shortfall, SpareRoom, Verdict, Waiver,
 }
 
 pub proof fn order_never_matters(
@@ -433,6 +433,36 @@ spec fn are_no_wider(tightened: [Waiver], kept: [Size], listed: [Waiver]) -> Boo
 
 spec fn is_at_most(count: Count, other: Count) -> Bool {
   count == other or ((count, other) is (:up_to(few), :up_to(many)) and few < many)
+}
+
+// Settles and tightens by a run that lists the paths of the folders and files that it checked.
+pub fn tighten_listed(
+  config: Config,
+  run: [Finding],
+  today: Date,
+  paths: [Text],
+) -> (Report, List<Waiver>) {
+  // A live waiver for another place is never said to be unused or to have room, dropped or lowered.
+  claim if succeeds {
+    every at, waiver in config.waivers {
+      if is_live(waiver, today) and is_for_another_place(waiver, paths) {
+        not result.0.notices.has(:unused_waiver(at))
+          and (every spare: SpareRoom {
+            spare.waiver != at or not result.0.notices.has(:spare_room(spare))
+          })
+          and result.1.has(waiver)
+      }
+    }
+  }
+
+  checked = paths.map(path => Region(path))
+  policy = accept(config)
+  (policy.settle(run, today, checked), policy.tighten(run, today, checked))
+}
+
+// An empty path is no folder or file.
+spec fn is_for_another_place(waiver: Waiver, paths: [Text]) -> Bool {
+  every path in paths { path == "" or not is_wholly_in(waiver.region, Region(path)) }
 }
 
 // Tightens a Config by one run, and settles a second with the waivers as they were and as they are.
