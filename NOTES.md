@@ -1,13 +1,9 @@
 # Notes
 
 ## Open questions about the spec
-- **Should a cap lower a forbidden code?** The ticket for caps says that one turns the errors it covers
-  into warnings, even under settings further in. SPEC.md says that nothing can lower a forbidden code
-  (rule 1), and that's what holds: the finding stays an error, and its verdict names no cap. So a
-  forbidden code in vendored code still fails the build. Use `deny` for a code that caps may lower.
-- **Should such a cap be reported?** The ticket doesn't say, and SPEC.md has attempts to lower
-  reported. So it is, but only in a run where it covers a forbidden finding. Unlike a setting or a
-  waiver, it isn't reported just for lying inside a ban, as a cap for a folder usually does.
+- **Is `Region.everywhere()` an empty path, in the list of what was checked?** The ticket has an empty
+  path there check nothing, and doesn't mention it. A caller who writes it means everywhere, so it
+  still checks everywhere. It's therefore not equal to `Region("")`, though a rule may use either.
 
 ## Rules that must always hold
 1. A forbidden finding is always an error, whatever other settings, caps and waivers say.
@@ -30,6 +26,8 @@
 12. The list of what was checked never changes a severity.
 13. A finding is capped only by a cap for its own code and place.
 14. Adding a cap never turns a finding into an error, and never changes how many findings are silent.
+15. A run that lists only some folders and files never has a live waiver for another place reported as
+    unused, dropped or lowered.
 
 ## Other rules that a user would notice
 - Where two ranges of lines cross, the one that starts later counts as the inner one. That decides
@@ -64,6 +62,7 @@
 - A waiver's message makes no difference to whether it's as specific as a ban.
 - A waiver for everywhere is checked only by a run that checked everywhere, since `.` lacks absolute
   paths and those above it. Two entries of the list never add up to check one waiver.
+- An entry of that list with an empty path checks nothing, even if it has lines.
 - A blank reason or a past last day is refused even if the baseline would be empty.
 - If a finding's path is a folder, its baseline waiver is for all of that folder, and if the path is
   empty, for everywhere. It's still limited to the finding's code, message and number.

@@ -52,7 +52,7 @@ A setting gives a level to some codes (`:code("tabs")`, `:group("style")` or `:a
 
 The innermost setting wins, except that nothing lowers `:forbid`. In one region, a code beats a group, a smaller group beats a larger one, any group beats `:all`, and a tie goes to the stricter level. Where no setting applies, the Config's `code_defaults` do, and then its `default_severity`, which starts as `:warning`.
 
-`./src//a.c` and `src/a.c` are the same path, and `..` has `.`, which has `src`. But paths are only text here: case counts, only `/` separates names, `../project/src` isn't known to be `src`, and an absolute path is never in a relative folder, not even `.`. **So write the paths of rules and findings from the same starting folder.** Only `Region.everywhere()`, which is the same as `Region("")`, has every path.
+`./src//a.c` and `src/a.c` are the same path, and `..` has `.`, which has `src`. But paths are only text here: case counts, only `/` separates names, `../project/src` isn't known to be `src`, and an absolute path is never in a relative folder, not even `.`. **So write the paths of rules and findings from the same starting folder.** Only `Region.everywhere()` has every path. In a setting, a cap or a waiver, `Region("")` means the same.
 
 ## Caps
 To see the problems in vendored code without failing the build, cap its folder:
@@ -94,7 +94,7 @@ An expected finding has appeared if its waiver excused it, or if it was forbidde
 Give a rule a `source`, such as `"lint.toml:4"`, to have `explain` and `describe` mention it. Each of those returns one line that's safe to print: each tab, line feed or carriage return in a path, a message or a reason shows as one space, and a terminal code or any other unsafe character as `�`. A refusal's text is shown the same way. The Report keeps the original.
 
 ## Runs that check only some files
-List the folders and files that the run checked, as in `policy.settle(findings, today, checked: [Region("src/a.c"), Region("lib")])`. With no list it checked everywhere, and with an empty one nothing. A waiver is *checked* if its whole region lies within one entry, so `Region(".")` doesn't check one for everywhere.
+List the folders and files that the run checked, as in `policy.settle(findings, today, checked: [Region("src/a.c"), Region("lib")])`. With no list it checked everywhere, and with an empty one nothing. An empty path in the list, as from a last line feed, checks nothing, unlike `Region.everywhere()`. A waiver is *checked* if its whole region lies within one entry, so `Region(".")` doesn't check one for everywhere.
 
 An unchecked waiver excuses findings as usual, but is never reported as unused, as missing findings or as having spare room. Expiry and attempts to lower are still reported, and findings outside the list are settled like any other. The list is only of places, so if a run skipped some codes, their waivers will look unused.
 
@@ -164,6 +164,7 @@ These hold for every Config and every run, within the limits that follow them. M
 - A baseline is refused exactly for the three mistakes under Baselines, in that order. Of several unlisted codes, it names the first.
 - With its baseline added, a Config is accepted. In the same run on that day, every finding that isn't forbidden is then silent.
 - Tightening makes just the changes under Tightening. So it never widens a waiver, and the Config is still accepted.
+- If a run lists paths, a waiver that hasn't expired and lies within none of them is never reported as unused or as having spare room, and tightening keeps it as it is. An empty path counts as no place.
 - Tightening changes no severity in that run on that day. Nor does it in another run that day, if the checked waivers' regions have the same findings.
 
 **Where the proofs stop**

@@ -457,6 +457,11 @@ pub fn tighten_listed(
 
   checked = paths.map(path => Region(path))
   policy = accept(config)
+  prove every waiver in config.waivers {
+    if is_for_another_place(waiver, paths) { not is_checked(waiver, checked) }
+  }
+
+  proof same_checks(config, checked)
   (policy.settle(run, today, checked), policy.tighten(run, today, checked))
 }
 
@@ -706,7 +711,9 @@ spec fn share_a_place(one: Region, other: Region) -> Bool {
 }
 
 spec fn is_checked(waiver: Waiver, checked: [Region]) -> Bool {
-  any entry in checked { is_wholly_in(waiver.region, entry) }
+  any entry in checked {
+    (entry.path != "" or entry == Region.everywhere()) and is_wholly_in(waiver.region, entry)
+  }
 }
 
 // A range is in whatever has both of its ends. A folder or a file is in any folder that has its

@@ -170,7 +170,8 @@ fn check_scope(
 
 // Gives each of a run's findings its final severity. `today` says which waivers have expired.
 // `checked` has the folders and files that the run looked at. A waiver that isn't wholly within one
-// of them isn't reported as unused, as missing findings or as having spare room.
+// of them isn't reported as unused, as missing findings or as having spare room. An empty path
+// there checks nothing, unlike `Region.everywhere()`.
 pub fn Policy.settle(
   self,
   run: [Finding],

@@ -41,7 +41,7 @@ pub fn is_short(waiver: Waiver, used: Size, today: Date) -> Bool {
 }
 
 pub spec fn was_checked(waiver: Waiver, checked: [Region]) -> Bool {
-  any region in checked { lies_within(waiver.region, region) }
+  any region in checked { not region.is_blank() and lies_within(waiver.region, region) }
 }
 
 // How many findings this waiver may excuse, in a run that has `total`.
@@ -92,7 +92,8 @@ pub fn Waivers.are_checked(self, checked: [Region]) -> List<Bool> {
   }
 
   // A tool may list a folder once for each file in it, and every waiver there would find them all.
-  places = Scopes(Set.of(checked).map(region => Scope { codes: :all, region }))
+  entries = Set.of(checked.filter(region => not region.is_blank()))
+  places = Scopes(entries.map(region => Scope { codes: :all, region }))
   @list.map(waiver => places.enclose(waiver.region))
 }
 

@@ -17,11 +17,16 @@ pub data Lines { first: Size, last: Size }
 
 // A folder with all that's below it, a file, or some lines of a file. The empty path is
 // everywhere, and "." is the folder that relative paths start from.
-pub type Region { pub readonly path: Text, pub readonly lines: Lines? }
+pub type Region {
+  pub readonly path: Text,
+  pub readonly lines: Lines?,
+  // Whether it was made from a path, which may have been empty by accident.
+  is_from_path: Bool = true,
+}
 
 Region is Equal
 
-pub fn Region.everywhere() -> Region { Region { path: "", lines: none } }
+pub fn Region.everywhere() -> Region { Region { path: "", lines: none, is_from_path: false } }
 
 // A folder or a whole file.
 pub fn Region.new(path: Str) -> Region { Region { path: clean(path), lines: none } }
@@ -40,6 +45,9 @@ Region is Shown {
     "{@path}:{lines.first}-{lines.last}"
   }
 }
+
+// A tool that splits a list of files at line feeds gets an empty path, where it checked nothing.
+internal fn Region.is_blank(self) -> Bool { @is_from_path and @path.is_empty() }
 
 pub fn Region.has(self, location: Location) -> Bool {
   claim if result { is_spelled_within(location.path, @prefix()) }
@@ -123,7 +131,9 @@ pub fn is_boundary(path: Str, size: Size) -> Bool {
 fn clean(path: Str) -> Text {
   claim never panics
   claim terminates
+  claim if path.is_empty() { result.is_empty() }
 
+  if path.is_empty() { return "" }
   is_absolute = path.starts_with("/")
   var names = List<Str>()
   for name in path.split('/') {
@@ -138,5 +148,5 @@ fn clean(path: Str) -> Text {
   }
 
   if is_absolute { return "/{names.join("/")}" }
-  if names.is_empty() and not path.is_empty() { "." } else { names.join("/") }
+  if names.is_empty() { "." } else { names.join("/") }
 }

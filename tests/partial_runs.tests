@@ -1,4 +1,4 @@
-import waivers { Config, Lowering, Policy, Region, Setting, Shortfall, SpareRoom, Waiver }
+import waivers { Cap, Config, Lowering, Policy, Region, Setting, Shortfall, SpareRoom, Waiver }
 import ./helpers {
   date, finding, notice_lines, one_of_each, severities, today, waiver, waivers_used,
 }
@@ -59,11 +59,13 @@ fn is_checked(region: Region, checked: [Region]) -> Bool {
 
 test "a waiver is checked only if all of its region is within one entry" {
   lines = Region.of_lines("src/a.c", 3, 9)
-  expect is_checked(lines, [Region("b.c"), Region(each("src/a.c", "src/", ".", "..", ""))])
+  expect is_checked(lines, [Region("b.c"), Region(each("src/a.c", "src/", ".", ".."))])
+  expect not is_checked(each(lines, Region(""), Region.everywhere()), [Region("")])
+  expect not is_checked(Region.of_lines("", 3, 9), [Region.of_lines("", 1, 9)])
   expect not is_checked(lines, ["src/a", "src/a.c/b", "a.c", "/"].map(path => Region(path)))
   expect not is_checked(Region("src"), [Region("src/a.c"), Region("src/b.c")])
   expect not is_checked(Region.everywhere(), [Region("."), Region(".."), Region("/")])
-  expect is_checked(Region.everywhere(), [Region.everywhere()])
+  expect is_checked(each(lines, Region(""), Region.everywhere()), [Region.everywhere()])
 
   expect is_checked(lines, [lines])
   expect not is_checked(lines, [Region.of_lines("src/a.c", 1, 8), Region.of_lines("src/a.c", 4, 9)])
@@ -94,4 +96,18 @@ test "a list of just an empty path checks nothing, and no list checks everywhere
   expect policy.settle([], today()).notices
     == [:unused_waiver(0), :unused_waiver(1), :unused_waiver(2)]
   expect policy.tighten([], today()) == []
+}
+
+test "a setting, a cap or a waiver with an empty path is still for everywhere" {
+  policy = Policy(Config {
+    settings: [Setting { level: :deny, codes: :all, region: Region("") }],
+    caps: [Cap { codes: :all, region: Region("") }],
+    waivers: [waiver(:all, "")],
+  })
+
+  report = policy.settle([finding("x", "../a.c"), finding("x", "/b.c")], today(), [Region("")])
+  expect report.verdicts.map(verdict => policy.explain(verdict)) == [
+    "../a.c:1: silent: x [excused by 'waive all codes everywhere': old code]",
+    "/b.c:1: warning: x [set by 'deny all codes everywhere', capped by 'cap all codes everywhere']",
+  ]
 }

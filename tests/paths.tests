@@ -73,7 +73,7 @@ fn compare_with_disk(strict: Str, lenient: Str, file: Str) {
 
   partial =
     Policy(Config { waivers: [waiver(:all, lenient)] }).settle([], today(), [Region(strict)])
-  expect partial.notices.has(:unused_waiver(0)) == is_nested
+  expect partial.notices.has(:unused_waiver(0)) == (is_nested and not strict.is_empty())
 
   deny = Setting { level: :deny, codes: :all, region: Region(strict) }
   denied = Policy(Config { settings: [deny, allow] }).settle(run, today())
