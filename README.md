@@ -117,7 +117,7 @@ It takes the same `checked` list as `settle`, and leaves an unchecked waiver alo
 **List your tool's codes in the Config's `codes`.** Then no group, setting, waiver or cap may name another. With no list, or an empty one, any code is accepted, and a `:forbid` for a misspelled one forbids nothing. Findings and `code_defaults` are the tool's own, and aren't checked against the list.
 
 ## Speed
-A million findings under 100,000 waivers for single codes and 20,000 settings take about a second and a half and 800 MB (test/large.stet). Under 20,000 caps, they take about as long. A baseline for a million findings takes two to five seconds each to write, settle and tighten, whether it has a million waivers or 50,000 for one code in one file (test/baseline.stet).
+A million findings under 100,000 waivers for single codes and 20,000 settings take about a second and a half and 800 MB (test/large.stet). Under 20,000 caps, they take about as long. A baseline for a million findings takes two to five seconds each to write, settle and tighten, whether it has a million waivers or 50,000 for one code in one file (test/baseline.stet). Waivers that have just enough room, as tightening and baselines leave them, take about as long as others (test/used_up.stet and test/drawn.stet).
 
 Rules for other files, other lines or other single codes don't slow a finding down (test/growth.stet), and nor do waivers for other messages. These things do:
 - **Many rules that overlap.** Write one waiver for 5,000 findings, and not 5,000 that each cover them all, which take about 700 MB. Twice as many take four times that. 20,000 ranges nested in one another take five seconds for as many findings.

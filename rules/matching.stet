@@ -6,6 +6,8 @@
 
 part proofs/counting, proofs/search
 
+import ./turns { Turn, Turns }
+
 pub type Matching {
   // For each taker, the resources that it can use, with the ones that it prefers first.
   pub readonly choices: List<List<Size>>,
@@ -18,8 +20,8 @@ pub type Matching {
   full_choices: List<Size>,
   // Where the last search left off in each taker's choices and in each resource's holders. Starting
   // from the front would go past the same dead ends every time.
-  next_choice: List<Size>,
-  next_slot: List<Size>,
+  next_choice: List<Cursor>,
+  next_slot: List<Cursor>,
   // What the current search has reached. A search that fails leaves its marks, since no later one
   // could find room there either.
   is_taker_reached: List<Bool>,
@@ -40,8 +42,8 @@ pub type Matching {
   claim every taker, full in @full_choices {
     full <= @choices[taker].size and every at in 0..full { @room[@choices[taker][at]] == 0 }
   }
-  claim every taker, next in @next_choice { next == 0 or next < @choices[taker].size }
-  claim every resource, next in @next_slot { next == 0 or next < @holders[resource].size }
+  claim every taker, next in @next_choice { next.at == 0 or next.at < @choices[taker].size }
+  claim every resource, next in @next_slot { next.at == 0 or next.at < @holders[resource].size }
   claim every method { @choices == old @choices and @capacity == old @capacity }
 
 pub spec fn are_all_below(lists: [List<Size>], limit: Int) -> Bool {
@@ -95,21 +97,20 @@ pub spec fn Matching.keeps_stuck(self, before: Matching) -> Bool {
 // The takers and the resources that one search has reached, and the marks that it started with.
 type Search {
   steps: List<Step> = [],
-  resources: List<Size> = [],
+  visits: List<Visit> = [],
   was_taker_reached: ProofOnly<List<Bool>>,
   was_resource_reached: ProofOnly<List<Bool>>,
 }
 
 // A taker that a search has reached, and the place that it would give up to an earlier step's
 // taker.
-type Step {
-  taker: Size,
-  gives_up: Place?,
-  choices_left: Size,
-  // The choice whose holders it's going through, and how many of those are left.
-  resource: Size = 0,
-  slots_left: Size = 0,
-}
+type Step { taker: Size, gives_up: Place?, choices_left: Size }
+
+// A resource that a search has reached, and the step whose taker could use it.
+type Visit { resource: Size, by_step: Size, slots_left: Size }
+
+// A position in a circle, and how many times it has been all the way round.
+type Cursor { at: Size = 0, laps: u64 = 0 }
 
 type Place { resource: Size, slot: Size, to_step: Size }
 
@@ -125,8 +126,8 @@ internal fn Matching.new(take choices: List<List<Size>>, take room: List<Size>) 
     capacity: proof_only(room),
     holders: List.filled(room.size, List<Size>()),
     full_choices: List.filled(choices.size, Size(0)),
-    next_choice: List.filled(choices.size, Size(0)),
-    next_slot: List.filled(room.size, Size(0)),
+    next_choice: List.filled(choices.size, Cursor {}),
+    next_slot: List.filled(room.size, Cursor {}),
     is_taker_reached: List.filled(choices.size, false),
     is_resource_reached: List.filled(room.size, false),
     choices,
@@ -171,9 +172,9 @@ internal fn Matching.serve_up_to(edit self, taker: Size, times: Size) {
   }
 }
 
-// Searches for a holder that has somewhere else to go, and gives it that place too. The steps take
-// turns to look at one holder each, so that a short way out is found without going through all of a
-// large resource.
+// Searches for a holder that has somewhere else to go, and gives it that place too. The takers and
+// resources that it reaches take turns to look at one choice or holder each, so that a short way
+// out is found without going through all of a large one.
 fn Matching.find_way(edit self, taker: Size) -> Search? {
   proved require @is_at_rest() and taker < @choices.size and not @is_taker_reached[taker]
   proved require @has_no_room_for(taker)
@@ -194,31 +195,62 @@ fn Matching.find_way(edit self, taker: Size) -> Search? {
     @is_at_rest() and @keeps_stuck(old self) and @is_stuck(taker)
   }
 
-  var turns = Deque<Size>()
+  var turns = Turns()
   var search = Search {
     was_taker_reached: proof_only(@is_taker_reached),
     was_resource_reached: proof_only(@is_resource_reached),
   }
 
   search.steps.push(@reach(taker, none))
-  turns.push_back(0)
-  while turns.pop_front() is some(at) {
+  @queue(edit turns, search, :step(0))
+  while turns.pop() is some(turn) {
     invariant @holders == old @holders and @choices == old @choices and @capacity == old @capacity
     invariant @is_sound(search) and search.steps[0].taker == taker
     invariant @room == old @room and every step in search.steps { @has_no_room_for(step.taker) }
     invariant @is_thorough(search) and @has_marked(search) and search.started_from(old self)
-    invariant every turn in turns.items() { turn < search.steps.size }
-    invariant every at, step in search.steps { step.is_done() or turns.items().has(at) }
-    decreases (@takers_left(), search.choices_left(), search.slots_left(), turns.size)
+    invariant every other: Turn { turns.has(other) == search.has_more_for(other) }
+    decreases (@takers_left(), search.choices_left(), search.slots_left())
 
-    if not @find_resource(edit search, at) { continue }
-    turns.push_back(at)
-    holder = @try_next_holder(edit search, at) else continue
-    turns.push_back(search.steps.size - 1)
-    if @take_free(holder) { return search }
+    match turn {
+      :step(at) => {
+        is_new = @try_next_choice(edit search, at)
+        @queue(edit turns, search, turn)
+        if is_new { @queue(edit turns, search, :visit(search.visits.size - 1)) }
+      }
+      :visit(at) => {
+        reached = @try_next_holder(edit search, at)
+        @queue(edit turns, search, turn)
+        holder = reached else continue
+        if @take_free(holder) { return search }
+        @queue(edit turns, search, :step(search.steps.size - 1))
+      }
+    }
   }
 
+  prove every at in 0..search.steps.size { not search.has_more_for(:step(at)) }
+  prove every at in 0..search.visits.size { not search.has_more_for(:visit(at)) }
   none
+}
+
+// Only a search that fails can mark a dead end for good, and where there's just enough room, none
+// does. So whatever the searches have been all through waits for what they've tried less often.
+fn Matching.queue(self, edit turns: Turns, search: Search, turn: Turn) {
+  proved require @is_sound(search) and not turns.has(turn) and match turn {
+    :step(at) => at < search.steps.size
+    :visit(at) => at < search.visits.size
+  }
+
+  claim never panics
+  claim every other: Turn {
+    turns.has(other) == ((old turns).has(other) or (other == turn and search.has_more_for(turn)))
+  }
+
+  (cursor, left) = match turn {
+    :step(at) => (@next_choice[search.steps[at].taker], search.steps[at].choices_left)
+    :visit(at) => (@next_slot[search.visits[at].resource], search.visits[at].slots_left)
+  }
+
+  if left > 0 { turns.push(turn, cursor.laps) }
 }
 
 fn Matching.reach(edit self, taker: Size, gives_up: Place?) -> Step {
@@ -252,87 +284,72 @@ fn Matching.take_free(edit self, taker: Size) -> Bool {
   false
 }
 
-// Moves a step on to a resource that has holders left to try, or returns false if it has no more.
-fn Matching.find_resource(edit self, edit search: Search, at: Size) -> Bool {
-  proved require @is_sound(search) and at < search.steps.size
+// Looks at the next choice of a step's taker. If that one is new to the search, it gets a visit,
+// and this returns true.
+fn Matching.try_next_choice(edit self, edit search: Search, at: Size) -> Bool {
+  proved require @is_sound(search) and at < search.steps.size and search.steps[at].choices_left > 0
   proved require @is_thorough(search)
     and @has_marked(search)
     and @has_no_room_for(search.steps[at].taker)
   claim never panics
-  claim terminates
   claim @is_thorough(search) and @has_marked(search)
   claim @is_sound(search)
-    and search.has_moved_only(at, old search)
-    and search.steps.size == old search.steps.size
-  claim if result { search.steps[at].slots_left > 0 } else { search.steps[at].is_done() }
-  claim search.choices_left() < (old search).choices_left() or search.steps == old search.steps
+  claim search.steps == (old search.steps).with_item_at(at, Step {
+    ..old search.steps[at],
+    choices_left: old search.steps[at].choices_left - 1,
+  })
 
-  while search.steps[at].slots_left == 0 {
-    decreases search.choices_left()
+  claim (old search.visits).is_prefix_of(search.visits)
+    and search.visits.size == old search.visits.size + Int(result)
+  claim search.choices_left() < (old search).choices_left()
 
-    if search.steps[at].choices_left == 0 { return false }
-    @try_next_choice(edit search, at)
-  }
-
+  search.steps[at].choices_left -= 1
+  taker = search.steps[at].taker
+  resource = @choices[taker][@next_choice[taker].advance(@choices[taker].size)]
+  if replace(edit @is_resource_reached[resource], true) { return false }
+  search.visits.push(Visit { resource, by_step: at, slots_left: @holders[resource].size })
   true
 }
 
-// A resource is only searched by the first step to reach it.
-fn Matching.try_next_choice(edit self, edit search: Search, at: Size) {
-  proved require @is_sound(search) and at < search.steps.size
-  proved require search.steps[at].slots_left == 0 and search.steps[at].choices_left > 0
-  proved require @is_thorough(search)
-    and @has_marked(search)
-    and @has_no_room_for(search.steps[at].taker)
-  claim never panics
-  claim @is_thorough(search) and @has_marked(search)
-  claim @is_sound(search)
-    and search.has_moved_only(at, old search)
-    and search.steps.size == old search.steps.size
-  claim search.choices_left() < (old search).choices_left()
-
-  edit step = search.steps[at]
-  step.choices_left -= 1
-  choice = advance(edit @next_choice[step.taker], @choices[step.taker].size)
-  step.resource = @choices[step.taker][choice]
-  if not replace(edit @is_resource_reached[step.resource], true) {
-    search.resources.push(step.resource)
-    step.slots_left = @holders[step.resource].size
-  }
-}
-
-// Looks at the next holder of a step's resource. If that one is new to the search, it gets a step
-// of its own, and is returned.
+// Looks at the next holder of a visit's resource. If that one is new to the search, it gets a step,
+// and is returned.
 fn Matching.try_next_holder(edit self, edit search: Search, at: Size) -> Size? {
-  proved require @is_sound(search) and at < search.steps.size and search.steps[at].slots_left > 0
+  proved require @is_sound(search) and at < search.visits.size and search.visits[at].slots_left > 0
   proved require @is_thorough(search) and @has_marked(search)
   claim never panics
   claim @is_thorough(search) and @has_marked(search)
-  claim @is_sound(search) and search.has_moved_only(at, old search)
+  claim @is_sound(search) and (old search.steps).is_prefix_of(search.steps)
+  claim search.visits == (old search.visits).with_item_at(at, Visit {
+    ..old search.visits[at],
+    slots_left: old search.visits[at].slots_left - 1,
+  })
+
   claim if result is some(holder) {
     search.steps.size == old search.steps.size + 1
       and search.steps[search.steps.size - 1].taker == holder
       and @takers_left() < (old self).takers_left()
   } else {
-    search.steps.size == old search.steps.size
+    search.steps == old search.steps
       and @is_taker_reached == old @is_taker_reached
-      and search.choices_left() == (old search).choices_left()
       and search.slots_left() < (old search).slots_left()
   }
 
-  search.steps[at].slots_left -= 1
-  resource = search.steps[at].resource
-  slot = advance(edit @next_slot[resource], @holders[resource].size)
+  search.visits[at].slots_left -= 1
+  resource = search.visits[at].resource
+  slot = @next_slot[resource].advance(@holders[resource].size)
   holder = @holders[resource][slot]
   if @is_taker_reached[holder] { return none }
-  search.steps.push(@reach(holder, Place { resource, slot, to_step: at }))
+  search.steps.push(@reach(holder, Place { resource, slot, to_step: search.visits[at].by_step }))
   holder
 }
 
-// Returns a position in a circle of `size`, and moves it on by one.
-fn advance(edit position: Size, size: Size) -> Size {
-  next = if position + 1 < size { position + 1 } else { 0 }
-  replace(edit position, next)
+// Returns the position in a circle of `size`, and moves it on by one.
+fn Cursor.advance(edit self, size: Size) -> Size {
+  next = if @at + 1 < size { @at + 1 } else { 0 }
+
+  // Laps only order the turns, so wrapping around would cost nothing but time.
+  if next == 0 { @laps +%= 1 }
+  replace(edit @at, next)
 }
 
 fn Matching.clear_marks(edit self, search: Search) {
@@ -352,16 +369,16 @@ fn Matching.clear_marks(edit self, search: Search) {
     @is_taker_reached[step.taker] = false
   }
 
-  for done, resource in search.resources {
+  for done, visit in search.visits {
     invariant every other, was_reached in search.was_resource_reached {
       if was_reached {
         @is_resource_reached[other]
       } else if @is_resource_reached[other] {
-        any at in done..search.resources.size { search.resources[at] == other }
+        any at in done..search.visits.size { search.visits[at].resource == other }
       }
     }
 
-    @is_resource_reached[resource] = false
+    @is_resource_reached[visit.resource] = false
   }
 }
 

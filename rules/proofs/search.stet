@@ -3,15 +3,16 @@
 part of matching
 
 spec fn Matching.is_sound(self, search: Search) -> Bool {
-  @is_tree(search.steps) and every step in search.steps {
-    @is_taker_reached[step.taker]
-      and step.choices_left <= @choices[step.taker].size
-      and if step.slots_left > 0 {
-        step.resource < @holders.size
-          and @choices[step.taker].has(step.resource)
-          and step.slots_left <= @holders[step.resource].size
-      }
-  }
+  @is_tree(search.steps)
+    and (every step in search.steps {
+      @is_taker_reached[step.taker] and step.choices_left <= @choices[step.taker].size
+    })
+    and every visit in search.visits {
+      visit.resource < @holders.size
+        and visit.by_step < search.steps.size
+        and @choices[search.steps[visit.by_step].taker].has(visit.resource)
+        and visit.slots_left <= @holders[visit.resource].size
+    }
 }
 
 // The steps have different takers, and each has a way back to the first.
@@ -36,20 +37,20 @@ spec fn Matching.can_give_up(self, steps: [Step], at: Int) -> Bool {
 }
 
 // The search has passed over nothing. Each choice of a step's taker is marked or still ahead of
-// that step, and each holder of a marked resource is marked or still ahead of some step.
+// that step, and each holder of a marked resource is marked or still ahead of its visit.
 spec fn Matching.is_thorough(self, search: Search) -> Bool {
   (every step in search.steps {
     step.taker < @choices.size and every at, resource in @choices[step.taker] {
       @is_resource_reached[resource]
-        or is_ahead(at, @next_choice[step.taker], step.choices_left, @choices[step.taker].size)
+        or is_ahead(at, @next_choice[step.taker].at, step.choices_left, @choices[step.taker].size)
     }
   })
     and every resource, takers in @holders {
       if @is_resource_reached[resource] {
         @room[resource] == 0 and every slot, taker in takers {
-          @is_taker_reached[taker] or any step in search.steps {
-            step.resource == resource
-              and is_ahead(slot, @next_slot[resource], step.slots_left, takers.size)
+          @is_taker_reached[taker] or any visit in search.visits {
+            visit.resource == resource
+              and is_ahead(slot, @next_slot[resource].at, visit.slots_left, takers.size)
           }
         }
       }
@@ -61,32 +62,33 @@ spec fn is_ahead(position: Int, next: Int, left: Int, size: Int) -> Bool {
   (if position >= next { position - next } else { position + size - next }) < left
 }
 
-spec fn Step.is_done(self) -> Bool { @choices_left == 0 and @slots_left == 0 }
+spec fn Search.has_more_for(self, turn: Turn) -> Bool {
+  match turn {
+    :step(at) => at < @steps.size and @steps[at].choices_left > 0
+    :visit(at) => at < @visits.size and @visits[at].slots_left > 0
+  }
+}
 
 // The marks are those that the search started with, and new ones for what it has listed.
 spec fn Matching.has_marked(self, search: Search) -> Bool {
   search.was_taker_reached.size == @choices.size
     and search.was_resource_reached.size == @holders.size
     and (every step in search.steps { search.was_taker_reached.get(step.taker) == false })
-    and (every resource in search.resources { search.was_resource_reached.get(resource) == false })
+    and (every visit in search.visits { search.was_resource_reached.get(visit.resource) == false })
     and (every taker, is_reached in @is_taker_reached {
       is_reached
         == (search.was_taker_reached[taker] or any step in search.steps { step.taker == taker })
     })
     and every resource, is_reached in @is_resource_reached {
-      is_reached == (search.was_resource_reached[resource] or search.resources.has(resource))
+      is_reached
+        == (search.was_resource_reached[resource]
+          or any visit in search.visits { visit.resource == resource })
     }
 }
 
 spec fn Search.started_from(self, matching: Matching) -> Bool {
   @was_taker_reached == matching.is_taker_reached
     and @was_resource_reached == matching.is_resource_reached
-}
-
-spec fn Search.has_moved_only(self, moved: Int, before: Search) -> Bool {
-  @steps.size >= before.steps.size and every at, step in before.steps {
-    @steps[at].taker == step.taker and (at == moved or @steps[at] == step)
-  }
 }
 
 spec fn Matching.has_no_room_for(self, taker: Size) -> Bool {
@@ -102,7 +104,7 @@ spec fn Matching.keeps_full(self, before: Matching) -> Bool {
   }
 }
 
-// A search ends, since each turn lowers one of these, or else drops a step from the turns.
+// A search ends, since each turn lowers one of these.
 
 spec fn Matching.takers_left(self) -> Int {
   claim result >= 0
@@ -119,5 +121,5 @@ spec fn Search.choices_left(self) -> Int {
 spec fn Search.slots_left(self) -> Int {
   claim result >= 0
 
-  @steps.sum(step => step.slots_left)
+  @visits.sum(visit => visit.slots_left)
 }
