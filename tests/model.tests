@@ -101,6 +101,9 @@ data Reach { area: Area, pick: Pick }
 data ModelSetting { reach: Reach, level: Level }
 data ModelWaiver { reach: Reach, message: Message?, count: Count, days_left: Int }
 
+// A waiver with this many days left has no last day.
+const for_good = 1000
+
 data World {
   settings: List<ModelSetting> = [],
   waivers: List<ModelWaiver> = [],
@@ -193,6 +196,7 @@ fn World.by_claim(self) -> List<Size> {
       @waivers[at].count is not :exactly(_),
       @waivers[at].reach.size(),
       @waivers[at].message is none,
+      -@waivers[at].days_left,
     )
   )
 }
@@ -282,7 +286,11 @@ fn World.config(self) -> Config {
       message: waiver.message.map(message => "{message.wording}"),
       reason: "old code",
       count: waiver.count,
-      last_day: today().plus_days(waiver.days_left),
+      last_day: if waiver.days_left == for_good {
+        none
+      } else {
+        today().plus_days(waiver.days_left)
+      },
     }),
     caps: @caps.map(reach => cap(reach)),
     code_defaults: Map.of(@code_defaults, ((code, severity)) => ("{code.name}", severity)),
@@ -308,6 +316,11 @@ fn draw_reach(edit rng: random.Rng) -> Reach {
 
 fn draw_message(edit rng: random.Rng) -> Message? {
   if rng.below(3) == 0 { Message.all[rng.below(2)] } else { none }
+}
+
+fn draw_days_left(edit rng: random.Rng, most: Size) -> Int {
+  days = rng.below(most + 3) - 1
+  if days > most { for_good } else { days }
 }
 
 fn draw_world(edit rng: random.Rng) -> World {
@@ -342,7 +355,7 @@ fn draw_world(edit rng: random.Rng) -> World {
       reach: draw_reach(edit rng),
       message: draw_message(edit rng),
       count,
-      days_left: rng.below(6) - 1,
+      days_left: draw_days_left(edit rng, 4),
     })
   }
 
@@ -368,7 +381,7 @@ fn draw_crowded_world(edit rng: random.Rng) -> World {
       reach: draw_reach(edit rng),
       message: draw_message(edit rng),
       count: if rng.below(3) == 0 { :exactly(limit) } else { :up_to(limit) },
-      days_left: rng.below(12) - 1,
+      days_left: draw_days_left(edit rng, 10),
     })
   }
 
@@ -514,6 +527,30 @@ test "deleting the unused and expired waivers changes no severity, and leaves no
     .settle(world.run(), today(), world.list())
   expect severities(tidied) == severities(report)
   expect not tidied.notices.any(notice => notice is :unused_waiver(_) | :expired_waiver(_))
+}
+
+test "of two waivers that differ only in how long they last, the longer fills up first" (
+  seed: u64,
+) {
+  var rng = random.new(seed)
+  for _ in 0..20 { check_renewal(draw_world(edit rng), edit rng) }
+  check_renewal(draw_crowded_world(edit rng), edit rng)
+}
+
+// Adds a waiver again, anywhere in the list, to last longer.
+fn check_renewal(take world: World, edit rng: random.Rng) {
+  if world.waivers.is_empty() { return }
+  var ending = rng.below(world.waivers.size)
+  days_left = world.waivers[ending].days_left
+  if days_left == for_good { return }
+
+  renewed = rng.below(world.waivers.size + 1)
+  later = if rng.below(3) == 0 { for_good } else { days_left + 1 + rng.below(400) }
+  world.waivers.insert(renewed, ModelWaiver { ..world.waivers[ending], days_left: later })
+  if renewed <= ending { ending += 1 }
+
+  sharing = waivers_used(Policy(world.config()).settle(world.run(), today(), world.list()))
+  expect uses(sharing, ending) == 0 or uses(sharing, renewed) == world.limit(renewed)
 }
 
 test "the list of what was checked changes no severity" (seed: u64) {
