@@ -28,6 +28,8 @@
 14. Adding a cap never turns a finding into an error, and never changes how many findings are silent.
 15. A run that lists only some folders and files never has a live waiver for another place reported as
     unused, dropped or lowered.
+16. Of two waivers that differ only in their last day, reason and source, the one that ends first excuses
+    nothing while the other has room.
 
 ## Other rules that a user would notice
 - Where two ranges of lines cross, the one that starts later counts as the inner one. That decides
@@ -47,10 +49,11 @@
 - A waiver's count is for one run. Identical findings count separately, and none is merged.
 - Among findings of one severity, waivers go to the first in the report's order that they can.
 - When waivers compete, checked ones are used first, then those with an exact count, then the more
-  specific (as for settings), then those with a message, and then the first listed. Two that are apart
-  can compete through a third that covers both. Then the one with the longer path counts as the inner
-  one, or else the one whose lines start later. This decides which waiver is used, and never a
-  severity.
+  specific (as for settings), then those with a message, then those that last longest, and then the
+  first listed. Two that are apart can compete through a third that covers both. Then the one with the
+  longer path counts as the inner one, or else the one whose lines start later. This decides how many
+  findings each waiver excuses, and never a severity. Where two findings could swap waivers, no rule
+  says which gets which.
 - An expired waiver gets no other notice. A live, checked one that excuses nothing is reported as
   unused, even if the findings that it expects appeared. If they didn't, it's then reported as missing
   them too. A notice of spare room stands where the unused one would.

@@ -78,6 +78,10 @@ A waiver that gives a `message` covers only findings with exactly that message, 
 
 Overlapping waivers are shared out to excuse as many findings as possible, with errors before warnings. A finding that's already allowed doesn't use one.
 
+**To renew a waiver,** give it a later `last_day` or none, or add the same waiver again with one. Of waivers that are otherwise equally good, the one that lasts longest is used first, and one with no last day lasts longest of all. So the old one is reported as unused, and tightening drops it. Renew an `:exactly(n)` in place, since a second one would expect n more findings.
+
+**A wider waiver doesn't renew a more specific one.** One for `src/a.c` is used before one for `src` that outlasts it, so tightening can drop the wider one, and the earlier deadline stands. Likewise, a waiver that's checked, has an exact count or gives a message is used before one that only lasts longer.
+
 An expected finding has appeared if its waiver excused it, or if it was forbidden or already silent. One that's forbidden or silent counts for every exact waiver that covers it. One that another waiver excused doesn't count, since two expectations need two findings.
 
 ## The report
@@ -175,7 +179,7 @@ These hold for every Config and every run, within the limits that follow them. M
 - They set no limit on time or memory. They assume that memory doesn't run out, and that Stet's standard library works as it says.
 
 **Only tested**
-- Which of several waivers is used, and that the notices come in order and once each. Small Configs and runs are compared with every way to share out the waivers, and crowded ones with a plain search (tests/model.tests). test/large.stet checks every verdict and notice of seven large runs.
+- Which of several waivers is used, such as a renewed one before the old, and that the notices come in order and once each. Small Configs and runs are compared with every way to share out the waivers, and crowded ones with a plain search (tests/model.tests). test/large.stet checks every verdict and notice of seven large runs.
 - That reordering the settings or the caps changes no severity, and that listing the codes changes no report (tests/model.tests).
 - The cleaning of paths, and that a checked waiver covers nothing outside the places that the run checked. Drawn paths are compared with a walk through a disk's folders (tests/paths.tests). Tightened Configs are also settled with other findings outside those places (tests/model.tests).
 - `Report.count`, the wording of messages, that each is one line, and which mistake a refusal names if it isn't an unlisted code. These are tested by examples, and every character is tried in a verdict, a notice and a refusal (tests/messages.tests).

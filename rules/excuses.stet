@@ -300,7 +300,7 @@ fn Waivers.requests_by_waiver(self, requests: [Request], chosen: [Size]) -> List
 // Checked waivers come first. An unchecked one may be needed for findings that the run didn't see,
 // so it mustn't make a checked one look idle. Next are those that expect their findings, or another
 // could take one and have it reported as missing. Then come the more specific, those with a
-// message, and those that were listed first.
+// message, those that last longest, and those that were listed first.
 fn Waivers.by_priority(self, is_checked: [Bool], groups: Groups) -> List<Size> {
   proved require is_checked.size == @list.size
   claim every at in result { at < @list.size }
@@ -316,6 +316,7 @@ fn Waivers.by_priority(self, is_checked: [Bool], groups: Groups) -> List<Size> {
       @list[at].count is :exactly(_),
       @scopes.list[at].specificity(groups),
       @list[at].message is not none,
+      @list[at].last_day?.day_number() else Int.max_value(),
       -at,
     )
   )
