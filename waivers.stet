@@ -60,13 +60,20 @@ pub type Policy {
   listed: Set<Text>,
   internal readonly groups: Groups,
   internal readonly settings: Settings,
-  bans: Bans,
   waivers: Waivers,
   internal readonly caps: Caps,
   code_defaults: Map<Text, Severity>,
   default_severity: Severity,
+  // The settings and waivers that contradict a ban whatever a run finds, each with that ban.
+  settings_against_bans: List<(Size, Size)>,
+  waivers_against_bans: List<(Size, Size)>,
 }
-  claim @bans.are_of(@settings)
+  claim every at: Size, ban: Size {
+    @settings_against_bans.has((at, ban)) == @setting_lowers(at, ban)
+  }
+  claim every at: Size, ban: Size {
+    @waivers_against_bans.has((at, ban)) == @waiver_contradicts(at, ban)
+  }
   claim every waiver in @waivers.list { waiver.region.is_in_order() }
 
 pub data Verdict {
@@ -132,15 +139,20 @@ pub fn Policy.new(config: Config) -> Policy fails InvalidRule {
   for at, cap in config.caps { check_scope(:cap(at), cap.codes, cap.region, groups, listed) }
 
   settings = Settings(config.settings)
+  waivers = Waivers(config.waivers)
+  bans = Bans(settings)
+  settings_against_bans = bans.against_settings(settings, groups)
+  waivers_against_bans = bans.against(waivers.scopes.list, settings, groups)
   Policy {
     listed,
     groups,
-    bans: Bans(settings),
     settings,
-    waivers: Waivers(config.waivers),
+    waivers,
     caps: Caps(config.caps),
     code_defaults: config.code_defaults,
     default_severity: config.default_severity,
+    settings_against_bans,
+    waivers_against_bans,
   }
 }
 
@@ -411,19 +423,7 @@ fn Policy.setting_lowerings(self) -> List<Lowering> {
     result.has(attempt) == (attempt.rule is :setting(at) and @setting_lowers(at, attempt.ban))
   }
 
-  var lowerings = List<Lowering>()
-  for at, setting in @settings.list {
-    invariant every attempt: Lowering {
-      lowerings.has(attempt)
-        == (attempt.rule is :setting(done) and done < at and @setting_lowers(done, attempt.ban))
-    }
-
-    if setting.level == :forbid { continue }
-    contradicted = @bans.contradicted_by(@settings.scopes.list[at], @settings, @groups).sorted()
-    lowerings.append(contradicted.map(ban => Lowering { rule: :setting(at), ban }))
-  }
-
-  lowerings
+  @settings_against_bans.map(((at, ban)) => Lowering { rule: :setting(at), ban })
 }
 
 // A waiver applies after the settings, so even one that's less specific than a ban is an attempt to
@@ -434,17 +434,8 @@ fn Policy.waiver_lowerings(self, verdicts: [Verdict], today: Date) -> List<Lower
       == (attempt.rule is :waiver(at) and @waiver_lowers(at, attempt.ban, verdicts, today))
   }
 
-  var pairs = Set<(Size, Size)>()
-  for done, waiver in @waivers.list {
-    invariant every at: Size, ban: Size {
-      pairs.has((at, ban)) == (at < done and @waiver_lowers(at, ban, [], today))
-    }
-
-    if waiver.has_expired(today) { continue }
-    contradicted = @bans.contradicted_by(@waivers.scopes.list[done], @settings, @groups)
-    pairs.extend(contradicted.map(ban => (done, ban)))
-  }
-
+  var pairs =
+    Set.of(@waivers_against_bans.filter(((at, _)) => not @waivers.list[at].has_expired(today)))
   for done, verdict in verdicts {
     invariant every at: Size, ban: Size {
       pairs.has((at, ban)) == @waiver_lowers(at, ban, verdicts[..done], today)
@@ -663,10 +654,14 @@ spec fn Policy.setting_lowers(self, at: Size, ban: Size) -> Bool {
     and @contradicts(setting.codes, setting.region, ban)
 }
 
+spec fn Policy.waiver_contradicts(self, at: Size, ban: Size) -> Bool {
+  @waivers.list.get(at) is some(waiver) and @contradicts(waiver.codes, waiver.region, ban)
+}
+
 spec fn Policy.waiver_lowers(self, at: Size, ban: Size, verdicts: [Verdict], today: Date) -> Bool {
   waiver = @waivers.list.get(at) else return false
   if waiver.has_expired(today) { return false }
-  @contradicts(waiver.codes, waiver.region, ban) or any verdict in verdicts {
+  @waiver_contradicts(at, ban) or any verdict in verdicts {
     verdict.setting == ban
       and @is_forbidden(verdict)
       and @waivers.is_live_for(at, verdict.finding, @groups, today)
