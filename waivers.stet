@@ -224,11 +224,12 @@ fn Policy.settle_in_order(self, run: [Finding], today: Date, checked: [Region]) 
   judged = run.map(finding => @judge(finding))
   requests = judged.map(verdict => @request(verdict, today))
   is_checked = @waivers.are_checked(checked)
+  spec asked = requests
   shares = @waivers.share_out(requests, is_checked, @groups)
   verdicts = excuse(judged, shares.waiver_of)
-  prove @are_requests_of(verdicts, requests, today)
-  proof verdicts_are_best(self, verdicts, requests, shares.waiver_of, today)
-  proof verdicts_have_slack(self, verdicts, requests, is_checked, shares.waiver_of, today, checked)
+  prove @are_requests_of(verdicts, asked, today)
+  proof verdicts_are_best(self, verdicts, asked, shares.waiver_of, today)
+  proof verdicts_have_slack(self, verdicts, asked, is_checked, shares.waiver_of, today, checked)
   lowerings = @setting_lowerings() + @waiver_lowerings(verdicts, today) + @cap_lowerings(verdicts)
   found = @count_found(shares.used, is_checked, verdicts, today)
   notices = @waiver_notices(shares.used, found, is_checked, today)
@@ -596,7 +597,8 @@ internal spec fn Policy.is_slack(
         if @may_excuse(at, verdict, today) { is_marked(slack, verdict.waiver) }
       }
     } else {
-      not was_checked(waiver, checked) or is_full(waiver, excused_by(at, verdicts), verdicts.size)
+      not was_checked(waiver, checked)
+        or is_full(waiver.count, excused_by(at, verdicts), verdicts.size)
     }
   }
 }

@@ -111,7 +111,7 @@ spec fn is_slack(
       }
     } else {
       not is_checked(waiver, checked)
-        or excuses.is_full(waiver, excused_by(at, verdicts), verdicts.size)
+        or excuses.is_full(waiver.count, excused_by(at, verdicts), verdicts.size)
     }
   }
 }
@@ -154,7 +154,7 @@ spec fn are_enough(
       and (counts[at] == waiver.count
         or not is_live(waiver, today)
         or (is_checked(waiver, checked)
-          and (not excuses.is_full(waiver, excused_by(at, verdicts), verdicts.size)
+          and (not excuses.is_full(waiver.count, excused_by(at, verdicts), verdicts.size)
             or excused_by(at, verdicts) == 0)))
   }
 }

@@ -1,6 +1,6 @@
 // Waivers, and which findings each one excuses.
 
-part proofs/sharing, proofs/slack
+part proofs/renumbering, proofs/sharing, proofs/slack
 
 import time { Date }
 import ./codes { Groups, Selector }
@@ -10,6 +10,7 @@ import ./matching {
   Matching, is_marked, no_way_frees_room, same_picks_are_marked, no_way_gives_out_more,
   no_way_serves_another, no_way_serves_more, number_picked, share, uses,
 }
+import ./numbering { Numbering, are_numbers_of }
 import ./regions { Region, lies_within }
 import ./scopes { Scope, Scopes }
 
@@ -44,9 +45,9 @@ pub spec fn was_checked(waiver: Waiver, checked: [Region]) -> Bool {
   any region in checked { not region.is_blank() and lies_within(waiver.region, region) }
 }
 
-// How many findings this waiver may excuse, in a run that has `total`.
-fn Waiver.limit(self, total: Size) -> Size {
-  match @count {
+// How many findings a waiver with this count may excuse, in a run that has `total`.
+fn Count.limit(self, total: Size) -> Size {
+  match self {
     :up_to(limit) | :exactly(limit) => limit
     :unlimited => total
   }
@@ -124,23 +125,47 @@ pub data Request { severity: Severity, waivers: List<Size> }
 // For each request, the waiver that excuses it, and for each waiver, how many it excuses.
 pub data Shares { waiver_of: List<Size?>, used: List<Size> }
 
-// Excuses as many requests as the waivers' counts allow.
-pub fn Waivers.share_out(self, requests: [Request], is_checked: [Bool], groups: Groups) -> Shares {
+// Excuses as many requests as the waivers' counts allow. Only the waivers that the requests name
+// take part, under numbers of their own, so that the others cost no time.
+pub fn Waivers.share_out(
+  self,
+  take requests: List<Request>,
+  is_checked: [Bool],
+  groups: Groups,
+) -> Shares {
   // An importer's release would have to prove a `proved require` on a pub function all over again.
   require requests.all(
     request => request.waivers.all(waiver => waiver < @list.size and request.severity != :silent)
   )
   require is_checked.size == @list.size
-  claim @allows(requests, result.waiver_of)
-  claim every other: List<Size?> {
-    if @allows(requests, other) { is_no_better(requests, other, result.waiver_of) }
+  claim allows(@counts(), old requests, result.waiver_of)
+  claim is_best(@counts(), old requests, result.waiver_of)
+  claim any slack: List<Bool> {
+    is_slack(@counts(), old requests, is_checked, result.waiver_of, slack)
   }
 
-  claim any slack: List<Bool> { @is_slack(requests, is_checked, result.waiver_of, slack) }
   claim result.used.size == @list.size
   claim every at, used in result.used { used == uses(result.waiver_of, at) }
 
-  waiver_of = @choose_waivers(requests, @choose_requests(requests), is_checked, groups)
+  rivals = renumber(edit requests)
+  counts = rivals.map(at => @list[at].count)
+  is_rival_checked = rivals.map(at => is_checked[at])
+  order = @by_priority(rivals, is_rival_checked, groups)
+  rival_of =
+    choose_waivers(counts, requests, choose_requests(counts, requests), is_rival_checked, order)
+  waiver_of = rival_of.map(choice => choice.map(rival => rivals[rival]))
+  proof best_among_all(@counts(), old requests, waiver_of, rivals, counts, requests, rival_of)
+  proof slack_among_all(
+    @counts(),
+    old requests,
+    is_checked,
+    waiver_of,
+    rivals,
+    counts,
+    requests,
+    is_rival_checked,
+    rival_of,
+  )
   var used = List.filled(@list.size, Size(0))
   for choice in waiver_of {
     if choice is some(waiver) { used[waiver] += 1 }
@@ -149,43 +174,55 @@ pub fn Waivers.share_out(self, requests: [Request], is_checked: [Bool], groups: 
   Shares { waiver_of, used }
 }
 
+// Returns the waivers that the requests name, and has them name each by its place in that list.
+fn renumber(edit requests: List<Request>) -> List<Size> {
+  claim are_renumbered(old requests, requests, result)
+
+  var numbering = Numbering()
+  for edit request in requests { numbering.renumber(edit request.waivers) }
+  numbering.values
+}
+
 // The requests to excuse, one way to excuse just those, and the waivers that the rest lost out on.
 type Chosen { list: List<Size>, example: ProofOnly<List<Size?>>, scarce: ProofOnly<List<Bool>> }
 
 // Offers each request a waiver in turn, and chooses it if that costs no earlier one its waiver.
-fn Waivers.choose_requests(self, requests: [Request]) -> Chosen {
-  proved require @can_share(requests)
-  claim @is_possible(requests, result) and @are_scarce(requests, result.list, result.scarce)
+fn choose_requests(counts: [Count], requests: [Request]) -> Chosen {
+  proved require can_share(counts, requests)
+  claim is_possible(counts, requests, result)
+    and are_scarce(counts, requests, result.list, result.scarce)
   claim every other: List<Size?> {
-    if @allows(requests, other) { number_picked(other) <= number_picked(result.example) }
+    if allows(counts, requests, other) { number_picked(other) <= number_picked(result.example) }
   }
 
   claim every at, request in requests {
-    request.severity == :silent or result.list.has(at) or @is_crowded_out(requests, at, result.list)
+    request.severity == :silent
+      or result.list.has(at)
+      or is_crowded_out(counts, requests, at, result.list)
   }
 
-  limits = @list.map(waiver => waiver.limit(requests.size))
+  limits = counts.map(count => count.limit(requests.size))
   var matching = Matching(requests.map(request => request.waivers), limits), chosen = List<Size>()
   order = by_need(requests)
   for done, at in order {
-    invariant matching.is_at_rest() and @is_matched_by(requests, matching, chosen)
+    invariant matching.is_at_rest() and is_matched_by(counts, requests, matching, chosen)
     invariant every earlier in chosen { order[..done].has(earlier) }
     invariant every earlier in order[..done] {
       chosen.has(earlier)
-        or (matching.is_stuck(earlier) and @is_crowded_out(requests, earlier, chosen))
+        or (matching.is_stuck(earlier) and is_crowded_out(counts, requests, earlier, chosen))
     }
 
     prove every earlier in chosen { comes_before(requests, earlier, at) }
     if matching.serve(at) {
       chosen.push(at)
     } else {
-      proof stuck_is_crowded_out(self, requests, matching, chosen, at)
+      proof stuck_is_crowded_out(counts, requests, matching, chosen, at)
     }
   }
 
-  proof example_is_allowed(self, requests, matching, chosen)
-  proof example_is_largest(self, requests, matching, chosen)
-  proof contested_are_scarce(self, requests, matching, chosen)
+  proof example_is_allowed(counts, requests, matching, chosen)
+  proof example_is_largest(counts, requests, matching, chosen)
+  proof contested_are_scarce(counts, requests, matching, chosen)
   Chosen {
     list: chosen,
     example: proof_only(resources_held(matching)),
@@ -222,34 +259,35 @@ fn with_severity(requests: [Request], severity: Severity) -> List<Size> {
 // Matches the chosen requests again from the waivers' side, so that the ones left idle are those
 // with the lowest priority. Every chosen request gets a waiver, since each matching is a maximum
 // one. No waiver loses by the others' being left out (the Mendelsohn-Dulmage theorem).
-fn Waivers.choose_waivers(
-  self,
+fn choose_waivers(
+  counts: [Count],
   requests: [Request],
   chosen: Chosen,
   is_checked: [Bool],
-  groups: Groups,
+  order: [Size],
 ) -> List<Size?> {
-  proved require @can_share(requests) and @is_possible(requests, chosen)
-  proved require @are_scarce(requests, chosen.list, chosen.scarce) and is_checked.size == @list.size
-  claim @allows(requests, result)
-  claim any slack: List<Bool> { @is_slack(requests, is_checked, result, slack) }
+  proved require can_share(counts, requests) and is_possible(counts, requests, chosen)
+  proved require are_scarce(counts, requests, chosen.list, chosen.scarce)
+    and is_checked.size == counts.size
+  proved require has_checked_first(order, is_checked)
+  claim allows(counts, requests, result)
+  claim any slack: List<Bool> { is_slack(counts, requests, is_checked, result, slack) }
   claim every at, waiver in result { (waiver is not none) == chosen.list.has(at) }
   claim number_picked(result) == number_picked(chosen.example)
 
   var matching =
-    Matching(@requests_by_waiver(requests, chosen.list), List.filled(requests.size, Size(1)))
-  order = @by_priority(is_checked, groups)
+    Matching(requests_by_waiver(counts, requests, chosen.list), List.filled(requests.size, Size(1)))
   spec var after_checked = matching
   for done, waiver in order {
     invariant matching.is_at_rest()
     invariant every other in order[..done] {
       matching.is_stuck(other)
-        or share(matching.holders, other) == @list[other].limit(requests.size)
+        or share(matching.holders, other) == counts[other].limit(requests.size)
     }
 
-    invariant every other in 0..@list.size {
+    invariant every other in 0..counts.size {
       share(matching.holders, other)
-        <= if order[..done].has(other) { @list[other].limit(requests.size) } else { 0 }
+        <= if order[..done].has(other) { counts[other].limit(requests.size) } else { 0 }
     }
 
     invariant after_checked.is_at_rest()
@@ -263,33 +301,33 @@ fn Waivers.choose_waivers(
     invariant every other in order[..done] {
       not is_checked[other]
         or after_checked.is_stuck(other)
-        or share(matching.holders, other) == @list[other].limit(requests.size)
+        or share(matching.holders, other) == counts[other].limit(requests.size)
     }
 
-    matching.serve_up_to(waiver, @list[waiver].limit(requests.size))
+    matching.serve_up_to(waiver, counts[waiver].limit(requests.size))
     spec after_checked = if is_checked[waiver] { matching } else { after_checked }
   }
 
   waiver_of = matching.holders.map(holders => holders.first())
-  prove every waiver in 0..@list.size {
+  prove every waiver in 0..counts.size {
     uses(waiver_of, waiver) == share(matching.holders, waiver)
   } by {
     first_holders(matching.holders, waiver_of, waiver)
   }
 
-  proof all_chosen_are_excused(self, requests, chosen, matching, waiver_of)
+  proof all_chosen_are_excused(counts, requests, chosen, matching, waiver_of)
   proof checked_have_slack(
-    self, requests, chosen.list, chosen.scarce, is_checked, after_checked, waiver_of,
+    counts, requests, chosen.list, chosen.scarce, is_checked, after_checked, waiver_of,
   )
   waiver_of
 }
 
 // For each waiver, the chosen requests that it may excuse.
-fn Waivers.requests_by_waiver(self, requests: [Request], chosen: [Size]) -> List<List<Size>> {
-  proved require @can_share(requests) and every at in chosen { at < requests.size }
-  claim @are_choices_of(requests, chosen, result)
+fn requests_by_waiver(counts: [Count], requests: [Request], chosen: [Size]) -> List<List<Size>> {
+  proved require can_share(counts, requests) and every at in chosen { at < requests.size }
+  claim are_choices_of(counts, requests, chosen, result)
 
-  var choices = List.filled(@list.size, List<Size>())
+  var choices = List.filled(counts.size, List<Size>())
   for at in chosen {
     for waiver in requests[at].waivers { choices[waiver].push(at) }
   }
@@ -300,46 +338,62 @@ fn Waivers.requests_by_waiver(self, requests: [Request], chosen: [Size]) -> List
 // Checked waivers come first. An unchecked one may be needed for findings that the run didn't see,
 // so it mustn't make a checked one look idle. Next are those that expect their findings, or another
 // could take one and have it reported as missing. Then come the more specific, those with a
-// message, those that last longest, and those that were listed first.
-fn Waivers.by_priority(self, is_checked: [Bool], groups: Groups) -> List<Size> {
-  proved require is_checked.size == @list.size
-  claim every at in result { at < @list.size }
-  claim result.all_distinct(at => at) and every at in 0..@list.size { result.has(at) }
-  claim every later in 0..result.size {
-    every earlier in 0..later { is_checked[result[earlier]] or not is_checked[result[later]] }
-  }
+// message, those that last longest, and those that were listed first. Returns places in `rivals`.
+fn Waivers.by_priority(self, rivals: [Size], is_checked: [Bool], groups: Groups) -> List<Size> {
+  proved require is_checked.size == rivals.size and every at in rivals { at < @list.size }
+  claim has_checked_first(result, is_checked)
 
-  var order = List.filled_by(@list.size, at => Size(at))
-  order.sort_by(
-    at => (
-      is_checked[at],
+  var order = List.filled_by(rivals.size, rival => Size(rival))
+  order.sort_by(rival => {
+    at = rivals[rival]
+    (
+      is_checked[rival],
       @list[at].count is :exactly(_),
       @scopes.list[at].specificity(groups),
       @list[at].message is not none,
       @list[at].last_day?.day_number() else Int.max_value(),
       -at,
     )
-  )
+  })
+
   order.reverse()
   order
 }
 
+// `order` has each waiver once, and the checked ones before the others.
+spec fn has_checked_first(order: [Size], is_checked: [Bool]) -> Bool {
+  (every at in order { at < is_checked.size })
+    and order.all_distinct(at => at)
+    and (every at in 0..is_checked.size { order.has(at) })
+    and every later in 0..order.size {
+      every earlier in 0..later { is_checked[order[earlier]] or not is_checked[order[later]] }
+    }
+}
+
+pub spec fn Waivers.counts(self) -> [Count] { @list.map(waiver => waiver.count) }
+
 // The requests name only these waivers, and a silent one names none.
-spec fn Waivers.can_share(self, requests: [Request]) -> Bool {
+spec fn can_share(counts: [Count], requests: [Request]) -> Bool {
   every request in requests {
-    every waiver in request.waivers { waiver < @list.size and request.severity != :silent }
+    every waiver in request.waivers { waiver < counts.size and request.severity != :silent }
   }
 }
 
 // Each request has one of its own waivers or none, and no waiver excuses more than its count.
-pub spec fn Waivers.allows(self, requests: [Request], waiver_of: [Size?]) -> Bool {
+pub spec fn allows(counts: [Count], requests: [Request], waiver_of: [Size?]) -> Bool {
   waiver_of.size == requests.size
     and (every at, request in requests {
       if waiver_of[at] is some(waiver) { request.waivers.has(waiver) }
     })
-    and every at, waiver in @list {
-      if waiver.count is :up_to(limit) | :exactly(limit) { uses(waiver_of, at) <= limit }
+    and every at, count in counts {
+      if count is :up_to(limit) | :exactly(limit) { uses(waiver_of, at) <= limit }
     }
+}
+
+pub spec fn is_best(counts: [Count], requests: [Request], waiver_of: [Size?]) -> Bool {
+  every other: List<Size?> {
+    if allows(counts, requests, other) { is_no_better(requests, other, waiver_of) }
+  }
 }
 
 // `other` excuses no more in all. If it excuses a request that `waiver_of` doesn't, it leaves out
@@ -358,20 +412,20 @@ pub spec fn is_no_better(requests: [Request], other: [Size?], waiver_of: [Size?]
 
 // `slack` marks some checked waivers, and every other checked one is full. The marked ones excuse
 // all the requests that any of them could, so they need none of their spare room.
-pub spec fn Waivers.is_slack(
-  self,
+pub spec fn is_slack(
+  counts: [Count],
   requests: [Request],
   is_checked: [Bool],
   waiver_of: [Size?],
   slack: [Bool],
 ) -> Bool {
-  slack.size == is_checked.size == @list.size
+  slack.size == is_checked.size == counts.size
     and waiver_of.size == requests.size
-    and (every at, waiver in @list {
+    and (every at, count in counts {
       if slack[at] {
         is_checked[at]
       } else {
-        not is_checked[at] or is_full(waiver, uses(waiver_of, at), requests.size)
+        not is_checked[at] or is_full(count, uses(waiver_of, at), requests.size)
       }
     })
     and every at, request in requests {
@@ -381,8 +435,8 @@ pub spec fn Waivers.is_slack(
     }
 }
 
-pub spec fn is_full(waiver: Waiver, used: Int, total: Int) -> Bool {
-  used == if waiver.count is :up_to(limit) | :exactly(limit) { limit } else { total }
+pub spec fn is_full(count: Count, used: Int, total: Int) -> Bool {
+  used == if count is :up_to(limit) | :exactly(limit) { limit } else { total }
 }
 
 pub spec fn comes_before(requests: [Request], one: Int, other: Int) -> Bool {

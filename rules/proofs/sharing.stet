@@ -3,9 +3,9 @@
 part of excuses
 
 // Any way to excuse this request leaves out a chosen one that comes before it.
-spec fn Waivers.is_crowded_out(self, requests: [Request], at: Size, chosen: [Size]) -> Bool {
+spec fn is_crowded_out(counts: [Count], requests: [Request], at: Size, chosen: [Size]) -> Bool {
   every other: List<Size?> {
-    if @allows(requests, other) and at < other.size and other[at] is not none {
+    if allows(counts, requests, other) and at < other.size and other[at] is not none {
       any earlier in chosen {
         comes_before(requests, earlier, at) and other[earlier] is none
       }
@@ -13,22 +13,22 @@ spec fn Waivers.is_crowded_out(self, requests: [Request], at: Size, chosen: [Siz
   }
 }
 
-spec fn Waivers.is_possible(self, requests: [Request], chosen: Chosen) -> Bool {
-  @allows(requests, chosen.example)
+spec fn is_possible(counts: [Count], requests: [Request], chosen: Chosen) -> Bool {
+  allows(counts, requests, chosen.example)
     and (every at in chosen.list { at < requests.size })
     and every at, waiver in chosen.example { (waiver is not none) == chosen.list.has(at) }
 }
 
 // In the first matching, requests take waivers, and those that have one are the chosen.
-spec fn Waivers.is_matched_by(
-  self,
+spec fn is_matched_by(
+  counts: [Count],
   requests: [Request],
   matching: Matching,
   chosen: [Size],
 ) -> Bool {
   matching.choices.size == requests.size
-    and matching.capacity.size == @list.size
-    and (every at, waiver in @list { matching.capacity[at] == waiver.limit(requests.size) })
+    and matching.capacity.size == counts.size
+    and (every at, count in counts { matching.capacity[at] == count.limit(requests.size) })
     and (every at in chosen { at < requests.size })
     and every at, request in requests {
       matching.choices[at] == request.waivers and share(matching.holders, at) == Int(chosen.has(at))
@@ -36,20 +36,20 @@ spec fn Waivers.is_matched_by(
 }
 
 proof fn stuck_is_crowded_out(
-  waivers: Waivers,
+  counts: [Count],
   requests: [Request],
   matching: Matching,
   chosen: [Size],
   at: Size,
 ) {
-  require waivers.is_matched_by(requests, matching, chosen)
+  require is_matched_by(counts, requests, matching, chosen)
     and matching.is_at_rest()
     and matching.is_stuck(at)
   require every earlier in chosen { comes_before(requests, earlier, at) }
-  claim waivers.is_crowded_out(requests, at, chosen)
+  claim is_crowded_out(counts, requests, at, chosen)
 
   prove every other: List<Size?> {
-    if waivers.allows(requests, other) and every earlier in chosen { other[earlier] is not none } {
+    if allows(counts, requests, other) and every earlier in chosen { other[earlier] is not none } {
       other[at] is none
     }
   } by {
@@ -73,15 +73,15 @@ spec fn resources_held(matching: Matching) -> [Size?] {
 }
 
 proof fn example_is_allowed(
-  waivers: Waivers,
+  counts: [Count],
   requests: [Request],
   matching: Matching,
   chosen: [Size],
 ) {
-  require waivers.is_matched_by(requests, matching, chosen)
+  require is_matched_by(counts, requests, matching, chosen)
 
   spec example = resources_held(matching)
-  claim waivers.allows(requests, example)
+  claim allows(counts, requests, example)
   claim every at, waiver in example { (waiver is not none) == chosen.has(at) }
 
   prove every waiver, takers in matching.holders { uses(example, waiver) <= takers.size } by {
@@ -90,22 +90,22 @@ proof fn example_is_allowed(
 }
 
 proof fn example_is_largest(
-  waivers: Waivers,
+  counts: [Count],
   requests: [Request],
   matching: Matching,
   chosen: [Size],
 ) {
-  require waivers.is_matched_by(requests, matching, chosen) and matching.is_at_rest()
+  require is_matched_by(counts, requests, matching, chosen) and matching.is_at_rest()
   require every at, request in requests {
     request.waivers.is_empty() or chosen.has(at) or matching.is_stuck(at)
   }
 
   claim every other: List<Size?> {
-    if waivers.allows(requests, other) {
+    if allows(counts, requests, other) {
       number_picked(other) <= number_picked(resources_held(matching))
     }
   } by {
-    example_is_allowed(waivers, requests, matching, chosen)
+    example_is_allowed(counts, requests, matching, chosen)
     no_way_serves_more(matching, other, resources_held(matching))
   }
 }
@@ -122,13 +122,13 @@ proof fn uses_at_most(picks: [Size?], wanted: Int, takers: [Size]) {
 }
 
 // In the second matching, waivers take requests. Each may take the chosen ones that it can excuse.
-spec fn Waivers.are_choices_of(
-  self,
+spec fn are_choices_of(
+  counts: [Count],
   requests: [Request],
   chosen: [Size],
   choices: [List<Size>],
 ) -> Bool {
-  choices.size == @list.size
+  choices.size == counts.size
     and (every waiver, list in choices {
       every at in list {
         at < requests.size and chosen.has(at) and requests[at].waivers.has(waiver)
@@ -143,19 +143,19 @@ spec fn Waivers.are_choices_of(
 
 // The second matching gives out as many requests as the example does, and only chosen ones.
 proof fn all_chosen_are_excused(
-  waivers: Waivers,
+  counts: [Count],
   requests: [Request],
   chosen: Chosen,
   matching: Matching,
   waiver_of: [Size?],
 ) {
-  require waivers.is_possible(requests, chosen)
-    and waivers.are_choices_of(requests, chosen.list, matching.choices)
+  require is_possible(counts, requests, chosen)
+    and are_choices_of(counts, requests, chosen.list, matching.choices)
   require matching.is_at_rest() and matching.holders.size == waiver_of.size == requests.size
   require every capacity in matching.capacity { capacity == 1 }
   require every at, takers in matching.holders { waiver_of[at] == takers.first() }
-  require every at, waiver in waivers.list {
-    matching.is_stuck(at) or share(matching.holders, at) == waiver.limit(requests.size)
+  require every at, count in counts {
+    matching.is_stuck(at) or share(matching.holders, at) == count.limit(requests.size)
   }
 
   claim every at, waiver in waiver_of { (waiver is not none) == chosen.list.has(at) }

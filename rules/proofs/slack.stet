@@ -14,21 +14,26 @@ spec fn excuses_just(waiver_of: [Size?], chosen: [Size]) -> Bool {
 
 // The requests that weren't chosen could use only these waivers. However the chosen are excused,
 // these are full, of requests that could use no others.
-spec fn Waivers.are_scarce(self, requests: [Request], chosen: [Size], scarce: [Bool]) -> Bool {
-  scarce.size == @list.size
+spec fn are_scarce(counts: [Count], requests: [Request], chosen: [Size], scarce: [Bool]) -> Bool {
+  scarce.size == counts.size
     and (every at, request in requests { chosen.has(at) or needs_only(request, scarce) })
     and every other: List<Size?> {
-      if @allows(requests, other) and excuses_just(other, chosen) {
-        @are_filled(requests, other, scarce)
+      if allows(counts, requests, other) and excuses_just(other, chosen) {
+        are_filled(counts, requests, other, scarce)
       }
     }
 }
 
-spec fn Waivers.are_filled(self, requests: [Request], waiver_of: [Size?], scarce: [Bool]) -> Bool {
-  scarce.size == @list.size
+spec fn are_filled(
+  counts: [Count],
+  requests: [Request],
+  waiver_of: [Size?],
+  scarce: [Bool],
+) -> Bool {
+  scarce.size == counts.size
     and waiver_of.size == requests.size
-    and (every at, waiver in @list {
-      not scarce[at] or is_full(waiver, uses(waiver_of, at), requests.size)
+    and (every at, count in counts {
+      not scarce[at] or is_full(count, uses(waiver_of, at), requests.size)
     })
     and every at, request in requests {
       not is_marked(scarce, waiver_of[at]) or needs_only(request, scarce)
@@ -36,21 +41,21 @@ spec fn Waivers.are_filled(self, requests: [Request], waiver_of: [Size?], scarce
 }
 
 proof fn contested_are_scarce(
-  waivers: Waivers,
+  counts: [Count],
   requests: [Request],
   matching: Matching,
   chosen: [Size],
 ) {
-  require waivers.is_matched_by(requests, matching, chosen) and matching.is_at_rest()
+  require is_matched_by(counts, requests, matching, chosen) and matching.is_at_rest()
   require every at, request in requests {
     request.waivers.is_empty() or chosen.has(at) or matching.is_stuck(at)
   }
 
-  claim waivers.are_scarce(requests, chosen, matching.contested())
+  claim are_scarce(counts, requests, chosen, matching.contested())
 
   prove every other: List<Size?> {
-    if waivers.allows(requests, other) and excuses_just(other, chosen) {
-      waivers.are_filled(requests, other, matching.contested())
+    if allows(counts, requests, other) and excuses_just(other, chosen) {
+      are_filled(counts, requests, other, matching.contested())
     }
   } by {
     no_way_frees_room(matching, other)
@@ -59,7 +64,7 @@ proof fn contested_are_scarce(
 
 // `early` is the second matching as it was when the checked waivers had all been served.
 proof fn checked_have_slack(
-  waivers: Waivers,
+  counts: [Count],
   requests: [Request],
   chosen: [Size],
   scarce: [Bool],
@@ -67,20 +72,20 @@ proof fn checked_have_slack(
   early: Matching,
   waiver_of: [Size?],
 ) {
-  require waivers.are_scarce(requests, chosen, scarce) and is_checked.size == waivers.list.size
-  require waivers.allows(requests, waiver_of) and excuses_just(waiver_of, chosen)
-  require early.is_at_rest() and waivers.are_choices_of(requests, chosen, early.choices)
+  require are_scarce(counts, requests, chosen, scarce) and is_checked.size == counts.size
+  require allows(counts, requests, waiver_of) and excuses_just(waiver_of, chosen)
+  require early.is_at_rest() and are_choices_of(counts, requests, chosen, early.choices)
   require early.capacity.size == requests.size
     and every capacity in early.capacity { capacity == 1 }
-  require every at in 0..waivers.list.size {
+  require every at in 0..counts.size {
     share(early.holders, at) == if is_checked[at] { uses(waiver_of, at) } else { 0 }
   }
 
-  require every at, waiver in waivers.list {
-    not is_checked[at] or early.is_stuck(at) or is_full(waiver, uses(waiver_of, at), requests.size)
+  require every at, count in counts {
+    not is_checked[at] or early.is_stuck(at) or is_full(count, uses(waiver_of, at), requests.size)
   }
 
-  claim any slack: List<Bool> { waivers.is_slack(requests, is_checked, waiver_of, slack) }
+  claim any slack: List<Bool> { is_slack(counts, requests, is_checked, waiver_of, slack) }
 
   positions = range_list(0, is_checked.size)
   stuck = positions.map(at => is_checked[at] and early.is_stuck(at))
@@ -97,5 +102,5 @@ proof fn checked_have_slack(
 
   same_picks_are_marked(first, waiver_of, stuck)
   slack = positions.map(at => stuck[at] and not scarce[at])
-  prove waivers.is_slack(requests, is_checked, waiver_of, slack)
+  prove is_slack(counts, requests, is_checked, waiver_of, slack)
 }
