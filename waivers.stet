@@ -10,7 +10,7 @@ import time { Date }
 import ./rules/bans { Bans, contradicts }
 import ./rules/caps { Caps }
 import ./rules/codes { Groups }
-import ./rules/excuses { Request, Waivers, is_full, is_short, was_checked }
+import ./rules/excuses { Request, Tally, Waivers, is_full, is_short, was_checked }
 import ./rules/findings
 import ./rules/levels { Settings }
 import ./rules/matching { is_marked, number_picked, uses }
@@ -223,16 +223,24 @@ fn Policy.settle_in_order(self, run: [Finding], today: Date, checked: [Region]) 
 
   judged = run.map(finding => @judge(finding))
   requests = judged.map(verdict => @request(verdict, today))
-  is_checked = @waivers.are_checked(checked)
+  checked_waivers = @waivers.checked_by(checked)
   spec asked = requests
-  shares = @waivers.share_out(requests, is_checked, @groups)
+  shares = @waivers.share_out(requests, checked_waivers, @groups)
   verdicts = excuse(judged, shares.waiver_of)
   prove @are_requests_of(verdicts, asked, today)
   proof verdicts_are_best(self, verdicts, asked, shares.waiver_of, today)
-  proof verdicts_have_slack(self, verdicts, asked, is_checked, shares.waiver_of, today, checked)
+  proof verdicts_have_slack(
+    self,
+    verdicts,
+    asked,
+    @waivers.marks(checked_waivers),
+    shares.waiver_of,
+    today,
+    checked,
+  )
   lowerings = @setting_lowerings() + @waiver_lowerings(verdicts, today) + @cap_lowerings(verdicts)
-  found = @count_found(shares.used, is_checked, verdicts, today)
-  notices = @waiver_notices(shares.used, found, is_checked, today)
+  found = @count_found(shares.used, checked_waivers, verdicts, today)
+  notices = @waiver_notices(shares.used, found, checked_waivers, today)
     + lowerings.map(each => Notice.lowering(each))
   Report { verdicts, notices }
 }
@@ -303,17 +311,15 @@ fn excuse(take verdicts: List<Verdict>, waiver_of: [Size?]) -> List<Verdict> {
 // waivers are looked up, so that no other slows down a finding that's already silent.
 fn Policy.count_found(
   self,
-  used: [Size],
-  is_checked: [Bool],
+  used: Tally,
+  checked: Set<Size>,
   verdicts: [Verdict],
   today: Date,
-) -> List<Size> {
-  require used.size == is_checked.size == @waivers.list.size
-  claim result.size == used.size
+) -> Tally {
   claim every at, waiver in @waivers.list {
-    result[at]
-      == used[at]
-        + if is_checked[at] and is_short(waiver, used[at], today) {
+    result.of(at)
+      == used.of(at)
+        + if checked.has(at) and is_short(waiver, used.of(at), today) {
           @beyond_excuse(@waivers.scopes.list[at], verdicts)
         } else {
           0
@@ -321,22 +327,18 @@ fn Policy.count_found(
   }
 
   var found = copy used
-  short = @waivers.short_of_findings(used, is_checked, today)
+  short = @waivers.short_of_findings(used, checked, today)
   if short.is_empty() { return found }
 
   counts = @count_beyond_excuse(Scopes(short.map(at => @waivers.scopes.list[at])), verdicts)
   for each, at in short {
-    invariant found.size == used.size and every other, excused in used {
-      found[other]
-        == excused
-          + if short[..each].has(other) {
-            @beyond_excuse(@waivers.scopes.list[other], verdicts)
-          } else {
-            0
-          }
+    invariant every other, scope in @waivers.scopes.list {
+      found.of(other)
+        == used.of(other)
+          + if short[..each].has(other) { @beyond_excuse(scope, verdicts) } else { 0 }
     }
 
-    found[at] = used[at] + counts[each]
+    found.counts[at] = used.of(at) + counts[each]
   }
 
   found
@@ -371,48 +373,54 @@ fn Policy.count_beyond_excuse(self, scopes: Scopes, verdicts: [Verdict]) -> List
 // `used` says how many findings each waiver excused, and `found` how many appeared for it.
 fn Policy.waiver_notices(
   self,
-  used: [Size],
-  found: [Size],
-  is_checked: [Bool],
+  used: Tally,
+  found: Tally,
+  checked: Set<Size>,
   today: Date,
 ) -> List<Notice> {
-  require used.size == found.size == is_checked.size == @waivers.list.size
   claim every notice: Notice {
     result.has(notice)
       == (subject(notice) is some(at)
-        and at < used.size
-        and is_due_to(@waivers.list[at], used[at], found[at], is_checked[at], notice, today))
+        and at < @waivers.list.size
+        and is_due_to(@waivers.list[at], used.of(at), found.of(at), checked.has(at), notice, today))
   }
 
+  // No other waiver gets one of these notices.
+  var subjects = checked.keys() + @waivers.expired(today)
+  subjects.sort()
+  subjects.dedup()
+
   var notices = List<Notice>()
-  for at, waiver in @waivers.list {
+  for done, at in subjects {
     invariant every notice: Notice {
       notices.has(notice)
-        == (subject(notice) is some(done)
-          and done < at
+        == (subject(notice) is some(earlier)
+          and subjects[..done].has(earlier)
+          and earlier < @waivers.list.size
           and is_due_to(
-            @waivers.list[done],
-            used[done],
-            found[done],
-            is_checked[done],
+            @waivers.list[earlier],
+            used.of(earlier),
+            found.of(earlier),
+            checked.has(earlier),
             notice,
             today,
           ))
     }
 
+    waiver = @waivers.list[at]
     if waiver.has_expired(today) {
       notices.push(:expired_waiver(at))
       continue
     }
 
-    if not is_checked[at] { continue }
-    if used[at] == 0 { notices.push(:unused_waiver(at)) }
-    if waiver.count is :up_to(allowed) and 0 < used[at] < allowed {
-      notices.push(:spare_room(SpareRoom { waiver: at, allowed, excused: used[at] }))
+    excused = used.of(at)
+    if excused == 0 { notices.push(:unused_waiver(at)) }
+    if waiver.count is :up_to(allowed) and 0 < excused < allowed {
+      notices.push(:spare_room(SpareRoom { waiver: at, allowed, excused }))
     }
 
-    if waiver.count is :exactly(expected) and found[at] < expected {
-      notices.push(:missing_findings(Shortfall { waiver: at, expected, found: found[at] }))
+    if waiver.count is :exactly(expected) and found.of(at) < expected {
+      notices.push(:missing_findings(Shortfall { waiver: at, expected, found: found.of(at) }))
     }
   }
 

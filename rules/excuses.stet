@@ -11,6 +11,7 @@ import ./matching {
   no_way_serves_another, no_way_serves_more, number_picked, share, uses,
 }
 import ./numbering { Numbering, are_numbers_of }
+import ./paths { ByPath }
 import ./regions { Region, lies_within }
 import ./scopes { Scope, Scopes }
 
@@ -36,6 +37,9 @@ internal fn Waiver.scope(self) -> Scope {
 
 pub fn Waiver.has_expired(self, today: Date) -> Bool { @last_day is some(day) and day < today }
 
+// Greater for a waiver that lasts longer.
+fn Waiver.end(self) -> Int { @last_day?.day_number() else Int.max_value() }
+
 // Whether a waiver is live, and expects more findings than the `used` that it excused.
 pub fn is_short(waiver: Waiver, used: Size, today: Date) -> Bool {
   waiver.count is :exactly(expected) and used < expected and not waiver.has_expired(today)
@@ -53,14 +57,42 @@ fn Count.limit(self, total: Size) -> Size {
   }
 }
 
-pub type Waivers { pub readonly list: List<Waiver>, pub readonly scopes: Scopes }
+pub type Waivers {
+  pub readonly list: List<Waiver>,
+  pub readonly scopes: Scopes,
+  by_path: ByPath,
+  // The positions of the waivers, with those that end soonest first.
+  by_end: List<Size>,
+}
   claim @scopes.list == @list.map(waiver => waiver.scope())
+  claim @by_path.is_of(@scopes.list)
+  claim are_by_end(@by_end, @list)
+
+spec fn are_by_end(order: [Size], list: [Waiver]) -> Bool {
+  (every at in order { at < list.size })
+    and (every at in 0..list.size { order.has(at) })
+    and every later in 0..order.size {
+      every earlier in 0..later { list[order[earlier]].end() <= list[order[later]].end() }
+    }
+}
 
 pub fn Waivers.new(take list: List<Waiver>) -> Waivers {
   claim result.list == old list
 
   scopes = Scopes(list.map(waiver => waiver.scope()))
-  Waivers { list, scopes }
+  by_path = ByPath(scopes.list)
+  var by_end = List.filled_by(list.size, at => Size(at))
+  by_end.sort_by_int(at => list[at].end())
+  Waivers { list, scopes, by_path, by_end }
+}
+
+// Returns the positions of the waivers that have expired.
+pub fn Waivers.expired(self, today: Date) -> [Size] {
+  claim every at: Size {
+    result.has(at) == (at < @list.size and @list[at].has_expired(today))
+  }
+
+  @by_end[..@by_end.partition_point(at => @list[at].has_expired(today))]
 }
 
 // Returns the positions of the waivers that cover a finding and haven't expired.
@@ -85,71 +117,68 @@ pub spec fn Waivers.is_live_for(
     and if @list[at].last_day is some(day) { today <= day }
 }
 
-// Says for each waiver whether its whole region lies within one of those that a run checked.
-pub fn Waivers.are_checked(self, checked: [Region]) -> List<Bool> {
-  claim result.size == @list.size
+// Returns the positions of the waivers whose whole regions lie within one that a run checked.
+pub fn Waivers.checked_by(self, checked: [Region]) -> Set<Size> {
+  claim every at in result { at < @list.size }
   claim every at, waiver in @list {
-    if waiver.region.is_in_order() { result[at] == was_checked(waiver, checked) }
+    if waiver.region.is_in_order() { result.has(at) == was_checked(waiver, checked) }
   }
 
   // A tool may list a folder once for each file in it, and every waiver there would find them all.
   entries = Set.of(checked.filter(region => not region.is_blank()))
   places = Scopes(entries.map(region => Scope { codes: :all, region }))
-  @list.map(waiver => places.enclose(waiver.region))
+  outers = Set.of(entries.map(region => Text(region.prefix())))
+  nearby = outers.keys().flat_map(outer => @by_path.within(outer, @scopes.list))
+  Set.of(nearby.filter(at => places.enclose(@list[at].region)))
 }
 
 // Returns the positions of the live, checked waivers that excused fewer findings than they expect.
-pub fn Waivers.short_of_findings(
-  self,
-  used: [Size],
-  is_checked: [Bool],
-  today: Date,
-) -> List<Size> {
-  require used.size == is_checked.size == @list.size
+pub fn Waivers.short_of_findings(self, used: Tally, checked: Set<Size>, today: Date) -> List<Size> {
+  require checked.all(at => at < @list.size)
   claim every at in result { at < @list.size }
   claim every at, waiver in @list {
-    result.has(at) == (is_checked[at] and is_short(waiver, used[at], today))
+    result.has(at) == (checked.has(at) and is_short(waiver, used.of(at), today))
   }
 
-  var short = List<Size>()
-  for at, waiver in @list {
-    if is_checked[at] and is_short(waiver, used[at], today) { short.push(at) }
-  }
-
-  short
+  checked.keys().filter(at => is_short(@list[at], used.of(at), today))
 }
+
+// A number of findings for each waiver. It takes no room for those that have none.
+pub data Tally { counts: Map<Size, Size> = Map() }
+
+pub fn Tally.of(self, waiver: Size) -> Size { @counts.get(waiver) else 0 }
 
 // A finding's severity before any waiver, and the waivers that may excuse it.
 pub data Request { severity: Severity, waivers: List<Size> }
 
 // For each request, the waiver that excuses it, and for each waiver, how many it excuses.
-pub data Shares { waiver_of: List<Size?>, used: List<Size> }
+pub data Shares { waiver_of: List<Size?>, used: Tally }
 
 // Excuses as many requests as the waivers' counts allow. Only the waivers that the requests name
 // take part, under numbers of their own, so that the others cost no time.
 pub fn Waivers.share_out(
   self,
   take requests: List<Request>,
-  is_checked: [Bool],
+  checked: Set<Size>,
   groups: Groups,
 ) -> Shares {
   // An importer's release would have to prove a `proved require` on a pub function all over again.
   require requests.all(
     request => request.waivers.all(waiver => waiver < @list.size and request.severity != :silent)
   )
-  require is_checked.size == @list.size
+  spec is_checked = @marks(checked)
+
   claim allows(@counts(), old requests, result.waiver_of)
   claim is_best(@counts(), old requests, result.waiver_of)
   claim any slack: List<Bool> {
     is_slack(@counts(), old requests, is_checked, result.waiver_of, slack)
   }
 
-  claim result.used.size == @list.size
-  claim every at, used in result.used { used == uses(result.waiver_of, at) }
+  claim every at: Size { result.used.of(at) == uses(result.waiver_of, at) }
 
   rivals = renumber(edit requests)
   counts = rivals.map(at => @list[at].count)
-  is_rival_checked = rivals.map(at => is_checked[at])
+  is_rival_checked = rivals.map(at => checked.has(at))
   order = @by_priority(rivals, is_rival_checked, groups)
   rival_of =
     choose_waivers(counts, requests, choose_requests(counts, requests), is_rival_checked, order)
@@ -166,9 +195,11 @@ pub fn Waivers.share_out(
     is_rival_checked,
     rival_of,
   )
-  var used = List.filled(@list.size, Size(0))
-  for choice in waiver_of {
-    if choice is some(waiver) { used[waiver] += 1 }
+  var used = Tally {}
+  for done, choice in waiver_of {
+    invariant every at: Size { used.of(at) == uses(waiver_of[..done], at) }
+
+    if choice is some(waiver) { used.counts.get_or_insert(waiver, 0) += 1 }
   }
 
   Shares { waiver_of, used }
@@ -351,7 +382,7 @@ fn Waivers.by_priority(self, rivals: [Size], is_checked: [Bool], groups: Groups)
       @list[at].count is :exactly(_),
       @scopes.list[at].specificity(groups),
       @list[at].message is not none,
-      @list[at].last_day?.day_number() else Int.max_value(),
+      @list[at].end(),
       -at,
     )
   })
@@ -368,6 +399,11 @@ spec fn has_checked_first(order: [Size], is_checked: [Bool]) -> Bool {
     and every later in 0..order.size {
       every earlier in 0..later { is_checked[order[earlier]] or not is_checked[order[later]] }
     }
+}
+
+// For each waiver, whether it's one of these.
+pub spec fn Waivers.marks(self, positions: Set<Size>) -> [Bool] {
+  range_list(0, @list.size).map(at => Size.of(at) is some(position) and positions.has(position))
 }
 
 pub spec fn Waivers.counts(self) -> [Count] { @list.map(waiver => waiver.count) }
