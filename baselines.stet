@@ -173,6 +173,7 @@ spec fn Policy.is_count_of(self, kind: Kind, count: Size?, verdicts: [Verdict]) 
 
 spec fn is_of_kind(finding: Finding, kind: Kind) -> Bool {
   kind.region.lines is none
+    and kind.region == regions.whole_path(finding.location)
     and kind.region.path == finding.location.path
     and kind.code == finding.code
     and kind.message == finding.message

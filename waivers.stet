@@ -240,8 +240,27 @@ fn Policy.settle_in_order(self, run: [Finding], today: Date, checked: [Region]) 
   )
   lowerings = @setting_lowerings() + @waiver_lowerings(verdicts, today) + @cap_lowerings(verdicts)
   found = @count_found(shares.used, checked_waivers, verdicts, today)
+  prove every at in 0..@waivers.list.size { shares.used.of(at) == excused_by(at, verdicts) }
+  prove every notice: Notice {
+    if subject(notice) is some(at) and at < @waivers.list.size {
+      is_due_to(
+        @waivers.list[at],
+        shares.used.of(at),
+        found.of(at),
+        checked_waivers.has(at),
+        notice,
+        today,
+      ) == @is_due(notice, verdicts, today, checked)
+    }
+  }
+
   notices = @waiver_notices(shares.used, found, checked_waivers, today)
     + lowerings.map(each => Notice.lowering(each))
+  prove every attempt: Lowering {
+    lowerings.has(attempt) == @is_due(:lowering(attempt), verdicts, today, checked)
+  }
+
+  prove every attempt: Lowering { notices.has(:lowering(attempt)) == lowerings.has(attempt) }
   Report { verdicts, notices }
 }
 
@@ -316,6 +335,7 @@ fn Policy.count_found(
   verdicts: [Verdict],
   today: Date,
 ) -> Tally {
+  proved require @waivers.are_positions(checked)
   claim every at, waiver in @waivers.list {
     result.of(at)
       == used.of(at)
@@ -378,6 +398,7 @@ fn Policy.waiver_notices(
   checked: Set<Size>,
   today: Date,
 ) -> List<Notice> {
+  proved require @waivers.are_positions(checked)
   claim every notice: Notice {
     result.has(notice)
       == (subject(notice) is some(at)
@@ -389,6 +410,10 @@ fn Policy.waiver_notices(
   var subjects = checked.keys() + @waivers.expired(today)
   subjects.sort()
   subjects.dedup()
+  prove every at: Size {
+    subjects.has(at)
+      == (at < @waivers.list.size and (checked.has(at) or @waivers.list[at].has_expired(today)))
+  }
 
   var notices = List<Notice>()
   for done, at in subjects {

@@ -12,7 +12,7 @@ import ./matching {
 }
 import ./numbering { Numbering, are_numbers_of }
 import ./paths { ByPath }
-import ./regions { Region, lies_within }
+import ./regions { Region, is_spelled_within, lies_within }
 import ./scopes { Scope, Scopes }
 
 // How many findings a waiver may excuse in one run. With `exactly`, it also expects that many.
@@ -119,22 +119,60 @@ pub spec fn Waivers.is_live_for(
 
 // Returns the positions of the waivers whose whole regions lie within one that a run checked.
 pub fn Waivers.checked_by(self, checked: [Region]) -> Set<Size> {
-  claim every at in result { at < @list.size }
+  claim @are_positions(result)
   claim every at, waiver in @list {
     if waiver.region.is_in_order() { result.has(at) == was_checked(waiver, checked) }
   }
 
   // A tool may list a folder once for each file in it, and every waiver there would find them all.
-  entries = Set.of(checked.filter(region => not region.is_blank()))
+  entries = Set.of(checked.filter(region => not region.is_blank())).keys()
+  prove every region in entries { checked.has(region) and not region.is_blank() }
   places = Scopes(entries.map(region => Scope { codes: :all, region }))
-  outers = Set.of(entries.map(region => Text(region.prefix())))
-  nearby = outers.keys().flat_map(outer => @by_path.within(outer, @scopes.list))
-  Set.of(nearby.filter(at => places.enclose(@list[at].region)))
+  prove every region in checked { region.is_blank() or entries.has(region) }
+  prove every at, region in entries { places.list[at].region == region }
+  nearby = @near(entries)
+  var found = Set<Size>()
+  for done, at in nearby {
+    invariant @are_positions(found) and every other, waiver in @list {
+      if waiver.region.is_in_order() {
+        found.has(other) == (nearby[..done].has(other) and was_checked(waiver, checked))
+      }
+    }
+
+    if places.enclose(@list[at].region) { found.add(at) }
+  }
+
+  found
+}
+
+// Returns the positions of the waivers whose paths could be within one of these regions.
+fn Waivers.near(self, regions: [Region]) -> List<Size> {
+  claim every at in result { at < @list.size }
+  claim every at, waiver in @list {
+    every region in regions {
+      if is_spelled_within(waiver.region.path, region.prefix()) { result.has(at) }
+    }
+  }
+
+  outers = Set.of(regions.map(region => Text(region.prefix()))).keys()
+  var nearby = List<Size>()
+  for done, outer in outers {
+    invariant every at in nearby { at < @list.size }
+    invariant every at, waiver in @list {
+      every each in outers[..done] {
+        if is_spelled_within(waiver.region.path, each) { nearby.has(at) }
+      }
+    }
+
+    nearby.append(@by_path.within(outer, @scopes.list))
+  }
+
+  nearby
 }
 
 // Returns the positions of the live, checked waivers that excused fewer findings than they expect.
 pub fn Waivers.short_of_findings(self, used: Tally, checked: Set<Size>, today: Date) -> List<Size> {
-  require checked.all(at => at < @list.size)
+  require checked.keys().all(at => at < @list.size)
   claim every at in result { at < @list.size }
   claim every at, waiver in @list {
     result.has(at) == (checked.has(at) and is_short(waiver, used.of(at), today))
@@ -399,6 +437,12 @@ spec fn has_checked_first(order: [Size], is_checked: [Bool]) -> Bool {
     and every later in 0..order.size {
       every earlier in 0..later { is_checked[order[earlier]] or not is_checked[order[later]] }
     }
+}
+
+pub spec fn Waivers.are_positions(self, positions: Set<Size>) -> Bool {
+  every at: Size {
+    if positions.has(at) { at < @list.size }
+  }
 }
 
 // For each waiver, whether it's one of these.

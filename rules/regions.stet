@@ -20,7 +20,7 @@ pub data Lines { first: Size, last: Size }
 pub type Region {
   pub readonly path: Text,
   pub readonly lines: Lines?,
-  // Whether it was made from a path, which may have been empty by accident.
+  // This tells `Region.everywhere()` from a path that may have been empty by accident.
   is_from_path: Bool = true,
 }
 
@@ -47,7 +47,7 @@ Region is Shown {
 }
 
 // A tool that splits a list of files at line feeds gets an empty path, where it checked nothing.
-internal fn Region.is_blank(self) -> Bool { @is_from_path and @path.is_empty() }
+internal fn Region.is_blank(self) -> Bool { @path.is_empty() and self != Region.everywhere() }
 
 pub fn Region.has(self, location: Location) -> Bool {
   claim if result { is_spelled_within(location.path, @prefix()) }
@@ -77,6 +77,8 @@ internal fn Region.overlaps(self, other: Region) -> Bool {
 
 // Whether all of this region is in another.
 pub fn lies_within(inner: Region, outer: Region) -> Bool {
+  claim if result { is_spelled_within(inner.path, outer.prefix()) }
+
   match (inner.lines, outer.lines) {
     (some(a), some(b)) => b.first <= a.first and a.last <= b.last and inner.path == outer.path
     (none, some(_)) => false
