@@ -99,3 +99,9 @@ test "a waiver for exactly none excuses nothing, and is only reported as unused"
   report = policy.settle(List.filled(each(0, 1), finding("x", "a.c")), today())
   expect report.count(:silent) == 0 and report.notices == [:unused_waiver(0)]
 }
+
+test "thousands of expected findings are written in plain digits" {
+  policy = Policy(Config { waivers: [waiver(:code("x"), "a.c", :exactly(2000))] })
+  report = policy.settle(List.filled_by(1500, at => finding("x", "a.c", at + 1)), today())
+  expect notice_lines(policy, report) == ["'waive x in a.c' expected 2000 findings, but got 1500"]
+}
