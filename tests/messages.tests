@@ -1,5 +1,6 @@
 import waivers {
-  Cap, Config, Finding, Group, InvalidBaseline, InvalidRule, Lines, Policy, Region, Setting, Waiver,
+  Cap, Config, Finding, Group, InvalidBaseline, InvalidRule, Lines, Policy, Region, Setting,
+  Shortfall, SpareRoom, Waiver,
 }
 import ./helpers { date, finding, style, today, waiver }
 
@@ -66,6 +67,26 @@ test "a baseline's refusal says what's wrong" {
     "the baseline's last day, 2027-01-06, has passed",
     `the baseline would name the code "w", which isn't listed`,
   ]
+}
+
+test "every number is written in plain digits" (one: Size, other: Size) {
+  (few, many) = (min(one, other), max(one, other))
+  policy = Policy(Config {
+    waivers: [Waiver { ..waiver(:all, ""), region: Region.of_lines("a.c", few, many) }],
+  })
+
+  rule = "'waive all codes in a.c:{few}{if few == many { "" } else { "-{many}" }}'"
+  expect policy.describe(:spare_room(SpareRoom { waiver: 0, allowed: many, excused: few }))
+    == "{rule} allows {many} findings, but excuses only {few}"
+  expect policy.describe(:missing_findings(Shortfall { waiver: 0, expected: many, found: few }))
+    == "{rule} expected {many} finding{if many == 1 { "" } else { "s" }}, but got {few}"
+
+  verdict =
+    policy.settle([Finding { ..finding("x", "a.c", few), column: many }], today()).verdicts[0]
+  expect policy.explain(verdict)
+    .starts_with(if many == 0 { "a.c:0: " } else { "a.c:{few}:{many}: " })
+  expect "{InvalidRule { rule: :cap(many), mistake: :backward_lines(Lines { first: many, last: few }) }}"
+    == "caps[{many}] ends on line {few}, before it starts on {many}"
 }
 
 test "no text from a finding or a rule can start another line, or steer a terminal" {
