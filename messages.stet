@@ -65,8 +65,8 @@ pub fn Policy.describe(self, notice: Notice) -> Text {
     :unused_waiver(at) => "{@name(:waiver(at))} excuses nothing"
     :spare_room(spare) => "{@name(:waiver(spare.waiver))} allows {spare.allowed} findings, but excuses only {spare.excused}"
     :missing_findings(short) => {
-      expected = short.expected.with_noun("finding", "findings")
-      "{@name(:waiver(short.waiver))} expected {expected}, but got {short.found}"
+      noun = if short.expected == 1 { "finding" } else { "findings" }
+      "{@name(:waiver(short.waiver))} expected {short.expected} {noun}, but got {short.found}"
     }
     :lowering(attempt) => "{@name(attempt.rule)} can't lower {@name(:setting(attempt.ban))}"
   }
