@@ -123,11 +123,11 @@ It takes the same `checked` list as `settle`, and leaves an unchecked waiver alo
 ## Speed
 A million findings under 100,000 waivers for single codes and 20,000 settings take about a second and a half and 800 MB (test/large.stet). Under 20,000 caps, they take about as long. A baseline for a million findings takes two to five seconds each to write, settle and tighten, whether it has a million waivers or 50,000 for one code in one file (test/baseline.stet). Waivers that have just enough room, as tightening and baselines leave them, take about as long as others (test/used_up.stet and test/drawn.stet).
 
-Rules for other files, other lines or other single codes don't slow a finding down (test/growth.stet), and nor do waivers for other messages. So make one Policy, and settle each file as it changes, with just that file as `checked`. Rules for other files that get no notice don't slow such a run down: 10,000 runs under a baseline of 50,000 waivers take a tenth of a second in all (test/one_file.stet). `Policy(config)`, `baseline` and `tighten` still go through every waiver.
+Rules for other files, other lines or other single codes don't slow a finding down (test/growth.stet), and nor do waivers for other messages. So make one Policy, and settle each file as it changes, with just that file as `checked`. Rules for other files that get no notice don't slow such a run down: 10,000 runs under a baseline of 50,000 waivers take under a tenth of a second in all (test/one_file.stet). `Policy(config)`, `baseline` and `tighten` still go through every waiver.
 
 These things are slow:
 - **Many rules that overlap.** Write one waiver for 5,000 findings, and not 5,000 that each cover them all, which take about 700 MB. Twice as many take four times that. 20,000 ranges nested in one another take five seconds for as many findings.
-- **Many rules for groups.** Each is tried on every finding in its region, so 500 take 20 seconds on a million findings. Each is also compared with every ban around it, code by code. With groups of 500 codes, 100,000 waivers under 20 bans take 25 seconds.
+- **Many rules for groups.** Each is tried on every finding in its region, so 500 take 20 seconds on a million findings. `Policy(config)` also compares each with every ban around it, code by code. With groups of 500 codes, 100,000 waivers under 20 bans take 25 seconds.
 - **Long chains of waivers,** where each shares a finding with the next. One of 50,000 takes under a second, and one of 200,000 takes 12.
 
 A finding that's already silent is tried only against checked, exact waivers that excused fewer than they expect. Those are slow in the same ways: 500 for groups take 11 seconds on a million silent findings.
