@@ -240,27 +240,11 @@ fn Policy.settle_in_order(self, run: [Finding], today: Date, checked: [Region]) 
   )
   lowerings = @setting_lowerings() + @waiver_lowerings(verdicts, today) + @cap_lowerings(verdicts)
   found = @count_found(shares.used, checked_waivers, verdicts, today)
-  prove every at in 0..@waivers.list.size { shares.used.of(at) == excused_by(at, verdicts) }
-  prove every notice: Notice {
-    if subject(notice) is some(at) and at < @waivers.list.size {
-      is_due_to(
-        @waivers.list[at],
-        shares.used.of(at),
-        found.of(at),
-        checked_waivers.has(at),
-        notice,
-        today,
-      ) == @is_due(notice, verdicts, today, checked)
-    }
-  }
-
   notices = @waiver_notices(shares.used, found, checked_waivers, today)
     + lowerings.map(each => Notice.lowering(each))
-  prove every attempt: Lowering {
-    lowerings.has(attempt) == @is_due(:lowering(attempt), verdicts, today, checked)
-  }
-
-  prove every attempt: Lowering { notices.has(:lowering(attempt)) == lowerings.has(attempt) }
+  proof notices_are_due(
+    self, notices, shares.used, found, checked_waivers, verdicts, today, checked,
+  )
   Report { verdicts, notices }
 }
 

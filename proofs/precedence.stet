@@ -12,10 +12,15 @@ proof fn group_size(policy: Policy, config: Config, name: Text) {
   prove every code in listed { policy.groups.selects(:group(name), code) }
   if policy.groups.members.get(name) is some(members) {
     prove every code in members.keys() { policy.groups.selects(:group(name), code) }
-    prove every code in members.keys() { listed.has(code) }
+    prove every code in members.keys() { listed.has(code) } by { is_listed(config, name, code) }
     pigeonhole(listed, code => code, members.keys())
     pigeonhole(members.keys(), code => code, listed)
   }
+}
+
+proof fn is_listed(config: Config, name: Text, code: Text) {
+  require any group in config.groups { group.name == name and group.codes.has(code) }
+  claim codes_of(config, name).has(code)
 }
 
 proof fn same_narrowness(policy: Policy, config: Config, one: Selector, other: Selector) {

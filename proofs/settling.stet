@@ -58,3 +58,52 @@ proof fn verdicts_have_slack(
     }
   }
 }
+
+proof fn notices_are_due(
+  policy: Policy,
+  notices: [Notice],
+  used: Tally,
+  found: Tally,
+  checked_waivers: Set<Size>,
+  verdicts: [Verdict],
+  today: Date,
+  checked: [Region],
+) {
+  require every at, waiver in policy.waivers.list {
+    used.of(at) == excused_by(at, verdicts)
+      and checked_waivers.has(at) == was_checked(waiver, checked)
+  }
+
+  require every at, waiver in policy.waivers.list {
+    found.of(at)
+      == used.of(at)
+        + if checked_waivers.has(at) and is_short(waiver, used.of(at), today) {
+          policy.beyond_excuse(policy.waivers.scopes.list[at], verdicts)
+        } else {
+          0
+        }
+  }
+
+  require every attempt: Lowering {
+    notices.has(:lowering(attempt)) == policy.is_due(:lowering(attempt), verdicts, today, checked)
+  }
+
+  require every notice: Notice {
+    if subject(notice) is some(at) {
+      notices.has(notice)
+        == (at < policy.waivers.list.size
+          and is_due_to(
+            policy.waivers.list[at],
+            used.of(at),
+            found.of(at),
+            checked_waivers.has(at),
+            notice,
+            today,
+          ))
+    }
+  }
+
+  claim every notice: Notice {
+    notices.has(notice) == policy.is_due(notice, verdicts, today, checked)
+  }
+}
