@@ -140,6 +140,7 @@ proof fn judged_the_same(config: Config, other: Config, verdicts: [Verdict], oth
   prove every at, verdict in verdicts {
     severity_before_waivers(config, verdict) == severity_before_waivers(other, others[at])
   } by {
+    // So the same one wins in both runs.
     same_setting(config, other, verdict, others[at])
   }
 }

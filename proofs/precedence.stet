@@ -11,7 +11,6 @@ proof fn group_size(policy: Policy, config: Config, name: Text) {
   listed = codes_of(config, name)
   prove every code in listed { policy.groups.selects(:group(name), code) }
   if policy.groups.members.get(name) is some(members) {
-    prove every code in members.keys() { policy.groups.selects(:group(name), code) }
     prove every code in members.keys() { listed.has(code) } by { is_listed(config, name, code) }
     pigeonhole(listed, code => code, members.keys())
     pigeonhole(members.keys(), code => code, listed)

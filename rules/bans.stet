@@ -136,8 +136,9 @@ fn Bans.contradicted_by(self, scope: Scope, settings: Settings, groups: Groups) 
       and scope.specificity(groups) >= ban.specificity(groups)
   })
 
-  // One that the rule runs into has its last line.
   last = scope.region.lines?.last else return around
+
+  // One that the rule runs into has its last line.
   prove every ban in settings.list {
     if contradicts(scope, ban, groups) and scope.region.runs_into(ban.region) {
       is_near(ban, scope, last)

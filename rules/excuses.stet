@@ -157,7 +157,6 @@ fn Waivers.near(self, regions: [Region]) -> List<Size> {
   outers = Set.of(regions.map(region => Text(region.prefix()))).keys()
   var nearby = List<Size>()
   for done, outer in outers {
-    invariant every at in nearby { at < @list.size }
     invariant every at, waiver in @list {
       every each in outers[..done] {
         if is_spelled_within(waiver.region.path, each) { nearby.has(at) }

@@ -116,7 +116,6 @@ pub proof fn same_picks_are_marked(first: [Size?], second: [Size?], marks: [Bool
   second_used = range_list(0, marks.size).map(value => uses(second, value))
   picks_by_value(first, marks, first_used)
   picks_by_value(second, marks, second_used)
-  marked_sum_at_most(marks, first_used, second_used)
 
   // One set of places is within the other, and is no smaller.
   fewer_are_marked(second, first, marks)

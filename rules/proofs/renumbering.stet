@@ -52,8 +52,6 @@ proof fn allowed_alike(
   require are_renumbered(requests, renumbered, rivals) and are_picked(counts, rival_counts, rivals)
   require are_same_sharing(waiver_of, rival_of, rivals)
   claim allows(counts, requests, waiver_of) == allows(rival_counts, renumbered, rival_of)
-
-  same_uses(waiver_of, rival_of, rivals)
 }
 
 proof fn best_among_all(
@@ -106,7 +104,6 @@ proof fn slack_among_all(
 
   claim any slack: List<Bool> { is_slack(counts, requests, is_checked, waiver_of, slack) }
 
-  same_uses(waiver_of, rival_of, rivals)
   prove every narrow: List<Bool> {
     if is_slack(rival_counts, renumbered, is_rival_checked, rival_of, narrow) {
       is_slack(counts, requests, is_checked, waiver_of, widened(narrow, is_checked, rivals))

@@ -161,6 +161,8 @@ proof fn all_chosen_are_excused(
   claim every at, waiver in waiver_of { (waiver is not none) == chosen.list.has(at) }
 
   no_way_gives_out_more(matching, chosen.example)
+
+  // It gives out only chosen requests, and as many as there are.
   none_is_left_out(matching.holders, chosen.example)
 }
 
