@@ -78,7 +78,7 @@ A waiver that gives a `message` covers only findings with exactly that message, 
 
 Overlapping waivers are shared out to excuse as many findings as possible, with errors before warnings. A finding that's already allowed doesn't use one.
 
-**To renew a waiver,** give it a later `last_day` or none, or add the same waiver again with one. Of waivers that are otherwise equally good, the one that lasts longest is used first, and one with no last day lasts longest of all. So the old one is reported as unused, and tightening drops it. Renew an `:exactly(n)` in place, since a second one would expect n more findings.
+**To renew a waiver,** give it a later `last_day` or none, or add the same waiver again with one. Of waivers that are otherwise equally good, the one that lasts longest is used first, and one with no last day lasts longest of all. So the old one excuses only what the new one has no room for. If that's nothing, it's reported as unused, and tightening drops it. Renew an `:exactly(n)` in place, since a second one would expect n more findings.
 
 **A wider waiver doesn't renew a more specific one.** One for `src/a.c` is used before one for `src` that outlasts it, so tightening can drop the wider one, and the earlier deadline stands. Likewise, a waiver that's checked, has an exact count or gives a message is used before one that only lasts longer.
 
