@@ -91,3 +91,26 @@ test "a baseline excuses findings on folders, and with odd paths, in the verdict
     == report.verdicts.map(verdict => adopted("x", "", verdict.finding.location.path, 1))
   expect report.count(:silent) == run.size and report.notices == []
 }
+
+test "a baseline also covers the findings of an expired waiver" {
+  expired = Waiver { ..waiver(:code("x"), "a.c"), last_day: date("2027-01-05") }
+  config = Config { waivers: [expired], default_severity: :error }
+  run = [finding("x", "a.c")]
+  baseline = Policy(config).baseline(run, today(), "adopted")
+  expect baseline == [adopted("x", "", "a.c", 1)]
+
+  policy = Policy(Config { ..config, waivers: config.waivers + baseline })
+  report = policy.settle(run, today())
+  expect policy.explain(report.verdicts[0])
+    == `a.c:1: silent: x [excused by 'waive x "" in a.c': adopted]`
+  expect notice_lines(policy, report) == ["'waive x in a.c' expired after 2027-01-05"]
+  expect policy.tighten(run, today()) == baseline
+}
+
+test "the baselines of single files can fall short of that of a run over everything" {
+  wide = Waiver { ..waiver(:code("x"), ""), region: Region.everywhere() }
+  policy = Policy(Config { waivers: [wide], default_severity: :error })
+  run = [finding("x", "a.c"), finding("x", "b.c")]
+  expect policy.baseline([run[each(0, 1)]], today(), "adopted") == []
+  expect policy.baseline(run, today(), "adopted") == [adopted("x", "", "b.c", 1)]
+}

@@ -1,5 +1,5 @@
-import waivers { Config, Finding, Level, Lowering, Policy, Region, Selector, Setting, Waiver }
-import ./helpers { date, finding, style, today, waiver }
+import waivers { Cap, Config, Finding, Level, Lowering, Policy, Region, Selector, Setting, Waiver }
+import ./helpers { date, finding, notice_lines, severities, style, today, waiver }
 
 fn lowerings(
   settings: List<Setting>,
@@ -102,4 +102,47 @@ test "every range is reported against each ban that it meets but doesn't contain
       == expected.map(ban => Lowering { rule: :setting(bans.size), ban })
         + expected.map(ban => Lowering { rule: :waiver(0), ban })
   }
+}
+
+test "attempts come by settings, waivers and then caps, each in the order of the bans" {
+  policy = Policy(Config {
+    settings: [
+      setting(:forbid, :code("x"), ""),
+      setting(:forbid, :code("y"), ""),
+      setting(:allow, :all, "lib"),
+    ],
+    waivers: [waiver(:all, "lib")],
+    caps: [Cap { codes: :all, region: Region("lib") }],
+    default_severity: :error,
+  })
+
+  report = policy.settle([finding("y", "lib/a.c", 1), finding("x", "lib/a.c", 2)], today())
+  expect severities(report) == [:error, :error]
+  expect notice_lines(policy, report) == [
+    "'waive all codes in lib' excuses nothing",
+    "'allow all codes in lib' can't lower 'forbid x everywhere'",
+    "'allow all codes in lib' can't lower 'forbid y everywhere'",
+    "'waive all codes in lib' can't lower 'forbid x everywhere'",
+    "'waive all codes in lib' can't lower 'forbid y everywhere'",
+    "'cap all codes in lib' can't lower 'forbid x everywhere'",
+    "'cap all codes in lib' can't lower 'forbid y everywhere'",
+  ]
+}
+
+test "inside two bans, a waiver is reported against both, and a cap against the one that decides" {
+  policy = Policy(Config {
+    settings: [setting(:forbid, :all, ""), setting(:forbid, :code("x"), "src")],
+    waivers: [waiver(:code("x"), "src/a.c")],
+    caps: [Cap { codes: :code("x"), region: Region("src/a.c") }],
+    default_severity: :error,
+  })
+
+  report = policy.settle([finding("x", "src/a.c")], today())
+  expect policy.explain(report.verdicts[0]) == "src/a.c:1: error: x [set by 'forbid x in src']"
+  expect notice_lines(policy, report) == [
+    "'waive x in src/a.c' excuses nothing",
+    "'waive x in src/a.c' can't lower 'forbid all codes everywhere'",
+    "'waive x in src/a.c' can't lower 'forbid x in src'",
+    "'cap x in src/a.c' can't lower 'forbid x in src'",
+  ]
 }

@@ -98,6 +98,23 @@ test "a list of just an empty path checks nothing, and no list checks everywhere
   expect policy.tighten([], today()) == []
 }
 
+test "beside an empty path, everywhere checks every waiver, and the starting folder only its own" {
+  for_everywhere = Waiver { ..waiver(:code("x"), ""), region: Region.everywhere() }
+  policy = Policy(Config {
+    waivers: [waiver(:code("x"), "b.c"), for_everywhere],
+    default_severity: :error,
+  })
+
+  expect Region.everywhere() != Region("")
+  everywhere = [Region(""), Region.everywhere()]
+  expect policy.settle([], today(), everywhere).notices == [:unused_waiver(0), :unused_waiver(1)]
+  expect policy.tighten([], today(), everywhere) == []
+
+  folder = [Region(""), Region(".")]
+  expect policy.settle([], today(), folder).notices == [:unused_waiver(0)]
+  expect policy.tighten([], today(), folder) == [for_everywhere]
+}
+
 test "a setting, a cap or a waiver with an empty path is still for everywhere" {
   policy = Policy(Config {
     settings: [Setting { level: :deny, codes: :all, region: Region("") }],

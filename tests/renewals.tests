@@ -1,5 +1,5 @@
 import time { Date }
-import waivers { Config, Policy, Region, Waiver }
+import waivers { Config, Policy, Region, Shortfall, Waiver }
 import ./helpers { date, finding, notice_lines, severities, today, waiver, waivers_used }
 
 fn ending_today(count: Size) -> Waiver {
@@ -42,4 +42,29 @@ test "a more specific waiver is used before a wider one that outlasts it" {
   policy = policy_of([ending_today(3), Waiver { ..renewed(3), region: Region(".") }])
   report = policy.settle([1, 2, 3].map(line => finding("x", "a.c", line)), today())
   expect waivers_used(report) == [0, 0, 0] and report.notices == [:unused_waiver(1)]
+}
+
+test "an exact waiver that's added again expects more findings, and tightening keeps both" {
+  waivers: List<Waiver> = [
+    Waiver { ..ending_today(1), count: :exactly(1) },
+    Waiver { ..renewed(1, none), count: :exactly(1) },
+  ]
+
+  policy = policy_of(waivers)
+  run = [finding("x", "a.c", 5)]
+  report = policy.settle(run, today())
+  expect waivers_used(report) == [1]
+  expect report.notices
+    == [:unused_waiver(0), :missing_findings(Shortfall { waiver: 0, expected: 1, found: 0 })]
+  expect policy.describe(report.notices[1]) == "'waive x in a.c' expected 1 finding, but got 0"
+  expect policy.tighten(run, today()) == waivers
+}
+
+test "a waiver with a message is used before one that outlasts it" {
+  with_message = Waiver { ..ending_today(1), message: "m" }
+  policy = policy_of([renewed(1, none), with_message])
+  run = [finding("x", "a.c", 5, "m")]
+  report = policy.settle(run, today())
+  expect waivers_used(report) == [1] and report.notices == [:unused_waiver(0)]
+  expect policy.tighten(run, today()) == [with_message]
 }
