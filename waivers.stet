@@ -4,7 +4,9 @@
 
 pub module
 
-part baselines, messages, proofs/settling
+part baselines, messages
+part terms/baselines, terms/notices, terms/verdicts
+part proofs/settling
 
 import time { Date }
 import ./rules/bans { Bans, contradicts }
@@ -507,230 +509,4 @@ fn in_order(pairs: Set<(Size, Size)>, rule_at: pure fn(Size) -> Rule) -> List<Lo
 
   sorted = pairs.keys().sorted()
   sorted.map(((at, ban)) => Lowering { rule: rule_at(at), ban })
-}
-
-// The claims above are written in these terms.
-
-internal spec fn Policy.is_of(self, config: Config) -> Bool {
-  @settings.list == config.settings
-    and @waivers.list == config.waivers
-    and @caps.list == config.caps
-    and (every code: Text {
-      is_known(code, @listed) == (config.codes.is_empty() or config.codes.has(code))
-    })
-    and (every setting in config.settings { setting.region.is_in_order() })
-    and (every waiver in config.waivers { waiver.region.is_in_order() })
-    and identical(@code_defaults, config.code_defaults)
-    and @default_severity == config.default_severity
-    and (every name: Text {
-      @groups.members.has(name) == any group in config.groups { group.name == name }
-    })
-    and every name: Text, code: Text {
-      @groups.selects(:group(name), code)
-        == any group in config.groups { group.name == name and group.codes.has(code) }
-    }
-}
-
-internal spec fn Policy.judges_like(self, other: Policy) -> Bool {
-  @settings.list == other.settings.list
-    and @caps.list == other.caps.list
-    and identical(@groups, other.groups)
-    and identical(@code_defaults, other.code_defaults)
-    and @default_severity == other.default_severity
-}
-
-// The verdict names the setting that wins and any cap that lowers it, and has their severity unless
-// a waiver may excuse it.
-internal spec fn Policy.is_justified(self, verdict: Verdict, today: Date) -> Bool {
-  if not @settings.is_decided_by(verdict.setting, verdict.finding, @groups) { return false }
-  if not @has_right_cap(verdict) { return false }
-  waiver = verdict.waiver else return verdict.severity == @severity_before_waivers(verdict)
-  verdict.severity == :silent and @may_excuse(waiver, verdict, today)
-}
-
-// An error that isn't forbidden names the first cap that covers it. No other verdict names one.
-internal spec fn Policy.has_right_cap(self, verdict: Verdict) -> Bool {
-  if @severity_before_caps(verdict) == :error and not @is_forbidden(verdict) {
-    @caps.is_first(verdict.cap, verdict.finding, @groups)
-  } else {
-    verdict.cap is none
-  }
-}
-
-internal spec fn Policy.may_excuse(self, waiver: Size, verdict: Verdict, today: Date) -> Bool {
-  @severity_before_waivers(verdict) != :silent
-    and not @is_forbidden(verdict)
-    and @waivers.is_live_for(waiver, verdict.finding, @groups, today)
-}
-
-// `other` is a way to give each of these findings a waiver or none.
-internal spec fn Policy.could_share(
-  self,
-  verdicts: [Verdict],
-  other: [Size?],
-  today: Date,
-) -> Bool {
-  other.size == verdicts.size
-    and (every at, verdict in verdicts {
-      if other[at] is some(waiver) { @may_excuse(waiver, verdict, today) }
-    })
-    and every at, waiver in @waivers.list {
-      if waiver.count is :up_to(limit) | :exactly(limit) { uses(other, at) <= limit }
-    }
-}
-
-// `other` excuses no more in all. If it excuses a finding that the verdicts don't, it leaves out
-// one that comes before it.
-internal spec fn Policy.is_no_better(self, other: [Size?], verdicts: [Verdict]) -> Bool {
-  other.size == verdicts.size
-    and number_picked(other) <= verdicts.count(verdict => verdict.waiver is not none)
-    and every at, standing in verdicts {
-      if standing.waiver is none and other[at] is not none {
-        any earlier, excused in verdicts {
-          excused.waiver is not none
-            and other[earlier] is none
-            and if @severity_before_waivers(excused) == standing.severity {
-              earlier < at
-            } else {
-              @severity_before_waivers(excused) == :error
-            }
-        }
-      }
-    }
-}
-
-// `slack` marks some checked waivers, and every other checked one is full. The marked ones excuse
-// all the findings that any of them could, so they need none of their spare room.
-internal spec fn Policy.is_slack(
-  self,
-  slack: [Bool],
-  verdicts: [Verdict],
-  today: Date,
-  checked: [Region],
-) -> Bool {
-  slack.size == @waivers.list.size and every at, waiver in @waivers.list {
-    if slack[at] {
-      was_checked(waiver, checked) and every verdict in verdicts {
-        if @may_excuse(at, verdict, today) { is_marked(slack, verdict.waiver) }
-      }
-    } else {
-      not was_checked(waiver, checked)
-        or is_full(waiver.count, excused_by(at, verdicts), verdicts.size)
-    }
-  }
-}
-
-internal spec fn Policy.severity_before_waivers(self, verdict: Verdict) -> Severity {
-  severity = @severity_before_caps(verdict)
-  if severity == :error and verdict.cap is not none { :warning } else { severity }
-}
-
-internal spec fn Policy.severity_before_caps(self, verdict: Verdict) -> Severity {
-  if verdict.setting is some(at) and @settings.list.get(at) is some(setting) {
-    return setting.level.severity
-  }
-
-  @code_defaults.get(verdict.finding.code) else @default_severity
-}
-
-spec fn excused_by(waiver: Int, verdicts: [Verdict]) -> Int {
-  verdicts.count(verdict => verdict.waiver is some(at) and at == waiver)
-}
-
-internal spec fn Policy.is_due(
-  self,
-  notice: Notice,
-  verdicts: [Verdict],
-  today: Date,
-  checked: [Region],
-) -> Bool {
-  if notice is :lowering(attempt) {
-    return match attempt.rule {
-      :setting(at) => @setting_lowers(at, attempt.ban)
-      :waiver(at) => @waiver_lowers(at, attempt.ban, verdicts, today)
-      :cap(at) => @cap_lowers(at, attempt.ban, verdicts)
-    }
-  }
-
-  at = subject(notice) else return false
-  waiver = @waivers.list.get(at) else return false
-  used = excused_by(at, verdicts)
-  found = used + @beyond_excuse(
-    Scope { codes: waiver.codes, region: waiver.region, message: waiver.message },
-    verdicts,
-  )
-  is_due_to(waiver, used, found, was_checked(waiver, checked), notice, today)
-}
-
-// How many of the findings in a scope are forbidden or already silent.
-internal spec fn Policy.beyond_excuse(self, scope: Scope, verdicts: [Verdict]) -> Int {
-  verdicts.count(verdict => @is_beyond_excuse(verdict) and scope.covers(verdict.finding, @groups))
-}
-
-spec fn Policy.setting_lowers(self, at: Size, ban: Size) -> Bool {
-  @settings.list.get(at) is some(setting)
-    and setting.level != :forbid
-    and @contradicts(setting.codes, setting.region, ban)
-}
-
-spec fn Policy.waiver_contradicts(self, at: Size, ban: Size) -> Bool {
-  @waivers.list.get(at) is some(waiver) and @contradicts(waiver.codes, waiver.region, ban)
-}
-
-spec fn Policy.waiver_lowers(self, at: Size, ban: Size, verdicts: [Verdict], today: Date) -> Bool {
-  waiver = @waivers.list.get(at) else return false
-  if waiver.has_expired(today) { return false }
-  @waiver_contradicts(at, ban) or any verdict in verdicts {
-    verdict.setting == ban
-      and @is_forbidden(verdict)
-      and @waivers.is_live_for(at, verdict.finding, @groups, today)
-  }
-}
-
-spec fn Policy.cap_lowers(self, at: Size, ban: Size, verdicts: [Verdict]) -> Bool {
-  any verdict in verdicts {
-    verdict.setting == ban and @is_forbidden(verdict) and @caps.covers(at, verdict.finding, @groups)
-  }
-}
-
-internal spec fn Policy.contradicts(self, selector: Selector, region: Region, ban: Size) -> Bool {
-  ban < @settings.list.size
-    and contradicts(Scope { codes: selector, region }, @settings.list[ban], @groups)
-}
-
-// Whether a waiver that excused `used` findings, of `found` that appeared, should get this notice.
-spec fn is_due_to(
-  waiver: Waiver,
-  used: Int,
-  found: Int,
-  is_checked: Bool,
-  notice: Notice,
-  today: Date,
-) -> Bool {
-  is_live = if waiver.last_day is some(day) { today <= day } else { true }
-  match notice {
-    :expired_waiver(_) => not is_live
-    :unused_waiver(_) => is_live and is_checked and used == 0
-    :spare_room(spare) => is_live
-      and is_checked
-      and waiver.count == :up_to(spare.allowed)
-      and spare.excused == used
-      and 0 < used < spare.allowed
-    :missing_findings(short) => is_live
-      and is_checked
-      and waiver.count == :exactly(short.expected)
-      and short.found == found
-      and found < short.expected
-    :lowering(_) => false
-  }
-}
-
-// The waiver whose use a notice is about.
-spec fn subject(notice: Notice) -> Size? {
-  match notice {
-    :expired_waiver(at) | :unused_waiver(at) => at
-    :spare_room(spare) => spare.waiver
-    :missing_findings(shortfall) => shortfall.waiver
-    :lowering(_) => none
-  }
 }
