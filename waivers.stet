@@ -4,7 +4,7 @@
 
 pub module
 
-part baselines, messages
+part attempts, baselines, messages, notices, refusals
 part terms/baselines, terms/notices, terms/verdicts
 part proofs/settling
 
@@ -46,17 +46,6 @@ pub data Config {
   default_severity: Severity = :warning,
 }
 
-// A setting, a waiver or a cap, by its position in the Config's list.
-pub type Rule = setting(Size) | waiver(Size) | cap(Size)
-
-// The same, where it may also be a group.
-pub type GroupOrRule = group(Size) | setting(Size) | waiver(Size) | cap(Size)
-
-pub type Mistake = unknown_code(Text) | unknown_group(Text) | backward_lines(Lines) | no_reason
-
-// The first group or rule of a Config that can't mean what its author wanted.
-pub data InvalidRule { rule: GroupOrRule, mistake: Mistake }
-
 // A Config that has been checked and indexed. One policy can settle any number of runs.
 pub type Policy {
   listed: Set<Text>,
@@ -89,25 +78,6 @@ pub data Verdict {
   cap: Size? = none,
 }
 
-// A waiver with an exact count for which fewer findings appeared. `found` counts those that it
-// excused, and those that it covers which were forbidden or already silent.
-pub data Shortfall { waiver: Size, expected: Size, found: Size }
-
-// A waiver for up to `allowed` findings that excused some, but fewer than that.
-pub data SpareRoom { waiver: Size, allowed: Size, excused: Size }
-
-// A rule that tried to lower a forbidden code, and the position of the setting that forbids it.
-pub data Lowering { rule: Rule, ban: Size }
-
-// Something about the rules themselves that their author should mend. A number is a position in one
-// of the Config's lists.
-pub type Notice =
-  | expired_waiver(Size)
-  | unused_waiver(Size)
-  | spare_room(SpareRoom)
-  | missing_findings(Shortfall)
-  | lowering(Lowering)
-
 pub data Report {
   // One for each finding, in order of path, line, column, code, message and tag.
   verdicts: List<Verdict>,
@@ -124,21 +94,8 @@ pub fn Policy.new(config: Config) -> Policy fails InvalidRule {
   claim if succeeds { result.is_of(config) }
 
   listed = Set.of(config.codes)
-  for at, group in config.groups {
-    for code in group.codes { check_code(:group(at), code, listed) }
-  }
-
   groups = Groups(config.groups)
-  for at, setting in config.settings {
-    check_scope(:setting(at), setting.codes, setting.region, groups, listed)
-  }
-
-  for at, waiver in config.waivers {
-    check_scope(:waiver(at), waiver.codes, waiver.region, groups, listed)
-    if waiver.reason.is_blank() { fail InvalidRule { rule: :waiver(at), mistake: :no_reason } }
-  }
-
-  for at, cap in config.caps { check_scope(:cap(at), cap.codes, cap.region, groups, listed) }
+  check_config(config, groups, listed)
 
   settings = Settings(config.settings)
   waivers = Waivers(config.waivers)
@@ -155,30 +112,6 @@ pub fn Policy.new(config: Config) -> Policy fails InvalidRule {
     default_severity: config.default_severity,
     settings_against_bans,
     waivers_against_bans,
-  }
-}
-
-fn check_code(rule: GroupOrRule, code: Str, listed: Set<Text>) fails InvalidRule {
-  if not is_known(code, listed) { fail InvalidRule { rule, mistake: :unknown_code(code) } }
-}
-
-fn is_known(code: Str, listed: Set<Text>) -> Bool { listed.is_empty() or listed.has(code) }
-
-// Each mistake would leave a rule that covers nothing, and so a ban that's never enforced.
-fn check_scope(
-  rule: GroupOrRule,
-  selector: Selector,
-  region: Region,
-  groups: Groups,
-  listed: Set<Text>,
-) fails InvalidRule {
-  if selector is :code(code) { check_code(rule, code, listed) }
-  if selector is :group(name) and not groups.knows(selector) {
-    fail InvalidRule { rule, mistake: :unknown_group(name) }
-  }
-
-  if region.lines is some(lines) and lines.first > lines.last {
-    fail InvalidRule { rule, mistake: :backward_lines(lines) }
   }
 }
 
@@ -309,204 +242,4 @@ fn excuse(take verdicts: List<Verdict>, waiver_of: [Size?]) -> List<Verdict> {
   }
 
   verdicts
-}
-
-// Returns `used`, which says how many findings each waiver excused. But a checked waiver that's
-// short of what it expects also gets those that it covers which were beyond excuse. Only such
-// waivers are looked up, so that no other slows down a finding that's already silent.
-fn Policy.count_found(
-  self,
-  used: Tally,
-  checked: Set<Size>,
-  verdicts: [Verdict],
-  today: Date,
-) -> Tally {
-  proved require @waivers.are_positions(checked)
-  claim every at, waiver in @waivers.list {
-    result.of(at)
-      == used.of(at)
-        + if checked.has(at) and is_short(waiver, used.of(at), today) {
-          @beyond_excuse(@waivers.scopes.list[at], verdicts)
-        } else {
-          0
-        }
-  }
-
-  var found = copy used
-  short = @waivers.short_of_findings(used, checked, today)
-  if short.is_empty() { return found }
-
-  counts = @count_beyond_excuse(Scopes(short.map(at => @waivers.scopes.list[at])), verdicts)
-  for each, at in short {
-    invariant every other, scope in @waivers.scopes.list {
-      found.of(other)
-        == used.of(other)
-          + if short[..each].has(other) { @beyond_excuse(scope, verdicts) } else { 0 }
-    }
-
-    found.counts[at] = used.of(at) + counts[each]
-  }
-
-  found
-}
-
-fn Policy.count_beyond_excuse(self, scopes: Scopes, verdicts: [Verdict]) -> List<Size> {
-  claim result.size == scopes.list.size
-  claim every at, scope in scopes.list { result[at] == @beyond_excuse(scope, verdicts) }
-
-  var counts = List.filled(scopes.list.size, Size(0))
-  for done, verdict in verdicts {
-    invariant counts.size == scopes.list.size
-    invariant every at, scope in scopes.list {
-      counts[at] == @beyond_excuse(scope, verdicts[..done])
-    }
-
-    if not @is_beyond_excuse(verdict) { continue }
-    covering = scopes.covering(verdict.finding, @groups)
-    spec before = counts
-    for each, at in covering {
-      invariant counts.size == before.size and every other, count in before {
-        counts[other] == count + Int(covering[..each].has(other))
-      }
-
-      counts[at] += 1
-    }
-  }
-
-  counts
-}
-
-// `used` says how many findings each waiver excused, and `found` how many appeared for it.
-fn Policy.waiver_notices(
-  self,
-  used: Tally,
-  found: Tally,
-  checked: Set<Size>,
-  today: Date,
-) -> List<Notice> {
-  proved require @waivers.are_positions(checked)
-  claim every notice: Notice {
-    result.has(notice)
-      == (subject(notice) is some(at)
-        and at < @waivers.list.size
-        and is_due_to(@waivers.list[at], used.of(at), found.of(at), checked.has(at), notice, today))
-  }
-
-  // No other waiver gets one of these notices.
-  var subjects = checked.keys() + @waivers.expired(today)
-  subjects.sort()
-  subjects.dedup()
-  prove every at: Size {
-    subjects.has(at)
-      == (at < @waivers.list.size and (checked.has(at) or @waivers.list[at].has_expired(today)))
-  }
-
-  var notices = List<Notice>()
-  for done, at in subjects {
-    invariant every notice: Notice {
-      notices.has(notice)
-        == (subject(notice) is some(earlier)
-          and subjects[..done].has(earlier)
-          and earlier < @waivers.list.size
-          and is_due_to(
-            @waivers.list[earlier],
-            used.of(earlier),
-            found.of(earlier),
-            checked.has(earlier),
-            notice,
-            today,
-          ))
-    }
-
-    waiver = @waivers.list[at]
-    if waiver.has_expired(today) {
-      notices.push(:expired_waiver(at))
-      continue
-    }
-
-    excused = used.of(at)
-    if excused == 0 { notices.push(:unused_waiver(at)) }
-    if waiver.count is :up_to(allowed) and 0 < excused < allowed {
-      notices.push(:spare_room(SpareRoom { waiver: at, allowed, excused }))
-    }
-
-    if waiver.count is :exactly(expected) and found.of(at) < expected {
-      notices.push(:missing_findings(Shortfall { waiver: at, expected, found: found.of(at) }))
-    }
-  }
-
-  notices
-}
-
-fn Policy.setting_lowerings(self) -> List<Lowering> {
-  claim every attempt: Lowering {
-    result.has(attempt) == (attempt.rule is :setting(at) and @setting_lowers(at, attempt.ban))
-  }
-
-  @settings_against_bans.map(((at, ban)) => Lowering { rule: :setting(at), ban })
-}
-
-// A waiver applies after the settings, so even one that's less specific than a ban is an attempt to
-// lower it, as soon as it covers a forbidden finding.
-fn Policy.waiver_lowerings(self, verdicts: [Verdict], today: Date) -> List<Lowering> {
-  claim every attempt: Lowering {
-    result.has(attempt)
-      == (attempt.rule is :waiver(at) and @waiver_lowers(at, attempt.ban, verdicts, today))
-  }
-
-  var pairs =
-    Set.of(@waivers_against_bans.filter(((at, _)) => not @waivers.list[at].has_expired(today)))
-  for done, verdict in verdicts {
-    invariant every at: Size, ban: Size {
-      pairs.has((at, ban)) == @waiver_lowers(at, ban, verdicts[..done], today)
-    }
-
-    if verdict.setting is some(ban) and @is_forbidden(verdict) {
-      add_pairs(edit pairs, @waivers.covering(verdict.finding, @groups, today), ban)
-    }
-  }
-
-  in_order(pairs, at => :waiver(at))
-}
-
-// A cap for a folder often lies inside a ban, and its author needn't mend that. So it's an attempt
-// to lower only when it covers a forbidden finding.
-fn Policy.cap_lowerings(self, verdicts: [Verdict]) -> List<Lowering> {
-  claim every attempt: Lowering {
-    result.has(attempt) == (attempt.rule is :cap(at) and @cap_lowers(at, attempt.ban, verdicts))
-  }
-
-  var pairs = Set<(Size, Size)>()
-  for done, verdict in verdicts {
-    invariant every at: Size, ban: Size {
-      pairs.has((at, ban)) == @cap_lowers(at, ban, verdicts[..done])
-    }
-
-    if verdict.setting is some(ban) and @is_forbidden(verdict) {
-      add_pairs(edit pairs, @caps.covering(verdict.finding, @groups), ban)
-    }
-  }
-
-  in_order(pairs, at => :cap(at))
-}
-
-// Each pair has the positions of a waiver or a cap, and of a ban.
-fn add_pairs(edit pairs: Set<(Size, Size)>, rules: [Size], ban: Size) {
-  claim every at: Size, other: Size {
-    pairs.has((at, other)) == ((old pairs).has((at, other)) or (other == ban and rules.has(at)))
-  }
-
-  for at in rules { pairs.add((at, ban)) }
-}
-
-fn in_order(pairs: Set<(Size, Size)>, rule_at: pure fn(Size) -> Rule) -> List<Lowering> {
-  claim every attempt: Lowering {
-    result.has(attempt)
-      == (attempt.rule is :waiver(at) | :cap(at)
-        and attempt.rule == rule_at(at)
-        and pairs.has((at, attempt.ban)))
-  }
-
-  sorted = pairs.keys().sorted()
-  sorted.map(((at, ban)) => Lowering { rule: rule_at(at), ban })
 }
