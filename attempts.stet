@@ -8,75 +8,73 @@ pub type Rule = setting(Size) | waiver(Size) | cap(Size)
 // A rule that tried to lower a forbidden code, and the position of the setting that forbids it.
 pub data Lowering { rule: Rule, ban: Size }
 
-fn Policy.setting_lowerings(self) -> List<Lowering> {
+// Returns the attempts that a list of rules makes whatever a run finds, in the report's order.
+// `rule_at` names the rule that has each scope, or gives none for one that lowers nothing.
+fn fixed_attempts(
+  scopes: [Scope],
+  rule_at: pure fn(Size) -> Rule?,
+  bans: Bans,
+  settings: Settings,
+  groups: Groups,
+) -> List<Lowering> {
+  proved require bans.are_of(settings)
   claim every attempt: Lowering {
-    result.has(attempt) == (attempt.rule is :setting(at) and @setting_lowers(at, attempt.ban))
+    result.has(attempt) == any at, scope in scopes {
+      rule_at(at) == attempt.rule and contradicts_ban(scope, attempt.ban, settings, groups)
+    }
   }
 
-  @settings_against_bans.map(((at, ban)) => Lowering { rule: :setting(at), ban })
+  var attempts = List<Lowering>()
+  for done, next in scopes {
+    invariant every attempt: Lowering {
+      attempts.has(attempt) == any at, scope in scopes[..done] {
+        rule_at(at) == attempt.rule and contradicts_ban(scope, attempt.ban, settings, groups)
+      }
+    }
+
+    rule = rule_at(done) else continue
+    var contradicted = bans.contradicted_by(next, settings, groups)
+    contradicted.sort()
+    attempts.append(contradicted.map(ban => Lowering { rule, ban }))
+  }
+
+  attempts
 }
 
-// A waiver applies after the settings, so even one that's less specific than a ban is an attempt to
-// lower it, as soon as it covers a forbidden finding.
-fn Policy.waiver_lowerings(self, verdicts: [Verdict], today: Date) -> List<Lowering> {
-  claim every attempt: Lowering {
-    result.has(attempt)
-      == (attempt.rule is :waiver(at) and @waiver_lowers(at, attempt.ban, verdicts, today))
-  }
+// Returns all of a run's attempts, in the report's order.
+//
+// Waivers and caps apply after the settings, so each that covers a forbidden finding is an attempt,
+// even if it's less specific than the ban. A cap is one only then, since a cap for a folder often
+// lies inside a ban, and its author needn't mend that.
+fn Policy.attempts(self, verdicts: [Verdict], today: Date) -> List<Lowering> {
+  claim every attempt: Lowering { result.has(attempt) == @is_attempt(attempt, verdicts, today) }
 
-  var pairs =
-    Set.of(@waivers_against_bans.filter(((at, _)) => not @waivers.list[at].has_expired(today)))
+  var found = Set.of(
+    @waiver_attempts.filter(
+      attempt => attempt.rule is :waiver(at) and not @waivers.list[at].has_expired(today)
+    )
+  )
   for done, verdict in verdicts {
-    invariant every at: Size, ban: Size {
-      pairs.has((at, ban)) == @waiver_lowers(at, ban, verdicts[..done], today)
+    invariant every attempt: Lowering {
+      found.has(attempt)
+        == (attempt.rule is not :setting(_) and @is_attempt(attempt, verdicts[..done], today))
     }
 
     if verdict.setting is some(ban) and @is_forbidden(verdict) {
-      add_pairs(edit pairs, @waivers.covering(verdict.finding, @groups, today), ban)
+      waivers = @waivers.covering(verdict.finding, @groups, today)
+      found.extend(waivers.map(at => Lowering { rule: :waiver(at), ban }))
+      caps = @caps.covering(verdict.finding, @groups)
+      found.extend(caps.map(at => Lowering { rule: :cap(at), ban }))
     }
   }
 
-  in_order(pairs, at => :waiver(at))
+  @setting_attempts + found.keys().sorted_by(attempt => place_in_report(attempt))
 }
 
-// A cap for a folder often lies inside a ban, and its author needn't mend that. So it's an attempt
-// to lower only when it covers a forbidden finding.
-fn Policy.cap_lowerings(self, verdicts: [Verdict]) -> List<Lowering> {
-  claim every attempt: Lowering {
-    result.has(attempt) == (attempt.rule is :cap(at) and @cap_lowers(at, attempt.ban, verdicts))
+fn place_in_report(attempt: Lowering) -> (Int, Size, Size) {
+  match attempt.rule {
+    :setting(at) => (0, at, attempt.ban)
+    :waiver(at) => (1, at, attempt.ban)
+    :cap(at) => (2, at, attempt.ban)
   }
-
-  var pairs = Set<(Size, Size)>()
-  for done, verdict in verdicts {
-    invariant every at: Size, ban: Size {
-      pairs.has((at, ban)) == @cap_lowers(at, ban, verdicts[..done])
-    }
-
-    if verdict.setting is some(ban) and @is_forbidden(verdict) {
-      add_pairs(edit pairs, @caps.covering(verdict.finding, @groups), ban)
-    }
-  }
-
-  in_order(pairs, at => :cap(at))
-}
-
-// Each pair has the positions of a waiver or a cap, and of a ban.
-fn add_pairs(edit pairs: Set<(Size, Size)>, rules: [Size], ban: Size) {
-  claim every at: Size, other: Size {
-    pairs.has((at, other)) == ((old pairs).has((at, other)) or (other == ban and rules.has(at)))
-  }
-
-  for at in rules { pairs.add((at, ban)) }
-}
-
-fn in_order(pairs: Set<(Size, Size)>, rule_at: pure fn(Size) -> Rule) -> List<Lowering> {
-  claim every attempt: Lowering {
-    result.has(attempt)
-      == (attempt.rule is :waiver(at) | :cap(at)
-        and attempt.rule == rule_at(at)
-        and pairs.has((at, attempt.ban)))
-  }
-
-  sorted = pairs.keys().sorted()
-  sorted.map(((at, ban)) => Lowering { rule: rule_at(at), ban })
 }

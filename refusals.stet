@@ -11,6 +11,11 @@ pub type Mistake = unknown_code(Text) | unknown_group(Text) | backward_lines(Lin
 pub data InvalidRule { rule: GroupOrRule, mistake: Mistake }
 
 fn check_config(config: Config, groups: Groups, listed: Set<Text>) fails InvalidRule {
+  claim if succeeds {
+    (every setting in config.settings { setting.region.is_in_order() })
+      and every waiver in config.waivers { waiver.region.is_in_order() }
+  }
+
   for at, group in config.groups {
     for code in group.codes { check_code(:group(at), code, listed) }
   }

@@ -55,15 +55,17 @@ pub type Policy {
   internal readonly caps: Caps,
   code_defaults: Map<Text, Severity>,
   default_severity: Severity,
-  // The settings and waivers that contradict a ban whatever a run finds, each with that ban.
-  settings_against_bans: List<(Size, Size)>,
-  waivers_against_bans: List<(Size, Size)>,
+  // The attempts to lower a ban that the settings and the waivers make whatever a run finds.
+  setting_attempts: List<Lowering>,
+  waiver_attempts: List<Lowering>,
 }
-  claim every at: Size, ban: Size {
-    @settings_against_bans.has((at, ban)) == @setting_lowers(at, ban)
+  claim every attempt: Lowering {
+    @setting_attempts.has(attempt)
+      == (attempt.rule is :setting(at) and @setting_lowers(at, attempt.ban))
   }
-  claim every at: Size, ban: Size {
-    @waivers_against_bans.has((at, ban)) == @waiver_contradicts(at, ban)
+  claim every attempt: Lowering {
+    @waiver_attempts.has(attempt)
+      == (attempt.rule is :waiver(at) and @waiver_contradicts(at, attempt.ban))
   }
   claim every waiver in @waivers.list { waiver.region.is_in_order() }
 
@@ -100,8 +102,14 @@ pub fn Policy.new(config: Config) -> Policy fails InvalidRule {
   settings = Settings(config.settings)
   waivers = Waivers(config.waivers)
   bans = Bans(settings)
-  settings_against_bans = bans.against_settings(settings, groups)
-  waivers_against_bans = bans.against(waivers.scopes.list, settings, groups)
+  setting_attempts = fixed_attempts(
+    settings.scopes.list,
+    at => if settings.list[at].level == :forbid { none } else { :setting(at) },
+    bans,
+    settings,
+    groups,
+  )
+  waiver_attempts = fixed_attempts(waivers.scopes.list, at => :waiver(at), bans, settings, groups)
   Policy {
     listed,
     groups,
@@ -110,8 +118,8 @@ pub fn Policy.new(config: Config) -> Policy fails InvalidRule {
     caps: Caps(config.caps),
     code_defaults: config.code_defaults,
     default_severity: config.default_severity,
-    settings_against_bans,
-    waivers_against_bans,
+    setting_attempts,
+    waiver_attempts,
   }
 }
 
@@ -173,10 +181,9 @@ fn Policy.settle_in_order(self, run: [Finding], today: Date, checked: [Region]) 
     today,
     checked,
   )
-  lowerings = @setting_lowerings() + @waiver_lowerings(verdicts, today) + @cap_lowerings(verdicts)
   found = @count_found(shares.used, checked_waivers, verdicts, today)
   notices = @waiver_notices(shares.used, found, checked_waivers, today)
-    + lowerings.map(each => Notice.lowering(each))
+    + @attempts(verdicts, today).map(attempt => Notice.lowering(attempt))
   proof notices_are_due(
     self, notices, shares.used, found, checked_waivers, verdicts, today, checked,
   )

@@ -42,79 +42,10 @@ pub fn Bans.new(settings: Settings) -> Bans {
   Bans { by_code, by_place }
 }
 
-// Pairs the position of each setting that isn't a ban with those of the bans that it contradicts,
-// in order.
-pub fn Bans.against_settings(self, settings: Settings, groups: Groups) -> List<(Size, Size)> {
-  claim if @are_of(settings) {
-    every at: Size, ban: Size {
-      result.has((at, ban))
-        == (is_against(settings.scopes.list, at, ban, settings, groups)
-          and settings.list[at].level != :forbid)
-    }
-  }
-
-  var pairs = List<(Size, Size)>()
-  for done, setting in settings.list {
-    invariant if @are_of(settings) {
-      every at: Size, ban: Size {
-        pairs.has((at, ban))
-          == (at < done
-            and is_against(settings.scopes.list, at, ban, settings, groups)
-            and settings.list[at].level != :forbid)
-      }
-    }
-
-    if setting.level == :forbid { continue }
-    contradicted = @contradicted_by(settings.scopes.list[done], settings, groups).sorted()
-    pairs.append(contradicted.map(ban => (done, ban)))
-  }
-
-  pairs
-}
-
-// Pairs the position of each scope with those of the bans that it contradicts.
-pub fn Bans.against(
-  self,
-  scopes: [Scope],
-  settings: Settings,
-  groups: Groups,
-) -> List<(Size, Size)> {
-  claim if @are_of(settings) {
-    every at: Size, ban: Size {
-      result.has((at, ban)) == is_against(scopes, at, ban, settings, groups)
-    }
-  }
-
-  var pairs = List<(Size, Size)>()
-  for done, scope in scopes {
-    invariant if @are_of(settings) {
-      every at: Size, ban: Size {
-        pairs.has((at, ban)) == (at < done and is_against(scopes, at, ban, settings, groups))
-      }
-    }
-
-    pairs.append(@contradicted_by(scope, settings, groups).map(ban => (done, ban)))
-  }
-
-  pairs
-}
-
-pub spec fn is_against(
-  scopes: [Scope],
-  at: Size,
-  ban: Size,
-  settings: Settings,
-  groups: Groups,
-) -> Bool {
-  at < scopes.size
-    and ban < settings.list.size
-    and contradicts(scopes[at], settings.list[ban], groups)
-}
-
-// Returns the bans that a rule with this scope contradicts. A rule that's less specific than a ban
-// doesn't, since "warn about everything, but forbid leaks" is the ordinary way to state one. But
-// ranges of lines that cross always do.
-fn Bans.contradicted_by(self, scope: Scope, settings: Settings, groups: Groups) -> List<Size> {
+// Returns the bans that a rule with this scope contradicts, in no particular order. A rule that's
+// less specific than a ban doesn't, since "warn about everything, but forbid leaks" is the ordinary
+// way to state one. But ranges of lines that cross always do.
+pub fn Bans.contradicted_by(self, scope: Scope, settings: Settings, groups: Groups) -> List<Size> {
   claim if @are_of(settings) {
     every at: Size {
       result.has(at) == (at < settings.list.size and contradicts(scope, settings.list[at], groups))

@@ -9,14 +9,7 @@ internal spec fn Policy.is_due(
   today: Date,
   checked: [Region],
 ) -> Bool {
-  if notice is :lowering(attempt) {
-    return match attempt.rule {
-      :setting(at) => @setting_lowers(at, attempt.ban)
-      :waiver(at) => @waiver_lowers(at, attempt.ban, verdicts, today)
-      :cap(at) => @cap_lowers(at, attempt.ban, verdicts)
-    }
-  }
-
+  if notice is :lowering(attempt) { return @is_attempt(attempt, verdicts, today) }
   at = subject(notice) else return false
   waiver = @waivers.list.get(at) else return false
   used = excused_by(at, verdicts)
@@ -30,6 +23,14 @@ internal spec fn Policy.is_due(
 // How many of the findings in a scope are forbidden or already silent.
 internal spec fn Policy.beyond_excuse(self, scope: Scope, verdicts: [Verdict]) -> Int {
   verdicts.count(verdict => @is_beyond_excuse(verdict) and scope.covers(verdict.finding, @groups))
+}
+
+spec fn Policy.is_attempt(self, attempt: Lowering, verdicts: [Verdict], today: Date) -> Bool {
+  match attempt.rule {
+    :setting(at) => @setting_lowers(at, attempt.ban)
+    :waiver(at) => @waiver_lowers(at, attempt.ban, verdicts, today)
+    :cap(at) => @cap_lowers(at, attempt.ban, verdicts)
+  }
 }
 
 spec fn Policy.setting_lowers(self, at: Size, ban: Size) -> Bool {
@@ -59,8 +60,11 @@ spec fn Policy.cap_lowers(self, at: Size, ban: Size, verdicts: [Verdict]) -> Boo
 }
 
 internal spec fn Policy.contradicts(self, selector: Selector, region: Region, ban: Size) -> Bool {
-  ban < @settings.list.size
-    and contradicts(Scope { codes: selector, region }, @settings.list[ban], @groups)
+  contradicts_ban(Scope { codes: selector, region }, ban, @settings, @groups)
+}
+
+spec fn contradicts_ban(scope: Scope, ban: Size, settings: Settings, groups: Groups) -> Bool {
+  ban < settings.list.size and contradicts(scope, settings.list[ban], groups)
 }
 
 // Whether a waiver that excused `used` findings, of `found` that appeared, should get this notice.
