@@ -41,34 +41,67 @@ fn fixed_attempts(
   attempts
 }
 
-// Returns all of a run's attempts, in the report's order.
-//
-// Waivers and caps apply after the settings, so each that covers a forbidden finding is an attempt,
-// even if it's less specific than the ban. A cap is one only then, since a cap for a folder often
-// lies inside a ban, and its author needn't mend that.
+// Returns all the attempts that a report has, in its order.
 fn Policy.attempts(self, verdicts: [Verdict], today: Date) -> List<Lowering> {
   claim every attempt: Lowering { result.has(attempt) == @is_attempt(attempt, verdicts, today) }
 
-  var found = Set.of(
-    @waiver_attempts.filter(
-      attempt => attempt.rule is :waiver(at) and not @waivers.list[at].has_expired(today)
-    )
+  var attempts = @waiver_attempts.filter(
+    attempt => attempt.rule is :waiver(at) and not @waivers.list[at].has_expired(today)
   )
+  attempts.append(@attempts_in_run(verdicts, today))
+
+  // A waiver inside a ban is now there twice if it also covers one of that ban's findings.
+  sort_without_repeats(edit attempts)
+  @setting_attempts + attempts
+}
+
+// Waivers and caps apply after the settings, so each that covers a forbidden finding is an attempt,
+// even if it's less specific than the ban. A cap is one only then, since a cap for a folder often
+// lies inside a ban, and its author needn't mend that.
+fn Policy.attempts_in_run(self, verdicts: [Verdict], today: Date) -> List<Lowering> {
+  claim every attempt: Lowering {
+    result.has(attempt) == any verdict in verdicts { @is_attempt_on(attempt, verdict, today) }
+  }
+
+  // Two sets come out nearer to the report's order than one, and so are sorted sooner.
+  var by_waivers = Set<Lowering>(), by_caps = Set<Lowering>()
   for done, verdict in verdicts {
     invariant every attempt: Lowering {
-      found.has(attempt)
-        == (attempt.rule is not :setting(_) and @is_attempt(attempt, verdicts[..done], today))
+      (by_waivers.has(attempt) or by_caps.has(attempt))
+        == any earlier in verdicts[..done] { @is_attempt_on(attempt, earlier, today) }
     }
 
     if verdict.setting is some(ban) and @is_forbidden(verdict) {
-      waivers = @waivers.covering(verdict.finding, @groups, today)
-      found.extend(waivers.map(at => Lowering { rule: :waiver(at), ban }))
-      caps = @caps.covering(verdict.finding, @groups)
-      found.extend(caps.map(at => Lowering { rule: :cap(at), ban }))
+      finding = verdict.finding
+      add_each(edit by_waivers, @waivers.covering(finding, @groups, today), at => :waiver(at), ban)
+      add_each(edit by_caps, @caps.covering(finding, @groups), at => :cap(at), ban)
     }
   }
 
-  @setting_attempts + found.keys().sorted_by(attempt => place_in_report(attempt))
+  by_waivers.keys() + by_caps.keys()
+}
+
+// Adds an attempt on a ban for the rule at each of these positions.
+fn add_each(
+  edit attempts: Set<Lowering>,
+  positions: [Size],
+  rule_at: pure fn(Size) -> Rule,
+  ban: Size,
+) {
+  claim every attempt: Lowering {
+    attempts.has(attempt)
+      == ((old attempts).has(attempt)
+        or (attempt.ban == ban and any at in positions { rule_at(at) == attempt.rule }))
+  }
+
+  for at in positions { attempts.add(Lowering { rule: rule_at(at), ban }) }
+}
+
+fn sort_without_repeats(edit attempts: List<Lowering>) {
+  claim every attempt: Lowering { attempts.has(attempt) == (old attempts).has(attempt) }
+
+  attempts.sort_by(attempt => place_in_report(attempt))
+  attempts.dedup()
 }
 
 fn place_in_report(attempt: Lowering) -> (Int, Size, Size) {

@@ -50,8 +50,10 @@ pub fn Scopes.covering(self, finding: Finding, groups: Groups) -> List<Size> {
     if scope.covers(finding, groups) { result.has(at) }
   }
 
-  nearby = @index.find(finding.location.path, finding.location.line, finding.code, finding.message)
-  nearby.filter(at => @list[at].covers(finding, groups))
+  location = finding.location
+  var nearby = @index.find(location.path, location.line, finding.code, finding.message)
+  nearby.retain(at => @list[at].covers(finding, groups))
+  nearby
 }
 
 // Whether all of a region is in that of one scope. Only scopes for all codes and messages count.

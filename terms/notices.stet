@@ -26,10 +26,19 @@ internal spec fn Policy.beyond_excuse(self, scope: Scope, verdicts: [Verdict]) -
 }
 
 spec fn Policy.is_attempt(self, attempt: Lowering, verdicts: [Verdict], today: Date) -> Bool {
-  match attempt.rule {
+  (any verdict in verdicts { @is_attempt_on(attempt, verdict, today) }) or match attempt.rule {
     :setting(at) => @setting_lowers(at, attempt.ban)
-    :waiver(at) => @waiver_lowers(at, attempt.ban, verdicts, today)
-    :cap(at) => @cap_lowers(at, attempt.ban, verdicts)
+    :waiver(at) => @waiver_contradicts(at, attempt.ban) and not @waivers.list[at].has_expired(today)
+    :cap(_) => false
+  }
+}
+
+// The attempt's ban decides this finding, and its rule is a live waiver or a cap that covers it.
+spec fn Policy.is_attempt_on(self, attempt: Lowering, verdict: Verdict, today: Date) -> Bool {
+  verdict.setting == attempt.ban and @is_forbidden(verdict) and match attempt.rule {
+    :setting(_) => false
+    :waiver(at) => @waivers.is_live_for(at, verdict.finding, @groups, today)
+    :cap(at) => @caps.covers(at, verdict.finding, @groups)
   }
 }
 
@@ -41,22 +50,6 @@ spec fn Policy.setting_lowers(self, at: Size, ban: Size) -> Bool {
 
 spec fn Policy.waiver_contradicts(self, at: Size, ban: Size) -> Bool {
   @waivers.list.get(at) is some(waiver) and @contradicts(waiver.codes, waiver.region, ban)
-}
-
-spec fn Policy.waiver_lowers(self, at: Size, ban: Size, verdicts: [Verdict], today: Date) -> Bool {
-  waiver = @waivers.list.get(at) else return false
-  if waiver.has_expired(today) { return false }
-  @waiver_contradicts(at, ban) or any verdict in verdicts {
-    verdict.setting == ban
-      and @is_forbidden(verdict)
-      and @waivers.is_live_for(at, verdict.finding, @groups, today)
-  }
-}
-
-spec fn Policy.cap_lowers(self, at: Size, ban: Size, verdicts: [Verdict]) -> Bool {
-  any verdict in verdicts {
-    verdict.setting == ban and @is_forbidden(verdict) and @caps.covers(at, verdict.finding, @groups)
-  }
 }
 
 internal spec fn Policy.contradicts(self, selector: Selector, region: Region, ban: Size) -> Bool {
