@@ -102,7 +102,7 @@ fn Policy.count_found(
   }
 
   var found = copy used
-  short = @waivers.short_of_findings(used, checked, today)
+  short = checked.keys().filter(at => is_short(@waivers.list[at], used.of(at), today))
   if short.is_empty() { return found }
 
   counts = @count_beyond_excuse(Scopes(short.map(at => @waivers.scopes.list[at])), verdicts)
@@ -113,7 +113,7 @@ fn Policy.count_found(
           + if short[..each].has(other) { @beyond_excuse(scope, verdicts) } else { 0 }
     }
 
-    found.counts[at] = used.of(at) + counts[each]
+    found.set(at, used.of(at) + counts[each])
   }
 
   found

@@ -12,12 +12,15 @@ import time { Date }
 import ./rules/bans { Bans, contradicts }
 import ./rules/caps { Caps }
 import ./rules/codes { Groups }
-import ./rules/excuses { Request, Tally, Waivers, is_full, is_short, was_checked }
 import ./rules/findings
 import ./rules/levels { Settings }
 import ./rules/matching { is_marked, number_picked, uses }
 import ./rules/regions
 import ./rules/scopes { Scope, Scopes }
+import ./rules/sharing { Request, is_full, share_out }
+import ./rules/tally { Tally }
+import ./rules/waiver { is_short, was_checked }
+import ./rules/waiver_index { Waivers }
 
 pub type Location = regions.Location
 pub type Lines = regions.Lines
@@ -29,8 +32,8 @@ pub type Severity = levels.Severity
 pub type Level = levels.Level
 pub type Setting = levels.Setting
 pub type Cap = caps.Cap
-pub type Count = excuses.Count
-pub type Waiver = excuses.Waiver
+pub type Count = waiver.Count
+pub type Waiver = waiver.Waiver
 
 pub data Config {
   // All of the tool's codes. If there are any, no group or rule may name another.
@@ -168,25 +171,24 @@ fn Policy.settle_in_order(self, run: [Finding], today: Date, checked: [Region]) 
   requests = judged.map(verdict => @request(verdict, today))
   checked_waivers = @waivers.checked_by(checked)
   spec asked = requests
-  shares = @waivers.share_out(requests, checked_waivers, @groups)
-  verdicts = excuse(judged, shares.waiver_of)
+  waiver_of = share_out(@waivers, requests, checked_waivers, @groups)
+  verdicts = excuse(judged, waiver_of)
   prove @are_requests_of(verdicts, asked, today)
-  proof verdicts_are_best(self, verdicts, asked, shares.waiver_of, today)
+  proof verdicts_are_best(self, verdicts, asked, waiver_of, today)
   proof verdicts_have_slack(
     self,
     verdicts,
     asked,
-    @waivers.marks(checked_waivers),
-    shares.waiver_of,
+    sharing.marks(@waivers, checked_waivers),
+    waiver_of,
     today,
     checked,
   )
-  found = @count_found(shares.used, checked_waivers, verdicts, today)
-  notices = @waiver_notices(shares.used, found, checked_waivers, today)
+  used = Tally(waiver_of)
+  found = @count_found(used, checked_waivers, verdicts, today)
+  notices = @waiver_notices(used, found, checked_waivers, today)
     + @attempts(verdicts, today).map(attempt => Notice.lowering(attempt))
-  proof notices_are_due(
-    self, notices, shares.used, found, checked_waivers, verdicts, today, checked,
-  )
+  proof notices_are_due(self, notices, used, found, checked_waivers, verdicts, today, checked)
   Report { verdicts, notices }
 }
 

@@ -26,7 +26,7 @@ proof fn verdicts_are_best(
 ) {
   require policy.are_requests_of(verdicts, requests, today) and waiver_of.size == verdicts.size
   require every at, verdict in verdicts { verdict.waiver == waiver_of[at] }
-  require excuses.is_best(policy.waivers.counts(), requests, waiver_of)
+  require sharing.is_best(sharing.counts_of(policy.waivers), requests, waiver_of)
   claim every other: List<Size?> {
     if policy.could_share(verdicts, other, today) { policy.is_no_better(other, verdicts) }
   }
@@ -47,13 +47,13 @@ proof fn verdicts_have_slack(
     and every at, waiver in policy.waivers.list { is_checked[at] == was_checked(waiver, checked) }
 
   require any slack: List<Bool> {
-    excuses.is_slack(policy.waivers.counts(), requests, is_checked, waiver_of, slack)
+    sharing.is_slack(sharing.counts_of(policy.waivers), requests, is_checked, waiver_of, slack)
   }
 
   claim any slack: List<Bool> { policy.is_slack(slack, verdicts, today, checked) }
 
   prove every slack: List<Bool> {
-    if excuses.is_slack(policy.waivers.counts(), requests, is_checked, waiver_of, slack) {
+    if sharing.is_slack(sharing.counts_of(policy.waivers), requests, is_checked, waiver_of, slack) {
       policy.is_slack(slack, verdicts, today, checked)
     }
   }

@@ -4,8 +4,9 @@
 
 part of proved
 
-import /rules/excuses
 import /rules/matching { is_marked, uses }
+import /rules/sharing { is_full }
+import /rules/waiver { was_checked }
 
 proof fn recounted_is_accepted(config: Config, tight: Config, counts: [Count?]) {
   require has_no_mistake(config) and differ_only_in_waivers(config, tight)
@@ -111,7 +112,7 @@ spec fn is_slack(
       }
     } else {
       not is_checked(waiver, checked)
-        or excuses.is_full(waiver.count, excused_by(at, verdicts), verdicts.size)
+        or is_full(waiver.count, excused_by(at, verdicts), verdicts.size)
     }
   }
 }
@@ -154,7 +155,7 @@ spec fn are_enough(
       and (counts[at] == waiver.count
         or not is_live(waiver, today)
         or (is_checked(waiver, checked)
-          and (not excuses.is_full(waiver.count, excused_by(at, verdicts), verdicts.size)
+          and (not is_full(waiver.count, excused_by(at, verdicts), verdicts.size)
             or excused_by(at, verdicts) == 0)))
   }
 }
@@ -278,7 +279,7 @@ proof fn others_have_room(
 proof fn same_checks(config: Config, checked: [Region]) {
   require every waiver in config.waivers { waiver.region.is_in_order() }
   claim every waiver in config.waivers {
-    excuses.was_checked(waiver, checked) == is_checked(waiver, checked)
+    was_checked(waiver, checked) == is_checked(waiver, checked)
   }
 }
 

@@ -1,6 +1,6 @@
 // Why the waivers that no request names can be left out, and the rest given other numbers.
 
-part of excuses
+part of sharing
 
 // `rivals` has just the waivers that the requests name, and `renumbered` names them by their
 // places.

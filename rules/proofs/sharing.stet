@@ -1,6 +1,6 @@
 // Why the two matchings excuse all that can be excused.
 
-part of excuses
+part of sharing
 
 // Any way to excuse this request leaves out a chosen one that comes before it.
 spec fn is_crowded_out(counts: [Count], requests: [Request], at: Size, chosen: [Size]) -> Bool {

@@ -2,7 +2,7 @@
 // stuck hold every chosen request that they could excuse. A request that wasn't chosen could use
 // only scarce waivers, and those are full.
 
-part of excuses
+part of sharing
 
 spec fn needs_only(request: Request, marks: [Bool]) -> Bool {
   every waiver in request.waivers { is_marked(marks, waiver) }

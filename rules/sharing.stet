@@ -1,228 +1,61 @@
-// Waivers, and which findings each one excuses.
+// Shares out the waivers among a run's findings.
 
 part proofs/renumbering, proofs/sharing, proofs/slack
 
-import time { Date }
-import ./codes { Groups, Selector }
-import ./findings { Finding }
+import ./codes { Groups }
 import ./levels { Severity }
 import ./matching {
   Matching, is_marked, no_way_frees_room, same_picks_are_marked, no_way_gives_out_more,
   no_way_serves_another, no_way_serves_more, number_picked, share, uses,
 }
 import ./numbering { Numbering, are_numbers_of }
-import ./paths { ByPath }
-import ./regions { Region, is_spelled_within, lies_within }
-import ./scopes { Scope, Scopes }
-
-// How many findings a waiver may excuse in one run. With `exactly`, it also expects that many.
-pub type Count = up_to(Size) | exactly(Size) | unlimited
-
-pub data Waiver {
-  codes: Selector,
-  region: Region,
-  // If there is one, the waiver covers only findings with exactly this message, which may be empty.
-  message: Text? = none,
-  reason: Text,
-  count: Count = :up_to(1),
-  // The last day on which it works, or none if it never expires.
-  last_day: Date? = none,
-  // Where it was written, such as "waivers.toml:4". It's only used in messages.
-  source: Text = "",
-}
-
-internal fn Waiver.scope(self) -> Scope {
-  Scope { codes: @codes, region: @region, message: @message }
-}
-
-pub fn Waiver.has_expired(self, today: Date) -> Bool { @last_day is some(day) and day < today }
-
-// Greater for a waiver that lasts longer.
-fn Waiver.end(self) -> Int { @last_day?.day_number() else Int.max_value() }
-
-// Whether a waiver is live, and expects more findings than the `used` that it excused.
-pub fn is_short(waiver: Waiver, used: Size, today: Date) -> Bool {
-  waiver.count is :exactly(expected) and used < expected and not waiver.has_expired(today)
-}
-
-pub spec fn was_checked(waiver: Waiver, checked: [Region]) -> Bool {
-  any region in checked { not region.is_blank() and lies_within(waiver.region, region) }
-}
-
-// How many findings a waiver with this count may excuse, in a run that has `total`.
-fn Count.limit(self, total: Size) -> Size {
-  match self {
-    :up_to(limit) | :exactly(limit) => limit
-    :unlimited => total
-  }
-}
-
-pub type Waivers {
-  pub readonly list: List<Waiver>,
-  pub readonly scopes: Scopes,
-  by_path: ByPath,
-  // The positions of the waivers, with those that end soonest first.
-  by_end: List<Size>,
-}
-  claim @scopes.list == @list.map(waiver => waiver.scope())
-  claim @by_path.is_of(@scopes.list)
-  claim are_by_end(@by_end, @list)
-
-spec fn are_by_end(order: [Size], list: [Waiver]) -> Bool {
-  (every at in order { at < list.size })
-    and (every at in 0..list.size { order.has(at) })
-    and every later in 0..order.size {
-      every earlier in 0..later { list[order[earlier]].end() <= list[order[later]].end() }
-    }
-}
-
-pub fn Waivers.new(take list: List<Waiver>) -> Waivers {
-  claim result.list == old list
-
-  scopes = Scopes(list.map(waiver => waiver.scope()))
-  by_path = ByPath(scopes.list)
-  var by_end = List.filled_by(list.size, at => Size(at))
-  by_end.sort_by_int(at => list[at].end())
-  Waivers { list, scopes, by_path, by_end }
-}
-
-// Returns the positions of the waivers that have expired.
-pub fn Waivers.expired(self, today: Date) -> [Size] {
-  claim every at: Size {
-    result.has(at) == (at < @list.size and @list[at].has_expired(today))
-  }
-
-  @by_end[..@by_end.partition_point(at => @list[at].has_expired(today))]
-}
-
-// Returns the positions of the waivers that cover a finding and haven't expired.
-pub fn Waivers.covering(self, finding: Finding, groups: Groups, today: Date) -> List<Size> {
-  claim every at in result { @is_live_for(at, finding, groups, today) }
-  claim every at in 0..@list.size {
-    if @is_live_for(at, finding, groups, today) { result.has(at) }
-  }
-
-  @scopes.covering(finding, groups).filter(at => not @list[at].has_expired(today))
-}
-
-pub spec fn Waivers.is_live_for(
-  self,
-  at: Size,
-  finding: Finding,
-  groups: Groups,
-  today: Date,
-) -> Bool {
-  at < @list.size
-    and @list[at].scope().covers(finding, groups)
-    and if @list[at].last_day is some(day) { today <= day }
-}
-
-// Returns the positions of the waivers whose whole regions lie within one that a run checked.
-pub fn Waivers.checked_by(self, checked: [Region]) -> Set<Size> {
-  claim @are_positions(result)
-  claim every at, waiver in @list {
-    if waiver.region.is_in_order() { result.has(at) == was_checked(waiver, checked) }
-  }
-
-  // A tool may list a folder once for each file in it, and every waiver there would find them all.
-  entries = Set.of(checked.filter(region => not region.is_blank())).keys()
-  prove every region in entries { checked.has(region) and not region.is_blank() }
-  places = Scopes(entries.map(region => Scope { codes: :all, region }))
-  prove every region in checked { region.is_blank() or entries.has(region) }
-  prove every at, region in entries { places.list[at].region == region }
-  nearby = @near(entries)
-  var found = Set<Size>()
-  for done, at in nearby {
-    invariant @are_positions(found) and every other, waiver in @list {
-      if waiver.region.is_in_order() {
-        found.has(other) == (nearby[..done].has(other) and was_checked(waiver, checked))
-      }
-    }
-
-    if places.enclose(@list[at].region) { found.add(at) }
-  }
-
-  found
-}
-
-// Returns the positions of the waivers whose paths could be within one of these regions.
-fn Waivers.near(self, regions: [Region]) -> List<Size> {
-  claim every at in result { at < @list.size }
-  claim every at, waiver in @list {
-    every region in regions {
-      if is_spelled_within(waiver.region.path, region.prefix()) { result.has(at) }
-    }
-  }
-
-  outers = Set.of(regions.map(region => Text(region.prefix()))).keys()
-  var nearby = List<Size>()
-  for done, outer in outers {
-    invariant every at, waiver in @list {
-      every each in outers[..done] {
-        if is_spelled_within(waiver.region.path, each) { nearby.has(at) }
-      }
-    }
-
-    nearby.append(@by_path.within(outer, @scopes.list))
-  }
-
-  nearby
-}
-
-// Returns the positions of the live, checked waivers that excused fewer findings than they expect.
-pub fn Waivers.short_of_findings(self, used: Tally, checked: Set<Size>, today: Date) -> List<Size> {
-  require checked.keys().all(at => at < @list.size)
-  claim every at in result { at < @list.size }
-  claim every at, waiver in @list {
-    result.has(at) == (checked.has(at) and is_short(waiver, used.of(at), today))
-  }
-
-  checked.keys().filter(at => is_short(@list[at], used.of(at), today))
-}
-
-// A number of findings for each waiver. It takes no room for those that have none.
-pub data Tally { counts: Map<Size, Size> = Map() }
-
-pub fn Tally.of(self, waiver: Size) -> Size { @counts.get(waiver) else 0 }
+import ./waiver { Count }
+import ./waiver_index { Waivers }
 
 // A finding's severity before any waiver, and the waivers that may excuse it.
 pub data Request { severity: Severity, waivers: List<Size> }
 
-// For each request, the waiver that excuses it, and for each waiver, how many it excuses.
-pub data Shares { waiver_of: List<Size?>, used: Tally }
-
-// Excuses as many requests as the waivers' counts allow. Only the waivers that the requests name
-// take part, under numbers of their own, so that the others cost no time.
-pub fn Waivers.share_out(
-  self,
+// Excuses as many requests as the waivers' counts allow, and returns the waiver of each. Only the
+// waivers that the requests name take part, under numbers of their own, so that the others cost no
+// time.
+pub fn share_out(
+  waivers: Waivers,
   take requests: List<Request>,
   checked: Set<Size>,
   groups: Groups,
-) -> Shares {
+) -> List<Size?> {
   // An importer's release would have to prove a `proved require` on a pub function all over again.
   require requests.all(
-    request => request.waivers.all(waiver => waiver < @list.size and request.severity != :silent)
+    request => request.waivers.all(
+      waiver => waiver < waivers.list.size and request.severity != :silent
+    )
   )
-  spec is_checked = @marks(checked)
+  spec is_checked = marks(waivers, checked)
 
-  claim allows(@counts(), old requests, result.waiver_of)
-  claim is_best(@counts(), old requests, result.waiver_of)
+  claim allows(counts_of(waivers), old requests, result)
+  claim is_best(counts_of(waivers), old requests, result)
   claim any slack: List<Bool> {
-    is_slack(@counts(), old requests, is_checked, result.waiver_of, slack)
+    is_slack(counts_of(waivers), old requests, is_checked, result, slack)
   }
 
-  claim every at: Size { result.used.of(at) == uses(result.waiver_of, at) }
-
   rivals = renumber(edit requests)
-  counts = rivals.map(at => @list[at].count)
+  counts = rivals.map(at => waivers.list[at].count)
   is_rival_checked = rivals.map(at => checked.has(at))
-  order = @by_priority(rivals, is_rival_checked, groups)
+  order = by_priority(waivers, rivals, is_rival_checked, groups)
   rival_of =
     choose_waivers(counts, requests, choose_requests(counts, requests), is_rival_checked, order)
   waiver_of = rival_of.map(choice => choice.map(rival => rivals[rival]))
-  proof best_among_all(@counts(), old requests, waiver_of, rivals, counts, requests, rival_of)
+  proof best_among_all(
+    counts_of(waivers),
+    old requests,
+    waiver_of,
+    rivals,
+    counts,
+    requests,
+    rival_of,
+  )
   proof slack_among_all(
-    @counts(),
+    counts_of(waivers),
     old requests,
     is_checked,
     waiver_of,
@@ -232,14 +65,7 @@ pub fn Waivers.share_out(
     is_rival_checked,
     rival_of,
   )
-  var used = Tally {}
-  for done, choice in waiver_of {
-    invariant every at: Size { used.of(at) == uses(waiver_of[..done], at) }
-
-    if choice is some(waiver) { used.counts.get_or_insert(waiver, 0) += 1 }
-  }
-
-  Shares { waiver_of, used }
+  waiver_of
 }
 
 // Returns the waivers that the requests name, and has them name each by its place in that list.
@@ -407,8 +233,8 @@ fn requests_by_waiver(counts: [Count], requests: [Request], chosen: [Size]) -> L
 // so it mustn't make a checked one look idle. Next are those that expect their findings, or another
 // could take one and have it reported as missing. Then come the more specific, those with a
 // message, those that last longest, and those that were listed first. Returns places in `rivals`.
-fn Waivers.by_priority(self, rivals: [Size], is_checked: [Bool], groups: Groups) -> List<Size> {
-  proved require is_checked.size == rivals.size and every at in rivals { at < @list.size }
+fn by_priority(waivers: Waivers, rivals: [Size], is_checked: [Bool], groups: Groups) -> List<Size> {
+  proved require is_checked.size == rivals.size and every at in rivals { at < waivers.list.size }
   claim has_checked_first(result, is_checked)
 
   var order = List.filled_by(rivals.size, rival => Size(rival))
@@ -416,10 +242,10 @@ fn Waivers.by_priority(self, rivals: [Size], is_checked: [Bool], groups: Groups)
     at = rivals[rival]
     (
       is_checked[rival],
-      @list[at].count is :exactly(_),
-      @scopes.list[at].specificity(groups),
-      @list[at].message is not none,
-      @list[at].end(),
+      waivers.list[at].count is :exactly(_),
+      waivers.scopes.list[at].specificity(groups),
+      waivers.list[at].message is not none,
+      waivers.list[at].end(),
       -at,
     )
   })
@@ -438,18 +264,13 @@ spec fn has_checked_first(order: [Size], is_checked: [Bool]) -> Bool {
     }
 }
 
-pub spec fn Waivers.are_positions(self, positions: Set<Size>) -> Bool {
-  every at: Size {
-    if positions.has(at) { at < @list.size }
-  }
-}
-
 // For each waiver, whether it's one of these.
-pub spec fn Waivers.marks(self, positions: Set<Size>) -> [Bool] {
-  range_list(0, @list.size).map(at => Size.of(at) is some(position) and positions.has(position))
+pub spec fn marks(waivers: Waivers, positions: Set<Size>) -> [Bool] {
+  range_list(0, waivers.list.size)
+    .map(at => Size.of(at) is some(position) and positions.has(position))
 }
 
-pub spec fn Waivers.counts(self) -> [Count] { @list.map(waiver => waiver.count) }
+pub spec fn counts_of(waivers: Waivers) -> [Count] { waivers.list.map(waiver => waiver.count) }
 
 // The requests name only these waivers, and a silent one names none.
 spec fn can_share(counts: [Count], requests: [Request]) -> Bool {
