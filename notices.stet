@@ -23,24 +23,32 @@ fn Policy.waiver_notices(
   self,
   used: Tally,
   found: Tally,
-  checked: Set<Size>,
+  checked_waivers: Set<Size>,
   today: Date,
 ) -> List<Notice> {
-  proved require @waivers.are_positions(checked)
+  proved require @waivers.are_positions(checked_waivers)
   claim every notice: Notice {
     result.has(notice)
       == (subject(notice) is some(at)
         and at < @waivers.list.size
-        and is_due_to(@waivers.list[at], used.of(at), found.of(at), checked.has(at), notice, today))
+        and is_due_to(
+          @waivers.list[at],
+          used.of(at),
+          found.of(at),
+          checked_waivers.has(at),
+          notice,
+          today,
+        ))
   }
 
   // No other waiver gets one of these notices.
-  var subjects = checked.keys() + @waivers.expired(today)
+  var subjects = checked_waivers.keys() + @waivers.expired(today)
   subjects.sort()
   subjects.dedup()
   prove every at: Size {
     subjects.has(at)
-      == (at < @waivers.list.size and (checked.has(at) or @waivers.list[at].has_expired(today)))
+      == (at < @waivers.list.size
+        and (checked_waivers.has(at) or @waivers.list[at].has_expired(today)))
   }
 
   var notices = List<Notice>()
@@ -54,7 +62,7 @@ fn Policy.waiver_notices(
             @waivers.list[earlier],
             used.of(earlier),
             found.of(earlier),
-            checked.has(earlier),
+            checked_waivers.has(earlier),
             notice,
             today,
           ))
@@ -86,15 +94,15 @@ fn Policy.waiver_notices(
 fn Policy.count_found(
   self,
   used: Tally,
-  checked: Set<Size>,
+  checked_waivers: Set<Size>,
   verdicts: [Verdict],
   today: Date,
 ) -> Tally {
-  proved require @waivers.are_positions(checked)
+  proved require @waivers.are_positions(checked_waivers)
   claim every at, waiver in @waivers.list {
     result.of(at)
       == used.of(at)
-        + if checked.has(at) and is_short(waiver, used.of(at), today) {
+        + if checked_waivers.has(at) and is_short(waiver, used.of(at), today) {
           @beyond_excuse(@waivers.scopes.list[at], verdicts)
         } else {
           0
@@ -102,7 +110,7 @@ fn Policy.count_found(
   }
 
   var found = copy used
-  short = checked.keys().filter(at => is_short(@waivers.list[at], used.of(at), today))
+  short = checked_waivers.keys().filter(at => is_short(@waivers.list[at], used.of(at), today))
   if short.is_empty() { return found }
 
   counts = @count_beyond_excuse(Scopes(short.map(at => @waivers.scopes.list[at])), verdicts)

@@ -17,7 +17,7 @@ import ./rules/levels { Settings }
 import ./rules/matching { is_marked, number_picked, uses }
 import ./rules/regions
 import ./rules/scopes { Scope, Scopes }
-import ./rules/sharing { Request, is_full, share_out }
+import ./rules/sharing { Offer, Request, is_full, offers_of, share_out }
 import ./rules/tally { Tally }
 import ./rules/waiver { is_short, was_checked }
 import ./rules/waiver_index { Waivers }
@@ -174,16 +174,9 @@ fn Policy.settle_in_order(self, run: [Finding], today: Date, checked: [Region]) 
   waiver_of = share_out(@waivers, requests, checked_waivers, @groups)
   verdicts = excuse(judged, waiver_of)
   prove @are_requests_of(verdicts, asked, today)
-  proof verdicts_are_best(self, verdicts, asked, waiver_of, today)
-  proof verdicts_have_slack(
-    self,
-    verdicts,
-    asked,
-    sharing.marks(@waivers, checked_waivers),
-    waiver_of,
-    today,
-    checked,
-  )
+  spec offers = offers_of(@waivers, checked_waivers)
+  proof verdicts_are_best(self, verdicts, asked, offers, waiver_of, today, checked)
+  proof verdicts_have_slack(self, verdicts, asked, offers, waiver_of, today, checked)
   used = Tally(waiver_of)
   found = @count_found(used, checked_waivers, verdicts, today)
   notices = @waiver_notices(used, found, checked_waivers, today)

@@ -17,16 +17,24 @@ spec fn Policy.are_requests_of(
   }
 }
 
+spec fn Policy.are_offers_of(self, offers: [Offer], checked: [Region]) -> Bool {
+  offers.size == @waivers.list.size and every at, waiver in @waivers.list {
+    offers[at].count == waiver.count and offers[at].is_checked == was_checked(waiver, checked)
+  }
+}
+
 proof fn verdicts_are_best(
   policy: Policy,
   verdicts: [Verdict],
   requests: [Request],
+  offers: [Offer],
   waiver_of: [Size?],
   today: Date,
+  checked: [Region],
 ) {
   require policy.are_requests_of(verdicts, requests, today) and waiver_of.size == verdicts.size
   require every at, verdict in verdicts { verdict.waiver == waiver_of[at] }
-  require sharing.is_best(sharing.counts_of(policy.waivers), requests, waiver_of)
+  require policy.are_offers_of(offers, checked) and sharing.is_best(offers, requests, waiver_of)
   claim every other: List<Size?> {
     if policy.could_share(verdicts, other, today) { policy.is_no_better(other, verdicts) }
   }
@@ -36,24 +44,20 @@ proof fn verdicts_have_slack(
   policy: Policy,
   verdicts: [Verdict],
   requests: [Request],
-  is_checked: [Bool],
+  offers: [Offer],
   waiver_of: [Size?],
   today: Date,
   checked: [Region],
 ) {
   require policy.are_requests_of(verdicts, requests, today) and waiver_of.size == verdicts.size
   require every at, verdict in verdicts { verdict.waiver == waiver_of[at] }
-  require is_checked.size == policy.waivers.list.size
-    and every at, waiver in policy.waivers.list { is_checked[at] == was_checked(waiver, checked) }
-
-  require any slack: List<Bool> {
-    sharing.is_slack(sharing.counts_of(policy.waivers), requests, is_checked, waiver_of, slack)
-  }
+  require policy.are_offers_of(offers, checked)
+  require any slack: List<Bool> { sharing.is_slack(offers, requests, waiver_of, slack) }
 
   claim any slack: List<Bool> { policy.is_slack(slack, verdicts, today, checked) }
 
   prove every slack: List<Bool> {
-    if sharing.is_slack(sharing.counts_of(policy.waivers), requests, is_checked, waiver_of, slack) {
+    if sharing.is_slack(offers, requests, waiver_of, slack) {
       policy.is_slack(slack, verdicts, today, checked)
     }
   }

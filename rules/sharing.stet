@@ -15,56 +15,49 @@ import ./waiver_index { Waivers }
 // A finding's severity before any waiver, and the waivers that may excuse it.
 pub data Request { severity: Severity, waivers: List<Size> }
 
+// What a waiver brings to a run: its count, and whether the run checked all of its region.
+pub data Offer { count: Count, is_checked: Bool }
+
+// The offer of every waiver. The code makes only those that a run could use.
+pub spec fn offers_of(waivers: Waivers, checked_waivers: Set<Size>) -> [Offer] {
+  claim result.size == waivers.list.size
+  claim every at, waiver in waivers.list {
+    result[at] == Offer { count: waiver.count, is_checked: checked_waivers.has(at) }
+  }
+
+  range_list(0, waivers.list.size).map(at => Offer {
+    count: waivers.list.get(at)?.count else :unlimited,
+    is_checked: Size.of(at) is some(position) and checked_waivers.has(position),
+  })
+}
+
 // Excuses as many requests as the waivers' counts allow, and returns the waiver of each. Only the
 // waivers that the requests name take part, under numbers of their own, so that the others cost no
-// time.
+// time. Those are the rivals.
 pub fn share_out(
   waivers: Waivers,
   take requests: List<Request>,
-  checked: Set<Size>,
+  checked_waivers: Set<Size>,
   groups: Groups,
 ) -> List<Size?> {
   // An importer's release would have to prove a `proved require` on a pub function all over again.
   require requests.all(
-    request => request.waivers.all(
-      waiver => waiver < waivers.list.size and request.severity != :silent
-    )
+    request => request.waivers.all(at => at < waivers.list.size and request.severity != :silent)
   )
-  spec is_checked = marks(waivers, checked)
+  spec all_offers = offers_of(waivers, checked_waivers)
 
-  claim allows(counts_of(waivers), old requests, result)
-  claim is_best(counts_of(waivers), old requests, result)
-  claim any slack: List<Bool> {
-    is_slack(counts_of(waivers), old requests, is_checked, result, slack)
-  }
+  claim allows(all_offers, old requests, result)
+  claim is_best(all_offers, old requests, result)
+  claim any slack: List<Bool> { is_slack(all_offers, old requests, result, slack) }
 
   rivals = renumber(edit requests)
-  counts = rivals.map(at => waivers.list[at].count)
-  is_rival_checked = rivals.map(at => checked.has(at))
-  order = by_priority(waivers, rivals, is_rival_checked, groups)
-  rival_of =
-    choose_waivers(counts, requests, choose_requests(counts, requests), is_rival_checked, order)
+  offers =
+    rivals.map(at => Offer { count: waivers.list[at].count, is_checked: checked_waivers.has(at) })
+  order = by_priority(waivers, rivals, offers, groups)
+  rival_of = choose_waivers(offers, requests, choose_requests(offers, requests), order)
   waiver_of = rival_of.map(choice => choice.map(rival => rivals[rival]))
-  proof best_among_all(
-    counts_of(waivers),
-    old requests,
-    waiver_of,
-    rivals,
-    counts,
-    requests,
-    rival_of,
-  )
-  proof slack_among_all(
-    counts_of(waivers),
-    old requests,
-    is_checked,
-    waiver_of,
-    rivals,
-    counts,
-    requests,
-    is_rival_checked,
-    rival_of,
-  )
+  proof best_among_all(all_offers, old requests, waiver_of, rivals, offers, requests, rival_of)
+  proof slack_among_all(all_offers, old requests, waiver_of, rivals, offers, requests, rival_of)
   waiver_of
 }
 
@@ -81,42 +74,42 @@ fn renumber(edit requests: List<Request>) -> List<Size> {
 type Chosen { list: List<Size>, example: ProofOnly<List<Size?>>, scarce: ProofOnly<List<Bool>> }
 
 // Offers each request a waiver in turn, and chooses it if that costs no earlier one its waiver.
-fn choose_requests(counts: [Count], requests: [Request]) -> Chosen {
-  proved require can_share(counts, requests)
-  claim is_possible(counts, requests, result)
-    and are_scarce(counts, requests, result.list, result.scarce)
+fn choose_requests(offers: [Offer], requests: [Request]) -> Chosen {
+  proved require can_share(offers, requests)
+  claim is_possible(offers, requests, result)
+    and are_scarce(offers, requests, result.list, result.scarce)
   claim every other: List<Size?> {
-    if allows(counts, requests, other) { number_picked(other) <= number_picked(result.example) }
+    if allows(offers, requests, other) { number_picked(other) <= number_picked(result.example) }
   }
 
   claim every at, request in requests {
     request.severity == :silent
       or result.list.has(at)
-      or is_crowded_out(counts, requests, at, result.list)
+      or is_crowded_out(offers, requests, at, result.list)
   }
 
-  limits = counts.map(count => count.limit(requests.size))
+  limits = offers.map(offer => offer.count.limit(requests.size))
   var matching = Matching(requests.map(request => request.waivers), limits), chosen = List<Size>()
   order = by_need(requests)
   for done, at in order {
-    invariant matching.is_at_rest() and is_matched_by(counts, requests, matching, chosen)
+    invariant matching.is_at_rest() and is_matched_by(offers, requests, matching, chosen)
     invariant every earlier in chosen { order[..done].has(earlier) }
     invariant every earlier in order[..done] {
       chosen.has(earlier)
-        or (matching.is_stuck(earlier) and is_crowded_out(counts, requests, earlier, chosen))
+        or (matching.is_stuck(earlier) and is_crowded_out(offers, requests, earlier, chosen))
     }
 
     prove every earlier in chosen { comes_before(requests, earlier, at) }
     if matching.serve(at) {
       chosen.push(at)
     } else {
-      proof stuck_is_crowded_out(counts, requests, matching, chosen, at)
+      proof stuck_is_crowded_out(offers, requests, matching, chosen, at)
     }
   }
 
-  proof example_is_allowed(counts, requests, matching, chosen)
-  proof example_is_largest(counts, requests, matching, chosen)
-  proof contested_are_scarce(counts, requests, matching, chosen)
+  proof example_is_allowed(offers, requests, matching, chosen)
+  proof example_is_largest(offers, requests, matching, chosen)
+  proof contested_are_scarce(offers, requests, matching, chosen)
   Chosen {
     list: chosen,
     example: proof_only(resources_held(matching)),
@@ -154,74 +147,70 @@ fn with_severity(requests: [Request], severity: Severity) -> List<Size> {
 // with the lowest priority. Every chosen request gets a waiver, since each matching is a maximum
 // one. No waiver loses by the others' being left out (the Mendelsohn-Dulmage theorem).
 fn choose_waivers(
-  counts: [Count],
+  offers: [Offer],
   requests: [Request],
   chosen: Chosen,
-  is_checked: [Bool],
   order: [Size],
 ) -> List<Size?> {
-  proved require can_share(counts, requests) and is_possible(counts, requests, chosen)
-  proved require are_scarce(counts, requests, chosen.list, chosen.scarce)
-    and is_checked.size == counts.size
-  proved require has_checked_first(order, is_checked)
-  claim allows(counts, requests, result)
-  claim any slack: List<Bool> { is_slack(counts, requests, is_checked, result, slack) }
+  proved require can_share(offers, requests) and is_possible(offers, requests, chosen)
+  proved require are_scarce(offers, requests, chosen.list, chosen.scarce)
+  proved require has_checked_first(order, offers)
+  claim allows(offers, requests, result)
+  claim any slack: List<Bool> { is_slack(offers, requests, result, slack) }
   claim every at, waiver in result { (waiver is not none) == chosen.list.has(at) }
   claim number_picked(result) == number_picked(chosen.example)
 
   var matching =
-    Matching(requests_by_waiver(counts, requests, chosen.list), List.filled(requests.size, Size(1)))
+    Matching(requests_by_waiver(offers, requests, chosen.list), List.filled(requests.size, Size(1)))
   spec var after_checked = matching
   for done, waiver in order {
     invariant matching.is_at_rest()
     invariant every other in order[..done] {
       matching.is_stuck(other)
-        or share(matching.holders, other) == counts[other].limit(requests.size)
+        or share(matching.holders, other) == offers[other].count.limit(requests.size)
     }
 
-    invariant every other in 0..counts.size {
+    invariant every other in 0..offers.size {
       share(matching.holders, other)
-        <= if order[..done].has(other) { counts[other].limit(requests.size) } else { 0 }
+        <= if order[..done].has(other) { offers[other].count.limit(requests.size) } else { 0 }
     }
 
     invariant after_checked.is_at_rest()
       and after_checked.choices == matching.choices
       and after_checked.capacity == matching.capacity
-    invariant every other, is_first in is_checked {
+    invariant every other, offer in offers {
       share(after_checked.holders, other)
-        == if is_first { share(matching.holders, other) } else { 0 }
+        == if offer.is_checked { share(matching.holders, other) } else { 0 }
     }
 
     invariant every other in order[..done] {
-      not is_checked[other]
+      not offers[other].is_checked
         or after_checked.is_stuck(other)
-        or share(matching.holders, other) == counts[other].limit(requests.size)
+        or share(matching.holders, other) == offers[other].count.limit(requests.size)
     }
 
-    matching.serve_up_to(waiver, counts[waiver].limit(requests.size))
-    spec after_checked = if is_checked[waiver] { matching } else { after_checked }
+    matching.serve_up_to(waiver, offers[waiver].count.limit(requests.size))
+    spec after_checked = if offers[waiver].is_checked { matching } else { after_checked }
   }
 
   waiver_of = matching.holders.map(holders => holders.first())
-  prove every waiver in 0..counts.size {
+  prove every waiver in 0..offers.size {
     uses(waiver_of, waiver) == share(matching.holders, waiver)
   } by {
     first_holders(matching.holders, waiver_of, waiver)
   }
 
-  proof all_chosen_are_excused(counts, requests, chosen, matching, waiver_of)
-  proof checked_have_slack(
-    counts, requests, chosen.list, chosen.scarce, is_checked, after_checked, waiver_of,
-  )
+  proof all_chosen_are_excused(offers, requests, chosen, matching, waiver_of)
+  proof checked_have_slack(offers, requests, chosen.list, chosen.scarce, after_checked, waiver_of)
   waiver_of
 }
 
 // For each waiver, the chosen requests that it may excuse.
-fn requests_by_waiver(counts: [Count], requests: [Request], chosen: [Size]) -> List<List<Size>> {
-  proved require can_share(counts, requests) and every at in chosen { at < requests.size }
-  claim are_choices_of(counts, requests, chosen, result)
+fn requests_by_waiver(offers: [Offer], requests: [Request], chosen: [Size]) -> List<List<Size>> {
+  proved require can_share(offers, requests) and every at in chosen { at < requests.size }
+  claim are_choices_of(offers, requests, chosen, result)
 
-  var choices = List.filled(counts.size, List<Size>())
+  var choices = List.filled(offers.size, List<Size>())
   for at in chosen {
     for waiver in requests[at].waivers { choices[waiver].push(at) }
   }
@@ -233,15 +222,15 @@ fn requests_by_waiver(counts: [Count], requests: [Request], chosen: [Size]) -> L
 // so it mustn't make a checked one look idle. Next are those that expect their findings, or another
 // could take one and have it reported as missing. Then come the more specific, those with a
 // message, those that last longest, and those that were listed first. Returns places in `rivals`.
-fn by_priority(waivers: Waivers, rivals: [Size], is_checked: [Bool], groups: Groups) -> List<Size> {
-  proved require is_checked.size == rivals.size and every at in rivals { at < waivers.list.size }
-  claim has_checked_first(result, is_checked)
+fn by_priority(waivers: Waivers, rivals: [Size], offers: [Offer], groups: Groups) -> List<Size> {
+  proved require offers.size == rivals.size and every at in rivals { at < waivers.list.size }
+  claim has_checked_first(result, offers)
 
   var order = List.filled_by(rivals.size, rival => Size(rival))
   order.sort_by(rival => {
     at = rivals[rival]
     (
-      is_checked[rival],
+      offers[rival].is_checked,
       waivers.list[at].count is :exactly(_),
       waivers.scopes.list[at].specificity(groups),
       waivers.list[at].message is not none,
@@ -255,44 +244,38 @@ fn by_priority(waivers: Waivers, rivals: [Size], is_checked: [Bool], groups: Gro
 }
 
 // `order` has each waiver once, and the checked ones before the others.
-spec fn has_checked_first(order: [Size], is_checked: [Bool]) -> Bool {
-  (every at in order { at < is_checked.size })
+spec fn has_checked_first(order: [Size], offers: [Offer]) -> Bool {
+  (every at in order { at < offers.size })
     and order.all_distinct(at => at)
-    and (every at in 0..is_checked.size { order.has(at) })
+    and (every at in 0..offers.size { order.has(at) })
     and every later in 0..order.size {
-      every earlier in 0..later { is_checked[order[earlier]] or not is_checked[order[later]] }
+      every earlier in 0..later {
+        offers[order[earlier]].is_checked or not offers[order[later]].is_checked
+      }
     }
 }
 
-// For each waiver, whether it's one of these.
-pub spec fn marks(waivers: Waivers, positions: Set<Size>) -> [Bool] {
-  range_list(0, waivers.list.size)
-    .map(at => Size.of(at) is some(position) and positions.has(position))
-}
-
-pub spec fn counts_of(waivers: Waivers) -> [Count] { waivers.list.map(waiver => waiver.count) }
-
 // The requests name only these waivers, and a silent one names none.
-spec fn can_share(counts: [Count], requests: [Request]) -> Bool {
+spec fn can_share(offers: [Offer], requests: [Request]) -> Bool {
   every request in requests {
-    every waiver in request.waivers { waiver < counts.size and request.severity != :silent }
+    every waiver in request.waivers { waiver < offers.size and request.severity != :silent }
   }
 }
 
 // Each request has one of its own waivers or none, and no waiver excuses more than its count.
-pub spec fn allows(counts: [Count], requests: [Request], waiver_of: [Size?]) -> Bool {
+pub spec fn allows(offers: [Offer], requests: [Request], waiver_of: [Size?]) -> Bool {
   waiver_of.size == requests.size
     and (every at, request in requests {
       if waiver_of[at] is some(waiver) { request.waivers.has(waiver) }
     })
-    and every at, count in counts {
-      if count is :up_to(limit) | :exactly(limit) { uses(waiver_of, at) <= limit }
+    and every at, offer in offers {
+      if offer.count is :up_to(limit) | :exactly(limit) { uses(waiver_of, at) <= limit }
     }
 }
 
-pub spec fn is_best(counts: [Count], requests: [Request], waiver_of: [Size?]) -> Bool {
+pub spec fn is_best(offers: [Offer], requests: [Request], waiver_of: [Size?]) -> Bool {
   every other: List<Size?> {
-    if allows(counts, requests, other) { is_no_better(requests, other, waiver_of) }
+    if allows(offers, requests, other) { is_no_better(requests, other, waiver_of) }
   }
 }
 
@@ -313,19 +296,18 @@ pub spec fn is_no_better(requests: [Request], other: [Size?], waiver_of: [Size?]
 // `slack` marks some checked waivers, and every other checked one is full. The marked ones excuse
 // all the requests that any of them could, so they need none of their spare room.
 pub spec fn is_slack(
-  counts: [Count],
+  offers: [Offer],
   requests: [Request],
-  is_checked: [Bool],
   waiver_of: [Size?],
   slack: [Bool],
 ) -> Bool {
-  slack.size == is_checked.size == counts.size
+  slack.size == offers.size
     and waiver_of.size == requests.size
-    and (every at, count in counts {
+    and (every at, offer in offers {
       if slack[at] {
-        is_checked[at]
+        offer.is_checked
       } else {
-        not is_checked[at] or is_full(count, uses(waiver_of, at), requests.size)
+        not offer.is_checked or is_full(offer.count, uses(waiver_of, at), requests.size)
       }
     })
     and every at, request in requests {

@@ -16,10 +16,10 @@ spec fn are_renumbered(requests: [Request], renumbered: [Request], rivals: [Size
     }
 }
 
-// `narrow` has the item of `wide` for each of the rivals.
-spec fn are_picked<T: Exact>(wide: [T], narrow: [T], rivals: [Size]) -> Bool {
-  narrow.size == rivals.size
-    and every rival, at in rivals { at < wide.size and identical(wide[at], narrow[rival]) }
+// `rival_offers` has the offer of each of the rivals.
+spec fn are_picked(offers: [Offer], rival_offers: [Offer], rivals: [Size]) -> Bool {
+  rival_offers.size == rivals.size
+    and every rival, at in rivals { at < offers.size and offers[at] == rival_offers[rival] }
 }
 
 // These are one sharing, by the waivers' own positions and by their places in `rivals`.
@@ -41,42 +41,42 @@ proof fn same_uses(waiver_of: [Size?], rival_of: [Size?], rivals: [Size]) {
 }
 
 proof fn allowed_alike(
-  counts: [Count],
+  offers: [Offer],
   requests: [Request],
   waiver_of: [Size?],
   rivals: [Size],
-  rival_counts: [Count],
+  rival_offers: [Offer],
   renumbered: [Request],
   rival_of: [Size?],
 ) {
-  require are_renumbered(requests, renumbered, rivals) and are_picked(counts, rival_counts, rivals)
+  require are_renumbered(requests, renumbered, rivals) and are_picked(offers, rival_offers, rivals)
   require are_same_sharing(waiver_of, rival_of, rivals)
-  claim allows(counts, requests, waiver_of) == allows(rival_counts, renumbered, rival_of)
+  claim allows(offers, requests, waiver_of) == allows(rival_offers, renumbered, rival_of)
 }
 
 proof fn best_among_all(
-  counts: [Count],
+  offers: [Offer],
   requests: [Request],
   waiver_of: [Size?],
   rivals: [Size],
-  rival_counts: [Count],
+  rival_offers: [Offer],
   renumbered: [Request],
   rival_of: [Size?],
 ) {
-  require are_renumbered(requests, renumbered, rivals) and are_picked(counts, rival_counts, rivals)
+  require are_renumbered(requests, renumbered, rivals) and are_picked(offers, rival_offers, rivals)
   require are_same_sharing(waiver_of, rival_of, rivals) and requests.size <= 1 << 48
-  require allows(rival_counts, renumbered, rival_of) and is_best(rival_counts, renumbered, rival_of)
-  claim allows(counts, requests, waiver_of) and is_best(counts, requests, waiver_of)
+  require allows(rival_offers, renumbered, rival_of) and is_best(rival_offers, renumbered, rival_of)
+  claim allows(offers, requests, waiver_of) and is_best(offers, requests, waiver_of)
 
-  allowed_alike(counts, requests, waiver_of, rivals, rival_counts, renumbered, rival_of)
+  allowed_alike(offers, requests, waiver_of, rivals, rival_offers, renumbered, rival_of)
   same_uses(waiver_of, rival_of, rivals)
   prove every other: List<Size?> {
-    if allows(counts, requests, other) { is_no_better(requests, other, waiver_of) }
+    if allows(offers, requests, other) { is_no_better(requests, other, waiver_of) }
   } by {
     // Any other sharing uses only rivals too, so it was among those that this one beat.
     narrow = other.map(choice => if choice is some(at) { rivals.find(at) } else { none })
     prove are_same_sharing(other, narrow, rivals)
-    allowed_alike(counts, requests, other, rivals, rival_counts, renumbered, narrow)
+    allowed_alike(offers, requests, other, rivals, rival_offers, renumbered, narrow)
     same_uses(other, narrow, rivals)
     prove is_no_better(renumbered, narrow, rival_of)
   }
@@ -84,39 +84,33 @@ proof fn best_among_all(
 
 // A checked waiver that no request names is slack, since it could excuse nothing.
 proof fn slack_among_all(
-  counts: [Count],
+  offers: [Offer],
   requests: [Request],
-  is_checked: [Bool],
   waiver_of: [Size?],
   rivals: [Size],
-  rival_counts: [Count],
+  rival_offers: [Offer],
   renumbered: [Request],
-  is_rival_checked: [Bool],
   rival_of: [Size?],
 ) {
-  require are_renumbered(requests, renumbered, rivals) and are_picked(counts, rival_counts, rivals)
-  require are_same_sharing(waiver_of, rival_of, rivals)
-    and counts.size == is_checked.size <= 1 << 48
-  require are_picked(is_checked, is_rival_checked, rivals)
-  require any slack: List<Bool> {
-    is_slack(rival_counts, renumbered, is_rival_checked, rival_of, slack)
-  }
+  require are_renumbered(requests, renumbered, rivals) and are_picked(offers, rival_offers, rivals)
+  require are_same_sharing(waiver_of, rival_of, rivals) and offers.size <= 1 << 48
+  require any slack: List<Bool> { is_slack(rival_offers, renumbered, rival_of, slack) }
 
-  claim any slack: List<Bool> { is_slack(counts, requests, is_checked, waiver_of, slack) }
+  claim any slack: List<Bool> { is_slack(offers, requests, waiver_of, slack) }
 
   prove every narrow: List<Bool> {
-    if is_slack(rival_counts, renumbered, is_rival_checked, rival_of, narrow) {
-      is_slack(counts, requests, is_checked, waiver_of, widened(narrow, is_checked, rivals))
+    if is_slack(rival_offers, renumbered, rival_of, narrow) {
+      is_slack(offers, requests, waiver_of, widened(narrow, offers, rivals))
     }
   }
 }
 
-spec fn widened(narrow: [Bool], is_checked: [Bool], rivals: [Size]) -> [Bool] {
-  claim result.size == is_checked.size
+spec fn widened(narrow: [Bool], offers: [Offer], rivals: [Size]) -> [Bool] {
+  claim result.size == offers.size
 
-  range_list(0, is_checked.size).map(at => if rivals.find_where(each => each == at) is some(rival) {
+  range_list(0, offers.size).map(at => if rivals.find_where(each => each == at) is some(rival) {
     narrow.get(rival) == true
   } else {
-    is_checked.get(at) == true
+    offers.get(at)?.is_checked == true
   })
 }

@@ -3,9 +3,9 @@
 part of sharing
 
 // Any way to excuse this request leaves out a chosen one that comes before it.
-spec fn is_crowded_out(counts: [Count], requests: [Request], at: Size, chosen: [Size]) -> Bool {
+spec fn is_crowded_out(offers: [Offer], requests: [Request], at: Size, chosen: [Size]) -> Bool {
   every other: List<Size?> {
-    if allows(counts, requests, other) and at < other.size and other[at] is not none {
+    if allows(offers, requests, other) and at < other.size and other[at] is not none {
       any earlier in chosen {
         comes_before(requests, earlier, at) and other[earlier] is none
       }
@@ -13,22 +13,22 @@ spec fn is_crowded_out(counts: [Count], requests: [Request], at: Size, chosen: [
   }
 }
 
-spec fn is_possible(counts: [Count], requests: [Request], chosen: Chosen) -> Bool {
-  allows(counts, requests, chosen.example)
+spec fn is_possible(offers: [Offer], requests: [Request], chosen: Chosen) -> Bool {
+  allows(offers, requests, chosen.example)
     and (every at in chosen.list { at < requests.size })
     and every at, waiver in chosen.example { (waiver is not none) == chosen.list.has(at) }
 }
 
 // In the first matching, requests take waivers, and those that have one are the chosen.
 spec fn is_matched_by(
-  counts: [Count],
+  offers: [Offer],
   requests: [Request],
   matching: Matching,
   chosen: [Size],
 ) -> Bool {
   matching.choices.size == requests.size
-    and matching.capacity.size == counts.size
-    and (every at, count in counts { matching.capacity[at] == count.limit(requests.size) })
+    and matching.capacity.size == offers.size
+    and (every at, offer in offers { matching.capacity[at] == offer.count.limit(requests.size) })
     and (every at in chosen { at < requests.size })
     and every at, request in requests {
       matching.choices[at] == request.waivers and share(matching.holders, at) == Int(chosen.has(at))
@@ -36,20 +36,20 @@ spec fn is_matched_by(
 }
 
 proof fn stuck_is_crowded_out(
-  counts: [Count],
+  offers: [Offer],
   requests: [Request],
   matching: Matching,
   chosen: [Size],
   at: Size,
 ) {
-  require is_matched_by(counts, requests, matching, chosen)
+  require is_matched_by(offers, requests, matching, chosen)
     and matching.is_at_rest()
     and matching.is_stuck(at)
   require every earlier in chosen { comes_before(requests, earlier, at) }
-  claim is_crowded_out(counts, requests, at, chosen)
+  claim is_crowded_out(offers, requests, at, chosen)
 
   prove every other: List<Size?> {
-    if allows(counts, requests, other) and every earlier in chosen { other[earlier] is not none } {
+    if allows(offers, requests, other) and every earlier in chosen { other[earlier] is not none } {
       other[at] is none
     }
   } by {
@@ -73,15 +73,15 @@ spec fn resources_held(matching: Matching) -> [Size?] {
 }
 
 proof fn example_is_allowed(
-  counts: [Count],
+  offers: [Offer],
   requests: [Request],
   matching: Matching,
   chosen: [Size],
 ) {
-  require is_matched_by(counts, requests, matching, chosen)
+  require is_matched_by(offers, requests, matching, chosen)
 
   spec example = resources_held(matching)
-  claim allows(counts, requests, example)
+  claim allows(offers, requests, example)
   claim every at, waiver in example { (waiver is not none) == chosen.has(at) }
 
   prove every waiver, takers in matching.holders { uses(example, waiver) <= takers.size } by {
@@ -90,22 +90,22 @@ proof fn example_is_allowed(
 }
 
 proof fn example_is_largest(
-  counts: [Count],
+  offers: [Offer],
   requests: [Request],
   matching: Matching,
   chosen: [Size],
 ) {
-  require is_matched_by(counts, requests, matching, chosen) and matching.is_at_rest()
+  require is_matched_by(offers, requests, matching, chosen) and matching.is_at_rest()
   require every at, request in requests {
     request.waivers.is_empty() or chosen.has(at) or matching.is_stuck(at)
   }
 
   claim every other: List<Size?> {
-    if allows(counts, requests, other) {
+    if allows(offers, requests, other) {
       number_picked(other) <= number_picked(resources_held(matching))
     }
   } by {
-    example_is_allowed(counts, requests, matching, chosen)
+    example_is_allowed(offers, requests, matching, chosen)
     no_way_serves_more(matching, other, resources_held(matching))
   }
 }
@@ -123,12 +123,12 @@ proof fn uses_at_most(picks: [Size?], wanted: Int, takers: [Size]) {
 
 // In the second matching, waivers take requests. Each may take the chosen ones that it can excuse.
 spec fn are_choices_of(
-  counts: [Count],
+  offers: [Offer],
   requests: [Request],
   chosen: [Size],
   choices: [List<Size>],
 ) -> Bool {
-  choices.size == counts.size
+  choices.size == offers.size
     and (every waiver, list in choices {
       every at in list {
         at < requests.size and chosen.has(at) and requests[at].waivers.has(waiver)
@@ -143,19 +143,19 @@ spec fn are_choices_of(
 
 // The second matching gives out as many requests as the example does, and only chosen ones.
 proof fn all_chosen_are_excused(
-  counts: [Count],
+  offers: [Offer],
   requests: [Request],
   chosen: Chosen,
   matching: Matching,
   waiver_of: [Size?],
 ) {
-  require is_possible(counts, requests, chosen)
-    and are_choices_of(counts, requests, chosen.list, matching.choices)
+  require is_possible(offers, requests, chosen)
+    and are_choices_of(offers, requests, chosen.list, matching.choices)
   require matching.is_at_rest() and matching.holders.size == waiver_of.size == requests.size
   require every capacity in matching.capacity { capacity == 1 }
   require every at, takers in matching.holders { waiver_of[at] == takers.first() }
-  require every at, count in counts {
-    matching.is_stuck(at) or share(matching.holders, at) == count.limit(requests.size)
+  require every at, offer in offers {
+    matching.is_stuck(at) or share(matching.holders, at) == offer.count.limit(requests.size)
   }
 
   claim every at, waiver in waiver_of { (waiver is not none) == chosen.list.has(at) }

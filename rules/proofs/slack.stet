@@ -14,26 +14,26 @@ spec fn excuses_just(waiver_of: [Size?], chosen: [Size]) -> Bool {
 
 // The requests that weren't chosen could use only these waivers. However the chosen are excused,
 // these are full, of requests that could use no others.
-spec fn are_scarce(counts: [Count], requests: [Request], chosen: [Size], scarce: [Bool]) -> Bool {
-  scarce.size == counts.size
+spec fn are_scarce(offers: [Offer], requests: [Request], chosen: [Size], scarce: [Bool]) -> Bool {
+  scarce.size == offers.size
     and (every at, request in requests { chosen.has(at) or needs_only(request, scarce) })
     and every other: List<Size?> {
-      if allows(counts, requests, other) and excuses_just(other, chosen) {
-        are_filled(counts, requests, other, scarce)
+      if allows(offers, requests, other) and excuses_just(other, chosen) {
+        are_filled(offers, requests, other, scarce)
       }
     }
 }
 
 spec fn are_filled(
-  counts: [Count],
+  offers: [Offer],
   requests: [Request],
   waiver_of: [Size?],
   scarce: [Bool],
 ) -> Bool {
-  scarce.size == counts.size
+  scarce.size == offers.size
     and waiver_of.size == requests.size
-    and (every at, count in counts {
-      not scarce[at] or is_full(count, uses(waiver_of, at), requests.size)
+    and (every at, offer in offers {
+      not scarce[at] or is_full(offer.count, uses(waiver_of, at), requests.size)
     })
     and every at, request in requests {
       not is_marked(scarce, waiver_of[at]) or needs_only(request, scarce)
@@ -41,21 +41,21 @@ spec fn are_filled(
 }
 
 proof fn contested_are_scarce(
-  counts: [Count],
+  offers: [Offer],
   requests: [Request],
   matching: Matching,
   chosen: [Size],
 ) {
-  require is_matched_by(counts, requests, matching, chosen) and matching.is_at_rest()
+  require is_matched_by(offers, requests, matching, chosen) and matching.is_at_rest()
   require every at, request in requests {
     request.waivers.is_empty() or chosen.has(at) or matching.is_stuck(at)
   }
 
-  claim are_scarce(counts, requests, chosen, matching.contested())
+  claim are_scarce(offers, requests, chosen, matching.contested())
 
   prove every other: List<Size?> {
-    if allows(counts, requests, other) and excuses_just(other, chosen) {
-      are_filled(counts, requests, other, matching.contested())
+    if allows(offers, requests, other) and excuses_just(other, chosen) {
+      are_filled(offers, requests, other, matching.contested())
     }
   } by {
     no_way_frees_room(matching, other)
@@ -64,33 +64,34 @@ proof fn contested_are_scarce(
 
 // `early` is the second matching as it was when the checked waivers had all been served.
 proof fn checked_have_slack(
-  counts: [Count],
+  offers: [Offer],
   requests: [Request],
   chosen: [Size],
   scarce: [Bool],
-  is_checked: [Bool],
   early: Matching,
   waiver_of: [Size?],
 ) {
-  require are_scarce(counts, requests, chosen, scarce) and is_checked.size == counts.size
-  require allows(counts, requests, waiver_of) and excuses_just(waiver_of, chosen)
-  require early.is_at_rest() and are_choices_of(counts, requests, chosen, early.choices)
+  require are_scarce(offers, requests, chosen, scarce)
+  require allows(offers, requests, waiver_of) and excuses_just(waiver_of, chosen)
+  require early.is_at_rest() and are_choices_of(offers, requests, chosen, early.choices)
   require early.capacity.size == requests.size
     and every capacity in early.capacity { capacity == 1 }
-  require every at in 0..counts.size {
-    share(early.holders, at) == if is_checked[at] { uses(waiver_of, at) } else { 0 }
+  require every at in 0..offers.size {
+    share(early.holders, at) == if offers[at].is_checked { uses(waiver_of, at) } else { 0 }
   }
 
-  require every at, count in counts {
-    not is_checked[at] or early.is_stuck(at) or is_full(count, uses(waiver_of, at), requests.size)
+  require every at, offer in offers {
+    not offer.is_checked
+      or early.is_stuck(at)
+      or is_full(offer.count, uses(waiver_of, at), requests.size)
   }
 
-  claim any slack: List<Bool> { is_slack(counts, requests, is_checked, waiver_of, slack) }
+  claim any slack: List<Bool> { is_slack(offers, requests, waiver_of, slack) }
 
-  positions = range_list(0, is_checked.size)
-  stuck = positions.map(at => is_checked[at] and early.is_stuck(at))
+  positions = range_list(0, offers.size)
+  stuck = positions.map(at => offers[at].is_checked and early.is_stuck(at))
   first = early.holders.map(holders => holders.first())
-  prove every at in 0..is_checked.size { uses(first, at) == share(early.holders, at) } by {
+  prove every at in 0..offers.size { uses(first, at) == share(early.holders, at) } by {
     first_holders(early.holders, first, at)
   }
 
@@ -102,5 +103,5 @@ proof fn checked_have_slack(
 
   same_picks_are_marked(first, waiver_of, stuck)
   slack = positions.map(at => stuck[at] and not scarce[at])
-  prove is_slack(counts, requests, is_checked, waiver_of, slack)
+  prove is_slack(offers, requests, waiver_of, slack)
 }
