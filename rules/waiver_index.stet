@@ -3,7 +3,7 @@
 import time { Date }
 import ./codes { Groups }
 import ./findings { Finding }
-import ./paths { ByPath }
+import ./by_path as paths { ByPath }
 import ./regions { Region, is_spelled_within }
 import ./scopes { Scope, Scopes }
 import ./waiver { Waiver, was_checked }
