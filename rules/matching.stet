@@ -109,7 +109,7 @@ type Step { taker: Size, gives_up: Place?, choices_left: Size }
 // A resource that a search has reached, and the step whose taker could use it.
 type Visit { resource: Size, by_step: Size, slots_left: Size }
 
-// A position in a circle, and how many times it has been all the way round.
+// A position in a list that wraps around. Each time that it passes the end is one lap.
 type Cursor { at: Size = 0, laps: u64 = 0 }
 
 type Place { resource: Size, slot: Size, to_step: Size }
@@ -232,8 +232,14 @@ fn Matching.find_way(edit self, taker: Size) -> Search? {
   none
 }
 
+// Queues a step or a visit that has more to look at, behind those whose cursors have done fewer
+// laps.
+//
 // Only a search that fails can mark a dead end for good, and where there's just enough room, none
-// does. So whatever the searches have been all through waits for what they've tried less often.
+// fails. Each search would then go through the same dead ends again. But cursors keep their laps
+// from one search to the next, so a dead end soon has more laps than a list that no search has got
+// to the end of, and waits behind it. The order changes how soon a way is found, and which one, but
+// never whether.
 fn Matching.queue(self, edit turns: Turns, search: Search, turn: Turn) {
   proved require @is_sound(search) and not turns.has(turn) and match turn {
     :step(at) => at < search.steps.size

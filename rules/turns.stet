@@ -1,4 +1,7 @@
 // The queue of what a search for room has still to look at.
+//
+// Each turn looks at the next item of one list, which is a taker's choices or a resource's holders.
+// Its laps are how many times all the searches so far have been through the whole of that list.
 
 // A position in a search's steps or visits.
 pub type Turn = step(Size) | visit(Size)
