@@ -93,7 +93,7 @@ fn Policy.name(self, rule: Rule) -> Text {
 }
 
 fn rule_text(action: Str, region: Region, source: Str) -> Text {
-  place = if region.path.is_empty() and region.lines is none { "everywhere" } else { "in {region}" }
+  place = if regions.is_everywhere(region) { "everywhere" } else { "in {region}" }
   origin = if source.is_empty() { "" } else { " ({source})" }
   "'{action} {place}'{origin}"
 }

@@ -1,4 +1,4 @@
-// Where a finding is, and the regions that settings and waivers apply to.
+// Where a finding is, and the regions that settings, caps and waivers apply to.
 
 // One line of a file. Paths are cleaned as they come in, so that "./src//a.c" can't slip past a
 // rule for "src".
@@ -15,39 +15,50 @@ Location is Shown {
 // A range of lines that includes both ends.
 pub data Lines { first: Size, last: Size }
 
-// A folder with all that's below it, a file, or some lines of a file. The empty path is
-// everywhere, and "." is the folder that relative paths start from.
+// Everywhere, a folder with all that's below it, a file, or some lines of a file. "." is the folder
+// that relative paths start from.
+//
+// A region that's made from an empty path is blank. With no lines, it has every path, as everywhere
+// does. But in a run's list of what was checked it's no place, since a tool that splits its files
+// at line feeds gets one by accident. So `Region("")` isn't equal to `Region.everywhere()`.
 pub type Region {
   pub readonly path: Text,
   pub readonly lines: Lines?,
-  // This tells `Region.everywhere()` from a path that may have been empty by accident.
-  is_from_path: Bool = true,
+  internal readonly is_blank: Bool,
 }
+  // Only `Region.everywhere()` has an empty path without being blank.
+  claim @is_blank == @path.is_empty() or (@path.is_empty() and @lines is none)
 
 Region is Equal
 
-pub fn Region.everywhere() -> Region { Region { path: "", lines: none, is_from_path: false } }
+pub fn Region.everywhere() -> Region { Region { path: "", lines: none, is_blank: false } }
 
 // A folder or a whole file.
-pub fn Region.new(path: Str) -> Region { Region { path: clean(path), lines: none } }
+pub fn Region.new(path: Str) -> Region { at_clean_path(clean(path), none) }
 
 pub fn Region.of_lines(path: Str, first: Size, last: Size) -> Region {
-  Region { path: clean(path), lines: Lines { first, last } }
+  at_clean_path(clean(path), Lines { first, last })
 }
 
 // The file or folder that a location is in, with all of its lines.
-pub fn whole_path(location: Location) -> Region { Region { path: location.path, lines: none } }
+pub fn whole_path(location: Location) -> Region { at_clean_path(location.path, none) }
+
+fn at_clean_path(take path: Text, lines: Lines?) -> Region {
+  Region { is_blank: path.is_empty(), path, lines }
+}
+
+// Whether a region has every location, whether or not it's blank. A `pub` method would be one of
+// the package's public names, so this isn't a method.
+pub fn is_everywhere(region: Region) -> Bool { region.path.is_empty() and region.lines is none }
 
 Region is Shown {
   fn text(self) -> Text {
-    lines = @lines else return if @path.is_empty() { "the whole project" } else { @path }
+    if is_everywhere(self) { return "the whole project" }
+    lines = @lines else return @path
     if lines.first == lines.last { return "{@path}:{lines.first}" }
     "{@path}:{lines.first}-{lines.last}"
   }
 }
-
-// A tool that splits a list of files at line feeds gets an empty path, where it checked nothing.
-internal fn Region.is_blank(self) -> Bool { @path.is_empty() and self != Region.everywhere() }
 
 pub fn Region.has(self, location: Location) -> Bool {
   claim if result { is_spelled_within(location.path, @prefix()) }
@@ -79,11 +90,11 @@ internal fn Region.overlaps(self, other: Region) -> Bool {
 pub fn lies_within(inner: Region, outer: Region) -> Bool {
   claim if result { is_spelled_within(inner.path, outer.prefix()) }
 
+  // Everywhere is more than any folder, though a location with an empty path is in ".".
+  if is_everywhere(inner) { return is_everywhere(outer) }
   match (inner.lines, outer.lines) {
     (some(a), some(b)) => b.first <= a.first and a.last <= b.last and inner.path == outer.path
     (none, some(_)) => false
-    // Everywhere is more than any folder, though a location with an empty path is in ".".
-    (none, none) if inner.path.is_empty() => outer.path.is_empty()
     (_, none) => is_within(inner.path, outer.path)
   }
 }
@@ -97,8 +108,8 @@ internal fn Region.runs_into(self, other: Region) -> Bool {
 // Of two regions that share a location, the inner one has the greater depth. If two ranges of lines
 // cross, the one that starts later counts as the inner one.
 internal fn Region.depth(self) -> (Int, Int, Int) {
+  if is_everywhere(self) { return (Int.min_value(), -1, 0) }
   if @lines is some(lines) { return (@path.size, lines.first, -lines.last) }
-  if @path.is_empty() { return (Int.min_value(), -1, 0) }
   (if is_upward(@path) { -@path.size } else { @path.size }, -1, 0)
 }
 

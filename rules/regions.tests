@@ -22,6 +22,14 @@ test "the root has only absolute paths, and everywhere has every path" {
   expect Region.everywhere().has(Location(each("", "a.c", "../a.c", "/usr/a.h"), 0))
 }
 
+test "a blank region has every path unless it has lines, and differs from everywhere" {
+  blank = each(Region(""), whole_path(Location("", 3)))
+  expect blank.is_blank and is_everywhere(blank) and blank != Region.everywhere()
+  expect is_everywhere(Region.everywhere()) and not Region.everywhere().is_blank
+  expect Region.of_lines("", 1, 9).is_blank and not is_everywhere(Region.of_lines("", 1, 9))
+  expect not Region("./").is_blank and not is_everywhere(Region("./"))
+}
+
 test "a range has both of its ends, in its own file only" {
   range = Region.of_lines("a.c", 10, 20)
   expect range.has(Location("a.c", each(10, 20)))

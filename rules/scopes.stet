@@ -1,4 +1,4 @@
-// What a setting or a waiver applies to: some codes in a region, perhaps with just one message.
+// What a setting, a cap or a waiver applies to: some codes in a region, perhaps with one message.
 
 import ./codes { Groups, Selector }
 import ./findings { Finding }

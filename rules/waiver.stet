@@ -44,5 +44,5 @@ pub fn is_short(waiver: Waiver, used: Size, today: Date) -> Bool {
 }
 
 pub spec fn was_checked(waiver: Waiver, checked: [Region]) -> Bool {
-  any region in checked { not region.is_blank() and lies_within(waiver.region, region) }
+  any region in checked { not region.is_blank and lies_within(waiver.region, region) }
 }

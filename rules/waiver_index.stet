@@ -78,10 +78,10 @@ pub fn Waivers.checked_by(self, checked: [Region]) -> Set<Size> {
   }
 
   // A tool may list a folder once for each file in it, and every waiver there would find them all.
-  entries = Set.of(checked.filter(region => not region.is_blank())).keys()
-  prove every region in entries { checked.has(region) and not region.is_blank() }
+  entries = Set.of(checked.filter(region => not region.is_blank)).keys()
+  prove every region in entries { checked.has(region) and not region.is_blank }
   places = Scopes(entries.map(region => Scope { codes: :all, region }))
-  prove every region in checked { region.is_blank() or entries.has(region) }
+  prove every region in checked { region.is_blank or entries.has(region) }
   prove every at, region in entries { places.list[at].region == region }
   nearby = @near(entries)
   var found = Set<Size>()

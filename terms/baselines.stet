@@ -11,10 +11,11 @@ spec fn Policy.is_count_of(self, kind: Kind, count: Size?, verdicts: [Verdict]) 
   if count is some(number) { 0 < number == standing } else { standing == 0 }
 }
 
+// The first part leaves a finding with an empty path just one kind, whose region is blank.
 spec fn is_of_kind(finding: Finding, kind: Kind) -> Bool {
-  kind.region.lines is none
-    and kind.region == regions.whole_path(finding.location)
+  kind.region != Region.everywhere()
     and kind.region.path == finding.location.path
+    and kind.region.lines is none
     and kind.code == finding.code
     and kind.message == finding.message
 }
