@@ -3,6 +3,7 @@
 
 part proofs/adopting
 part proofs/capping
+part proofs/comparing
 part proofs/deleting
 part proofs/laws
 part proofs/lowering
@@ -303,14 +304,15 @@ pub fn settle_with_fewer(
   }
 
   fewer = Config { ..config, waivers: kept.map(at => config.waivers[at]) }
-  policy = Policy(config)
-  tidied = Policy(fewer)
+  policy = accept(config)
+  tidied = accept(fewer)
   before = policy.settle(run, today, checked)
   after = tidied.settle(run, today, checked_again)
   proof if keeps_the_needed(config, kept, before) {
-    best_for_config(policy, config, before.verdicts, today)
-    best_for_config(tidied, fewer, after.verdicts, today)
-    judged_alike(policy, tidied, config, fewer, before.verdicts, after.verdicts, today)
+    // Each run has the best sharing for its own Config.
+    settled_for_config(policy, config, run, today, checked)
+    settled_for_config(tidied, fewer, run, today, checked_again)
+    judged_the_same(config, fewer, before.verdicts, after.verdicts)
     used_are_kept(policy, config, kept, before, today, checked)
     same_are_excused(config, fewer, kept, before.verdicts, after.verdicts, today)
   }

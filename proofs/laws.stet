@@ -1,6 +1,13 @@
-// The steps from a Policy's claims to the laws in proved.stet.
+// The steps from a Policy's claims to the laws in proved.stet, and what they all need of one run.
 
 part of proved
+
+// These serve all of the proofs. No definition in proved.stet itself may use them.
+import /rules/levels
+import /rules/matching { is_marked, uses }
+import /rules/scopes { Scope }
+import /rules/sharing { is_full }
+import /rules/waiver { was_checked }
 
 proof fn best_for_config(policy: Policy, config: Config, verdicts: [Verdict], today: Date) {
   require policy.is_of(config) and every verdict in verdicts { policy.is_justified(verdict, today) }
@@ -36,6 +43,13 @@ proof fn same_excuses(policy: Policy, config: Config, verdict: Verdict, today: D
     Scope { codes: waiver.codes, region: waiver.region, message: waiver.message }.covers(
       verdict.finding, policy.groups,
     ) == covers(config, waiver, verdict.finding)
+  }
+}
+
+proof fn same_checks(config: Config, checked: [Region]) {
+  require every waiver in config.waivers { waiver.region.is_in_order() }
+  claim every waiver in config.waivers {
+    was_checked(waiver, checked) == is_checked(waiver, checked)
   }
 }
 
@@ -117,30 +131,22 @@ proof fn settled_for_config(
   best_for_config(policy, config, verdicts, today)
 }
 
-spec fn differ_only_in_waivers(config: Config, other: Config) -> Bool {
-  identical(other, Config { ..config, waivers: other.waivers })
+// Whether a waiver with this count may excuse `used` findings. One that has gone has no count.
+spec fn has_room_for(count: Count?, used: Int) -> Bool {
+  kept = count else return used == 0
+  if kept is :up_to(limit) | :exactly(limit) { used <= limit } else { true }
 }
 
-proof fn same_setting(config: Config, other: Config, one: Verdict, another: Verdict) {
-  require differ_only_in_waivers(config, other) and one.finding == another.finding
-  require is_judged(config, one) and is_judged(other, another)
-  claim severity_before_waivers(config, one) == severity_before_waivers(other, another)
-
-  // Only one setting can win.
-  prove one.setting == another.setting
+// Each waiver excuses only what it may, and no more than its count.
+spec fn uses_fairly(config: Config, verdicts: [Verdict], today: Date) -> Bool {
+  (every verdict in verdicts {
+    if verdict.waiver is some(used) {
+      config.waivers.get(used) is some(waiver) and may_excuse(config, waiver, verdict, today)
+    }
+  }) and every at, waiver in config.waivers { has_room_for(waiver.count, excused_by(at, verdicts)) }
 }
 
-proof fn judged_the_same(config: Config, other: Config, verdicts: [Verdict], others: [Verdict]) {
-  require differ_only_in_waivers(config, other)
-  require are_judged(config, verdicts) and are_judged(other, others)
-  require verdicts.map(verdict => verdict.finding) == others.map(verdict => verdict.finding)
-  claim are_alike(config, other, verdicts, others)
-
-  // The waivers have no say in which setting wins.
-  prove every at, verdict in verdicts {
-    severity_before_waivers(config, verdict) == severity_before_waivers(other, others[at])
-  } by {
-    // So the same one wins in both runs.
-    same_setting(config, other, verdict, others[at])
-  }
+proof fn best_is_fair(config: Config, verdicts: [Verdict], today: Date) {
+  require is_best(config, verdicts, today)
+  claim uses_fairly(config, verdicts, today)
 }

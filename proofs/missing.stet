@@ -2,8 +2,6 @@
 
 part of proved
 
-import /rules/scopes { Scope }
-
 proof fn same_beyond_excuse(
   policy: Policy,
   config: Config,

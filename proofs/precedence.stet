@@ -2,8 +2,6 @@
 
 part of proved
 
-import /rules/levels
-
 proof fn group_size(policy: Policy, config: Config, name: Text) {
   require policy.is_of(config)
   claim policy.groups.narrowness(:group(name)) == -codes_of(config, name).size

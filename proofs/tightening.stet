@@ -4,10 +4,6 @@
 
 part of proved
 
-import /rules/matching { is_marked, uses }
-import /rules/sharing { is_full }
-import /rules/waiver { was_checked }
-
 proof fn recounted_is_accepted(config: Config, tight: Config, counts: [Count?]) {
   require has_no_mistake(config) and differ_only_in_waivers(config, tight)
   require waivers.are_recounted(tight.waivers, config.waivers, counts)
@@ -117,12 +113,6 @@ spec fn is_slack(
   }
 }
 
-// Whether a waiver with this count may excuse `used` findings. One that has gone has no count.
-spec fn has_room_for(count: Count?, used: Int) -> Bool {
-  kept = count else return used == 0
-  if kept is :up_to(limit) | :exactly(limit) { used <= limit } else { true }
-}
-
 // `sharing` excuses the same findings as the verdicts, within the new counts.
 spec fn fits_counts(
   config: Config,
@@ -201,20 +191,6 @@ proof fn twin_may_stand_in(
   twin_is_found(first, second, at)
 }
 
-// Each waiver excuses only what it may, and no more than its count.
-spec fn uses_fairly(config: Config, verdicts: [Verdict], today: Date) -> Bool {
-  (every verdict in verdicts {
-    if verdict.waiver is some(used) {
-      config.waivers.get(used) is some(waiver) and may_excuse(config, waiver, verdict, today)
-    }
-  }) and every at, waiver in config.waivers { has_room_for(waiver.count, excused_by(at, verdicts)) }
-}
-
-proof fn best_is_fair(config: Config, verdicts: [Verdict], today: Date) {
-  require is_best(config, verdicts, today)
-  claim uses_fairly(config, verdicts, today)
-}
-
 proof fn rerouted_fits(
   config: Config,
   counts: [Count?],
@@ -274,13 +250,6 @@ proof fn others_have_room(
     and have_twins(config, checked, first, second)
   require 0 <= at < slack.size and not slack[at]
   claim has_room_for(counts[at], excused_by(at, second))
-}
-
-proof fn same_checks(config: Config, checked: [Region]) {
-  require every waiver in config.waivers { waiver.region.is_in_order() }
-  claim every waiver in config.waivers {
-    was_checked(waiver, checked) == is_checked(waiver, checked)
-  }
 }
 
 proof fn counts_suffice(

@@ -22,14 +22,6 @@ internal spec fn Policy.is_of(self, config: Config) -> Bool {
     }
 }
 
-internal spec fn Policy.judges_like(self, other: Policy) -> Bool {
-  @settings.list == other.settings.list
-    and @caps.list == other.caps.list
-    and identical(@groups, other.groups)
-    and identical(@code_defaults, other.code_defaults)
-    and @default_severity == other.default_severity
-}
-
 // The verdict names the setting that wins and any cap that lowers it, and has their severity unless
 // a waiver may excuse it.
 internal spec fn Policy.is_justified(self, verdict: Verdict, today: Date) -> Bool {
