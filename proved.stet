@@ -5,6 +5,7 @@ part proofs/adopting
 part proofs/capping
 part proofs/comparing
 part proofs/deleting
+part proofs/keeping
 part proofs/laws
 part proofs/lowering
 part proofs/missing
@@ -314,7 +315,9 @@ pub fn settle_with_fewer(
     settled_for_config(tidied, fewer, run, today, checked_again)
     judged_the_same(config, fewer, before.verdicts, after.verdicts)
     used_are_kept(policy, config, kept, before, today, checked)
-    same_are_excused(config, fewer, kept, before.verdicts, after.verdicts, today)
+    own_sharing_fits(config, fewer, kept, before.verdicts, today)
+    sharing = before.verdicts.map(verdict => verdict.waiver)
+    same_severities(config, fewer, kept, before.verdicts, after.verdicts, sharing, today)
   }
 
   (before, after)
@@ -506,7 +509,7 @@ pub fn settle_tightened(
     judged_the_same(config, tight, before.verdicts, after.verdicts)
     verdicts_agree(config, checked, run, second, first, before.verdicts)
     counts_suffice(policy, config, first, before.verdicts, today, checked)
-    same_severities(config, tight, counts, before.verdicts, after.verdicts, today)
+    recounted_changes_nothing(config, tight, counts, before.verdicts, after.verdicts, today)
   }
 
   (before, after)

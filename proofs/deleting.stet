@@ -1,5 +1,5 @@
-// Why deleting idle waivers changes no severity. Each run's sharing would also do for the other,
-// and each is the best for its own, so they excuse the same findings.
+// Why deleting idle waivers changes no severity. The run's own sharing uses none of them, which is
+// all that proofs/keeping.stet needs.
 
 part of proved
 
@@ -22,51 +22,19 @@ proof fn used_are_kept(
   }
 }
 
-proof fn same_are_excused(
+proof fn own_sharing_fits(
   config: Config,
   fewer: Config,
   kept: [Size],
-  before: [Verdict],
-  after: [Verdict],
+  verdicts: [Verdict],
   today: Date,
 ) {
-  require kept.all_distinct(at => at) and fewer.waivers.size == kept.size
-  require every now, was in kept { config.waivers.get(was) == fewer.waivers[now] }
-  require every verdict in before {
+  require fewer.waivers.size == kept.size
+    and every now, was in kept { config.waivers.get(was) == fewer.waivers[now] }
+  require is_best(config, verdicts, today) and every verdict in verdicts {
     if verdict.waiver is some(at) { kept.has(at) }
   }
 
-  require are_alike(config, fewer, before, after)
-  require is_best(config, before, today) and is_best(fewer, after, today)
-  claim every at, verdict in before { (verdict.waiver is none) == (after[at].waiver is none) }
-
-  in_fewer = before.map(verdict => if verdict.waiver is some(was) { kept.find(was) } else { none })
-  in_all = after.map(verdict => if verdict.waiver is some(now) { kept.get(now) } else { none })
-  renumber(config, fewer, before, after, before.map(verdict => verdict.waiver), in_fewer, today)
-  renumber(fewer, config, after, before, after.map(verdict => verdict.waiver), in_all, today)
-  prove every at, verdict in before { (verdict.waiver is none) == (after[at].waiver is none) } by {
-    neither_is_ahead(config, fewer, before, after, in_all, in_fewer, at)
-  }
-}
-
-// A sharing is still one when its waivers are given other positions.
-proof fn renumber(
-  from: Config,
-  to: Config,
-  verdicts: [Verdict],
-  others: [Verdict],
-  sharing: [Size?],
-  moved: [Size?],
-  today: Date,
-) {
-  require are_alike(from, to, verdicts, others) and is_sharing(from, verdicts, sharing, today)
-  require moved.size == sharing.size and every at, pick in moved {
-    if pick is some(now) {
-      sharing[at] is some(was)
-        and to.waivers.get(now) == from.waivers.get(was)
-        and every other in 0..moved.size { moved[other] != pick or sharing[other] == sharing[at] }
-    }
-  }
-
-  claim is_sharing(to, others, moved, today)
+  spec sharing = verdicts.map(verdict => verdict.waiver)
+  claim excuses_the_same(config, verdicts, sharing, today) and fits_the_kept(fewer, kept, sharing)
 }

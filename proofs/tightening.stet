@@ -1,6 +1,7 @@
 // Why tightening changes no severity. In a second run, a finding that uses a slack waiver can have
 // the one that its twin had in the first, and that fits the lower counts. The other waivers keep
-// their counts. So each Config can excuse what the other does, and both excuse the same findings.
+// their counts. So the tightened Config can excuse the same findings, and proofs/keeping.stet does
+// the rest.
 
 part of proved
 
@@ -121,13 +122,7 @@ spec fn fits_counts(
   sharing: [Size?],
   today: Date,
 ) -> Bool {
-  sharing.size == verdicts.size
-    and (every at, verdict in verdicts {
-      (sharing[at] is none) == (verdict.waiver is none)
-        and if sharing[at] is some(used) {
-          config.waivers.get(used) is some(waiver) and may_excuse(config, waiver, verdict, today)
-        }
-    })
+  excuses_the_same(config, verdicts, sharing, today)
     and every at, count in counts { has_room_for(count, uses(sharing, at)) }
 }
 
@@ -290,7 +285,7 @@ proof fn counts_suffice(
   }
 }
 
-proof fn same_severities(
+proof fn recounted_changes_nothing(
   config: Config,
   tight: Config,
   counts: [Count?],
@@ -307,71 +302,35 @@ proof fn same_severities(
     == after.map(verdict => (verdict.finding, verdict.severity))
 
   kept = waivers.positions_kept(counts)
-  in_all = after.map(verdict => if verdict.waiver is some(now) { kept.get(now) } else { none })
-  tight_fits_config(config, tight, counts, before, after, in_all, today)
+  prove are_kept(config, tight, kept)
   prove every sharing: List<Size?> {
     if fits_counts(config, counts, before, sharing, today) {
-      every at, verdict in before { (verdict.waiver is none) == (after[at].waiver is none) }
+      before.map(verdict => (verdict.finding, verdict.severity))
+        == after.map(verdict => (verdict.finding, verdict.severity))
     }
   } by {
-    in_tight = sharing.map(pick => if pick is some(was) { kept.find(was) } else { none })
-    config_fits_tight(config, tight, counts, before, after, sharing, in_tight, today)
-    prove every at, verdict in before {
-      (verdict.waiver is none) == (after[at].waiver is none)
-    } by {
-      neither_is_ahead(config, tight, before, after, in_all, in_tight, at)
-    }
+    recounted_fits(config, tight, counts, before, sharing, today)
+    same_severities(config, tight, kept, before, after, sharing, today)
   }
 }
 
-proof fn tight_fits_config(
+proof fn recounted_fits(
   config: Config,
   tight: Config,
   counts: [Count?],
-  before: [Verdict],
-  after: [Verdict],
-  moved: [Size?],
-  today: Date,
-) {
-  require are_lower(config, counts) and waivers.are_recounted(tight.waivers, config.waivers, counts)
-  require are_alike(config, tight, before, after) and uses_fairly(tight, after, today)
-
-  spec kept = waivers.positions_kept(counts)
-
-  require moved
-    == after.map(verdict => if verdict.waiver is some(now) { kept.get(now) } else { none })
-
-  claim is_sharing(config, before, moved, today)
-  claim every at, verdict in after { (moved[at] is none) == (verdict.waiver is none) }
-
-  prove every now, was in kept { uses(moved, was) == excused_by(now, after) }
-}
-
-proof fn config_fits_tight(
-  config: Config,
-  tight: Config,
-  counts: [Count?],
-  before: [Verdict],
-  after: [Verdict],
+  verdicts: [Verdict],
   sharing: [Size?],
-  moved: [Size?],
   today: Date,
 ) {
   require counts.size == config.waivers.size
     and waivers.are_recounted(tight.waivers, config.waivers, counts)
-  require are_alike(config, tight, before, after)
-    and fits_counts(config, counts, before, sharing, today)
+  require fits_counts(config, counts, verdicts, sharing, today)
+  claim fits_the_kept(tight, waivers.positions_kept(counts), sharing)
 
-  spec kept = waivers.positions_kept(counts)
-
-  require moved == sharing.map(pick => if pick is some(was) { kept.find(was) } else { none })
-
-  claim is_sharing(tight, after, moved, today)
-  claim every at, verdict in before { (moved[at] is none) == (verdict.waiver is none) }
-
+  // A waiver that has gone has room for no finding.
   prove every pick in sharing {
-    if pick is some(was) { uses(sharing, was) > 0 and kept.has(was) }
+    if pick is some(was) {
+      uses(sharing, was) > 0 and waivers.positions_kept(counts).has(was)
+    }
   }
-
-  prove every now, was in kept { uses(moved, now) <= uses(sharing, was) }
 }
