@@ -8,7 +8,7 @@ spec fn are_milder(config: Config, capped: Config, before: [Verdict], after: [Ve
   config.settings == capped.settings
     and config.groups == capped.groups
     and config.waivers == capped.waivers
-    and before.size == after.size <= 1 << 48
+    and before.size == after.size <= max_list_size
     and every at, verdict in before { is_milder(config, capped, verdict, after[at]) }
 }
 
@@ -151,7 +151,7 @@ proof fn exchange(
 ) {
   require is_sharing(config, verdicts, sharing, today)
     and is_sharing(config, verdicts, other, today)
-  require verdicts.size <= 1 << 48
+  require verdicts.size <= max_list_size
   require 0 <= at < sharing.size and sharing[at] is none and other[at] is not none
   require every grown: List<Size?> {
     if is_grown(grown, sharing, at) { not is_sharing(config, verdicts, grown, today) }

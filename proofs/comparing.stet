@@ -10,7 +10,7 @@ spec fn differ_only_in_waivers(config: Config, other: Config) -> Bool {
 spec fn are_alike(config: Config, other: Config, verdicts: [Verdict], others: [Verdict]) -> Bool {
   config.settings == other.settings
     and config.groups == other.groups
-    and verdicts.size == others.size <= 1 << 48
+    and verdicts.size == others.size <= max_list_size
     and every at, verdict in verdicts {
       verdict.finding == others[at].finding
         and severity_before_waivers(config, verdict) == severity_before_waivers(other, others[at])

@@ -5,6 +5,7 @@ part of proved
 // These serve all of the proofs. No definition in proved.stet itself may use them.
 import /rules/levels
 import /rules/matching { is_marked, uses }
+import /rules/proofs/sizes { max_list_size }
 import /rules/scopes { Scope }
 import /rules/sharing { is_full }
 import /rules/waiver { was_checked }
@@ -55,7 +56,7 @@ proof fn same_checks(config: Config, checked: [Region]) {
 
 // Otherwise, giving the finding that waiver would be a better sharing.
 proof fn best_leaves_no_room(config: Config, verdicts: [Verdict], today: Date) {
-  require is_best(config, verdicts, today) and verdicts.size <= 1 << 48
+  require is_best(config, verdicts, today) and verdicts.size <= max_list_size
   claim leaves_no_room(config, verdicts, today)
 
   prove every standing, verdict in verdicts {
@@ -76,7 +77,7 @@ proof fn waiver_is_full(
   at: Size,
   today: Date,
 ) {
-  require is_best(config, verdicts, today) and verdicts.size <= 1 << 48
+  require is_best(config, verdicts, today) and verdicts.size <= max_list_size
   require standing < verdicts.size and at < config.waivers.size
   require verdicts[standing].waiver is none
     and may_excuse(config, config.waivers[at], verdicts[standing], today)
@@ -106,7 +107,7 @@ spec fn is_judged(config: Config, verdict: Verdict) -> Bool {
 }
 
 spec fn are_judged(config: Config, verdicts: [Verdict]) -> Bool {
-  verdicts.size <= 1 << 48 and every verdict in verdicts { is_judged(config, verdict) }
+  verdicts.size <= max_list_size and every verdict in verdicts { is_judged(config, verdict) }
 }
 
 proof fn settled_for_config(

@@ -9,6 +9,7 @@ import ./matching {
   no_way_serves_another, no_way_serves_more, number_picked, share, uses,
 }
 import ./numbering { Numbering, are_numbers_of }
+import ./proofs/sizes { max_list_size }
 import ./waiver { Count }
 import ./waiver_index { Waivers }
 

@@ -64,7 +64,7 @@ proof fn best_among_all(
   rival_of: [Size?],
 ) {
   require are_renumbered(requests, renumbered, rivals) and are_picked(offers, rival_offers, rivals)
-  require are_same_sharing(waiver_of, rival_of, rivals) and requests.size <= 1 << 48
+  require are_same_sharing(waiver_of, rival_of, rivals) and requests.size <= max_list_size
   require allows(rival_offers, renumbered, rival_of) and is_best(rival_offers, renumbered, rival_of)
   claim allows(offers, requests, waiver_of) and is_best(offers, requests, waiver_of)
 
@@ -93,7 +93,7 @@ proof fn slack_among_all(
   rival_of: [Size?],
 ) {
   require are_renumbered(requests, renumbered, rivals) and are_picked(offers, rival_offers, rivals)
-  require are_same_sharing(waiver_of, rival_of, rivals) and offers.size <= 1 << 48
+  require are_same_sharing(waiver_of, rival_of, rivals) and offers.size <= max_list_size
   require any slack: List<Bool> { is_slack(rival_offers, renumbered, rival_of, slack) }
 
   claim any slack: List<Bool> { is_slack(offers, requests, waiver_of, slack) }

@@ -111,7 +111,7 @@ proof fn example_is_largest(
 }
 
 proof fn uses_at_most(picks: [Size?], wanted: Int, takers: [Size]) {
-  require picks.size <= 1 << 48
+  require picks.size <= max_list_size
   require every at, pick in picks {
     if pick is some(value) and value == wanted { takers.has(at) }
   }
