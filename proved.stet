@@ -101,16 +101,12 @@ pub fn settle_by(config: Config, run: [Finding], today: Date, checked: [Region])
 
   // A finding is capped only by a cap for its own code and place.
   claim if succeeds {
-    every verdict in result.verdicts {
-      if verdict.cap is some(at) {
-        config.caps.get(at) is some(cap) and names(config, cap.codes, cap.region, verdict.finding)
-      }
-    }
+    every verdict in result.verdicts { has_its_own_cap(config, verdict) }
   }
 
-  // Just the errors that aren't forbidden are capped, each by the first cap that's for it.
+  // Only an error that isn't forbidden is capped, and then no cap for it is passed over.
   claim if succeeds {
-    every verdict in result.verdicts { names_the_cap(config, verdict) }
+    every verdict in result.verdicts { passes_over_no_cap(config, verdict) }
   }
 
   // So nothing under a cap fails the build, unless it's forbidden.
@@ -170,26 +166,9 @@ pub fn settle_by(config: Config, run: [Finding], today: Date, checked: [Region])
 
   policy = Policy(config)
   report = policy.settle(run, today, checked)
-  prove every verdict in report.verdicts { names_the_winner(config, verdict) } by {
-    winner_for_config(policy, config, verdict, today)
-  }
-
-  prove every verdict in report.verdicts {
-    if verdict.setting is some(at) {
-      config.settings.get(at) is some(chosen)
-        and names(config, chosen.codes, chosen.region, verdict.finding)
-    }
-  } by {
-    chosen_names_it(policy, config, verdict, today)
-  }
-
-  prove every verdict in report.verdicts { names_the_cap(config, verdict) } by {
-    cap_for_config(policy, config, verdict, today)
-  }
-
+  proof settled_for_config(policy, config, run, today, checked)
   proof same_notices(policy, config, report.verdicts, today, checked)
   proof overruled_are_told(config, report.verdicts, report.notices, today)
-  proof best_for_config(policy, config, report.verdicts, today)
   proof best_leaves_no_room(config, report.verdicts, today)
   prove every at in 0..config.waivers.size {
     tells_what_is_missing(config, at, report, today, checked)
@@ -866,19 +845,22 @@ spec fn names_the_winner(config: Config, verdict: Verdict) -> Bool {
   }
 }
 
-spec fn names_the_cap(config: Config, verdict: Verdict) -> Bool {
+spec fn has_its_own_cap(config: Config, verdict: Verdict) -> Bool {
+  if verdict.cap is some(at) {
+    config.caps.get(at) is some(cap) and names(config, cap.codes, cap.region, verdict.finding)
+  }
+}
+
+spec fn passes_over_no_cap(config: Config, verdict: Verdict) -> Bool {
   if severity_before_caps(config, verdict) != :error or is_banned(config, verdict.finding) {
     return verdict.cap is none
   }
 
-  (if verdict.cap is some(at) {
-    config.caps.get(at) is some(cap) and names(config, cap.codes, cap.region, verdict.finding)
-  })
-    and every position, other in config.caps {
-      if names(config, other.codes, other.region, verdict.finding) {
-        verdict.cap is some(at) and at <= position
-      }
+  every position, other in config.caps {
+    if names(config, other.codes, other.region, verdict.finding) {
+      verdict.cap is some(at) and at <= position
     }
+  }
 }
 
 spec fn outranks(config: Config, one: Setting, other: Setting) -> Bool {

@@ -97,7 +97,8 @@ proof fn waiver_is_full(
 // The verdict has the right setting and cap, and their severity unless a waiver makes it silent.
 spec fn is_judged(config: Config, verdict: Verdict) -> Bool {
   names_the_winner(config, verdict)
-    and names_the_cap(config, verdict)
+    and has_its_own_cap(config, verdict)
+    and passes_over_no_cap(config, verdict)
     and (if verdict.setting is some(at) {
       config.settings.get(at) is some(chosen)
         and names(config, chosen.codes, chosen.region, verdict.finding)

@@ -73,7 +73,7 @@ proof fn chosen_names_it(policy: Policy, config: Config, verdict: Verdict, today
 
 proof fn cap_for_config(policy: Policy, config: Config, verdict: Verdict, today: Date) {
   require policy.is_of(config) and policy.is_justified(verdict, today)
-  claim names_the_cap(config, verdict)
+  claim has_its_own_cap(config, verdict) and passes_over_no_cap(config, verdict)
 
   same_excuses(policy, config, verdict, today)
   prove every at, cap in config.caps {
