@@ -1,15 +1,13 @@
 // Writes, settles and tightens baselines for a million findings. It checks every waiver, and fails
 // if a step takes as long as one that tried every waiver on every finding would.
 
-import time { Date }
 import waivers { Config, Finding, Location, Policy, Region, Waiver }
+import ./helpers { Timer, Wrong, today }
 
 const total = 1_000_000
 
 // Each step takes a few seconds at most, so this leaves room for a busy machine.
 const limit = 30s
-
-type Wrong = too_slow | baseline | report | tightened
 
 // The findings are spread evenly over the files, and those in a file over its messages.
 data Project { files: Size, messages: Size }
@@ -41,27 +39,26 @@ fn findings_for(waivers: [Waiver]) -> List<Finding> {
 }
 
 fn timed<T, E>(name: Str, step: fn() -> T fails E) -> T {
-  start = Clock.monotonic()
+  timer = Timer(name, limit)
   result = step()
-  elapsed = Clock.monotonic() - start
-  Console.print("{name}: {elapsed.ms()} ms")
-  if elapsed > limit { fail Wrong.too_slow }
+  _ = timer.report()
   result
 }
 
 fn check(project: Project) {
-  today = Date.of(2027, 1, 7) else panic("that's a date")
   kinds = project.files * project.messages
   each = total / kinds
   expected = List.filled_by(kinds, at => project.waiver(at, each))
   run = findings_for(expected)
-  waivers = timed("{project}, write", () => Policy(Config {}).baseline(run, today, "adopted"))
-  if waivers != expected { fail Wrong.baseline }
+  waivers = timed("{project}, write", () => Policy(Config {}).baseline(run, today(), "adopted"))
+  if waivers != expected { fail Wrong.answer("{project}, baseline") }
 
   policy = timed("{project}, index", () => Policy(Config { waivers }))
   timed("{project}, settle", () => {
-    report = policy.settle(run, today)
-    if report.count(:silent) != total or not report.notices.is_empty() { fail Wrong.report }
+    report = policy.settle(run, today())
+    if report.count(:silent) != total or not report.notices.is_empty() {
+      fail Wrong.answer("{project}, report")
+    }
   })
 
   // Every tenth kind loses a finding. The list names a file once for each of its waivers.
@@ -70,8 +67,8 @@ fn check(project: Project) {
     .filter(waiver => waiver.count != :up_to(0))
   fewer = findings_for(needed)
   checked = expected.map(waiver => waiver.region)
-  tightened = timed("{project}, tighten", () => policy.tighten(fewer, today, checked))
-  if tightened != needed { fail Wrong.tightened }
+  tightened = timed("{project}, tighten", () => policy.tighten(fewer, today(), checked))
+  if tightened != needed { fail Wrong.answer("{project}, tightened") }
 }
 
 fn main() {

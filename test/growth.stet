@@ -2,12 +2,10 @@
 // tries each kind of region with each kind of selector, and times it against a run of the same size
 // whose rules are all for different files.
 
-import time { Date }
-import waivers { Cap, Config, Finding, Group, Location, Policy, Region, Selector, Setting, Waiver }
+import waivers { Cap, Config, Finding, Group, Location, Policy, Region, Selector, Setting }
+import ./helpers { Timer, Wrong, today, waive }
 
 const count = 40_000
-
-type Wrong = too_slow | verdict(Text) | notices
 
 type Place = everywhere | folder | file | line | range | rest_of_file
 
@@ -56,8 +54,8 @@ fn Layout.selector(self, finding: Finding) -> Selector {
 }
 
 // Each finding has a setting of its own. Half are forbidden, and the rest are denied, capped and
-// waived. Returns how many milliseconds it took to settle them.
-fn time_run(layout: Layout) -> Int {
+// waived. Returns how long it took to settle them.
+fn time_run(layout: Layout, limit: Duration? = none) -> Duration {
   run = List.filled_by(count, at => layout.finding(at))
   var config = Config { groups: [Group { name: "style", codes: ["tabs"] }] }
   for at, finding in run {
@@ -66,43 +64,36 @@ fn time_run(layout: Layout) -> Int {
     is_banned = at % 2 == 0
     config.settings.push(Setting { level: if is_banned { :forbid } else { :deny }, codes, region })
     if not is_banned {
-      config.waivers.push(Waiver { codes, region, reason: "baseline" })
+      config.waivers.push(waive(codes, region))
       config.caps.push(Cap { codes, region })
     }
   }
 
-  today = Date.of(2027, 1, 6) else panic("that's a date")
-  start = Clock.monotonic()
+  timer = Timer("{layout}", limit)
   policy = Policy(config)
-  report = policy.settle(run, today)
-  elapsed = (Clock.monotonic() - start).ms()
+  report = policy.settle(run, today())
+  elapsed = timer.report()
   for verdict in report.verdicts {
     at = verdict.finding.tag
     waiver: Int? = if at % 2 == 0 { none } else { at / 2 }
     if verdict.setting != at or verdict.waiver != waiver or verdict.cap != waiver {
-      fail Wrong.verdict(policy.explain(verdict))
+      fail Wrong.answer("{layout}: {policy.explain(verdict)}")
     }
   }
 
-  if not report.notices.is_empty() { fail Wrong.notices }
+  if not report.notices.is_empty() { fail Wrong.answer("{layout}: notices") }
   elapsed
 }
 
 fn main() {
   // Trying every rule takes a hundred times as long, so this leaves room for a busy machine.
-  limit = 10 * time_run(Layout { place: :file, codes: :code, difference: :path }) + 2000
-  var are_fast = true
+  limit = time_run(Layout { place: :file, codes: :code, difference: :path }) * 10 + 2s
   for difference in Difference.all {
     for place in Place.all {
       for codes in Codes.all {
         layout = Layout { place, codes, difference }
-        if not layout.keeps_rules_apart() { continue }
-        elapsed = time_run(layout)
-        Console.print("{layout}: {elapsed} ms, of {limit} allowed")
-        if elapsed > limit { are_fast = false }
+        if layout.keeps_rules_apart() { _ = time_run(layout, limit) }
       }
     }
   }
-
-  if not are_fast { fail Wrong.too_slow }
 }

@@ -1,13 +1,11 @@
 // Settles large runs, including shapes that would make a naive search quadratic. It checks every
 // verdict and notice, and prints how long each run took.
 
-import time { Date }
 import waivers {
-  Cap, Config, Count, Finding, Group, Location, Lowering, Notice, Policy, Region, Setting,
-  Shortfall, Verdict, Waiver,
+  Cap, Config, Finding, Group, Location, Lowering, Notice, Policy, Region, Setting, Shortfall,
+  Verdict, Waiver,
 }
-
-type Wrong = verdict(Text) | notices | number_of_verdicts
+import ./helpers { Timer, Wrong, findings_in, lines_from, today, waive }
 
 fn check(
   name: Str,
@@ -16,17 +14,18 @@ fn check(
   expected: fn(Finding) -> Verdict,
   notices: List<Notice> = [],
 ) {
-  today = Date.of(2027, 1, 6) else panic("that's a date")
-  start = Clock.monotonic()
+  timer = Timer(name)
   policy = Policy(config)
-  report = policy.settle(run, today)
-  Console.print("{name}: {(Clock.monotonic() - start).ms()} ms")
-  if report.verdicts.size != run.size { fail Wrong.number_of_verdicts }
+  report = policy.settle(run, today())
+  _ = timer.report()
+  if report.verdicts.size != run.size { fail Wrong.answer("{name}: number of verdicts") }
   for verdict in report.verdicts {
-    if verdict != expected(verdict.finding) { fail Wrong.verdict(policy.explain(verdict)) }
+    if verdict != expected(verdict.finding) {
+      fail Wrong.answer("{name}: {policy.explain(verdict)}")
+    }
   }
 
-  if report.notices != notices { fail Wrong.notices }
+  if report.notices != notices { fail Wrong.answer("{name}: notices") }
 }
 
 // The verdict on a finding that no setting covers.
@@ -37,15 +36,6 @@ fn excused_by(waiver: Size?, finding: Finding) -> Verdict {
     setting: none,
     waiver,
   }
-}
-
-fn waive(region: Region, count: Count) -> Waiver {
-  Waiver { codes: :all, region, count, reason: "baseline" }
-}
-
-// Findings on the first lines of a file.
-fn findings_in(path: Str, count: Size) -> List<Finding> {
-  List.filled_by(count, line => Finding { code: "tabs", location: Location(path, line) })
 }
 
 // 20,000 files have 50 findings each, ten of each of five codes. Each code has a setting, each file
@@ -71,7 +61,7 @@ fn large_project() {
       })
 
       if line < 5 {
-        config.waivers.push(Waiver { ..waive(Region(path), :up_to(3)), codes: :code(code) })
+        config.waivers.push(waive(:code(code), Region(path), :up_to(3)))
       }
     }
   }
@@ -104,7 +94,7 @@ fn capped_project() {
   for file in 0..20_000 {
     path = "vendor/part-{file % 97}/module-{file % 13}/file-{file}.c"
     config.caps.push(Cap { codes: :all, region: Region.of_lines(path, 0, 24) })
-    config.waivers.push(Waiver { ..waive(Region(path), :up_to(10)), codes: :code("tabs") })
+    config.waivers.push(waive(:code("tabs"), Region(path), :up_to(10)))
     notices.push(:lowering(Lowering { rule: :cap(file), ban: 0 }))
     for line in 0..50 {
       code = if line == 0 { "gets" } else { "tabs" }
@@ -126,15 +116,15 @@ fn capped_project() {
 
 // The waiver that expects findings takes half of them, from the lines whose waivers come last.
 fn waiver_on_every_line(count: Size) {
-  var waivers: List<Waiver> = [waive(Region.everywhere(), :exactly(count / 2))]
+  var waivers: List<Waiver> = [waive(:all, Region.everywhere(), :exactly(count / 2))]
   for line in 0..count {
-    waivers.push(waive(Region.of_lines("a.c", line, line), :up_to(1)))
+    waivers.push(waive(:all, Region.of_lines("a.c", line, line), :up_to(1)))
   }
 
   check(
     "a waiver on every line of one file",
     Config { waivers },
-    findings_in("a.c", count),
+    findings_in("a.c", "tabs", lines_from(0, count)),
     finding => excused_by(
       if finding.location.line < count / 2 { 0 } else { finding.location.line + 1 },
       finding,
@@ -148,11 +138,12 @@ fn waiver_on_every_line(count: Size) {
 fn crowded_waiver(count: Size) {
   groups: List<Group> = [Group { name: "style", codes: ["tabs"] }]
   waivers: List<Waiver> = [
-    waive(Region.everywhere(), :up_to(2 * count)),
-    Waiver { ..waive(Region("b.c"), :up_to(count)), codes: :group("style") },
+    waive(:all, Region.everywhere(), :up_to(2 * count)),
+    waive(:group("style"), Region("b.c"), :up_to(count)),
   ]
 
-  run = findings_in("a.c", count) + findings_in("b.c", count) + findings_in("c.c", 2 * count)
+  run = ["a.c", "b.c"].flat_map(path => findings_in(path, "tabs", lines_from(0, count)))
+    + findings_in("c.c", "tabs", lines_from(0, 2 * count))
   check("a full waiver whose findings have to move", Config { groups, waivers }, run, finding => {
     if finding.location.line >= count { return excused_by(none, finding) }
     excused_by(if finding.location.path == "b.c" { 1 } else { 0 }, finding)
@@ -163,13 +154,14 @@ fn crowded_waiver(count: Size) {
 // the waiver for c has to trade for the leaks.
 fn trading_waivers(count: Size) {
   waivers: List<Waiver> = [
-    Waiver { ..waive(Region.everywhere(), :exactly(2 * count)), codes: :code("tabs") },
-    waive(Region("c"), :exactly(count)),
-    waive(Region("b.c"), :up_to(count)),
+    waive(:code("tabs"), Region.everywhere(), :exactly(2 * count)),
+    waive(:all, Region("c"), :exactly(count)),
+    waive(:all, Region("b.c"), :up_to(count)),
   ]
 
-  leaks = findings_in("c/z.c", count).map(finding => Finding { ..finding, code: "leak" })
-  run = findings_in("a.c", count) + findings_in("b.c", count) + findings_in("c/c.c", count) + leaks
+  lines = lines_from(0, count)
+  run = ["a.c", "b.c", "c/c.c"].flat_map(path => findings_in(path, "tabs", lines))
+    + findings_in("c/z.c", "leak", lines)
   check("waivers that have to trade findings", Config { waivers }, run, finding => {
     if finding.code == "leak" { return excused_by(1, finding) }
     excused_by(if finding.location.path == "b.c" { 2 } else { 0 }, finding)
@@ -179,17 +171,17 @@ fn trading_waivers(count: Size) {
 // To excuse a finding in b.c, a "tabs" in a.c has to move to its line's waiver, and the "leak" on
 // that line has to move out of it.
 fn two_moves_for_each(count: Size) {
-  var waivers: List<Waiver> = [
-    Waiver { ..waive(Region.everywhere(), :up_to(count)), codes: :code("tabs") },
-  ]
+  var waivers: List<Waiver> = [waive(:code("tabs"), Region.everywhere(), :up_to(count))]
   for line in 0..count {
-    waivers.push(waive(Region.of_lines("a.c", line, line), :up_to(1)))
+    waivers.push(waive(:all, Region.of_lines("a.c", line, line), :up_to(1)))
   }
 
-  waivers.push(Waiver { ..waive(Region("a.c"), :unlimited), codes: :code("leak") })
+  waivers.push(waive(:code("leak"), Region("a.c"), :unlimited))
 
-  leaks = findings_in("a.c", count).map(finding => Finding { ..finding, code: "leak" })
-  run = findings_in("a.c", count) + leaks + findings_in("b.c", count)
+  lines = lines_from(0, count)
+  run = findings_in("a.c", "tabs", lines)
+    + findings_in("a.c", "leak", lines)
+    + findings_in("b.c", "tabs", lines)
   check("two moves for each finding", Config { waivers }, run, finding => {
     if finding.code == "leak" { return excused_by(count + 1, finding) }
     excused_by(if finding.location.path == "b.c" { 0 } else { finding.location.line + 1 }, finding)
@@ -201,20 +193,20 @@ fn two_moves_for_each(count: Size) {
 fn silent_but_expected(count: Size) {
   var waivers = List<Waiver>(), notices = List<Notice>()
   for at in 0..count {
-    waivers.push(waive(Region.of_lines("a.c", 2 * at, 2 * at + 1), :exactly(3)))
+    waivers.push(waive(:all, Region.of_lines("a.c", 2 * at, 2 * at + 1), :exactly(3)))
     notices.push(:unused_waiver(at))
     notices.push(:missing_findings(Shortfall { waiver: at, expected: 3, found: 2 }))
   }
 
   for at in count..2 * count {
-    waivers.push(waive(Region("a.c"), :unlimited))
+    waivers.push(waive(:all, Region("a.c"), :unlimited))
     notices.push(:unused_waiver(at))
   }
 
   check(
     "expected findings that are already silent",
     Config { waivers, default_severity: :silent },
-    findings_in("a.c", 2 * count),
+    findings_in("a.c", "tabs", lines_from(0, 2 * count)),
     finding => Verdict { finding, severity: :silent, setting: none },
     notices,
   )

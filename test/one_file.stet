@@ -1,49 +1,39 @@
 // Settles one file at a time, as an editor does, under many rules for other files.
 
-import time { Date }
-import waivers {
-  Cap, Config, Finding, Group, Location, Notice, Policy, Region, Selector, Setting, Waiver,
-}
+import waivers { Cap, Config, Finding, Group, Notice, Policy, Region, Selector, Setting, Waiver }
+import ./helpers { Timer, Wrong, findings_in, lines_from, today, waive }
 
-type Wrong = too_slow | report(Text)
-
-fn today() -> Date { Date.of(2027, 1, 6) else panic("that's a date") }
-
-fn findings_in(path: Str) -> List<Finding> {
-  List.filled_by(5, at => Finding { code: "x", location: Location(path, at + 1), message: "m{at}" })
+// Five findings, each with a message of its own.
+fn run_for(path: Str) -> List<Finding> {
+  var run = findings_in(path, "x", lines_from(1, 5))
+  for at in 0..run.size { run[at].message = "m{at}" }
+  run
 }
 
 // Settles each file in a run of its own, and expects all of it to be silent.
 fn check(name: Str, config: Config, paths: [Text], notices: List<Notice>, limit: Duration) {
   policy = Policy(config)
-  start = Clock.monotonic()
-  for done, path in paths {
-    report = policy.settle(findings_in(path), today(), checked: [Region(path)])
-    if report.count(:silent) != 5 or report.notices != notices { fail Wrong.report(path) }
-    if Clock.monotonic() - start > limit {
-      Console.print("{name}: stopped after {done} of {paths.size} runs")
-      fail Wrong.too_slow
+  timer = Timer(name, limit)
+  for path in paths {
+    report = policy.settle(run_for(path), today(), checked: [Region(path)])
+    if report.count(:silent) != 5 or report.notices != notices {
+      fail Wrong.answer("{name}: {path}")
     }
+
+    _ = timer.check()
   }
 
-  Console.print("{name}: {(Clock.monotonic() - start).ms()} ms")
+  _ = timer.report()
 }
 
 fn project_under_its_baseline() {
   paths = List.filled_by(10_000, file => "src/f{file}.c")
   var config = Config { default_severity: :error }
-  config.waivers =
-    Policy(config).baseline(paths.flat_map(path => findings_in(path)), today(), "old")
+  config.waivers = Policy(config).baseline(paths.flat_map(path => run_for(path)), today(), "old")
   check("10,000 files under their baseline", config, paths, [], 5s)
 
   last_day = today().plus_days(-1)
-  config.waivers.push(Waiver {
-    codes: :code("x"),
-    region: Region("old.c"),
-    reason: "old",
-    last_day,
-  })
-
+  config.waivers.push(Waiver { ..waive(:code("x"), Region("old.c")), last_day })
   check("the same, with an expired waiver", config, paths, [:expired_waiver(50_000)], 5s)
 }
 
@@ -64,13 +54,13 @@ table region(place: Place, at: Size) -> Region {
 fn with_others(rule: Rule, place: Place) -> Config {
   var config = Config {
     groups: [Group { name: "style", codes: ["x"] }],
-    waivers: [Waiver { codes: :all, region: Region("src/a.c"), count: :up_to(5), reason: "old" }],
+    waivers: [waive(:all, Region("src/a.c"), :up_to(5))],
   }
 
   selectors: List<Selector> = [:code("x"), :group("style"), :all]
   for at in 0..30_000 {
     codes = selectors[at % selectors.size]
-    other = Waiver { codes, region: region(place, at), reason: "old" }
+    other = waive(codes, region(place, at))
     match rule {
       :setting => config.settings.push(Setting { level: :deny, codes, region: other.region })
       :ban => config.settings.push(Setting { level: :forbid, codes, region: other.region })

@@ -1,32 +1,18 @@
 // Settles large runs that use up a wide waiver exactly. No finding that it excuses can move, and
 // none is left over to show that, so a search for room mustn't go through them all each time.
 
-import time { Date }
-import waivers { Config, Finding, Location, Policy, Region, Waiver }
+import waivers { Config, Finding, Policy, Region, Waiver }
+import ./helpers { Timer, Wrong, findings_in, lines_from, today, waive }
 
 // Each run takes under a second, so this leaves room for a busy machine.
 const limit = 10s
 
-type Wrong = too_slow(Text) | standing(Text) | notices(Text) | baseline
-
-fn today() -> Date { Date.of(2027, 1, 6) else panic("that's a date") }
-
-fn waive(region: Region, count: Size) -> Waiver {
-  Waiver { codes: :code("x"), region, count: :up_to(count), reason: "old code" }
+// The same lines in each of a folder's files.
+fn run_over(folder: Str, files: Size, lines: [Size]) -> List<Finding> {
+  List
+    .filled_by(files, file => "{folder}/f{file}.c")
+    .flat_map(path => findings_in(path, "x", lines))
 }
-
-fn findings_in(folder: Str, files: Size, lines: [Size]) -> List<Finding> {
-  var run = List<Finding>()
-  for file in 0..files {
-    for line in lines {
-      run.push(Finding { code: "x", location: Location("{folder}/f{file}.c", line) })
-    }
-  }
-
-  run
-}
-
-fn fifty_lines() -> List<Size> { List.filled_by(50, at => Size(at + 1)) }
 
 fn policy_of(waivers: List<Waiver>) -> Policy {
   Policy(Config { waivers, default_severity: :error })
@@ -34,46 +20,47 @@ fn policy_of(waivers: List<Waiver>) -> Policy {
 
 // Expects just the findings at `errors` to be left standing, and returns the notices.
 fn settle(name: Str, waivers: List<Waiver>, run: [Finding], errors: List<Text> = []) -> List<Text> {
-  start = Clock.monotonic()
+  timer = Timer(name, limit)
   policy = policy_of(waivers)
   report = policy.settle(run, today())
-  elapsed = Clock.monotonic() - start
-  Console.print("{name}: {elapsed.ms()} ms")
-  if elapsed > limit { fail Wrong.too_slow(name) }
+  _ = timer.report()
 
   standing = report.verdicts.filter(verdict => verdict.severity != :silent)
-  if standing.map(verdict => "{verdict.finding.location}") != errors { fail Wrong.standing(name) }
+  if standing.map(verdict => "{verdict.finding.location}") != errors { fail Wrong.answer(name) }
   report.notices.map(notice => policy.describe(notice))
 }
 
 fn three_nested_waivers() {
-  run = ["lib", "src/a", "src/b"].flat_map(folder => findings_in(folder, 1000, fifty_lines()))
+  run = ["lib", "src/a", "src/b"].flat_map(folder => run_over(folder, 1000, lines_from(1, 50)))
   var waivers: List<Waiver> = [
-    waive(Region.everywhere(), 50_000),
-    waive(Region("src"), 50_000),
-    waive(Region("src/a"), 100_000),
+    waive(:code("x"), Region.everywhere(), :up_to(50_000)),
+    waive(:code("x"), Region("src"), :up_to(50_000)),
+    waive(:code("x"), Region("src/a"), :up_to(100_000)),
   ]
 
   spare: List<Text> = ["'waive x in src/a' allows 100000 findings, but excuses only 50000"]
-  if settle("three nested waivers", waivers, run) != spare { fail Wrong.notices("used up") }
+  if settle("three nested waivers", waivers, run) != spare { fail Wrong.answer("used up") }
 
   waivers[0].count = :up_to(49_999)
-  if settle("one short", waivers, run, ["lib/f999.c:50"]) != spare { fail Wrong.notices("short") }
+  if settle("one short", waivers, run, ["lib/f999.c:50"]) != spare { fail Wrong.answer("short") }
 
   baseline = policy_of(waivers).baseline(run, today(), "old code")
-  if baseline != [Waiver { ..waive(Region("lib/f999.c"), 1), message: "" }] { fail Wrong.baseline }
-  if settle("with its baseline", waivers + baseline, run) != spare { fail Wrong.notices("adopted") }
+  if baseline != [Waiver { ..waive(:code("x"), Region("lib/f999.c")), message: "" }] {
+    fail Wrong.answer("baseline")
+  }
+
+  if settle("with its baseline", waivers + baseline, run) != spare { fail Wrong.answer("adopted") }
 }
 
 fn a_move_in_every_file() {
-  run = findings_in("lib", 4000, fifty_lines()) + findings_in("src", 40_000, [5, 9])
-  var waivers: List<Waiver> = [waive(Region.everywhere(), 200_000)]
+  run = run_over("lib", 4000, lines_from(1, 50)) + run_over("src", 40_000, [5, 9])
+  var waivers: List<Waiver> = [waive(:code("x"), Region.everywhere(), :up_to(200_000))]
   for file in 0..40_000 {
-    waivers.push(waive(Region("src/f{file}.c"), 1))
-    waivers.push(waive(Region.of_lines("src/f{file}.c", 5, 5), 1))
+    waivers.push(waive(:code("x"), Region("src/f{file}.c")))
+    waivers.push(waive(:code("x"), Region.of_lines("src/f{file}.c", 5, 5)))
   }
 
-  if not settle("a move in every file", waivers, run).is_empty() { fail Wrong.notices("moves") }
+  if not settle("a move in every file", waivers, run).is_empty() { fail Wrong.answer("moves") }
 }
 
 fn main() {

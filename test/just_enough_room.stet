@@ -3,10 +3,8 @@
 // than others of its size.
 
 import random
-import time { Date }
 import waivers { Config, Count, Finding, Location, Policy, Region, Selector, Waiver }
-
-type Wrong = too_slow | standing
+import ./helpers { Timer, Wrong, today, waive }
 
 type Place = everywhere | top_folder | folder | subfolder | file | line
 
@@ -63,7 +61,7 @@ fn Batch.waiver(self, region: Region, findings: Size) -> Waiver {
     :spare => :up_to(2 * findings)
   }
 
-  Waiver { codes, region, message, count, reason: "old code" }
+  Waiver { ..waive(codes, region, count), message }
 }
 
 data Project { waivers: List<Waiver> = [], run: List<Finding> = [] }
@@ -89,29 +87,24 @@ fn draw_project(edit rng: random.Rng, size: Size) -> Project {
   project
 }
 
-fn today() -> Date { Date.of(2027, 1, 6) else panic("that's a date") }
-
-// Returns how many milliseconds it took to excuse all of a run.
-fn time_run(waivers: List<Waiver>, run: [Finding]) -> Int {
-  start = Clock.monotonic()
+// Returns how long it took to excuse all of a run.
+fn time_run(name: Str, waivers: List<Waiver>, run: [Finding], limit: Duration? = none) -> Duration {
+  timer = Timer(name, limit)
   report = Policy(Config { waivers }).settle(run, today())
-  if report.count(:silent) != run.size { fail Wrong.standing }
-  (Clock.monotonic() - start).ms()
+  if report.count(:silent) != run.size { fail Wrong.answer(name) }
+  timer.report()
 }
 
 fn check(seed: u64, size: Size) {
   var rng = random.new(seed)
   project = draw_project(edit rng, size)
-  for_all = Waiver { codes: :all, region: Region.everywhere(), count: :unlimited, reason: "all" }
+  for_all = waive(:all, Region.everywhere(), :unlimited)
 
   // The slowest take about five times as long as this, so there's room for a busy machine.
-  limit = 15 * time_run([for_all], project.run) + 2000
+  limit = time_run("seed {seed}, one waiver for all", [for_all], project.run) * 15 + 2s
   tightened = Policy(Config { waivers: project.waivers }).tighten(project.run, today())
-  for waivers in [project.waivers, tightened] {
-    elapsed = time_run(waivers, project.run)
-    Console.print("seed {seed}: {elapsed} ms, of {limit} allowed")
-    if elapsed > limit { fail Wrong.too_slow }
-  }
+  _ = time_run("seed {seed}, as drawn", project.waivers, project.run, limit)
+  _ = time_run("seed {seed}, tightened", tightened, project.run, limit)
 }
 
 fn main() {
