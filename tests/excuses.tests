@@ -1,4 +1,4 @@
-import waivers { Config, InvalidRule, Policy, Setting, Waiver }
+import waivers { Config, Policy, Setting, Waiver }
 import ./helpers { date, finding, severities, style, today, waiver, waivers_used }
 
 test "a waiver for three findings excuses the first three" {
@@ -59,17 +59,6 @@ test "no waiver excuses a forbidden finding" {
   })
 
   expect severities(policy.settle([finding("leak", "a.c")], today())) == [:error]
-}
-
-test "a waiver needs a reason, and a group that exists" {
-  expect Policy(Config {
-    waivers: [Waiver { ..waiver(:all, ""), reason: each("", " \n") }],
-  }) fails InvalidRule { rule: :waiver(0), mistake: :no_reason }
-
-  expect Policy(Config { waivers: [waiver(:group("style"), "")] }) fails InvalidRule {
-    rule: :waiver(0),
-    mistake: :unknown_group("style"),
-  }
 }
 
 fn shares(waivers: List<Waiver>, paths: [Str]) -> List<Size?> {

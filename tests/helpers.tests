@@ -21,8 +21,8 @@ pub fn waiver(codes: Selector, path: Str, count: Count = :up_to(1)) -> Waiver {
   Waiver { codes, region: Region(path), count, reason: "old code" }
 }
 
-// With findings at a.c and d.c, these have spare room, are unused, are short, are in use and have
-// expired.
+// With findings at a.c and d.c, the first four have spare room, are unused, are short and are in
+// use. The last works on `today()`, and has expired on the day after.
 pub fn one_of_each() -> List<Waiver> {
   [
     Waiver { ..waiver(:code("x"), "a.c", :up_to(50)), reason: "adopted" },

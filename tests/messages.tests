@@ -2,7 +2,7 @@ import waivers {
   Cap, Config, Finding, Group, InvalidBaseline, InvalidRule, Lines, Policy, Region, Setting,
   Shortfall, SpareRoom, Waiver,
 }
-import ./helpers { date, finding, style, today, waiver }
+import ./helpers { date, finding, notice_lines, style, today, waiver }
 
 test "a verdict says what's responsible for it" {
   policy = Policy(Config {
@@ -32,7 +32,7 @@ test "a notice names the rules that it's about" {
     ],
   })
 
-  expect policy.settle([], today()).notices.map(notice => policy.describe(notice)) == [
+  expect notice_lines(policy, policy.settle([], today())) == [
     "'waive all codes in a.c' (waivers.toml:1) expired after 2026-12-31",
     "'waive tabs in b.c' excuses nothing",
     "'waive tabs in b.c' expected 1 finding, but got 0",

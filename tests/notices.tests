@@ -77,7 +77,7 @@ test "an expected finding that's forbidden isn't missing" {
   missing = "'waive x in a.c' expected 3 findings, but got 2"
   lowering = "'waive x in a.c' can't lower 'forbid x in a.c:1-5'"
   lines: List<Text> = if expected == 3 { [missing, lowering] } else { [lowering] }
-  expect report.notices.map(notice => policy.describe(notice)) == lines
+  expect notice_lines(policy, report) == lines
 }
 
 test "two expectations need two findings, unless the one that appears needs no excuse" {

@@ -1,7 +1,31 @@
-import waivers { Cap, Config, Group, InvalidRule, Policy, Region, Setting, Verdict, Waiver }
-import ./helpers { date, finding, today, waiver }
+import waivers { Cap, Config, Group, InvalidRule, Lines, Policy, Region, Setting, Verdict, Waiver }
+import ./helpers { date, finding, style, today, waiver }
 
 fn forbid(code: Str) -> Setting { Setting { level: :forbid, codes: :code(code) } }
+
+test "a setting that could cover nothing is refused" {
+  misspelled = Setting { level: :forbid, codes: :group("stlye") }
+  expect Policy(Config { groups: [style()], settings: [misspelled] }) fails InvalidRule {
+    rule: :setting(0),
+    mistake: :unknown_group("stlye"),
+  }
+
+  backward = Setting { level: :forbid, codes: :all, region: Region.of_lines("a.c", 9, 8) }
+  expect Policy(Config {
+    settings: [Setting { level: :warn, codes: :all }, backward],
+  }) fails InvalidRule { rule: :setting(1), mistake: :backward_lines(Lines { first: 9, last: 8 }) }
+}
+
+test "a waiver needs a reason, and a group that exists" {
+  expect Policy(Config {
+    waivers: [Waiver { ..waiver(:all, ""), reason: each("", " \n") }],
+  }) fails InvalidRule { rule: :waiver(0), mistake: :no_reason }
+
+  expect Policy(Config { waivers: [waiver(:group("style"), "")] }) fails InvalidRule {
+    rule: :waiver(0),
+    mistake: :unknown_group("style"),
+  }
+}
 
 test "a misspelled code is refused, but only if the tool's codes are listed" {
   config = Config { settings: [forbid("get")] }

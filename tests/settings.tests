@@ -1,4 +1,4 @@
-import waivers { Config, InvalidRule, Lines, Policy, Region, Setting }
+import waivers { Config, Policy, Region, Setting }
 import ./helpers { finding, severities, style, today }
 
 test "each finding gets the innermost setting's severity, and comes back in order" {
@@ -37,17 +37,4 @@ test "another spelling of a path doesn't escape a ban" {
   ban = Setting { level: :forbid, codes: :code("leak"), region: Region("core/") }
   run = [finding("leak", each("./core/a.c", "lib/../core//a.c"))]
   expect severities(Policy(Config { settings: [ban] }).settle(run, today())) == [:error]
-}
-
-test "a setting that could cover nothing is refused" {
-  misspelled = Setting { level: :forbid, codes: :group("stlye") }
-  expect Policy(Config { groups: [style()], settings: [misspelled] }) fails InvalidRule {
-    rule: :setting(0),
-    mistake: :unknown_group("stlye"),
-  }
-
-  backward = Setting { level: :forbid, codes: :all, region: Region.of_lines("a.c", 9, 8) }
-  expect Policy(Config {
-    settings: [Setting { level: :warn, codes: :all }, backward],
-  }) fails InvalidRule { rule: :setting(1), mistake: :backward_lines(Lines { first: 9, last: 8 }) }
 }
