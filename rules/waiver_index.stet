@@ -53,9 +53,8 @@ pub fn Waivers.covering(self, finding: Finding, groups: Groups, today: Date) -> 
     if @is_live_for(at, finding, groups, today) { result.has(at) }
   }
 
-  var covering = @scopes.covering(finding, groups)
-  covering.retain(at => not @list[at].has_expired(today))
-  covering
+  // A run keeps this list for each finding, so it's a new one, with no room to spare.
+  @scopes.covering(finding, groups).filter(at => not @list[at].has_expired(today))
 }
 
 pub spec fn Waivers.is_live_for(
