@@ -25,38 +25,63 @@
     that names another code.
 
 ## Other rules that a user would notice
-**Groups, settings and refusals**
+**Regions**
+- A range includes both of its ends. For scopes finer than a line, a tool can pass byte offsets as the
+  lines of both regions and findings.
+- `..` has `.`, which has `src`. In a setting, a cap or a waiver, `Region("")` means everywhere.
+- Two ranges cross if they share a line and neither contains the other. The one that starts later
+  then counts as the inner one.
+
+**Groups, settings and caps**
 - Groups that share a name are merged. A group may be empty, and groups don't nest.
 - Of two settings with the same scope and level, the first is named as the cause. Of several that
   forbid a finding, the innermost is.
-- Within a rule, a refusal names an unlisted code before any other mistake.
+- A cap also lowers an error that comes from a default. Of several caps, the first listed is named,
+  even if a waiver then excuses the finding. A capped finding competes for waivers as a warning, and
+  goes into a baseline like any other.
+
+**Refusals**
+- A refusal names a Config's first mistake: groups come first, then settings, then waivers, then caps,
+  each in the order listed. Within a group, it's the first unlisted code. Within a rule, an unlisted
+  code comes before its other mistakes.
+- An empty list of codes is the same as none. Findings and `code_defaults` aren't checked against it.
 
 **Waivers**
 - A waiver's count is for one run. Identical findings count separately, and none is merged.
+- A waiver with an empty message covers only findings whose message is empty. One with any message is
+  named with it, as in `'waive x "MESSAGE" in a.c'`.
 - When waivers compete, checked ones are used first, then those with an exact count, then the more
   specific (as for settings), then those with a message, then those that last longest, and then the
   first listed. Two that are apart can compete through a third that covers both. Then the one with the
   longer path counts as the inner one, or else the one whose lines start later. This decides how many
   findings each waiver excuses, and never a severity. Where two findings could swap waivers, no rule
   says which gets which.
+- A finding that's forbidden or already silent has appeared for every exact waiver that covers it.
 - A waiver for exactly 0 excuses nothing, and is reported as unused.
 
-**Notices**
-- An expired waiver gets no other notice. A live, checked one that excuses nothing is reported as
-  unused, even if the findings that it expects appeared. If they didn't, it's then reported as missing
-  them too. A notice of spare room stands where the unused one would.
+**Notices and messages**
 - The notices about the waivers' use come first, in the order of the waivers. Then come the attempts
   to lower by settings, by waivers and by caps, each in the order of the rules and then of the bans.
-- An attempt to lower is reported once for each ban that it contradicts, and `deny` inside `forbid` is
-  one. A waiver's message makes no difference to whether it's as specific as a ban.
+- An expired waiver gets no other notice. A live, checked one that excuses nothing is reported as
+  unused, even if the findings that it expects appeared. If they didn't, it's then reported as missing
+  them too.
+- In every run, a setting or a live waiver is an attempt to lower each ban with which it shares a code
+  and a place, if it's at least as specific or crosses the ban's lines. `deny` counts, and another ban
+  doesn't. A waiver's message makes no difference to how specific it is here.
+- A cap or a live waiver that covers a forbidden finding is an attempt to lower the ban that the
+  verdict names. A cap gets no other notice, even if it covers nothing.
+- In a message or a refusal, each tab, line feed or carriage return shows as one space, and any other
+  unsafe character as `�`. The Report keeps the original. Numbers are in plain digits.
 
 **The list of what was checked**
-- `Region.everywhere()` in the list checks everywhere. So it isn't equal to `Region("")`, though a
-  rule may use either.
-- An entry with an empty path checks nothing, even if it has lines.
-- Two entries never add up to check one waiver.
+- `Region.everywhere()` in the list checks everywhere, so it isn't equal to `Region("")`.
+- An empty list checks nothing. Nor does an entry with an empty path, even if it has lines.
+- Expiry and attempts to lower are reported whatever the list has, and tightening drops an expired
+  waiver even if it's unchecked.
 
 **Baselines**
-- A blank reason or a past last day is refused even if the baseline would be empty.
+- A baseline's waivers are each for a whole path, and come in order of path, code and message.
+- A baseline is refused for a blank reason, then for a last day before today, and then for the first
+  waiver that would name an unlisted code. The first two apply even if it would be empty.
 - If a finding's path is a folder, its baseline waiver is for all of that folder, and if the path is
   empty, for everywhere. It's still limited to the finding's code, message and number.
