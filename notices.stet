@@ -133,7 +133,6 @@ fn Policy.count_beyond_excuse(self, scopes: Scopes, verdicts: [Verdict]) -> List
 
   var counts = List.filled(scopes.list.size, Size(0))
   for done, verdict in verdicts {
-    invariant counts.size == scopes.list.size
     invariant every at, scope in scopes.list {
       counts[at] == @beyond_excuse(scope, verdicts[..done])
     }

@@ -294,7 +294,8 @@ pub fn settle_with_fewer(
     settled_for_config(tidied, fewer, run, today, checked_again)
     judged_the_same(config, fewer, before.verdicts, after.verdicts)
     used_are_kept(policy, config, kept, before, today, checked)
-    own_sharing_fits(config, fewer, kept, before.verdicts, today)
+
+    // So the first run's own sharing needs only the waivers that are kept.
     sharing = before.verdicts.map(verdict => verdict.waiver)
     same_severities(config, fewer, kept, before.verdicts, after.verdicts, sharing, today)
   }

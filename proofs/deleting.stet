@@ -21,20 +21,3 @@ proof fn used_are_kept(
     if verdict.waiver is some(at) { kept.has(at) }
   }
 }
-
-proof fn own_sharing_fits(
-  config: Config,
-  fewer: Config,
-  kept: [Size],
-  verdicts: [Verdict],
-  today: Date,
-) {
-  require fewer.waivers.size == kept.size
-    and every now, was in kept { config.waivers.get(was) == fewer.waivers[now] }
-  require is_best(config, verdicts, today) and every verdict in verdicts {
-    if verdict.waiver is some(at) { kept.has(at) }
-  }
-
-  spec sharing = verdicts.map(verdict => verdict.waiver)
-  claim excuses_the_same(config, verdicts, sharing, today) and fits_the_kept(fewer, kept, sharing)
-}

@@ -57,7 +57,6 @@ proof fn same_severities(
   in_fewer = sharing.map(pick => if pick is some(was) { kept.find(was) } else { none })
   in_all = after.map(verdict => if verdict.waiver is some(now) { kept.get(now) } else { none })
   move_to_fewer(config, fewer, kept, before, after, sharing, in_fewer, today)
-  best_is_fair(fewer, after, today)
   move_to_all(config, fewer, kept, before, after, in_all, today)
   prove every at, verdict in before { (verdict.waiver is none) == (after[at].waiver is none) } by {
     neither_is_ahead(config, fewer, before, after, in_all, in_fewer, at)
@@ -79,8 +78,6 @@ proof fn move_to_fewer(
   require moved == sharing.map(pick => if pick is some(was) { kept.find(was) } else { none })
   claim is_sharing(fewer, after, moved, today)
   claim every at, verdict in before { (moved[at] is none) == (verdict.waiver is none) }
-
-  prove every now, was in kept { uses(moved, now) <= uses(sharing, was) }
 }
 
 proof fn move_to_all(

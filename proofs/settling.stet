@@ -55,12 +55,6 @@ proof fn verdicts_have_slack(
   require any slack: List<Bool> { sharing.is_slack(offers, requests, waiver_of, slack) }
 
   claim any slack: List<Bool> { policy.is_slack(slack, verdicts, today, checked) }
-
-  prove every slack: List<Bool> {
-    if sharing.is_slack(offers, requests, waiver_of, slack) {
-      policy.is_slack(slack, verdicts, today, checked)
-    }
-  }
 }
 
 proof fn notices_are_due(

@@ -302,7 +302,6 @@ proof fn recounted_changes_nothing(
     == after.map(verdict => (verdict.finding, verdict.severity))
 
   kept = waivers.positions_kept(counts)
-  prove are_kept(config, tight, kept)
   prove every sharing: List<Size?> {
     if fits_counts(config, counts, before, sharing, today) {
       before.map(verdict => (verdict.finding, verdict.severity))
