@@ -12,6 +12,12 @@ pub data InvalidRule { rule: GroupOrRule, mistake: Mistake }
 
 fn check_config(config: Config, groups: Groups, listed: Set<Text>) fails InvalidRule {
   claim if succeeds {
+    every group in config.groups {
+      every code in group.codes { is_known(code, listed) }
+    }
+  }
+
+  claim if succeeds {
     (every setting in config.settings { setting.region.is_in_order() })
       and every waiver in config.waivers { waiver.region.is_in_order() }
   }
